@@ -1,0 +1,74 @@
+// Molds, their cavities, and what a run of presses makes.
+import json { Json }
+import ./parts { Amount, Color, Count, Item, Name, PartId }
+
+pub const max_cavities = 64
+
+pub type Condition = working | plugged(damage: Text)
+pub data Cavity { part: PartId, condition: Condition = :working }
+
+pub type MoldId = distinct Int
+
+// The number of presses that a mold is built to last.
+pub type Life = Int where 1 <= it <= parts.max_count, "Enter a whole number from 1 to 999,999,999."
+
+pub data Mold {
+  key id: MoldId,
+  name: Name,
+  cavities: List<Cavity>,
+  life: Life,
+  presses_done: Count,
+} where 1 <= cavities.size <= max_cavities
+
+pub Condition is Json
+pub Cavity is Json
+pub MoldId is Json
+pub Mold is Json
+
+pub fn Cavity.is_plugged(self) -> Bool { @condition is :plugged(_) }
+
+// How many of this part come out at each press.
+pub fn Mold.working_cavities(self, part: PartId) -> Amount {
+  claim (result > 0)
+    == any cavity in @cavities { cavity.part == part and cavity.condition is :working }
+
+  @cavities.count(cavity => cavity.part == part and not cavity.is_plugged())
+}
+
+// This is negative for a mold that has outlived its rating.
+pub fn Mold.life_left(self) -> Int { @life - @presses_done }
+
+// Some presses of one mold, all in one color.
+pub data Run { mold: Mold, color: Color, presses: Amount }
+
+pub fn Run.per_press(self, item: Item) -> Amount {
+  if item.color == @color { @mold.working_cavities(item.part) } else { 0 }
+}
+
+pub fn Run.makes(self, item: Item) -> Amount {
+  // Each press makes one part in each working cavity.
+  spec open =
+    @mold.cavities.count(cavity => cavity.part == item.part and cavity.condition is :working)
+  claim if item.color == @color { result == @presses * open }
+
+  // A run never yields two colors.
+  claim if result > 0 { item.color == @color }
+
+  // A plugged cavity yields nothing.
+  claim if @mold.cavities.all(
+    cavity => cavity.part != item.part or cavity.condition is :plugged(_)
+  ) {
+    result == 0
+  }
+
+  @presses * @per_press(item)
+}
+
+pub fn made_by(runs: [Run], item: Item) -> Amount { runs.sum(run => run.makes(item)) }
+
+pub fn presses_in(runs: [Run]) -> Amount { runs.sum(run => run.presses) }
+
+// The life that these runs take from one mold, whatever their colors.
+pub fn wear_on(mold: MoldId, runs: [Run]) -> Amount {
+  runs.sum(run => if run.mold.id == mold { run.presses } else { 0 })
+}

@@ -1,0 +1,62 @@
+// What the studio molds: parts, the colors that they come in, and counts of them.
+import json { Json }
+
+pub const max_name_length = 60
+pub const max_count = 999_999_999
+
+pub type Name = Text where 1 <= it.char_count() <= max_name_length, "Use 1 to 60 characters."
+
+// A number of parts or presses that the register keeps.
+pub type Count = Int where 0 <= it <= max_count, "Enter a whole number from 0 to 999,999,999."
+
+// A number of parts or presses that's worked out, and so has no upper limit.
+pub type Amount = Int where it >= 0
+
+pub table Color | label: Str | hex: Literal {
+  red           | "Red"      | "#e5483f"
+  orange        | "Orange"   | "#f58a2b"
+  yellow        | "Yellow"   | "#fbcb35"
+  green         | "Green"    | "#58b558"
+  teal          | "Teal"     | "#2cb5ad"
+  blue          | "Blue"     | "#4a8fe7"
+  purple        | "Purple"   | "#9b72d9"
+  pink          | "Pink"     | "#f79ac0"
+  brown         | "Brown"    | "#a5714a"
+  white         | "White"    | "#f8f5ec"
+  gray          | "Gray"     | "#a3abb5"
+  black         | "Black"    | "#40434b"
+}
+
+// A part's shape only chooses its picture.
+pub type Shape =
+  | body
+  | head
+  | beak
+  | wing
+  | foot
+  | leg
+  | arm
+  | eye
+  | tail
+  | wheel
+  | axle
+  | gear
+  | key
+  | plate
+
+pub type PartId = distinct Int
+pub data Part { key id: PartId, name: Name, shape: Shape }
+
+// A part in one color. A red gear is no use to a toy that needs a white one.
+pub data Item { part: PartId, color: Color }
+
+// How many there are of each item.
+pub type Tally = Map<Item, Amount>
+
+pub fn count_in(tally: Tally, item: Item) -> Amount { tally.get(item) else 0 }
+
+pub Color is Json
+pub Shape is Json
+pub PartId is Json
+pub Part is Json
+pub Item is Json
