@@ -1,6 +1,7 @@
 // Short ways to write molds and counts in the tests of the rules.
 import ./molds { Cavity, Mold, MoldId }
 import ./parts { Color, Item, PartId, Tally }
+import ./toys { PerToy, Toy, ToyId }
 
 // A part is named by a letter.
 pub fn part(letter: u8) -> PartId { PartId(Int(letter)) }
@@ -21,4 +22,14 @@ pub fn tally(counts: [(Item, Int)]) -> Tally {
   var found = Tally()
   for (counted, count) in counts { found[counted] = count }
   found
+}
+
+// Each letter is one red part.
+pub fn toy(id: Int, letters: Str) -> Toy {
+  var recipe = Map<Item, PerToy>()
+  for letter in letters.bytes {
+    recipe[item(letter)] = letters.bytes.count(other => other == letter)
+  }
+
+  Toy { id: ToyId(id), name: "Toy {id}", figure: :duck, recipe }
 }

@@ -64,6 +64,13 @@ pub fn Run.makes(self, item: Item) -> Amount {
   @presses * @per_press(item)
 }
 
+// The item that each cavity is cut for, whether or not it's plugged.
+pub fn Run.items(self) -> List<Item> {
+  claim every item: Item { @makes(item) == 0 or result.has(item) }
+
+  @mold.cavities.map(cavity => Item { part: cavity.part, color: @color })
+}
+
 pub fn made_by(runs: [Run], item: Item) -> Amount { runs.sum(run => run.makes(item)) }
 
 pub fn presses_in(runs: [Run]) -> Amount { runs.sum(run => run.presses) }

@@ -1,0 +1,63 @@
+// Toys, the parts that they take, and how many whole ones a molding run yields.
+import json { Json }
+import ./ledger { Ledger }
+import ./molds { Run, made_by }
+import ./parts { Amount, Item, Name, Tally, count_in }
+
+// A toy's figure only chooses its picture.
+pub type Figure = duck | robot | frog | car | mouse | box
+
+pub type ToyId = distinct Int
+pub type PerToy = Int where 1 <= it <= 99, "Enter a whole number from 1 to 99."
+
+// The recipe says how many of each item go into one toy.
+pub data Toy { key id: ToyId, name: Name, figure: Figure, recipe: Map<Item, PerToy> }
+  where recipe.size > 0
+
+pub Figure is Json
+pub ToyId is Json
+pub Toy is Json
+
+pub fn Toy.takes(self, item: Item) -> Amount { @recipe.get(item) else 0 }
+
+// Adds the parts for this many of the toy to `needs`.
+pub fn Toy.add_needs(self, quantity: Amount, edit needs: Tally) {
+  claim every item: Item {
+    count_in(needs, item) == count_in(old needs, item) + quantity * @takes(item)
+  }
+
+  for item, per_toy in @recipe { needs[item] = count_in(needs, item) + quantity * per_toy }
+}
+
+// How many whole toys can be built from the stock and what these runs make.
+pub fn Toy.whole_toys(self, stock: Tally, runs: [Run]) -> Amount {
+  // There are parts for that many, and not for one more.
+  claim every item, per_toy in @recipe {
+    result * per_toy <= count_in(stock, item) + made_by(runs, item)
+  }
+
+  claim any item, per_toy in @recipe {
+    (result + 1) * per_toy > count_in(stock, item) + made_by(runs, item)
+  }
+
+  enough_for =
+    @recipe.map((item, per_toy) => (count_in(stock, item) + made_by(runs, item)) / per_toy)
+  enough_for.min() else panic("a recipe is never empty")
+}
+
+// The whole toys that some runs yield, and what becomes of every part.
+pub data Yield { toys: Amount, ledger: Ledger }
+
+pub fn Toy.yield_from(self, stock: Tally, runs: [Run]) -> Yield {
+  claim result.toys == @whole_toys(stock, runs)
+
+  // The ledger uses just the parts of those toys, and none is missing.
+  claim every item, balance in result.ledger {
+    balance.used == result.toys * @takes(item) and balance.missing == 0
+  }
+
+  toys = @whole_toys(stock, runs)
+  var needs = Tally()
+  @add_needs(toys, edit needs)
+  Yield { toys, ledger: ledger.draw_up(stock, runs, needs) }
+}
