@@ -1,5 +1,5 @@
 // Accounts for every part in a job: where it comes from, and where it goes.
-import ./molds { Run, made_by }
+import ./molds { Run, at_each_press, made_by, output }
 import ./parts { Amount, Item, Tally, count_in }
 
 // The account of one item. What's needed is either `used` or `missing`.
@@ -35,7 +35,7 @@ spec fn is_row_for(row: Balance?, stock: Int, made: Int, needed: Int) -> Bool {
 
 pub spec fn is_ledger_of(ledger: Ledger, stock: Tally, runs: [Run], needs: Tally) -> Bool {
   every item: Item {
-    is_row_for(ledger.get(item), count_in(stock, item), made_by(runs, item), count_in(needs, item))
+    is_row_for(ledger.get(item), count_in(stock, item), output(runs, item), count_in(needs, item))
   }
 }
 
@@ -50,7 +50,7 @@ pub fn draw_up(stock: Tally, runs: [Run], needs: Tally) -> Ledger {
         is_row_for(
           ledger.get(other),
           count_in(stock, other),
-          made_by(runs, other),
+          output(runs, other),
           count_in(needs, other),
         )
       }
@@ -70,10 +70,10 @@ fn balance(stock: Amount, made: Amount, needed: Amount) -> Balance {
 
 // The item of each cavity in each run, so it may have repeats.
 fn items_molded(runs: [Run]) -> List<Item> {
-  claim every item: Item { made_by(runs, item) == 0 or result.has(item) }
+  claim every item: Item { output(runs, item) == 0 or result.has(item) }
 
   prove every item: Item {
-    made_by(runs, item) == 0 or any run in runs { run.makes(item) > 0 }
+    output(runs, item) == 0 or any run in runs { at_each_press(run, item) > 0 }
   }
 
   runs.flat_map(run => run.items())

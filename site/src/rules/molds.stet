@@ -41,16 +41,26 @@ pub fn Mold.life_left(self) -> Int { @life - @presses_done }
 // Some presses of one mold, all in one color.
 pub data Run { mold: Mold, color: Color, presses: Amount }
 
+// The rule that the claims go by: a press makes one part in each working cavity, in the run's
+// color.
+pub spec fn at_each_press(run: Run, item: Item) -> Int {
+  claim result >= 0
+
+  if item.color != run.color { return 0 }
+  run.mold.cavities.count(cavity => cavity.part == item.part and cavity.condition is :working)
+}
+
+pub spec fn output(runs: [Run], item: Item) -> Int {
+  runs.sum(run => run.presses * at_each_press(run, item))
+}
+
 pub fn Run.per_press(self, item: Item) -> Amount {
+  claim result == at_each_press(self, item)
+
   if item.color == @color { @mold.working_cavities(item.part) } else { 0 }
 }
 
 pub fn Run.makes(self, item: Item) -> Amount {
-  // Each press makes one part in each working cavity.
-  spec open =
-    @mold.cavities.count(cavity => cavity.part == item.part and cavity.condition is :working)
-  claim if item.color == @color { result == @presses * open }
-
   // A run never yields two colors.
   claim if result > 0 { item.color == @color }
 
@@ -66,12 +76,16 @@ pub fn Run.makes(self, item: Item) -> Amount {
 
 // The item that each cavity is cut for, whether or not it's plugged.
 pub fn Run.items(self) -> List<Item> {
-  claim every item: Item { @makes(item) == 0 or result.has(item) }
+  claim every item: Item { at_each_press(self, item) == 0 or result.has(item) }
 
   @mold.cavities.map(cavity => Item { part: cavity.part, color: @color })
 }
 
-pub fn made_by(runs: [Run], item: Item) -> Amount { runs.sum(run => run.makes(item)) }
+pub fn made_by(runs: [Run], item: Item) -> Amount {
+  claim result == output(runs, item)
+
+  runs.sum(run => run.makes(item))
+}
 
 pub fn presses_in(runs: [Run]) -> Amount { runs.sum(run => run.presses) }
 

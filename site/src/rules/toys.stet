@@ -1,7 +1,7 @@
 // Toys, the parts that they take, and how many whole ones a molding run yields.
 import json { Json }
 import ./ledger { Ledger }
-import ./molds { Run, made_by }
+import ./molds { Run, made_by, output }
 import ./parts { Amount, Item, Name, Tally, count_in }
 
 // A toy's figure only chooses its picture.
@@ -33,11 +33,11 @@ pub fn Toy.add_needs(self, quantity: Amount, edit needs: Tally) {
 pub fn Toy.whole_toys(self, stock: Tally, runs: [Run]) -> Amount {
   // There are parts for that many, and not for one more.
   claim every item, per_toy in @recipe {
-    result * per_toy <= count_in(stock, item) + made_by(runs, item)
+    result * per_toy <= count_in(stock, item) + output(runs, item)
   }
 
   claim any item, per_toy in @recipe {
-    (result + 1) * per_toy > count_in(stock, item) + made_by(runs, item)
+    (result + 1) * per_toy > count_in(stock, item) + output(runs, item)
   }
 
   enough_for =
