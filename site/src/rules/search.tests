@@ -1,0 +1,64 @@
+import random
+
+fn demand(per_press: [Int], target: Int) -> Demand { Demand { per_press: copy per_press, target } }
+
+fn meets(presses: [Int], demands: [Demand]) -> Bool {
+  demands.all(wanted => {
+    var made = 0
+    for run, count in presses { made += count * wanted.per_press[run] }
+    made >= wanted.target
+  })
+}
+
+// Whether some way of sharing `left` more presses among the remaining runs meets the demands.
+fn can_meet(presses: List<Int>, left: Int, run_count: Int, demands: [Demand]) -> Bool {
+  if presses.size == run_count - 1 { return meets(presses + [left], demands) }
+  for count in 0..=left {
+    if can_meet(presses + [count], left - count, run_count, demands) { return true }
+  }
+
+  false
+}
+
+fn random_demands(edit rng: random.Rng, run_count: Int, largest: Int) -> List<Demand> {
+  var demands = List<Demand>()
+  for _ in 0..=rng.below(6) {
+    var per_press = List.filled_by(run_count, _ => max(0, rng.below(8) - 3))
+    per_press[rng.below(run_count)] += 1
+    demands.push(Demand { per_press, target: 1 + rng.below(largest) })
+  }
+
+  demands
+}
+
+test "two molds that each favor one part share the work" {
+  found = fewest_presses(2, [demand([3, 1], 400), demand([1, 3], 400)])
+  expect found == Found { presses: [100, 100], is_fewest: true }
+}
+
+test "the mold that makes the most at a press isn't always the one to run" {
+  found = fewest_presses(3, [demand([3, 0, 2], 60), demand([0, 3, 2], 60)])
+  expect found == Found { presses: [0, 0, 30], is_fewest: true }
+}
+
+test "a search that's cut short says so, and still makes enough" {
+  demands = [demand([3, 1], 6), demand([1, 3], 6)]
+  found = fewest_presses(2, demands, max_branches: 1)
+  expect not found.is_fewest and meets(found.presses, demands)
+}
+
+test "trying every way to share one press fewer finds nothing better" (seed: u32) {
+  var rng = random.new(seed)
+  run_count = 1 + rng.below(4)
+  demands = random_demands(edit rng, run_count, 24)
+  found = fewest_presses(run_count, demands)
+  expect found.is_fewest and meets(found.presses, demands)
+  expect not can_meet([], found.presses.sum() - 1, run_count, demands)
+}
+
+test "rounding never leaves a demand short, even in the millions" (seed: u32) {
+  var rng = random.new(seed)
+  run_count = 1 + rng.below(10)
+  demands = random_demands(edit rng, run_count, 50_000_000)
+  expect meets(fewest_presses(run_count, demands).presses, demands)
+}

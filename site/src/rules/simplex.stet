@@ -1,0 +1,82 @@
+// Finds the fewest presses as if a press could be split, by the dual simplex method. No plan in
+// whole presses can do better, which tells the search when to stop.
+
+// Floats that are closer than this are taken to be equal.
+pub const tolerance = 0.000001
+
+// The method can go round in circles on ties, though that's very rare.
+const max_pivots = 1000
+
+// Each row is a quantity that can't be negative. It has the quantity's present value, and then how
+// fast that changes with each of the quantities that are now held at zero. The first row is the
+// total of the presses, the next have each run's presses, and the rest are the limits.
+pub type Tableau { run_count: Size, rows: List<List<F64>> }
+
+pub type Outcome = solved | unsolvable | gave_up
+
+pub fn Tableau.new(run_count: Size) -> Tableau {
+  var rows = [List.filled_by(run_count + 1, column => if column == 0 { 0.0 } else { 1.0 })].list()
+  for run in 1..=run_count {
+    rows.push(List.filled_by(run_count + 1, column => if column == run { 1.0 } else { 0.0 }))
+  }
+
+  Tableau { run_count, rows }
+}
+
+pub fn Tableau.total(self) -> F64 { @rows[0][0] }
+
+pub fn Tableau.presses(self) -> List<F64> { @rows[1..@run_count + 1].map(row => row[0]) }
+
+// Asks that the runs' presses, each times its weight, add up to at least `least`.
+pub fn Tableau.add_limit(edit self, weights: [Int], least: Int) {
+  var limit = List.filled(@run_count + 1, 0.0)
+  for run, weight in weights {
+    for column, rate in @rows[run + 1] { limit[column] += F64(weight) * rate }
+  }
+
+  limit[0] -= F64(least)
+  @rows.push(limit)
+}
+
+// Mends one broken limit at a time, in the way that adds the least to the total.
+pub fn Tableau.solve(edit self) -> Outcome {
+  for _ in 0..max_pivots {
+    broken = copy (@rows.first_where(row => row[0] < -tolerance) else return :solved)
+    @pivot(broken, @cheapest_column(broken) else return :unsolvable)
+  }
+
+  :gave_up
+}
+
+// A tie goes to the first column.
+fn Tableau.cheapest_column(self, broken: [F64]) -> Size? {
+  var cheapest: Size? = none, least_cost = 0.0
+  for column in 1..broken.size {
+    if broken[column] <= tolerance { continue }
+    cost = @rows[0][column] / broken[column]
+    if cheapest is none or cost < least_cost - tolerance { (cheapest, least_cost) = (column, cost) }
+  }
+
+  cheapest
+}
+
+// Holds the broken quantity at zero, in place of the one that had this column.
+fn Tableau.pivot(edit self, broken: [F64], column: Size) {
+  for edit row in @rows {
+    factor = row[column] / broken[column]
+    for other, rate in broken { row[other] -= factor * rate }
+    row[column] = factor
+  }
+}
+
+test "two molds share the work, in fractions of a press" {
+  var tableau = Tableau(2)
+  tableau.add_limit([3, 1], 6)
+  tableau.add_limit([1, 3], 6)
+  expect tableau.solve() == :solved
+  expect tableau.presses().map(presses => presses.to_fixed(3)) == ["1.500", "1.500"]
+  expect tableau.total().to_fixed(3) == "3.000"
+
+  tableau.add_limit([-1, -1], -2)
+  expect tableau.solve() == :unsolvable
+}
