@@ -14,7 +14,7 @@ pub spec fn is_tight(run: Run, runs: [Run], targets: Tally) -> Bool {
 }
 
 // The runs differ only in their presses.
-spec fn has_same_setup(runs: [Run], others: [Run]) -> Bool {
+pub spec fn has_same_setup(runs: [Run], others: [Run]) -> Bool {
   runs.size == others.size and every at in 0..runs.size {
     identical(runs[at].mold, others[at].mold) and runs[at].color == others[at].color
   }

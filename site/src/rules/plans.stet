@@ -1,0 +1,126 @@
+// Works out the runs that an order needs.
+import ./cover
+import ./ledger { Ledger, is_ledger_of }
+import ./molds { Mold, Run, at_each_press, output }
+import ./parts { Color, Item, PartId, Tally, count_in }
+import ./search { Demand }
+
+// The plan for an impossible order still makes all that can be made. `is_fewest` is false if the
+// search couldn't rule out a plan with fewer presses.
+pub data Plan { runs: List<Run>, ledger: Ledger, is_fewest: Bool }
+
+pub fn Plan.presses(self) -> Int { molds.presses_in(@runs) }
+
+pub fn Plan.is_impossible(self) -> Bool { @ledger.any((_, row) => row.missing > 0) }
+
+pub fn Plan.missing_items(self) -> List<Item> {
+  @ledger.filter_map((item, row) => if row.missing > 0 { item } else { none })
+}
+
+spec fn has_working_cavity(all_molds: [Mold], part: PartId) -> Bool {
+  any mold in all_molds {
+    any cavity in mold.cavities { cavity.part == part and cavity.condition is :working }
+  }
+}
+
+// The item has neither enough stock nor a working cavity.
+pub spec fn is_out_of_reach(item: Item, all_molds: [Mold], stock: Tally, needs: Tally) -> Bool {
+  count_in(stock, item) < count_in(needs, item) and not has_working_cavity(all_molds, item.part)
+}
+
+pub fn plan(all_molds: [Mold], stock: Tally, needs: Tally) -> Plan {
+  claim is_ledger_of(result.ledger, stock, result.runs, needs)
+  claim result.is_impossible()
+    == any item, _ in needs { is_out_of_reach(item, all_molds, stock, needs) }
+
+  // Nobody runs a plan and then finds that a part which could have been molded is short.
+  claim every item, needed in needs {
+    count_in(stock, item) + output(result.runs, item) >= needed
+      or is_out_of_reach(item, all_molds, stock, needs)
+  }
+
+  // No mold is worn for nothing: with one press fewer in any run, some part would fall short.
+  claim every run in result.runs {
+    run.presses > 0 and any item, needed in needs {
+      at_each_press(run, item) > 0
+        and count_in(stock, item) + output(result.runs, item) - at_each_press(run, item) < needed
+    }
+  }
+
+  // It uses only the molds that it was given, as they are.
+  claim every run in result.runs {
+    any mold in all_molds { identical(run.mold, mold) }
+  }
+
+  targets = moldable_shortages(all_molds, stock, needs)
+  useful = useful_runs(all_molds, targets)
+  found = search.fewest_presses(useful.size, demands_on(useful, targets))
+  runs = cover.settle(with_presses(useful, found.presses), targets)
+  Plan { runs, ledger: ledger.draw_up(stock, runs, needs), is_fewest: found.is_fewest }
+}
+
+// What the stock doesn't cover, of the items that some mold can make.
+fn moldable_shortages(all_molds: [Mold], stock: Tally, needs: Tally) -> Tally {
+  claim every item: Item {
+    short = count_in(needs, item) - count_in(stock, item)
+    if short > 0 and has_working_cavity(all_molds, item.part) {
+      result.get(item) == short
+    } else {
+      not result.has(item)
+    }
+  }
+
+  var shortages = Tally()
+  for item, needed in needs {
+    short = needed - count_in(stock, item)
+    if short > 0 and all_molds.any(mold => mold.working_cavities(item.part) > 0) {
+      shortages[item] = short
+    }
+  }
+
+  shortages
+}
+
+// An idle run for each mold in each color in which it makes a target. The search leans toward the
+// earlier runs in a tie, so the molds with the most life left go first.
+fn useful_runs(all_molds: [Mold], targets: Tally) -> List<Run> {
+  claim every item, _ in targets {
+    if has_working_cavity(all_molds, item.part) {
+      any run in result { at_each_press(run, item) > 0 }
+    }
+  }
+
+  claim every run in result {
+    any mold in all_molds { identical(run.mold, mold) }
+  }
+
+  all_molds.sorted_by(mold => -mold.life_left()).flat_map(mold => useful_runs_of(mold, targets))
+}
+
+fn useful_runs_of(mold: Mold, targets: Tally) -> List<Run> {
+  claim every item, _ in targets {
+    if mold.working_cavities(item.part) > 0 {
+      any run in result { at_each_press(run, item) > 0 }
+    }
+  }
+
+  claim every run in result { identical(run.mold, mold) }
+
+  Color.all
+    .filter(
+      color => targets.any(
+        (item, _) => item.color == color and mold.working_cavities(item.part) > 0
+      )
+    )
+    .map(color => Run { mold, color, presses: 0 })
+}
+
+fn demands_on(runs: [Run], targets: Tally) -> List<Demand> {
+  targets.map((item, target) => Demand { per_press: runs.map(run => run.per_press(item)), target })
+}
+
+fn with_presses(runs: [Run], presses: [Int]) -> List<Run> {
+  claim cover.has_same_setup(result, runs)
+
+  List.filled_by(runs.size, at => Run { ..runs[at], presses: presses[at] })
+}

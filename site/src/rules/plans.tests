@@ -1,0 +1,50 @@
+import ./fixtures { item, mold, tally }
+
+// Each run as its mold's number, its color and its presses.
+fn runs_of(found: Plan) -> List<(Int, Color, Int)> {
+  found.runs.map(run => (Int(run.mold.id), run.color, Int(run.presses)))
+}
+
+test "the scarcest part sets a mold's presses, rounded up" {
+  found = plan([mold(1, "aabbB")], Tally(), tally([(item('a'), 10), (item('b'), 21)]))
+  expect runs_of(found) == [(1, :red, 11)]
+  expect found.ledger.map((_, row) => row.surplus) == [12, 1]
+}
+
+test "each color takes a run of its own" {
+  found = plan([mold(1, "ab")], Tally(), tally([(item('a'), 10), (item('b', color: :blue), 4)]))
+  expect runs_of(found) == [(1, :red, 10), (1, :blue, 4)]
+  expect found.ledger[item('b')].surplus == 10
+  expect found.ledger[item('a', color: :blue)].surplus == 4
+}
+
+test "stock is used first, and can make up for a part with no working cavity" {
+  needs = tally([(item('a'), 10), (item('b'), 5)])
+  found = plan([mold(1, "aB")], tally([(item('a'), 7), (item('b'), 5)]), needs)
+  expect runs_of(found) == [(1, :red, 3)] and not found.is_impossible()
+
+  short = plan([mold(1, "aB")], tally([(item('b'), 4), (item('b', color: :blue), 9)]), needs)
+  expect short.is_impossible() and short.missing_items() == [item('b')]
+  expect runs_of(short) == [(1, :red, 10)]
+}
+
+test "a second mold takes over from a plugged cavity" {
+  found = plan([mold(1, "aB"), mold(2, "bb")], Tally(), tally([(item('a'), 4), (item('b'), 4)]))
+  expect runs_of(found) == [(1, :red, 4), (2, :red, 2)]
+}
+
+test "of two molds that are alike, the less worn one is run" {
+  (worn, fresh) = (mold(1, "ab", presses_done: 990), mold(2, "ab"))
+  expect runs_of(plan([worn, fresh], Tally(), tally([(item('a'), 50)]))) == [(2, :red, 50)]
+  expect runs_of(plan([fresh, worn], Tally(), tally([(item('a'), 50)]))) == [(2, :red, 50)]
+}
+
+test "a worn-out mold doesn't make an order impossible" {
+  expect not plan([mold(1, "a", presses_done: 5000)], Tally(), tally([(item('a'), 1)]))
+    .is_impossible()
+}
+
+test "nothing needed takes no presses, even with no molds" {
+  found = plan([], Tally(), Tally())
+  expect found.runs.is_empty() and found.is_fewest and not found.is_impossible()
+}
