@@ -1,6 +1,8 @@
 // Short ways to write molds and counts in the tests of the rules.
 import ./molds { Cavity, Mold, MoldId }
-import ./parts { Color, Item, PartId, Tally }
+import ./orders { Order, OrderId, Quantity }
+import ./parts { Color, Item, Part, PartId, Tally }
+import ./register { Register }
 import ./toys { PerToy, Toy, ToyId }
 
 // A part is named by a letter.
@@ -32,4 +34,23 @@ pub fn toy(id: Int, letters: Str) -> Toy {
   }
 
   Toy { id: ToyId(id), name: "Toy {id}", figure: :duck, recipe }
+}
+
+pub fn order(id: Int, lines: [(Int, Int)]) -> Order {
+  var quantities = Map<ToyId, Quantity>()
+  for (toy_id, quantity) in lines { quantities[ToyId(toy_id)] = quantity }
+  Order { id: OrderId(id), name: "Order {id}", quantities }
+}
+
+// A register with the parts a to d, and these records.
+pub fn studio(all_molds: [Mold], all_toys: [Toy], all_orders: [Order]) -> Register {
+  var book = Register()
+  for letter in "abcd".bytes {
+    book.save_part(Part { id: part(letter), name: "{Char(letter)}", shape: :gear })
+  }
+
+  for each_mold in all_molds { book.save_mold(each_mold) }
+  for each_toy in all_toys { book.save_toy(each_toy) }
+  for each_order in all_orders { book.save_order(each_order) }
+  book
 }
