@@ -17,7 +17,7 @@ pub fn Plan.missing_items(self) -> List<Item> {
   @ledger.filter_map((item, row) => if row.missing > 0 { item } else { none })
 }
 
-spec fn has_working_cavity(all_molds: [Mold], part: PartId) -> Bool {
+pub spec fn has_working_cavity(all_molds: [Mold], part: PartId) -> Bool {
   any mold in all_molds {
     any cavity in mold.cavities { cavity.part == part and cavity.condition is :working }
   }

@@ -1,9 +1,11 @@
 // Everything that the clerk has recorded, and the changes that can be made to it.
 import json { Json }
+import time
 import unicode
-import ./molds { Condition, Mold, MoldId }
-import ./orders { Order, OrderId, Shipment }
-import ./parts { Count, max_count, Item, Part, PartId, Tally }
+import ./ledger { Ledger }
+import ./molds { Condition, Mold, MoldId, Run, output, wear_on }
+import ./orders { Order, OrderId, Shipment, ordered }
+import ./parts { Count, max_count, Item, Part, PartId, Tally, count_in }
 import ./plans { Plan }
 import ./toys { Toy, ToyId }
 
@@ -43,6 +45,13 @@ pub type Refusal = name_taken(Text) | in_use(by: Text) | outdated | too_many
 pub fn Register.new() -> Register { Register {} }
 
 pub fn Register.plan_for(self, order: Order) -> Plan {
+  // The order is impossible just when a part of its toys has neither enough stock nor a working
+  // cavity.
+  claim result.is_impossible() == any item: Item {
+    count_in(@stock, item) < ordered(order, @toys, item)
+      and not plans.has_working_cavity(@molds.values(), item.part)
+  }
+
   plans.plan(@molds.values(), @stock, order.needs(@toys))
 }
 
@@ -124,3 +133,109 @@ pub fn Register.save_order(edit self, order: Order) {
 }
 
 pub fn Register.remove_order(edit self, id: OrderId) { @orders.retain((other, _) => other != id) }
+
+// Records runs whose parts all go into stock.
+pub fn Register.record_runs(edit self, runs: [Run]) {
+  claim if fails { identical(self, old self) }
+  claim if succeeds {
+    every item: Item {
+      count_in(@stock, item) == count_in(old @stock, item) + output(runs, item)
+    }
+  }
+
+  claim if succeeds { is_worn_by(runs, old @molds, @molds) }
+
+  @produce(runs, Tally())
+}
+
+// Records the runs, builds the order's toys and sends them off. The surplus becomes the new stock.
+pub fn Register.ship(edit self, order: Order, runs: [Run], day: time.Date) {
+  claim if fails { identical(self, old self) }
+
+  // No part appears from nowhere or goes missing, so an order can't leave with too few.
+  claim if succeeds {
+    every item: Item {
+      count_in(old @stock, item) + output(runs, item)
+        == ordered(order, @toys, item) + count_in(@stock, item)
+    }
+  }
+
+  claim if succeeds { is_worn_by(runs, old @molds, @molds) }
+
+  // An order can't be shipped twice.
+  claim if succeeds { (old @orders).has(order.id) and not @orders.has(order.id) }
+
+  if @orders.get(order.id) != order { fail Refusal.outdated }
+  @produce(runs, order.needs(@toys))
+  @remove_order(order.id)
+  @shipments.push(Shipment {
+    id: order.id,
+    name: order.name,
+    day,
+    toys: order.toy_count(),
+    presses: molds.presses_in(runs),
+  })
+}
+
+// Each mold has aged by its own presses, and is otherwise as it was.
+spec fn is_worn_by(runs: [Run], before: Map<MoldId, Mold>, after: Map<MoldId, Mold>) -> Bool {
+  every id, mold in before {
+    after.get(id) is some(worn)
+      and worn.presses_done
+        == mold.presses_done + runs.sum(run => if run.mold.id == id { run.presses } else { 0 })
+      and worn.cavities == mold.cavities
+  }
+}
+
+fn Register.produce(edit self, runs: [Run], needs: Tally) {
+  claim if fails { identical(self, old self) }
+  claim identical(self, Register { ..old self, stock: @stock, molds: @molds })
+  claim if succeeds {
+    every item: Item {
+      count_in(old @stock, item) + output(runs, item)
+        == count_in(needs, item) + count_in(@stock, item)
+    }
+  }
+
+  claim if succeeds { is_worn_by(runs, old @molds, @molds) }
+
+  if runs.any(run => @molds.get(run.mold.id) != run.mold) { fail Refusal.outdated }
+  rows = ledger.draw_up(@stock, runs, needs)
+  if rows.any((item, row) => row.missing > 0 or not @parts.has(item.part)) { fail Refusal.outdated }
+  (@stock, @molds) = (restocked(@stock, rows), worn(@molds, runs))
+}
+
+fn restocked(stock: Tally, rows: Ledger) -> Tally {
+  claim if succeeds {
+    every item: Item {
+      result.get(item) == if rows.get(item) is some(row) { row.surplus } else { stock.get(item) }
+    }
+  }
+
+  claim if succeeds {
+    every _, row in rows { row.surplus <= max_count }
+  }
+
+  if rows.any((_, row) => row.surplus > max_count) { fail Refusal.too_many }
+  var after = copy stock
+  for item, row in rows { after[item] = row.surplus }
+  after
+}
+
+fn worn(before: Map<MoldId, Mold>, runs: [Run]) -> Map<MoldId, Mold> {
+  claim if succeeds { is_worn_by(runs, before, result) }
+  claim if succeeds {
+    every id, mold in result {
+      before.get(id) is some(was)
+        and identical(mold, Mold { ..was, presses_done: mold.presses_done })
+    }
+  }
+
+  var after = copy before
+  for id, mold in before {
+    after[id].presses_done =
+      Count.of(mold.presses_done + wear_on(id, runs)) else fail Refusal.too_many
+  }
+
+  after
+}

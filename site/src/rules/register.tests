@@ -46,3 +46,44 @@ test "a register reads back, unless it has been made inconsistent" {
   expect json.try_decode<Register>(text) == small_studio()
   expect json.try_decode<Register>(text.replace(`"part":99`, `"part":55`)) is none
 }
+
+fn some_day() -> time.Date { time.Date.parse("2027-01-08") else panic("it's a date") }
+
+test "shipping wears the molds, and leaves the surplus as stock" {
+  var book = small_studio()
+  book.set_stock(item('b'), 3)
+  book.set_stock(item('d'), 8)
+  wanted = order(4, [(2, 10)])
+  runs = book.plan_for(wanted).runs
+  book.ship(wanted, runs, some_day())
+
+  expect book.molds[MoldId(1)].presses_done == 17
+  expect "abcd".bytes.map(letter => count_in(book.stock, item(letter))) == [24, 0, 0, 8]
+  expect book.shipments.map(shipment => (shipment.toys, shipment.presses)) == [(10, 17)]
+  expect book.ship(wanted, runs, some_day()) fails :outdated
+}
+
+test "a plan that was made before a cavity was plugged or the stock fell can't be shipped" {
+  var book = small_studio()
+  book.set_stock(item('b'), 3)
+  wanted = order(4, [(2, 10)])
+  runs = book.plan_for(wanted).runs
+
+  var plugged = copy book
+  plugged.set_condition(MoldId(1), 2, :plugged(""))
+  expect plugged.ship(wanted, runs, some_day()) fails :outdated
+
+  book.set_stock(item('b'), 2)
+  expect book.ship(wanted, runs, some_day()) fails :outdated
+}
+
+test "runs that would overflow the stock or a mold's count are refused" {
+  var book = studio([mold(1, "aa"), mold(2, "B", presses_done: max_count)], [], [])
+  expect book.record_runs([
+    Run { mold: mold(1, "aa"), color: :red, presses: 500_000_000 },
+  ]) fails :too_many
+  expect book.record_runs([
+    Run { mold: book.molds[MoldId(2)], color: :red, presses: 1 },
+  ]) fails :too_many
+  expect book.stock.is_empty()
+}
