@@ -35,6 +35,19 @@ pub fn Mold.working_cavities(self, part: PartId) -> Amount {
   @cavities.count(cavity => cavity.part == part and not cavity.is_plugged())
 }
 
+// Their positions in `cavities`.
+pub fn Mold.plugged_cavities(self) -> List<Size> {
+  claim every at in 0..@cavities.size { result.has(at) == (@cavities[at].condition is :plugged(_)) }
+  claim every at in result { at < @cavities.size }
+
+  var found = List<Size>()
+  for at, cavity in @cavities {
+    if cavity.is_plugged() { found.push(at) }
+  }
+
+  found
+}
+
 // This is negative for a mold that has outlived its rating.
 pub fn Mold.life_left(self) -> Int { @life - @presses_done }
 

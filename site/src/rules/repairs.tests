@@ -1,0 +1,67 @@
+import ./fixtures { item, mold, order, studio, toy }
+
+fn all_jobs(book: Register) -> List<Job> { book.orders.values().map(each => job_for(book, each)) }
+
+// Each repair as its mold's number, its cavity's position and what it gains.
+fn ranking(book: Register) -> List<(Int, Int, List<Gain>)> {
+  ranked(book, all_jobs(book)).map(
+    repair => (Int(repair.mold.id), Int(repair.cavity), repair.effects.map(effect => effect.gain))
+  )
+}
+
+test "the cavity that saves the most presses, over all the orders, is first" {
+  orders = [order(8, [(5, 120)]), order(9, [(5, 12)])]
+  book = studio([mold(1, "aaaA"), mold(2, "bBccC")], [toy(5, "abc")], orders)
+  expect ranking(book)
+    == [(2, 1, [:saves(60), :saves(6)]), (1, 3, [:saves(10), :saves(1)]), (2, 4, [])]
+}
+
+test "a cavity that holds up an order goes before one that saves presses" {
+  orders = [order(8, [(5, 100)]), order(9, [(6, 1)])]
+  book = studio([mold(1, "aA"), mold(2, "B"), mold(3, "C")], [toy(5, "ab"), toy(6, "bc")], orders)
+  expect ranking(book) == [(2, 0, [:unblocked, :helped]), (3, 0, [:helped]), (1, 1, [:saves(50)])]
+}
+
+test "a cavity saves nothing if the stock covers its part" {
+  var book = studio([mold(1, "aA")], [toy(5, "a")], [order(8, [(5, 100)])])
+  book.set_stock(item('a'), 100)
+  expect ranking(book) == [(1, 1, [])]
+}
+
+test "two cavities that save nothing alone can save presses together" {
+  book = studio([mold(1, "aAbB"), mold(2, "ccCC")], [toy(5, "abc")], [order(8, [(5, 120)])])
+  jobs = all_jobs(book)
+  expect ranking(book) == [(2, 2, [:saves(20)]), (2, 3, [:saves(20)]), (1, 1, []), (1, 3, [])]
+  found = overhauls(book, jobs, ranked(book, jobs))
+  expect found.map(each => (each.mold.id, each.presses_saved)) == [(MoldId(1), 60)]
+}
+
+type Letter = a | b | c | plugged_a | plugged_b | plugged_c
+
+fn layout(letters: [Letter]) -> Text {
+  letters.map(letter => "{Char("abcABC"[Int(letter)])}").join("")
+}
+
+test "making a repair changes an order's plan just as the list said" (
+  first: [Letter; 5],
+  second: [Letter; 3],
+  quantity: u8,
+) {
+  wanted = order(8, [(5, Int(quantity) + 1)])
+  book = studio([mold(1, layout(first)), mold(2, layout(second))], [toy(5, "abbc")], [wanted])
+  before = book.plan_for(wanted)
+  for repair in ranked(book, all_jobs(book)) {
+    var repaired = copy book
+    repaired.set_condition(repair.mold.id, repair.cavity, :working)
+    after = repaired.plan_for(wanted)
+    match repair.effects.first()?.gain {
+      some(:unblocked) => expect before.is_impossible() and not after.is_impossible()
+      some(:helped) =>
+        expect after.is_impossible() and after.missing_items() != before.missing_items()
+      else => {
+        expect after.missing_items() == before.missing_items()
+        expect before.presses() - after.presses() == repair.presses_saved()
+      }
+    }
+  }
+}
