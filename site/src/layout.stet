@@ -1,0 +1,48 @@
+// The frame around every screen.
+import icons { Icon }
+import router
+import widgets/toasts
+import widgets/tooltips
+import ./pieces/part_picture { PartPicture }
+import ./studio
+
+pub view Layout(children: view()) {
+  <div class="shell">
+    <header>
+      <a class="brand" href="/"><PartPicture shape={:key} color={:yellow}/>"Toy Mold Register"</a>
+      <nav>
+        <NavLink to="/molds" section="molds" icon={icons.grid_2x2}>"Molds"</NavLink>
+      </nav>
+      <div class="row tools">
+        <button
+          class="ghost icon"
+          aria-label="Undo last change"
+          data-tip="Undo"
+          disabled={not studio.can_undo}
+          on.click={studio.undo_change()}
+        >
+          <Icon name={icons.undo_2}/>
+        </button>
+        <button
+          class="ghost icon"
+          aria-label="Redo"
+          data-tip="Redo"
+          disabled={not studio.can_redo}
+          on.click={studio.redo_change()}
+        >
+          <Icon name={icons.redo_2}/>
+        </button>
+      </div>
+    </header>
+    <main class="flow">children()</main>
+    <toasts.ToastList/>
+    <tooltips.Tooltips/>
+  </div>
+}
+
+view NavLink(to: Href, section: Str, icon: icons.Drawing, children: view()) {
+  <a href={to} aria-current={if (router.segments().first() else "") == section { "page" }}>
+    <Icon name={icon}/>
+    children()
+  </a>
+}

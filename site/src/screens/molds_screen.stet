@@ -1,0 +1,37 @@
+// Every mold, with its cavities and the life that it has left.
+import ../layout { Layout }
+import ../pieces/life_bar { LifeBar }
+import ../pieces/plate { Plate }
+import ../rules/molds { Mold }
+import ../studio
+
+view Molds() at "/molds" in Layout {
+  <title>"Molds · Toy Mold Register"</title>
+  <header>
+    <hgroup>
+      <h1>"Molds"</h1>
+      <p>"Click a cavity to plug it after damage, and again once it's repaired."</p>
+    </hgroup>
+  </header>
+  if studio.book.molds.is_empty() {
+    <p class="empty">"There are no molds yet. Add one, and say which part each cavity makes."</p>
+  }
+  <div class="cards">
+    for mold in studio.book.molds.values() { <MoldCard mold={mold}/> }
+  </div>
+}
+
+view MoldCard(mold: Mold) {
+  working = mold.cavities.count(cavity => not cavity.is_plugged())
+
+  <article class="card mold-card">
+    <header>
+      <hgroup>
+        <h2>{mold.name}</h2>
+        <p>"{working} of {mold.cavities.size.with_noun("cavity", "cavities")} working"</p>
+      </hgroup>
+    </header>
+    <Plate mold={mold}/>
+    <LifeBar mold={mold}/>
+  </article>
+}

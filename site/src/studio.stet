@@ -1,0 +1,89 @@
+// The register as this browser keeps it. Every change goes through `change`, and so can be undone.
+import json { Json }
+import storage
+import extra/undo
+import widgets/toasts
+import ./rules/parts { Item, Part, PartId }
+import ./rules/register { Refusal, Register }
+import ./sample
+
+data Saved is Json { book: Register, is_sample: Bool }
+
+// Undoing a step from before another tab's change would erase that tab's work.
+live saved = storage.slot(
+  "register",
+  Saved { book: sample.studio, is_sample: true },
+  on.outside_change: forget_history(),
+)
+
+var history = undo.History<Saved>.new(max_steps: 100)
+
+pub live book = @saved.value.book
+pub live can_undo = @history.can_undo()
+pub live can_redo = @history.can_redo()
+
+// `summary` tells the clerk what was done.
+pub fn change(summary: Str, make_change: pure fn(edit Register) fails Refusal) fails Refusal {
+  change_saved(summary, it => make_change(edit it.book))
+}
+
+// For a change that has no form in which to show a refusal. Returns whether it was made.
+pub fn try_change(
+  summary: Str,
+  make_change: pure fn(edit Register) fails Refusal,
+) -> ignorable Bool {
+  change(summary, make_change) catch refusal {
+    toasts.show(explain(refusal), kind: :error)
+    return false
+  }
+
+  true
+}
+
+fn change_saved(summary: Str, make_change: pure fn(edit Saved) fails Refusal) fails Refusal {
+  before = @saved.change(it => {
+    was = copy it
+    make_change(edit it)
+    was
+  })
+
+  if before == @saved.value { return }
+  @history.record(before)
+  offer_undo(summary)
+}
+
+// Only the latest change has a toast, so its button can't take back a different one.
+action offer_undo(summary: Text) {
+  restart if running
+
+  if await toasts.show_with_button(summary, "Undo", duration: 6s) { step_back() }
+}
+
+pub fn undo_change() {
+  offer_undo.stop()
+  step_back()
+}
+
+fn step_back() {
+  var value = copy @saved.value
+  if @history.undo(edit value) { @saved.set(value) }
+}
+
+pub fn redo_change() {
+  var value = copy @saved.value
+  if @history.redo(edit value) { @saved.set(value) }
+}
+
+fn forget_history() {
+  offer_undo.stop()
+  @history.clear()
+}
+
+pub fn explain(refusal: Refusal) -> Text {
+  match refusal {
+    :name_taken(name) => "The name “{name}” is already taken."
+    :in_use(by) => "That can't be removed while “{by}” uses it."
+    :outdated => "The register changed meanwhile, so nothing was saved. Look again, and retry."
+    :too_many => "That would take a count past {parts.max_count.with_commas()}."
+  }
+}
