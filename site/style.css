@@ -6,6 +6,7 @@
   --radius: 0.7rem;
   --font-heading: ui-rounded, "Nunito", "Arial Rounded MT Bold", var(--font-sans);
   --paper: #faf5ea;
+  --spotlight: #fdf0cf;
   --steel-light: #dde2e9;
   --steel-dark: #b9c1cd;
   --steel-hollow: #f1f3f7;
@@ -17,6 +18,7 @@
 @media screen and (prefers-color-scheme: dark) {
   :root {
     --paper: #141210;
+    --spotlight: #4a4132;
     --steel-light: #59616e;
     --steel-dark: #414853;
     --steel-hollow: #c5ccd6;
@@ -42,3 +44,12 @@ h1 { font-weight: 800; letter-spacing: -0.02em }
 .card h2, .card h3 { font-size: 1.05rem; overflow-wrap: anywhere }
 
 .mold-card { display: grid; grid-template-rows: auto 1fr auto; gap: 0.75rem }
+
+/* A patch of warm light for a toy to stand in. */
+.stage {
+  display: grid;
+  place-items: center;
+  padding: 1rem;
+  border-radius: var(--radius);
+  background: var(--spotlight);
+}

@@ -3,6 +3,7 @@
 import calls { CallError }
 import ./layout { Layout }
 import ./screens/molds_screen
+import ./screens/toys_screen
 
 view NotFound(error: CallError) at else in Layout {
   <title>"Toy Mold Register"</title>

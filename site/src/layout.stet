@@ -12,6 +12,7 @@ pub view Layout(children: view()) {
       <a class="brand" href="/"><PartPicture shape={:key} color={:yellow}/>"Toy Mold Register"</a>
       <nav>
         <NavLink to="/molds" section="molds" icon={icons.grid_2x2}>"Molds"</NavLink>
+        <NavLink to="/toys" section="toys" icon={icons.bot}>"Toys"</NavLink>
       </nav>
       <div class="row tools">
         <button

@@ -44,6 +44,8 @@ fn build() -> Register {
   book.set_condition(MoldId(29), 3, :plugged("Blocked gate"))
 
   book.set_stock(Piece.duck_shell.item(:yellow), 60)
+  book.set_stock(Piece.duck_wing.item(:yellow), 45)
+  book.set_stock(Piece.duck_beak.item(:orange), 30)
   book.set_stock(Piece.duck_foot.item(:orange), 140)
   book.set_stock(Piece.gear.item(:white), 250)
   book.set_stock(Piece.winder.item(:white), 80)

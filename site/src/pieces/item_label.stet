@@ -1,0 +1,20 @@
+// A part in one color, by its picture and its name.
+import ../rules/parts { Color, Item, PartId }
+import ../studio
+import ./part_picture { PartPicture }
+
+pub view ItemLabel(item: Item) {
+  <span class="item-label">
+    <PartPicture shape={studio.book.parts.get(item.part)?.shape else :plate} color={item.color}/>
+    <span>"{part_name(item.part)}, " <span class="muted">{item.color.name}</span></span>
+  </span>
+}
+
+pub view Swatch(color: Color) {
+  <span class="swatch" style.background-color={color.hex}></span>
+}
+
+// A form that's still open can hold a part that another tab has removed.
+pub fn part_name(id: PartId) -> Text { studio.book.parts.get(id)?.name else "Removed part" }
+
+pub fn item_name(item: Item) -> Text { "{part_name(item.part)}, {item.color.name}" }
