@@ -28,6 +28,9 @@
 
 body { background: var(--paper) }
 h1 { font-weight: 800; letter-spacing: -0.02em }
+.flow > section { padding-top: 0; border-top: 0 }
+.flow > section > h2 { font-size: 1.25rem }
+.alert { max-width: none }
 
 .brand { font-family: var(--font-heading); font-weight: 800 }
 .tools { --gap: 0.15rem; flex-wrap: nowrap }

@@ -5,6 +5,7 @@ import extra/undo
 import widgets/toasts
 import ./rules/parts { Item, Part, PartId }
 import ./rules/register { Refusal, Register }
+import ./rules/repairs
 import ./sample
 
 data Saved is Json { book: Register, is_sample: Bool }
@@ -19,6 +20,7 @@ live saved = storage.slot(
 var history = undo.History<Saved>.new(max_steps: 100)
 
 pub live book = @saved.value.book
+pub live jobs = @book.orders.values().map(order => repairs.job_for(@book, order))
 pub live can_undo = @history.can_undo()
 pub live can_redo = @history.can_redo()
 

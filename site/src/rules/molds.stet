@@ -106,3 +106,9 @@ pub fn presses_in(runs: [Run]) -> Amount { runs.sum(run => run.presses) }
 pub fn wear_on(mold: MoldId, runs: [Run]) -> Amount {
   runs.sum(run => if run.mold.id == mold { run.presses } else { 0 })
 }
+
+// The molds that these runs would take past their rated life.
+pub fn worn_out_by(runs: [Run]) -> List<Mold> {
+  by_id = Map.of(runs, run => (run.mold.id, run.mold))
+  by_id.values().filter(mold => wear_on(mold.id, runs) > max(0, mold.life_left()))
+}

@@ -21,3 +21,10 @@ test "runs add up by color, and wear adds up by mold" {
   expect wear_on(MoldId(1), runs) == 17
   expect presses_in(runs) == 20
 }
+
+test "a mold is worn out by all its colors together, but not by its last rated press" {
+  tired = mold(1, "a", presses_done: 990)
+  red = Run { mold: tired, color: :red, presses: 6 }
+  expect worn_out_by([red, Run { mold: tired, color: :blue, presses: 4 }]).is_empty()
+  expect worn_out_by([red, Run { mold: tired, color: :blue, presses: 5 }]) == [tired]
+}

@@ -4,7 +4,7 @@ import time
 import unicode
 import ./ledger { Ledger }
 import ./molds { Condition, Mold, MoldId, Run, output, wear_on }
-import ./orders { Order, OrderId, Shipment, ordered }
+import ./orders { Order, OrderId, Quantity, Shipment, ordered }
 import ./parts { Count, max_count, Item, Part, PartId, Tally, count_in }
 import ./plans { Plan }
 import ./toys { Toy, ToyId }
@@ -130,6 +130,11 @@ pub fn Register.save_order(edit self, order: Order) {
   if not order.quantities.all((id, _) => @toys.has(id)) { fail Refusal.outdated }
   @next_id = max(@next_id, Int(order.id) + 1)
   @orders[order.id] = order
+}
+
+pub fn Register.set_quantity(edit self, id: OrderId, toy: ToyId, quantity: Quantity) {
+  if not (@orders.has(id) and @toys.has(toy)) { fail Refusal.outdated }
+  @orders[id].quantities[toy] = quantity
 }
 
 pub fn Register.remove_order(edit self, id: OrderId) { @orders.retain((other, _) => other != id) }

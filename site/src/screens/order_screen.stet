@@ -1,0 +1,174 @@
+// One order: the presses that it needs from each mold, its surplus, and the mold life that it uses.
+import icons { Icon }
+import ../layout { Layout }
+import ../pieces/item_label { Swatch, item_name }
+import ../pieces/ledger_table { LedgerTable }
+import ../pieces/life_bar { LifeBar, presses }
+import ../pieces/plate { Plate }
+import ../pieces/toy_picture { ToyPicture }
+import ../rules/molds { Mold, Run }
+import ../rules/orders { Order, OrderId, Quantity }
+import ../rules/parts { Color, Item }
+import ../rules/plans { Plan }
+import ../rules/repairs { Job }
+import ../rules/toys { ToyId }
+import ../studio
+import ./orders_screen { StatusBadge }
+
+view OrderScreen(id: Int) at "/orders/{id}" in Layout {
+  live job = studio.book.orders.get(OrderId(id)).map(order => repairs.job_for(studio.book, order))
+
+  <title>"{@job?.order.name else "Order"} · Toy Mold Register"</title>
+  if @job is some(job) {
+    <OrderDetail job={job}/>
+  } else {
+    <div class="empty">
+      <p>"This order isn't open. It may have been shipped or removed."</p>
+      <a href="/orders">"See the open orders"</a>
+    </div>
+  }
+}
+
+view OrderDetail(job: Job) {
+  <header>
+    <hgroup>
+      <a class="back" href="/orders"><Icon name={icons.arrow_left}/>"All orders"</a>
+      <h1>"{job.order.name} " <StatusBadge plan={job.plan}/></h1>
+    </hgroup>
+  </header>
+  <div class="card overview">
+    <Quantities order={job.order} is_possible={not job.plan.is_impossible()}/>
+    <Totals plan={job.plan}/>
+  </div>
+  <Warnings plan={job.plan}/>
+  <section>
+    <h2>"Presses from each mold"</h2>
+    if job.plan.runs.is_empty() { <p class="empty">"No mold has to run."</p> }
+    <div class="cards">
+      for mold in studio.book.molds.values() {
+        runs = job.plan.runs.filter(run => run.mold.id == mold.id)
+        if not runs.is_empty() { <MoldWork mold={mold} runs={runs}/> }
+      }
+    </div>
+  </section>
+  <section>
+    <h2>"Parts and surplus"</h2>
+    <LedgerTable ledger={job.plan.ledger}/>
+  </section>
+}
+
+view Quantities(order: Order, is_possible: Bool) {
+  <ul class="stage">
+    for id, quantity in order.quantities key id {
+      toy = studio.book.toys.get(id) else continue
+      <li>
+        <ToyPicture toy={toy} is_wound={is_possible}/>
+        <label>
+          {toy.name}
+          <input type="number" min="1" value={quantity} on.change={set_quantity(order, id, value)}/>
+        </label>
+      </li>
+    }
+  </ul>
+}
+
+fn set_quantity(order: Order, toy: ToyId, quantity: Quantity) {
+  studio.try_change("Changed {order.name}.", book => book.set_quantity(order.id, toy, quantity))
+}
+
+view Totals(plan: Plan) {
+  rows = plan.ledger.values()
+
+  <dl class="totals">
+    <div>
+      <dt>"Presses"</dt>
+      <dd>{plan.presses().with_commas()}</dd>
+      <dd>
+        if plan.is_impossible() {
+          "for what can be made"
+        } else {
+          "in {plan.runs.size.with_noun("run", "runs")}"
+        }
+      </dd>
+    </div>
+    <div>
+      <dt>"Parts made"</dt>
+      <dd>{rows.sum(row => row.made).with_commas()}</dd>
+      <dd>"for {rows.sum(row => row.needed()).with_commas()} needed"</dd>
+    </div>
+    <div>
+      <dt>"Surplus"</dt>
+      <dd>{rows.sum(row => row.surplus).with_commas()}</dd>
+      <dd>"{rows.sum(row => row.new_surplus()).with_commas()} newly molded"</dd>
+    </div>
+  </dl>
+}
+
+view Warnings(plan: Plan) {
+  for item, row in plan.ledger if row.missing > 0 key item {
+    <p class="alert danger">
+      <Icon name={icons.ban}/>
+      <span>
+        <strong>"{item_name(item)}: "</strong>
+        "{row.needed().with_commas()} needed, {row.stock.with_commas()} in stock, and {why_not_made(item)}."
+      </span>
+    </p>
+  }
+  for mold in molds.worn_out_by(plan.runs) {
+    <p class="alert warning">
+      <Icon name={icons.triangle_alert}/>
+      <span>
+        <strong>"{mold.name}: "</strong>
+        "{presses(molds.wear_on(mold.id, plan.runs))} needed, but it's rated for only {max(0, mold.life_left()).with_commas()} more."
+      </span>
+    </p>
+  }
+  if not plan.is_fewest {
+    <p class="alert">
+      "So many molds share these parts that there may be a plan with fewer presses."
+    </p>
+  }
+}
+
+fn why_not_made(item: Item) -> Str {
+  has_cavity =
+    studio.book.molds.any((_, mold) => mold.cavities.any(cavity => cavity.part == item.part))
+  if has_cavity { "every cavity for it is plugged" } else { "no mold has a cavity for it" }
+}
+
+// The plate can show only one color at a time, just as the mold can run only one.
+view MoldWork(mold: Mold, runs: List<Run>) {
+  var chosen: Color? = none
+  live shown = (runs.first_where(run => run.color == @chosen) else runs.first())?.color
+
+  <article class="card mold-card">
+    <header>
+      <h3>{mold.name}</h3>
+      <strong class="press-count">{presses(molds.presses_in(runs))}</strong>
+    </header>
+    <div class="plate-area">
+      <div class="row run-colors">
+        for run in runs key run.color {
+          if runs.size == 1 {
+            <span class="run-color"><RunLabel run={run}/></span>
+          } else {
+            <button
+              class="plain run-color"
+              aria-pressed={run.color == @shown}
+              on.click={@chosen = run.color}
+            >
+              <RunLabel run={run}/>
+            </button>
+          }
+        }
+      </div>
+      <Plate mold={mold} color={@shown}/>
+    </div>
+    <LifeBar mold={mold} planned={molds.presses_in(runs)}/>
+  </article>
+}
+
+view RunLabel(run: Run) {
+  <Swatch color={run.color}/>
+  "{run.presses.with_commas()} in {run.color.name}"
+}

@@ -1,0 +1,86 @@
+import test_tabs { css, open_tab }
+
+with test_tabs
+
+// The figures here were worked out by hand from sample.stet.
+test "each order is summed up in the list" {
+  tab = open_tab("/orders")
+  expect tab.texts(css(".order-card hgroup p"))
+    == ["925 presses in 3 runs", "1,298 presses in 7 runs", "Short of Mouse tail, pink"]
+  expect tab.texts(css(".badge")) == ["Ready", "Outlasts a mold", "Impossible"]
+  expect tab.texts(css(".order-card:nth-child(2) li"))
+    == ["450 × Marching Robot", "150 × Rocket Racer"]
+}
+
+test "an order shows its presses, its surplus and the mold life that it uses" {
+  tab = open_tab("/orders")
+  tab.click("Harbor Toy Shop")
+  expect tab.texts(css(".totals dd"))
+    == ["925", "in 3 runs", "6,190", "for 6,000 needed", "795", "795 newly molded"]
+  expect tab.texts(css(".mold-card h3")) == ["Duck body", "Beaks and feet", "Clockwork"]
+  expect tab.texts(css(".run-color")) == ["380 in yellow", "285 in orange", "260 in white"]
+  expect tab.texts(css(".life-words")) == [
+    "Uses 0.8% of its life, leaving 31,380 presses",
+    "Uses 0.6% of its life, leaving 40,100 presses",
+    "Uses 0.3% of its life, leaving 38,260 presses",
+  ]
+  expect tab.texts(css("tbody td")).chunks(6).map(cells => cells[..5].join(" ")) == [
+    "Duck shell, yellow 60 1,140 1,200 0",
+    "Duck wing, yellow 45 1,520 1,200 365",
+    "Duck beak, orange 30 570 600 0",
+    "Duck foot, orange 140 1,140 1,200 80",
+    "Drive gear, white 250 1,300 1,200 350",
+    "Winding key, white 80 520 600 0",
+  ]
+  expect tab.texts(css(".equation")) == ["605 in stock + 6,190 made = 6,000 used + 795 surplus"]
+}
+
+test "a mold that runs in two colors wears by both, and shows one at a time" {
+  tab = open_tab("/orders/42")
+  first_gear = css(".mold-card:first-child .pair:first-child .cavity:first-child path")
+  expect tab.texts(css(".press-count"))[0] == "398 presses"
+  expect tab.texts(css(".life-words"))[0] == "Uses 0.4% of its life, leaving 38,122 presses"
+  expect tab.attribute(first_gear, "fill") == Color.red.hex
+  tab.click("340 in white")
+  expect tab.attribute(first_gear, "fill") == Color.white.hex
+  expect tab.texts(css(".part-cell")).last() == "Drive gear, red all surplus"
+}
+
+test "a mold that would pass its life is a warning" {
+  tab = open_tab("/orders/42")
+  expect tab.is_visible("Running gear: 150 presses needed, but it's rated for only 90 more.")
+  expect tab.is_visible("Uses 0.8% of its life, and ends 60 presses past it")
+}
+
+test "an order is impossible until the stock is enough or the cavity is repaired" {
+  tab = open_tab("/orders/43")
+  expect tab.is_visible(
+    "Mouse tail, pink: 300 needed, 180 in stock, and every cavity for it is plugged."
+  )
+  expect tab.is_visible("120 missing")
+  tab.type("Scurrying Mouse", "180")
+  tab.press("enter")
+  expect tab.texts(css("h1 .badge")) == ["Ready"]
+  tab.type("Scurrying Mouse", "181")
+  tab.press("enter")
+  expect tab.texts(css("h1 .badge")) == ["Impossible"]
+  tab.click("Repair Mouse cavity 4, Mouse tail")
+  expect tab.texts(css("h1 .badge")) == ["Ready"]
+}
+
+test "stock that's left over is surplus, but isn't newly molded" {
+  tab = open_tab("/orders/41")
+  tab.type("Waddling Duck", "10")
+  tab.press("enter")
+  expect tab.texts(css(".totals dd"))
+    == ["0", "in 0 runs", "0", "for 100 needed", "505", "0 newly molded"]
+  expect tab.is_visible("No mold has to run.")
+}
+
+test "a quantity that isn't allowed changes nothing" {
+  tab = open_tab("/orders/41")
+  tab.type("Waddling Duck", each("0", "-4", "", "2.5", "1000001"))
+  tab.press("enter")
+  tab.reload()
+  expect tab.value("Waddling Duck") == "600"
+}
