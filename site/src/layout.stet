@@ -12,6 +12,7 @@ pub view Layout(children: view()) {
       <a class="brand" href="/"><PartPicture shape={:key} color={:yellow}/>"Toy Mold Register"</a>
       <nav>
         <NavLink to="/orders" section="orders" icon={icons.clipboard_list}>"Orders"</NavLink>
+        <NavLink to="/repairs" section="repairs" icon={icons.wrench}>"Repairs"</NavLink>
         <NavLink to="/molds" section="molds" icon={icons.grid_2x2}>"Molds"</NavLink>
         <NavLink to="/toys" section="toys" icon={icons.bot}>"Toys"</NavLink>
       </nav>

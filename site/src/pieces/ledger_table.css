@@ -1,5 +1,5 @@
 .ledger { min-width: 0; padding-block: 0.5rem 1rem }
-.part-cell { display: flex; align-items: center; gap: 0.5rem }
+.part-cell { display: flex; flex-wrap: wrap; align-items: center; gap: 0 0.5rem }
 
 .equation {
   max-width: none;
@@ -15,6 +15,6 @@
 .term { white-space: nowrap; word-spacing: 0 }
 .term strong { color: var(--foreground); font-size: 1.15rem }
 
-.share { display: flex; width: min(16rem, 22vw); height: 0.6rem; overflow: hidden; border-radius: 1rem }
+.share { display: flex; height: 0.6rem; overflow: hidden; border-radius: 1rem }
 .share-used { background: var(--primary) }
 .share-surplus { background: repeating-linear-gradient(135deg, var(--warning-mark) 0 3px, var(--spotlight) 3px 5px) }

@@ -29,19 +29,25 @@ pub view LedgerTable(ledger: Ledger) {
   })
 
   live columns = [
-    data_table.column("name", "Part"),
+    data_table.column("name", "Part", width: 320, cell_class: "wrap"),
     data_table.column("stock", "Stock"),
     data_table.column("made", "+ Made"),
     data_table.column("used", "= Used"),
     data_table.column("surplus", "+ Surplus"),
-    data_table.column("share", "Used and surplus", has_data: false),
+    data_table.column(
+      "share",
+      "Used and surplus",
+      width: 240,
+      cell_class: "wide-only",
+      has_data: false,
+    ),
   ]
   live largest = @rows.map(row => row.used + row.surplus).max() else 0
   live table =
     data_table.table(@rows, row => "{row.part} {row.color.name}", @columns, is_paged: false)
 
   <div class="card ledger">
-    <data_table.Table table={@table} label="Parts" cards={false} class="pin-first">
+    <data_table.Table table={@table} label="Parts">
       view cell(row, field) {
         match field {
           "name" => <PartCell row={row}/>

@@ -5,6 +5,7 @@ import ../pieces/item_label { Swatch, item_name }
 import ../pieces/ledger_table { LedgerTable }
 import ../pieces/life_bar { LifeBar, presses }
 import ../pieces/plate { Plate }
+import ../pieces/repair_list { RepairList }
 import ../pieces/toy_picture { ToyPicture }
 import ../rules/molds { Mold, Run }
 import ../rules/orders { Order, OrderId, Quantity }
@@ -55,6 +56,20 @@ view OrderDetail(job: Job) {
     <h2>"Parts and surplus"</h2>
     <LedgerTable ledger={job.plan.ledger}/>
   </section>
+  <UsefulRepairs job={job}/>
+}
+
+view UsefulRepairs(job: Job) {
+  live ranking = repairs.ranked(studio.book, [job])
+  live useful = @ranking.filter(repair => not repair.effects.is_empty())
+  live overhauls = repairs.overhauls(studio.book, [job], @ranking)
+
+  if not (@useful.is_empty() and @overhauls.is_empty()) {
+    <section>
+      <h2>"Repairs that would help this order"</h2>
+      <RepairList ranking={@useful} overhauls={@overhauls}/>
+    </section>
+  }
 }
 
 view Quantities(order: Order, is_possible: Bool) {

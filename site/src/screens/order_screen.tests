@@ -79,8 +79,12 @@ test "stock that's left over is surplus, but isn't newly molded" {
 
 test "a quantity that isn't allowed changes nothing" {
   tab = open_tab("/orders/41")
-  tab.type("Waddling Duck", each("0", "-4", "", "2.5", "1000001"))
-  tab.press("enter")
+  for entry in ["0", "-4", "", "2.5", "1000001"] {
+    tab.type("Waddling Duck", entry)
+    tab.press("enter")
+    expect tab.texts(css(".totals dd"))[0] == "925"
+  }
+
   tab.reload()
   expect tab.value("Waddling Duck") == "600"
 }

@@ -1,0 +1,107 @@
+// The plugged cavities, with the most useful repair first.
+import icons { Icon }
+import ../rules/repairs { Effect, Overhaul, Repair }
+import ../studio
+import ./life_bar { presses }
+import ./part_picture { PartPicture }
+import ./plate
+
+pub view RepairList(ranking: List<Repair>, overhauls: List<Overhaul>) {
+  most_saved = ranking.map(repair => repair.presses_saved()).max() else 0
+
+  <ol class="card repairs" tabindex="-1">
+    for at, repair in ranking key (repair.mold.id, repair.cavity) {
+      <RepairRow rank={at + 1} repair={repair} most_saved={most_saved}/>
+    }
+  </ol>
+  for overhaul in overhauls key overhaul.mold.id { <OverhaulNote overhaul={overhaul}/> }
+}
+
+view RepairRow(rank: Int, repair: Repair, most_saved: Int) {
+  cavity = repair.mold.cavities[repair.cavity]
+  part = studio.book.parts.get(cavity.part) else return
+  name = "{repair.mold.name} cavity {repair.cavity + 1}"
+  damage = if cavity.condition is :plugged(words) { words } else { "" }
+
+  <li>
+    <span class="rank">"{rank}"</span>
+    <PartPicture shape={part.shape}/>
+    <div class="what">
+      <h3>"{name} " <span class="muted">{part.name}</span></h3>
+      <input
+        aria-label="Damage to {name}"
+        placeholder="Note the damage"
+        maxlength="120"
+        value={damage}
+        on.change={note_damage(repair, value)}
+      />
+    </div>
+    <div class="gain">
+      <Gain repair={repair} most_saved={most_saved}/>
+      <small class="effects">
+        for effect in repair.effects key effect.order.id {
+          <a href="/orders/{Int(effect.order.id)}">{describe(effect)}</a>
+        }
+      </small>
+    </div>
+    <button aria-label="Mark {name} repaired" on.click={plate.repair(repair.mold, repair.cavity)}>
+      <Icon name={icons.wrench}/>
+      "Mark repaired"
+    </button>
+  </li>
+}
+
+view Gain(repair: Repair, most_saved: Int) {
+  saved = repair.presses_saved()
+
+  if repair.orders_held_up() > 0 {
+    <strong class="danger">
+      "Holds up {repair.orders_held_up().with_noun("order", "orders")}"
+    </strong>
+  } else if saved > 0 {
+    <strong>"Saves {presses(saved)}"</strong>
+    <span class="saving" style.width="{(100.0 * F64(saved) / F64(most_saved)).round_to(1)}%"></span>
+  } else {
+    <strong class="muted">"Saves no presses by itself"</strong>
+  }
+}
+
+fn describe(effect: Effect) -> Text {
+  match effect.gain {
+    :saves(count) => "{count.with_commas()} on {effect.order.name}"
+    :unblocked => "Makes {effect.order.name} possible"
+    :helped => "{effect.order.name} needs this and more"
+  }
+}
+
+fn note_damage(repair: Repair, damage: Str) {
+  studio.try_change(
+    "Noted the damage.",
+    book => book.set_condition(repair.mold.id, repair.cavity, :plugged(damage.trim())),
+  )
+}
+
+view OverhaulNote(overhaul: Overhaul) {
+  mold = overhaul.mold
+
+  <div class="card overhaul">
+    <Icon name={icons.lightbulb}/>
+    <p>
+      "Repairing the {mold.plugged_cavities().size} plugged cavities of {mold.name} together saves "
+      <strong>{presses(overhaul.presses_saved)}</strong>
+      "."
+    </p>
+    <button aria-label="Mark all of {mold.name} repaired" on.click={repair_all(overhaul)}>
+      <Icon name={icons.wrench}/>
+      "Mark all repaired"
+    </button>
+  </div>
+}
+
+fn repair_all(overhaul: Overhaul) {
+  studio.try_change("Repaired all of {overhaul.mold.name}.", book => {
+    for at in overhaul.mold.plugged_cavities() {
+      book.set_condition(overhaul.mold.id, at, :working)
+    }
+  })
+}
