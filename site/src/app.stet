@@ -5,6 +5,7 @@ import ./layout { Layout }
 import ./screens/molds_screen
 import ./screens/order_screen
 import ./screens/orders_screen
+import ./screens/press_screen
 import ./screens/repairs_screen
 import ./screens/toys_screen
 

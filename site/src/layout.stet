@@ -11,6 +11,7 @@ pub view Layout(children: view()) {
     <header>
       <a class="brand" href="/"><PartPicture shape={:key} color={:yellow}/>"Toy Mold Register"</a>
       <nav>
+        <NavLink to="/" section="" icon={icons.factory}>"Press"</NavLink>
         <NavLink to="/orders" section="orders" icon={icons.clipboard_list}>"Orders"</NavLink>
         <NavLink to="/repairs" section="repairs" icon={icons.wrench}>"Repairs"</NavLink>
         <NavLink to="/molds" section="molds" icon={icons.grid_2x2}>"Molds"</NavLink>

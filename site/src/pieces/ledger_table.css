@@ -15,6 +15,11 @@
 .term { white-space: nowrap; word-spacing: 0 }
 .term strong { color: var(--foreground); font-size: 1.15rem }
 
-.share { display: flex; height: 0.6rem; overflow: hidden; border-radius: 1rem }
-.share-used { background: var(--primary) }
-.share-surplus { background: repeating-linear-gradient(135deg, var(--warning-mark) 0 3px, var(--spotlight) 3px 5px) }
+/* On a phone each row is a card, and its four figures fit side by side. */
+@media (max-width: 640px) {
+  .ledger :global(tbody tr) { display: grid; grid-template-columns: repeat(4, 1fr) }
+  .ledger :global(tbody td) { display: block; grid-column: auto; width: auto; padding-inline: 0 }
+  .ledger :global(tbody td::before) { position: static; display: block; float: none; width: auto; margin: 0 }
+  .ledger :global(tbody td:first-child) { grid-column: 1 / -1 }
+  .ledger :global(tbody td.wide-only), .ledger :global(tbody tr::before), .ledger :global(tbody tr::after) { display: none }
+}

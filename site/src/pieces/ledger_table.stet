@@ -4,6 +4,7 @@ import extra/data_table
 import ../rules/ledger { Ledger }
 import ../rules/parts { Color, Item, PartId }
 import ./item_label { ItemLabel, item_name }
+import ./share_bar { ShareBar }
 
 data Row is fields.Fields {
   name: Text,
@@ -55,7 +56,7 @@ pub view LedgerTable(ledger: Ledger) {
           "made" => <Figure count={row.made}/>
           "used" => <Figure count={row.used}/>
           "surplus" => <Figure count={row.surplus}/>
-          else => <ShareBar row={row} largest={@largest}/>
+          else => <ShareBar used={row.used} surplus={row.surplus} full={@largest}/>
         }
       }
     </data_table.Table>
@@ -86,15 +87,6 @@ view PartCell(row: Row) {
 
 view Figure(count: Int) {
   <span class.muted={count == 0}>{count.with_commas()}</span>
-}
-
-view ShareBar(row: Row, largest: Int) {
-  scale = 100.0 / F64(max(1, largest))
-
-  <span class="share" aria-hidden="true">
-    <span class="share-used" style.width="{(F64(row.used) * scale).round_to(1)}%"></span>
-    <span class="share-surplus" style.width="{(F64(row.surplus) * scale).round_to(1)}%"></span>
-  </span>
 }
 
 view Term(count: Int, label: Str) {

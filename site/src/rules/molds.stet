@@ -48,6 +48,14 @@ pub fn Mold.plugged_cavities(self) -> List<Size> {
   found
 }
 
+pub fn Mold.fully_repaired(self) -> Mold {
+  Mold { ..self, cavities: @cavities.map(cavity => Cavity { part: cavity.part }) }
+}
+
+pub fn Mold.has_cavity_for(self, part: PartId) -> Bool {
+  @cavities.any(cavity => cavity.part == part)
+}
+
 // This is negative for a mold that has outlived its rating.
 pub fn Mold.life_left(self) -> Int { @life - @presses_done }
 

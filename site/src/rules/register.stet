@@ -78,7 +78,7 @@ pub fn Register.set_stock(edit self, item: Item, count: Count) {
 // A part's stock goes with it.
 pub fn Register.remove_part(edit self, id: PartId) {
   for _, mold in @molds {
-    if mold.cavities.any(cavity => cavity.part == id) { fail Refusal.in_use(mold.name) }
+    if mold.has_cavity_for(id) { fail Refusal.in_use(mold.name) }
   }
 
   for _, toy in @toys {

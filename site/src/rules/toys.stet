@@ -29,6 +29,12 @@ pub fn Toy.add_needs(self, quantity: Amount, edit needs: Tally) {
   for item, per_toy in @recipe { needs[item] = count_in(needs, item) + quantity * per_toy }
 }
 
+pub fn Toy.needs(self, quantity: Amount) -> Tally {
+  var needs = Tally()
+  @add_needs(quantity, edit needs)
+  needs
+}
+
 // How many whole toys can be built from the stock and what these runs make.
 pub fn Toy.whole_toys(self, stock: Tally, runs: [Run]) -> Amount {
   // There are parts for that many, and not for one more.
@@ -40,9 +46,18 @@ pub fn Toy.whole_toys(self, stock: Tally, runs: [Run]) -> Amount {
     (result + 1) * per_toy > count_in(stock, item) + output(runs, item)
   }
 
-  enough_for =
-    @recipe.map((item, per_toy) => (count_in(stock, item) + made_by(runs, item)) / per_toy)
-  enough_for.min() else panic("a recipe is never empty")
+  @enough_for(stock, runs).map(((_, toys)) => toys).min() else panic("a recipe is never empty")
+}
+
+// For each item in the recipe, how many toys there's enough of it for.
+pub fn Toy.enough_for(self, stock: Tally, runs: [Run]) -> List<(Item, Amount)> {
+  @recipe.map((item, per_toy) => (item, (count_in(stock, item) + made_by(runs, item)) / per_toy))
+}
+
+// How many more whole toys the same presses would yield if no cavity were plugged.
+pub fn Toy.lost_to_plugs(self, stock: Tally, runs: [Run]) -> Int {
+  repaired = runs.map(run => Run { ..run, mold: run.mold.fully_repaired() })
+  @whole_toys(stock, repaired) - @whole_toys(stock, runs)
 }
 
 // The whole toys that some runs yield, and what becomes of every part.
@@ -57,7 +72,5 @@ pub fn Toy.yield_from(self, stock: Tally, runs: [Run]) -> Yield {
   }
 
   toys = @whole_toys(stock, runs)
-  var needs = Tally()
-  @add_needs(toys, edit needs)
-  Yield { toys, ledger: ledger.draw_up(stock, runs, needs) }
+  Yield { toys, ledger: ledger.draw_up(stock, runs, @needs(toys)) }
 }

@@ -21,3 +21,8 @@ test "parts that don't make a whole toy are surplus" {
   expect found.toys == 37
   expect found.ledger.map((_, row) => (row.used, row.surplus)) == [(37, 13), (74, 1), (0, 25)]
 }
+
+test "a plugged cavity costs toys only if its part is the scarcest" {
+  expect toy(1, "abb").lost_to_plugs(Tally(), [red_run("aabbbB", 25)]) == 13
+  expect toy(1, "ab").lost_to_plugs(Tally(), [red_run("aabbbB", 25)]) == 0
+}

@@ -146,8 +146,7 @@ view Warnings(plan: Plan) {
 }
 
 fn why_not_made(item: Item) -> Str {
-  has_cavity =
-    studio.book.molds.any((_, mold) => mold.cavities.any(cavity => cavity.part == item.part))
+  has_cavity = studio.book.molds.any((_, mold) => mold.has_cavity_for(item.part))
   if has_cavity { "every cavity for it is plugged" } else { "no mold has a cavity for it" }
 }
 

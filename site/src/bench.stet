@@ -1,0 +1,90 @@
+// The runs that are being tried at the press, for each toy. They change nothing in the register
+// until they're recorded, so they're saved apart from it, and aren't part of Undo.
+import json { Json }
+import storage
+import ./rules/molds { Mold, MoldId, Run }
+import ./rules/orders { Quantity }
+import ./rules/parts { Color, Count, Item, Tally }
+import ./rules/plans { Plan }
+import ./rules/toys { Toy, ToyId }
+import ./studio
+
+pub data Setup is Json { key id: Int, mold: MoldId, color: Color, presses: Count }
+
+data Bench is Json {
+  toy: ToyId? = none,
+  setups: Map<ToyId, List<Setup>> = Map(),
+  counts_stock: Bool = false,
+}
+
+pub const usual_quantity = 600
+const usual_presses = 300
+
+live saved = storage.slot("bench", Bench {})
+
+// The toy or a mold may have been removed since it was chosen.
+pub live toy: Toy? = studio.book.toys.values().first_where(each => each.id == @saved.value.toy)
+  else studio.book.toys.values().first()
+
+pub live setups = if @toy is some(chosen) { setups_for(chosen) } else { List<Setup>() }
+
+pub live runs = @setups.map(setup => Run {
+  mold: studio.book.molds[setup.mold],
+  color: setup.color,
+  presses: setup.presses,
+})
+
+pub live counts_stock = @saved.value.counts_stock
+pub live stock = if @counts_stock { studio.book.stock } else { Tally() }
+
+fn setups_for(chosen: Toy) -> List<Setup> {
+  kept = @saved.value.setups.get(chosen.id) else return first_setups(chosen)
+  kept.filter(setup => studio.book.molds.has(setup.mold))
+}
+
+// A toy starts with the runs that it would take if no cavity were plugged. So they stay as they are
+// while cavities are plugged and repaired, and show what the plugs cost.
+fn first_setups(chosen: Toy) -> List<Setup> {
+  whole_molds = studio.book.molds.values().map(mold => mold.fully_repaired())
+  setups_of(plans.plan(whole_molds, Tally(), chosen.needs(usual_quantity)))
+}
+
+fn setups_of(plan: Plan) -> List<Setup> {
+  in_order = plan.runs.sorted_by(run => Int(run.mold.id))
+  List.filled_by(in_order.size, id => {
+    run = in_order[id]
+    Setup { id, mold: run.mold.id, color: run.color, presses: run.presses }
+  })
+}
+
+fn keep(changed: List<Setup>) {
+  id = @toy?.id else return
+  @saved.change(it => it.setups[id] = copy changed)
+}
+
+pub fn choose_toy(id: ToyId) { @saved.change(it => it.toy = id) }
+
+pub fn count_stock(is_on: Bool) { @saved.change(it => it.counts_stock = is_on) }
+
+// A new run starts in a color that the chosen toy wants from that mold.
+pub fn add_run(mold: Mold) {
+  wanted = @toy?.recipe.keys() else []
+  color = wanted.first_where(item => mold.has_cavity_for(item.part))?.color else :white
+  id = (@setups.map(setup => setup.id).max() else 0) + 1
+  keep(@setups + [Setup { id, mold: mold.id, color, presses: usual_presses }])
+}
+
+pub fn change_run(changed: Setup) {
+  keep(@setups.map(setup => if setup.id == changed.id { changed } else { setup }))
+}
+
+pub fn remove_run(id: Int) { keep(@setups.filter(setup => setup.id != id)) }
+
+// Replaces the runs with the fewest presses that yield this many of the chosen toy. Returns the
+// items that no runs could supply.
+pub fn set_up_for(quantity: Quantity) -> List<Item> {
+  needs = @toy?.needs(quantity) else return []
+  plan = plans.plan(studio.book.molds.values(), @stock, needs)
+  keep(setups_of(plan))
+  plan.missing_items()
+}

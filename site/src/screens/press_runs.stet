@@ -1,0 +1,88 @@
+// The runs that are being tried at the press, each with its mold, its color and its presses.
+import icons { Icon }
+import widgets/menus
+import ../bench { Setup }
+import ../pieces/color_select { ColorSelect }
+import ../pieces/life_bar { LifeBar }
+import ../pieces/plate { Plate }
+import ../rules/molds
+import ../rules/parts { Count }
+import ../studio
+
+pub view RunList() {
+  <div class="runs" tabindex="-1">
+    for at, setup in bench.setups { <RunCard number={at + 1} setup={setup}/> }
+    if studio.book.molds.is_empty() {
+      <p class="empty">
+        <span>"There's nothing to press yet. " <a href="/molds">"Add a mold"</a></span>
+      </p>
+    } else {
+      if bench.setups.is_empty() {
+        <p class="empty">"No runs are set up. Add one for each mold and color."</p>
+      }
+      <menus.Menu class="add-run">
+        view label() { <Icon name={icons.plus}/> "Add a run" }
+        for mold in studio.book.molds.values() {
+          <menus.MenuItem on.click={bench.add_run(mold)}>{mold.name}</menus.MenuItem>
+        }
+      </menus.Menu>
+    }
+  </div>
+}
+
+view RunCard(number: Int, setup: Setup) {
+  // The slider's end stretches to fit a typed number, and mustn't shrink during a drag.
+  var reach = 1000
+  live slider_end = max(@reach, setup.presses)
+
+  fn set_presses(presses: Count) { bench.change_run(Setup { ..setup, presses }) }
+
+  fn slide_to(presses: Count) {
+    @reach = @slider_end
+    set_presses(presses)
+  }
+
+  mold = studio.book.molds.get(setup.mold) else return
+
+  <article class="card run">
+    <Plate mold={mold} color={setup.color}/>
+    <div class="controls">
+      <header>
+        <h2>{mold.name}</h2>
+        <button
+          class="ghost icon small"
+          aria-label="Remove run {number}"
+          data-tip="Remove this run"
+          on.click={bench.remove_run(setup.id)}
+        >
+          <Icon name={icons.x}/>
+        </button>
+      </header>
+      <div class="fields">
+        <ColorSelect
+          color={setup.color}
+          label="Color of run {number}"
+          on.choose={bench.change_run(Setup { ..setup, color: value })}
+        />
+        <span class="input">
+          <input
+            inputmode="numeric"
+            aria-label="Presses in run {number}"
+            value={setup.presses}
+            on.input={set_presses(value)}
+          />
+          <span>"presses"</span>
+        </span>
+      </div>
+      <input
+        type="range"
+        aria-label="Slider for run {number}"
+        min="0"
+        max={@slider_end}
+        value={setup.presses}
+        on.input={slide_to(value)}
+      />
+      <LifeBar mold={mold} planned={molds.wear_on(mold.id, bench.runs)}/>
+    </div>
+  </article>
+}

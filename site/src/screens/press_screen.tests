@@ -1,0 +1,83 @@
+import test_tabs { css, open_tab }
+
+with test_tabs
+
+// In 300 presses, three working cavities make 900 shells, and a duck takes two.
+test "the scarcest part sets the count, and the rest is surplus" {
+  tab = open_tab("/")
+  expect tab.texts(css(".count")) == ["450"] and tab.is_visible("150 lost to plugged cavities")
+  expect tab.texts(css(".supplies strong")) == ["450", "600", "600", "600", "750", "600"]
+  expect tab.texts(css(".scarcest .item-label")) == ["Duck shell, yellow"]
+  expect tab.texts(css(".equation")) == ["0 in stock + 6,000 made = 4,500 used + 1,500 surplus"]
+  expect tab.attribute(css(".supplies li:nth-child(2) .share-used"), "style") == "width: 60%;"
+  expect tab.attribute(css(".supplies li:nth-child(2) .share-surplus"), "style") == "width: 20%;"
+}
+
+test "the count follows the cavities" {
+  tab = open_tab("/")
+  tab.click("Plug Beaks and feet cavity 1, Duck beak")
+  expect tab.texts(css(".count")) == ["300"] and tab.is_visible("300 lost to plugged cavities")
+  tab.click("Repair Beaks and feet cavity 1, Duck beak")
+  tab.click("Repair Duck body cavity 3, Duck shell")
+  expect tab.texts(css(".count")) == ["600"] and tab.count(css(".headline .badge")) == 0
+}
+
+test "the count follows the presses, the colors and the stock" {
+  tab = open_tab("/")
+  tab.type("Presses in run 1", "101")
+  expect tab.texts(css(".count")) == ["151"]
+  tab.click("Count the stock too")
+  expect tab.texts(css(".count")) == ["181"]
+  tab.type("Slider for run 2", "10")
+  expect tab.texts(css(".count")) == ["50"]
+  tab.type("Color of run 2", "Blue")
+  expect tab.texts(css(".count")) == ["30"]
+  tab.reload()
+  expect tab.texts(css(".count")) == ["30"]
+}
+
+test "presses that aren't a count are ignored" {
+  tab = open_tab("/")
+  for entry in ["", "-3", "lots"] {
+    tab.type("Presses in run 1", entry)
+    expect tab.texts(css(".count")) == ["450"]
+  }
+
+  // Each key counts as it's typed, so it's just the digit that passes the limit that's ignored.
+  tab.type("Presses in run 1", "1000000000")
+  tab.press("tab")
+  expect tab.value("Presses in run 1") == "100000000" and tab.texts(css(".count")) == ["600"]
+}
+
+test "a second run of a mold adds to the first, in the color that the toy wants" {
+  tab = open_tab("/")
+  tab.click("Add a run")
+  tab.click("Duck body")
+  expect tab.value("Color of run 4") == "yellow" and tab.texts(css(".count")) == ["600"]
+  expect tab.texts(css(".life-words"))[0] == "Uses 1.2% of its life, leaving 31,160 presses"
+  tab.click("Remove run 2")
+  expect tab.texts(css(".count")) == ["0"]
+}
+
+test "the runs can be set up for a number of toys" {
+  tab = open_tab("/")
+  tab.click("Rocket Racer")
+  expect tab.texts(css(".count")) == ["500"]
+  tab.type("Toys wanted", "40")
+  tab.click("Set up the runs")
+  expect tab.texts(css(".count")) == ["40"]
+  expect tab.texts(css(".run h2")) == ["Clockwork", "Clockwork", "Racer body", "Running gear"]
+  expect [1, 2, 3, 4].map(run => tab.value("Presses in run {run}")) == ["20", "24", "20", "40"]
+
+  tab.click("Waddling Duck")
+  expect tab.texts(css(".count")) == ["450"]
+  tab.click("Rocket Racer")
+  expect tab.texts(css(".count")) == ["40"]
+}
+
+test "setting up says when a part can't be made" {
+  tab = open_tab("/")
+  tab.click("Scurrying Mouse")
+  tab.click("Set up the runs")
+  expect tab.is_visible("No working cavity makes Mouse tail.") and tab.texts(css(".count")) == ["0"]
+}
