@@ -11,7 +11,7 @@ pub data Order { key id: OrderId, name: Name, quantities: Map<ToyId, Quantity> }
   where quantities.size > 0
 
 // What's remembered of an order once it has gone.
-pub data Shipment { key id: OrderId, name: Name, day: time.Date, toys: Int, presses: Int }
+pub data Shipment { name: Name, day: time.Date, toys: Int, presses: Int }
 
 pub OrderId is Json
 pub Order is Json

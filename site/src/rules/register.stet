@@ -174,7 +174,6 @@ pub fn Register.ship(edit self, order: Order, runs: [Run], day: time.Date) {
   @produce(runs, order.needs(@toys))
   @remove_order(order.id)
   @shipments.push(Shipment {
-    id: order.id,
     name: order.name,
     day,
     toys: order.toy_count(),

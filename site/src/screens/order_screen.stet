@@ -1,5 +1,8 @@
 // One order: the presses that it needs from each mold, its surplus, and the mold life that it uses.
 import icons { Icon }
+import locale
+import router
+import widgets/dialog
 import ../layout { Layout }
 import ../pieces/item_label { Swatch, item_name }
 import ../pieces/ledger_table { LedgerTable }
@@ -36,6 +39,12 @@ view OrderDetail(job: Job) {
       <a class="back" href="/orders"><Icon name={icons.arrow_left}/>"All orders"</a>
       <h1>"{job.order.name} " <StatusBadge plan={job.plan}/></h1>
     </hgroup>
+    <div class="row">
+      <button class="primary" disabled={job.plan.is_impossible()} on.click={ship(job)}>
+        <Icon name={icons.truck}/>
+        "Mold and ship"
+      </button>
+    </div>
   </header>
   <div class="card overview">
     <Quantities order={job.order} is_possible={not job.plan.is_impossible()}/>
@@ -57,6 +66,24 @@ view OrderDetail(job: Job) {
     <LedgerTable ledger={job.plan.ledger}/>
   </section>
   <UsefulRepairs job={job}/>
+}
+
+// The register refuses the job if it has changed while the question was open.
+action ship(job: Job) {
+  skip if running
+
+  surplus =
+    job.plan.ledger.values().sum(row => row.surplus).with_noun("surplus part", "surplus parts")
+  detail = "This records {presses(job.plan.presses())} on the molds, builds {job.order.toy_count().with_noun("toy", "toys")} and leaves {surplus} in stock."
+  if not await dialog.confirm("Ship {job.order.name}?", detail: detail, accept: "Ship") { return }
+
+  today = locale.local_date(Clock.now()) else panic("the clock is out of range")
+  if studio.try_change(
+    "Shipped {job.order.name}.",
+    book => book.ship(job.order, job.plan.runs, today),
+  ) {
+    router.push("/orders")
+  }
 }
 
 view UsefulRepairs(job: Job) {

@@ -88,3 +88,46 @@ test "a quantity that isn't allowed changes nothing" {
   tab.reload()
   expect tab.value("Waddling Duck") == "600"
 }
+
+test "shipping wears the molds, and leaves the surplus for the next order" {
+  tab = open_tab("/orders/41")
+  tab.click("Mold and ship")
+  expect tab.is_visible(
+    "This records 925 presses on the molds, builds 600 toys and leaves 795 surplus parts in stock."
+  )
+  tab.double_click("Ship")
+  expect tab.texts(css(".order-card h2")) == ["Science Museum", "Pip and Penny"]
+  expect tab.count(css(".shipments li")) == 1
+    and tab.has_text(css(".shipments"), "600 toys, 925 presses")
+
+  tab.visit("/orders/43")
+  expect tab.texts(css("tbody td")).chunks(6).list()[7][..2] == ["Duck wing, yellow", "365"]
+  tab.visit("/molds")
+  expect tab.texts(css(".life-words"))[0] == "31,380 of 50,000 presses left"
+  tab.visit("/orders/41")
+  expect tab.is_visible("This order isn't open. It may have been shipped or removed.")
+}
+
+test "a shipment can be declined or undone, and an impossible order can't be shipped" {
+  tab = open_tab("/orders/41")
+  tab.click("Mold and ship")
+  tab.click("Cancel")
+  expect tab.is_disabled("Undo last change")
+  tab.click("Mold and ship")
+  tab.click("Ship")
+  tab.click("Undo")
+  expect tab.texts(css(".order-card hgroup p"))[0] == "925 presses in 3 runs"
+  tab.click("Pip and Penny")
+  expect tab.is_disabled("Mold and ship")
+}
+
+test "two tabs can't both ship an order" {
+  (one, two) = (open_tab("/orders/41"), open_tab("/orders/41"))
+  one.click("Mold and ship")
+  two.click("Mold and ship")
+  one.click("Ship")
+  two.click("Ship")
+  expect two.has_text(css(".toasts"), "nothing was saved")
+  two.visit("/molds")
+  expect two.texts(css(".life-words"))[0] == "31,380 of 50,000 presses left"
+}

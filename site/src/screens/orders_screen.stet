@@ -1,4 +1,5 @@
 // The open orders, each with a summary of its plan.
+import locale
 import ../layout { Layout }
 import ../pieces/item_label { item_name }
 import ../pieces/life_bar { presses }
@@ -22,6 +23,21 @@ view Orders() at "/orders" in Layout {
   <div class="cards">
     for job in studio.jobs key job.order.id { <OrderCard job={job}/> }
   </div>
+  if not studio.book.shipments.is_empty() {
+    <section>
+      <h2>"Shipped"</h2>
+      <div class="card">
+        <ul class="list shipments">
+          for at, shipment in studio.book.shipments.reversed() key at {
+            <li>
+              <div>{shipment.name} <small>{locale.date(shipment.day)}</small></div>
+              "{shipment.toys.with_noun("toy", "toys")}, {presses(shipment.presses)}"
+            </li>
+          }
+        </ul>
+      </div>
+    </section>
+  }
 }
 
 view OrderCard(job: Job) {

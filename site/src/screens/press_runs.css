@@ -1,5 +1,5 @@
 .runs { display: grid; align-content: start; gap: 0.75rem; outline: none }
-.add-run { justify-self: start }
+.run-buttons { justify-content: space-between }
 
 .run { display: flex; flex-wrap: wrap; gap: 0.9rem 1.25rem; padding: 0.9rem }
 .run > :global(.plate) { flex: 1 1 20.5rem; margin: 0 }

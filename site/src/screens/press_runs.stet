@@ -1,12 +1,14 @@
 // The runs that are being tried at the press, each with its mold, its color and its presses.
 import icons { Icon }
+import widgets/dialog
 import widgets/menus
 import ../bench { Setup }
 import ../pieces/color_select { ColorSelect }
-import ../pieces/life_bar { LifeBar }
+import ../pieces/life_bar { LifeBar, presses }
 import ../pieces/plate { Plate }
-import ../rules/molds
-import ../rules/parts { Count }
+import ../rules/ledger
+import ../rules/molds { Run }
+import ../rules/parts { Count, Tally }
 import ../studio
 
 pub view RunList() {
@@ -20,14 +22,32 @@ pub view RunList() {
       if bench.setups.is_empty() {
         <p class="empty">"No runs are set up. Add one for each mold and color."</p>
       }
-      <menus.Menu class="add-run">
-        view label() { <Icon name={icons.plus}/> "Add a run" }
-        for mold in studio.book.molds.values() {
-          <menus.MenuItem on.click={bench.add_run(mold)}>{mold.name}</menus.MenuItem>
-        }
-      </menus.Menu>
+      <div class="row run-buttons">
+        <menus.Menu>
+          view label() { <Icon name={icons.plus}/> "Add a run" }
+          for mold in studio.book.molds.values() {
+            <menus.MenuItem on.click={bench.add_run(mold)}>{mold.name}</menus.MenuItem>
+          }
+        </menus.Menu>
+        <button disabled={molds.presses_in(bench.runs) == 0} on.click={record(bench.runs)}>
+          <Icon name={icons.package_plus}/>
+          "Record these runs"
+        </button>
+      </div>
     }
   </div>
+}
+
+action record(runs: List<Run>) {
+  skip if running
+
+  total = presses(molds.presses_in(runs))
+  made = ledger.draw_up(Tally(), runs, Tally()).values().sum(row => row.made)
+  detail =
+    "This records {total} on the molds, and adds {made.with_noun("part", "parts")} to the stock."
+  if await dialog.confirm("Have these runs been made?", detail: detail, accept: "Record") {
+    studio.try_change("Recorded {total}.", book => book.record_runs(runs))
+  }
 }
 
 view RunCard(number: Int, setup: Setup) {
@@ -35,11 +55,11 @@ view RunCard(number: Int, setup: Setup) {
   var reach = 1000
   live slider_end = max(@reach, setup.presses)
 
-  fn set_presses(presses: Count) { bench.change_run(Setup { ..setup, presses }) }
+  fn set_presses(count: Count) { bench.change_run(Setup { ..setup, presses: count }) }
 
-  fn slide_to(presses: Count) {
+  fn slide_to(count: Count) {
     @reach = @slider_end
-    set_presses(presses)
+    set_presses(count)
   }
 
   mold = studio.book.molds.get(setup.mold) else return
@@ -69,7 +89,7 @@ view RunCard(number: Int, setup: Setup) {
             inputmode="numeric"
             aria-label="Presses in run {number}"
             value={setup.presses}
-            on.input={set_presses(value)}
+            on.change={set_presses(value)}
           />
           <span>"presses"</span>
         </span>

@@ -25,6 +25,7 @@ test "the count follows the cavities" {
 test "the count follows the presses, the colors and the stock" {
   tab = open_tab("/")
   tab.type("Presses in run 1", "101")
+  tab.press("enter")
   expect tab.texts(css(".count")) == ["151"]
   tab.click("Count the stock too")
   expect tab.texts(css(".count")) == ["181"]
@@ -38,15 +39,11 @@ test "the count follows the presses, the colors and the stock" {
 
 test "presses that aren't a count are ignored" {
   tab = open_tab("/")
-  for entry in ["", "-3", "lots"] {
+  for entry in ["", "-3", "lots", "1000000000"] {
     tab.type("Presses in run 1", entry)
+    tab.press("enter")
     expect tab.texts(css(".count")) == ["450"]
   }
-
-  // Each key counts as it's typed, so it's just the digit that passes the limit that's ignored.
-  tab.type("Presses in run 1", "1000000000")
-  tab.press("tab")
-  expect tab.value("Presses in run 1") == "100000000" and tab.texts(css(".count")) == ["600"]
 }
 
 test "a second run of a mold adds to the first, in the color that the toy wants" {
@@ -80,4 +77,15 @@ test "setting up says when a part can't be made" {
   tab.click("Scurrying Mouse")
   tab.click("Set up the runs")
   expect tab.is_visible("No working cavity makes Mouse tail.") and tab.texts(css(".count")) == ["0"]
+}
+
+test "recorded runs go into stock, and wear their molds" {
+  tab = open_tab("/")
+  tab.click("Record these runs")
+  expect tab.is_visible("This records 900 presses on the molds, and adds 6,000 parts to the stock.")
+  tab.click("Record")
+  tab.click("Toys")
+  expect tab.is_visible("The stock builds 480")
+  tab.click("Molds")
+  expect tab.texts(css(".life-words"))[0] == "31,460 of 50,000 presses left"
 }
