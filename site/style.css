@@ -56,3 +56,22 @@ h1 { font-weight: 800; letter-spacing: -0.02em }
   border-radius: var(--radius);
   background: var(--spotlight);
 }
+
+.color-chip {
+  display: inline-flex;
+  align-items: center;
+  gap: 0.4rem;
+  width: auto;
+  padding: 0.15rem 0.6rem 0.15rem 0.4rem;
+  border-radius: 1rem;
+  background: var(--secondary);
+}
+
+.form-dialog { width: min(36rem, 100vw - 1.5rem); max-width: none }
+.form-dialog form { max-width: none }
+.form-dialog .remove { margin-inline-end: auto; color: var(--destructive) }
+
+.picture-choices { --picture-size: 2rem; --toy-size: 4.2rem; display: flex; flex-wrap: wrap; gap: 0.25rem }
+.picture-choices button { display: grid; width: auto; padding: 0.35rem; border-radius: var(--radius) }
+.picture-choices button:hover { background: var(--muted) }
+.picture-choices button[aria-pressed="true"] { background: var(--selected); box-shadow: inset 0 0 0 2px var(--primary) }

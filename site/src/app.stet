@@ -7,6 +7,7 @@ import ./screens/order_screen
 import ./screens/orders_screen
 import ./screens/press_screen
 import ./screens/repairs_screen
+import ./screens/stock_screen
 import ./screens/toys_screen
 
 view NotFound(error: CallError) at else in Layout {

@@ -17,6 +17,7 @@ pub view Layout(children: view()) {
         <NavLink to="/repairs" section="repairs" icon={icons.wrench}>"Repairs"</NavLink>
         <NavLink to="/molds" section="molds" icon={icons.grid_2x2}>"Molds"</NavLink>
         <NavLink to="/toys" section="toys" icon={icons.bot}>"Toys"</NavLink>
+        <NavLink to="/stock" section="stock" icon={icons.boxes}>"Stock"</NavLink>
       </nav>
       <div class="row tools">
         <button

@@ -25,7 +25,7 @@ pub live can_undo = @history.can_undo()
 pub live can_redo = @history.can_redo()
 
 // `summary` tells the clerk what was done.
-pub fn change(summary: Str, make_change: pure fn(edit Register) fails Refusal) fails Refusal {
+pub fn change<E>(summary: Str, make_change: pure fn(edit Register) fails E) fails E {
   change_saved(summary, it => make_change(edit it.book))
 }
 
@@ -42,7 +42,7 @@ pub fn try_change(
   true
 }
 
-fn change_saved(summary: Str, make_change: pure fn(edit Saved) fails Refusal) fails Refusal {
+fn change_saved<E>(summary: Str, make_change: pure fn(edit Saved) fails E) fails E {
   before = @saved.change(it => {
     was = copy it
     make_change(edit it)

@@ -1,10 +1,13 @@
 // What the studio molds: parts, the colors that they come in, and counts of them.
 import json { Json }
+import unicode
 
 pub const max_name_length = 60
 pub const max_count = 999_999_999
 
-pub type Name = Text where 1 <= it.char_count() <= max_name_length, "Use 1 to 60 characters."
+pub type Name = Text
+  where not unicode.trim(it).is_empty() and it.char_count() <= max_name_length,
+    "Enter a name of up to 60 characters."
 
 // A number of parts or presses that the register keeps.
 pub type Count = Int where 0 <= it <= max_count, "Enter a whole number from 0 to 999,999,999."

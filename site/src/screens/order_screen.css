@@ -16,15 +16,4 @@ h1 :global(.badge) { font-family: var(--font-sans); letter-spacing: 0; vertical-
 .press-count { color: var(--primary-text); font-size: 1.05rem; white-space: nowrap }
 .plate-area { display: grid; grid-template-rows: auto 1fr; gap: 0.6rem }
 .run-colors { --gap: 0.35rem }
-
-.run-color {
-  display: inline-flex;
-  align-items: center;
-  gap: 0.4rem;
-  width: auto;
-  padding: 0.15rem 0.6rem 0.15rem 0.4rem;
-  border-radius: 1rem;
-  background: var(--secondary);
-}
-
-.run-color[aria-pressed="true"] { box-shadow: inset 0 0 0 1.5px var(--primary) }
+.color-chip[aria-pressed="true"] { box-shadow: inset 0 0 0 1.5px var(--primary) }

@@ -191,10 +191,10 @@ view MoldWork(mold: Mold, runs: List<Run>) {
       <div class="row run-colors">
         for run in runs key run.color {
           if runs.size == 1 {
-            <span class="run-color"><RunLabel run={run}/></span>
+            <span class="color-chip"><RunLabel run={run}/></span>
           } else {
             <button
-              class="plain run-color"
+              class="plain color-chip"
               aria-pressed={run.color == @shown}
               on.click={@chosen = run.color}
             >

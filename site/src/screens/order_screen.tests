@@ -18,7 +18,7 @@ test "an order shows its presses, its surplus and the mold life that it uses" {
   expect tab.texts(css(".totals dd"))
     == ["925", "in 3 runs", "6,190", "for 6,000 needed", "795", "795 newly molded"]
   expect tab.texts(css(".mold-card h3")) == ["Duck body", "Beaks and feet", "Clockwork"]
-  expect tab.texts(css(".run-color")) == ["380 in yellow", "285 in orange", "260 in white"]
+  expect tab.texts(css(".color-chip")) == ["380 in yellow", "285 in orange", "260 in white"]
   expect tab.texts(css(".life-words")) == [
     "Uses 0.8% of its life, leaving 31,380 presses",
     "Uses 0.6% of its life, leaving 40,100 presses",
