@@ -1,11 +1,11 @@
 // A part in one color, by its picture and its name.
-import ../rules/parts { Color, Item, PartId }
+import ../rules/parts { Color, Item, PartId, Shape }
 import ../studio
 import ./part_picture { PartPicture }
 
 pub view ItemLabel(item: Item) {
   <span class="item-label">
-    <PartPicture shape={studio.book.parts.get(item.part)?.shape else :plate} color={item.color}/>
+    <PartPicture shape={part_shape(item.part)} color={item.color}/>
     <span>"{part_name(item.part)}, " <span class="muted">{item.color.name}</span></span>
   </span>
 }
@@ -16,5 +16,7 @@ pub view Swatch(color: Color) {
 
 // A form that's still open can hold a part that another tab has removed.
 pub fn part_name(id: PartId) -> Text { studio.book.parts.get(id)?.name else "Removed part" }
+
+pub fn part_shape(id: PartId) -> Shape { studio.book.parts.get(id)?.shape else :plate }
 
 pub fn item_name(item: Item) -> Text { "{part_name(item.part)}, {item.color.name}" }

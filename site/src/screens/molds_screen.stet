@@ -1,4 +1,7 @@
 // Every mold, with its cavities and the life that it has left.
+import icons { Icon }
+import ../forms/form_parts { EditButton }
+import ../forms/mold_form { MoldForm }
 import ../layout { Layout }
 import ../pieces/life_bar { LifeBar }
 import ../pieces/plate { Plate }
@@ -6,13 +9,19 @@ import ../rules/molds { Mold }
 import ../studio
 
 view Molds() at "/molds" in Layout {
+  var is_adding = false
+
   <title>"Molds · Toy Mold Register"</title>
   <header>
     <hgroup>
       <h1>"Molds"</h1>
       <p>"Click a cavity to plug it after damage, and again once it's repaired."</p>
     </hgroup>
+    <button class="primary" on.click={@is_adding = true}>
+      <Icon name={icons.plus}/>"New mold"
+    </button>
   </header>
+  if @is_adding { <MoldForm id={none} on.close={@is_adding = false}/> }
   if studio.book.molds.is_empty() {
     <p class="empty">"There are no molds yet. Add one, and say which part each cavity makes."</p>
   }
@@ -22,6 +31,8 @@ view Molds() at "/molds" in Layout {
 }
 
 view MoldCard(mold: Mold) {
+  var is_editing = false
+
   working = mold.cavities.count(cavity => not cavity.is_plugged())
 
   <article class="card mold-card">
@@ -30,8 +41,10 @@ view MoldCard(mold: Mold) {
         <h2>{mold.name}</h2>
         <p>"{working} of {mold.cavities.size.with_noun("cavity", "cavities")} working"</p>
       </hgroup>
+      <EditButton name={mold.name} on.open={@is_editing = true}/>
     </header>
     <Plate mold={mold}/>
     <LifeBar mold={mold}/>
   </article>
+  if @is_editing { <MoldForm id={mold.id} on.close={@is_editing = false}/> }
 }
