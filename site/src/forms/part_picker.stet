@@ -26,7 +26,7 @@ pub view PartPicker(label: Str, on.pick: PartId) {
   <div class="picker" on.keydown.enter.prevent={}>
     <combobox.Combobox
       aria-label={label}
-      placeholder="{label}: type a part's name"
+      placeholder="{label}: type any part's name"
       mode={:auto_highlight}
       text={@typed}
       options={@choices}

@@ -18,3 +18,47 @@ test "45 wings in stock are enough for 22 ducks" {
   expect open_tab("/toys").texts(css("hgroup h2 + p"))[..2]
     == ["The stock builds 22", "Needs molding first"]
 }
+
+test "a toy can take one part in two colors, but not twice in one" {
+  tab = open_tab("/toys")
+  tab.click("New toy")
+  tab.type("Name", "Spinner")
+  tab.click("Save")
+  expect tab.is_visible("Add at least one part.")
+
+  for _ in 0..2 {
+    tab.type("Add a part", "winding")
+    tab.press("enter")
+  }
+
+  tab.click("Save")
+  expect tab.has_text(css("dialog"), "A part is listed twice in one color.")
+
+  tab.type("Color of part 2", "White")
+  tab.type("Count of part 2", "0")
+  tab.click("Save")
+  expect tab.has_text(css("dialog"), "Enter a whole number from 1 to 99.")
+
+  tab.type("Count of part 2", "3")
+  tab.click("Save")
+  expect tab.texts(css(".toy-card:last-child li"))
+    == ["Winding key, red × 1", "Winding key, white × 3"]
+  expect tab.is_visible("The stock builds 26")
+}
+
+test "changing a toy's parts changes its orders" {
+  tab = open_tab("/toys")
+  tab.click("Edit Scurrying Mouse")
+  tab.double_click("Remove part 2")
+  tab.click("Save")
+  expect tab.count(css(".toy-card:last-child li")) == 5
+  tab.click("Orders")
+  expect tab.texts(css(".order-card hgroup p"))[2] == "595 presses in 6 runs"
+}
+
+test "a toy that's on order can't be removed" {
+  tab = open_tab("/toys")
+  tab.click("Edit Rocket Racer")
+  tab.click("Remove")
+  expect tab.is_visible("That can't be removed while “Science Museum” uses it.")
+}

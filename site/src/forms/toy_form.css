@@ -1,0 +1,5 @@
+.lines { display: grid; gap: 0.35rem; margin: 0; padding: 0; outline: none }
+.lines li { display: grid; grid-template-columns: auto minmax(0, 1fr) 7.5rem 3rem auto; align-items: center; gap: 0.3rem 0.5rem; margin: 0 }
+.lines input { width: 100%; min-width: 0; text-align: end }
+.lines :global(.field-error) { grid-column: 1 / -1; order: 1 }
+.name { overflow-wrap: anywhere }
