@@ -4,8 +4,10 @@ import time
 import ./parts { Item, Name, Tally, count_in }
 import ./toys { Toy, ToyId }
 
+pub const max_quantity = 1_000_000
+
 pub type OrderId = distinct Int
-pub type Quantity = Int where 1 <= it <= 1_000_000, "Enter a whole number from 1 to 1,000,000."
+pub type Quantity = Int where 1 <= it <= max_quantity, "Enter a whole number from 1 to 1,000,000."
 
 pub data Order { key id: OrderId, name: Name, quantities: Map<ToyId, Quantity> }
   where quantities.size > 0

@@ -3,6 +3,7 @@ import icons { Icon }
 import locale
 import router
 import widgets/dialog
+import ../forms/order_form { OrderForm }
 import ../layout { Layout }
 import ../pieces/item_label { Swatch, item_name }
 import ../pieces/ledger_table { LedgerTable }
@@ -34,18 +35,24 @@ view OrderScreen(id: Int) at "/orders/{id}" in Layout {
 }
 
 view OrderDetail(job: Job) {
+  var is_editing = false
+
   <header>
     <hgroup>
       <a class="back" href="/orders"><Icon name={icons.arrow_left}/>"All orders"</a>
       <h1>"{job.order.name} " <StatusBadge plan={job.plan}/></h1>
     </hgroup>
     <div class="row">
+      <button class="ghost" on.click={@is_editing = true}><Icon name={icons.pencil}/>"Edit"</button>
       <button class="primary" disabled={job.plan.is_impossible()} on.click={ship(job)}>
         <Icon name={icons.truck}/>
         "Mold and ship"
       </button>
     </div>
   </header>
+  if @is_editing {
+    <OrderForm id={job.order.id} on.close={@is_editing = false}/>
+  }
   <div class="card overview">
     <Quantities order={job.order} is_possible={not job.plan.is_impossible()}/>
     <Totals plan={job.plan}/>

@@ -1,5 +1,7 @@
 // The open orders, each with a summary of its plan.
+import icons { Icon }
 import locale
+import ../forms/order_form { OrderForm }
 import ../layout { Layout }
 import ../pieces/item_label { item_name }
 import ../pieces/life_bar { presses }
@@ -10,14 +12,22 @@ import ../rules/repairs { Job }
 import ../studio
 
 view Orders() at "/orders" in Layout {
+  var is_adding = false
+
   <title>"Orders · Toy Mold Register"</title>
   <header>
     <hgroup>
       <h1>"Orders"</h1>
       <p>"Each is planned as if it were the next to run, with all of today's stock."</p>
     </hgroup>
+    <button class="primary" disabled={studio.book.toys.is_empty()} on.click={@is_adding = true}>
+      <Icon name={icons.plus}/>"New order"
+    </button>
   </header>
-  if studio.jobs.is_empty() {
+  if @is_adding { <OrderForm id={none} on.close={@is_adding = false}/> }
+  if studio.book.toys.is_empty() {
+    <p class="empty"><span>"An order needs a toy. " <a href="/toys">"Add one first"</a></span></p>
+  } else if studio.jobs.is_empty() {
     <p class="empty">"There are no open orders. Add one to see the presses that it needs."</p>
   }
   <div class="cards">
