@@ -62,6 +62,9 @@ fn keep(changed: List<Setup>) {
   @saved.change(it => it.setups[id] = copy changed)
 }
 
+// Another register may use the same ids for other toys and molds.
+pub fn clear() { @saved.set(Bench {}) }
+
 pub fn choose_toy(id: ToyId) { @saved.change(it => it.toy = id) }
 
 pub fn count_stock(is_on: Bool) { @saved.change(it => it.counts_stock = is_on) }

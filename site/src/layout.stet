@@ -4,10 +4,13 @@ import router
 import widgets/dialog
 import widgets/toasts
 import widgets/tooltips
+import ./backup { BackupDialog, RegisterNotice }
 import ./pieces/part_picture { PartPicture }
 import ./studio
 
 pub view Layout(children: view()) {
+  var shows_backup = false
+
   <div class="shell">
     <header>
       <a class="brand" href="/"><PartPicture shape={:key} color={:yellow}/>"Toy Mold Register"</a>
@@ -38,9 +41,16 @@ pub view Layout(children: view()) {
         >
           <Icon name={icons.redo_2}/>
         </button>
+        <button class="ghost icon" aria-label="Backups" data-tip="Backups, and starting over" on.click={@shows_backup = true}>
+          <Icon name={icons.archive}/>
+        </button>
       </div>
     </header>
-    <main class="flow">children()</main>
+    <main class="flow">
+      <RegisterNotice/>
+      children()
+    </main>
+    if @shows_backup { <BackupDialog on.close={@shows_backup = false}/> }
     <dialog.ConfirmDialog/>
     <toasts.ToastList/>
     <tooltips.Tooltips/>

@@ -20,6 +20,8 @@ live saved = storage.slot(
 var history = undo.History<Saved>.new(max_steps: 100)
 
 pub live book = @saved.value.book
+pub live is_sample = @saved.value.is_sample
+pub live is_unreadable = @saved.is_unreadable
 pub live jobs = @book.orders.values().map(order => repairs.job_for(@book, order))
 pub live can_undo = @history.can_undo()
 pub live can_redo = @history.can_redo()
@@ -41,6 +43,12 @@ pub fn try_change(
 
   true
 }
+
+pub fn replace_register(other: Register, is_the_sample: Bool) {
+  change_saved("Replaced the register.", it => it = Saved { book: other, is_sample: is_the_sample })
+}
+
+pub fn keep_sample() { change_saved("The sample is now your register.", it => it.is_sample = false) }
 
 fn change_saved<E>(summary: Str, make_change: pure fn(edit Saved) fails E) fails E {
   before = @saved.change(it => {

@@ -1,0 +1,102 @@
+// Saving the register to a file, opening one, and starting over.
+import browser
+import icons { Icon }
+import json
+import locale
+import uploads
+import widgets/dialog
+import ./bench
+import ./rules/register { Register }
+import ./sample
+import ./studio
+
+pub view BackupDialog(on.close) {
+  var problem = ""
+
+  action replace_with(book: Register, question: Str, is_sample: Bool) {
+    skip if running
+
+    if await replace_if_sure(book, question, is_sample) { await on.close() }
+  }
+
+  action open_file(file: File) {
+    skip if running
+
+    @problem = ""
+    if json.try_decode<Backup>(await Files.read_text(file) else "") is some(backup) {
+      replace_with(backup.toy_mold_register, "Open this backup?", false)
+    } else {
+      @problem = "That file isn't a backup of a register, or it's damaged. Nothing was changed."
+    }
+  }
+
+  <dialog.Dialog aria-label="Your register" on.close={on.close()}>
+    <h2>"Your register"</h2>
+    <p>"It's kept in this browser, and nowhere else. A backup can move it to another."</p>
+    <div class="choices">
+      <button on.click={download()}><Icon name={icons.download}/>"Download a backup"</button>
+      <uploads.FileButton
+        accept=".json"
+        multiple={false}
+        on.files={for file in value { open_file(file) }}
+      >
+        <Icon name={icons.folder_open}/>
+        "Open a backup"
+      </uploads.FileButton>
+      <button on.click={replace_with(Register(), "Start an empty register?", false)}>
+        <Icon name={icons.file_plus}/>
+        "Start empty"
+      </button>
+      <button on.click={replace_with(sample.studio, "Load the sample studio?", true)}>
+        <Icon name={icons.bot}/>
+        "Load the sample"
+      </button>
+    </div>
+    if not @problem.is_empty() { <p class="alert danger" role="alert">{@problem}</p> }
+    <footer><button on.click={on.close()}>"Close"</button></footer>
+  </dialog.Dialog>
+}
+
+// Says whose register this is, when it isn't the clerk's own.
+pub view RegisterNotice() {
+  if studio.is_unreadable {
+    <p class="alert danger" role="alert">
+      "The saved register couldn't be read, so this is the sample. Open a backup to get yours back."
+    </p>
+  } else if studio.is_sample {
+    <p class="sample">
+      "This is a sample studio to play with. "
+      <button
+        class="link"
+        on.click={_ = await replace_if_sure(Register(), "Start an empty register?", false)}
+      >
+        "Start your own"
+      </button>
+      " or "
+      <button class="link" on.click={studio.keep_sample()}>"keep this one"</button>
+    </p>
+  }
+}
+
+// Every field of a register has a default, so without this wrapper any JSON object would be read as
+// an empty one.
+data Backup is json.Json { toy_mold_register: Register }
+
+fn download() {
+  today = locale.local_date(Clock.now()) else panic("the clock is out of range")
+  Files.download(
+    File([json.encode(Backup { toy_mold_register: studio.book })], "toy-molds-{today}.json")
+  )
+}
+
+fn replace_if_sure(book: Register, question: Str, is_sample: Bool) -> Bool {
+  detail =
+    "This replaces every mold, toy, part and order here. Undo works until you leave the page."
+  if not await dialog.confirm(question, detail: detail, accept: "Replace", is_destructive: true) {
+    return false
+  }
+
+  studio.replace_register(book, is_sample)
+  bench.clear()
+  true
+}

@@ -1,0 +1,91 @@
+import test_tabs { css, open_blank_tab, open_tab }
+
+with test_tabs
+
+test "a backup carries the register to another browser" {
+  tab = open_tab("/molds")
+  tab.click("Plug Racer body cavity 1, Racer body")
+  tab.click("Backups")
+  tab.click("Download a backup")
+
+  other = open_tab("/molds", browser: "laptop")
+  other.add_file("backup.json", "application/json", tab.downloads()[0].body)
+  other.click("Backups")
+  other.type(css("input[type=file]"), "backup.json")
+  other.click("Replace")
+  expect other.is_visible("Repair Racer body cavity 1, Racer body")
+  expect not other.is_visible("Start your own") and not other.is_visible("Close")
+}
+
+test "a file that isn't a backup changes nothing" {
+  tab = open_tab("/molds")
+  tab.add_file("other.json", "application/json", each("", "\{}", "[1, 2").bytes)
+  tab.click("Backups")
+  tab.type(css("input[type=file]"), "other.json")
+  expect tab.has_text(css("dialog"), "Nothing was changed.") and tab.count(css(".mold-card")) == 9
+}
+
+test "every screen of an empty register says what to do" {
+  tab = open_tab("/")
+  tab.click("Start your own")
+  tab.click("Replace")
+  for (screen, words) in [
+    ("Press", "There's no toy to count yet."),
+    ("Orders", "An order needs a toy."),
+    ("Repairs", "No cavity is plugged"),
+    ("Molds", "There are no molds yet."),
+    ("Toys", "There are no toys yet."),
+    ("Stock", "There are no parts yet."),
+  ] {
+    tab.click(screen)
+    expect tab.has_text(css("main"), words)
+  }
+
+  tab.click("Undo last change")
+  expect tab.is_visible("Start your own") and tab.is_visible("Edit Wheel")
+}
+
+test "a studio can be built up from nothing" {
+  tab = open_tab("/molds")
+  tab.click("Start your own")
+  tab.click("Replace")
+  tab.click("New mold")
+  tab.type("Name", "Legs")
+  tab.type("Add a cavity", "Frog leg")
+  tab.press("enter")
+  for _ in 0..2 { tab.click("Add another like cavity 1") }
+  tab.click("Save")
+
+  tab.click("Toys")
+  tab.click("New toy")
+  tab.type("Name", "Frog")
+  tab.type("Add a part", "leg")
+  tab.press("enter")
+  tab.type("Count of part 1", "4")
+  tab.click("Save")
+
+  tab.click("Orders")
+  tab.click("New order")
+  tab.type("Name", "Pond")
+  tab.type("Frog", "10")
+  tab.click("Save")
+  expect tab.texts(css(".color-chip")) == ["14 in red"]
+  expect tab.texts(css(".equation")) == ["0 in stock + 42 made = 40 used + 2 surplus"]
+}
+
+test "the sample can be kept, and loaded again" {
+  tab = open_tab("/toys")
+  tab.click("keep this one")
+  expect not tab.is_visible("Start your own")
+  tab.click("Backups")
+  tab.click("Load the sample")
+  tab.click("Replace")
+  expect tab.is_visible("Start your own")
+}
+
+test "a saved register that can't be read is reported" {
+  tab = open_tab("/molds")
+  tab.store(:local, "register", "\{broken")
+  tab.reload()
+  expect tab.has_text(css("main"), "The saved register couldn't be read")
+}
