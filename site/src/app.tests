@@ -49,3 +49,32 @@ test "two tabs keep each other's changes, and neither can undo the other's" {
 test "an unknown address has a way back" {
   expect open_tab("/nowhere").is_visible("Go to the press")
 }
+
+test "the keyboard undoes, redoes and finds an order" {
+  tab = open_tab("/molds")
+  tab.click("Plug {first_shell}")
+  tab.press("ctrl+z")
+  expect tab.is_visible("Plug {first_shell}")
+  tab.press("ctrl+shift+z")
+  expect tab.is_visible("Repair {first_shell}")
+
+  tab.press("ctrl+k")
+  tab.type(css("dialog input"), "museum")
+  tab.press("enter")
+  expect tab.address() == "/orders/42"
+}
+
+test "every screen fits a phone" {
+  set_time_limit(120s)
+  tab = open_tab("/")
+  tab.resize(360, 740)
+  for address in ["/", "/orders", "/orders/43", "/repairs", "/molds", "/toys", "/stock"] {
+    tab.visit(address)
+    expect not tab.overflows_horizontally(css("html"))
+  }
+}
+
+test "clicking and typing at random never breaks the page" {
+  set_time_limit(120s)
+  open_tab(each("/", "/orders/43", "/molds")).run_random_steps(60)
+}

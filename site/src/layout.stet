@@ -2,27 +2,36 @@
 import icons { Icon }
 import router
 import widgets/dialog
+import widgets/shortcuts
 import widgets/toasts
 import widgets/tooltips
 import ./backup { BackupDialog, RegisterNotice }
+import ./commands { Screen }
 import ./pieces/part_picture { PartPicture }
 import ./studio
 
 pub view Layout(children: view()) {
   var shows_backup = false
+  var listener = shortcuts.Listener()
 
-  <div class="shell">
+  <div
+    class="shell"
+    on.keydown={if @listener.press(event, commands.all) is some(deed) { commands.run(deed) }}
+  >
     <header>
       <a class="brand" href="/"><PartPicture shape={:key} color={:yellow}/>"Toy Mold Register"</a>
       <nav>
-        <NavLink to="/" section="" icon={icons.factory}>"Press"</NavLink>
-        <NavLink to="/orders" section="orders" icon={icons.clipboard_list}>"Orders"</NavLink>
-        <NavLink to="/repairs" section="repairs" icon={icons.wrench}>"Repairs"</NavLink>
-        <NavLink to="/molds" section="molds" icon={icons.grid_2x2}>"Molds"</NavLink>
-        <NavLink to="/toys" section="toys" icon={icons.bot}>"Toys"</NavLink>
-        <NavLink to="/stock" section="stock" icon={icons.boxes}>"Stock"</NavLink>
+        for screen in Screen.all { <NavLink screen={screen}/> }
       </nav>
       <div class="row tools">
+        <button
+          class="ghost icon wide-only"
+          aria-label="Find"
+          data-tip="Find a screen or an order"
+          on.click={commands.run(:find)}
+        >
+          <Icon name={icons.search}/>
+        </button>
         <button
           class="ghost icon"
           aria-label="Undo last change"
@@ -41,7 +50,12 @@ pub view Layout(children: view()) {
         >
           <Icon name={icons.redo_2}/>
         </button>
-        <button class="ghost icon" aria-label="Backups" data-tip="Backups, and starting over" on.click={@shows_backup = true}>
+        <button
+          class="ghost icon"
+          aria-label="Backups"
+          data-tip="Backups, and starting over"
+          on.click={@shows_backup = true}
+        >
           <Icon name={icons.archive}/>
         </button>
       </div>
@@ -51,15 +65,25 @@ pub view Layout(children: view()) {
       children()
     </main>
     if @shows_backup { <BackupDialog on.close={@shows_backup = false}/> }
+    if commands.is_finding {
+      <shortcuts.Palette
+        commands={commands.all}
+        on.run={commands.run(value)}
+        on.close={commands.stop_finding()}
+      />
+    }
     <dialog.ConfirmDialog/>
     <toasts.ToastList/>
     <tooltips.Tooltips/>
   </div>
 }
 
-view NavLink(to: Href, section: Str, icon: icons.Drawing, children: view()) {
-  <a href={to} aria-current={if (router.segments().first() else "") == section { "page" }}>
-    <Icon name={icon}/>
-    children()
+view NavLink(screen: Screen) {
+  <a
+    href={screen.address}
+    aria-current={if (router.segments().first() else "") == screen.section { "page" }}
+  >
+    <Icon name={screen.icon}/>
+    {screen.label}
   </a>
 }

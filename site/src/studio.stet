@@ -48,7 +48,9 @@ pub fn replace_register(other: Register, is_the_sample: Bool) {
   change_saved("Replaced the register.", it => it = Saved { book: other, is_sample: is_the_sample })
 }
 
-pub fn keep_sample() { change_saved("The sample is now your register.", it => it.is_sample = false) }
+pub fn keep_sample() {
+  change_saved("The sample is now your register.", it => it.is_sample = false)
+}
 
 fn change_saved<E>(summary: Str, make_change: pure fn(edit Saved) fails E) fails E {
   before = @saved.change(it => {
