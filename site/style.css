@@ -18,11 +18,11 @@
 @media screen and (prefers-color-scheme: dark) {
   :root {
     --paper: #141210;
-    --spotlight: #4a4132;
+    --spotlight: #5a4f3c;
     --steel-light: #59616e;
     --steel-dark: #414853;
     --steel-hollow: #c5ccd6;
-    --outline: #0c0b0a;
+    --outline: #857f77;
   }
 }
 
@@ -32,7 +32,7 @@ h1 { font-weight: 800; letter-spacing: -0.02em }
 .flow > section > h2 { font-size: 1.25rem }
 .alert { max-width: none }
 
-.brand { font-family: var(--font-heading); font-weight: 800 }
+.brand { font-family: var(--font-heading); font-weight: 800; line-height: 1.1 }
 .tools { --gap: 0.15rem; flex-wrap: nowrap }
 
 .cards {
@@ -55,6 +55,7 @@ h1 { font-weight: 800; letter-spacing: -0.02em }
   padding: 1rem;
   border-radius: var(--radius);
   background: var(--spotlight);
+  --outline: #24211f;
 }
 
 .color-chip {
@@ -75,3 +76,8 @@ h1 { font-weight: 800; letter-spacing: -0.02em }
 .picture-choices button { display: grid; width: auto; padding: 0.35rem; border-radius: var(--radius) }
 .picture-choices button:hover { background: var(--muted) }
 .picture-choices button[aria-pressed="true"] { background: var(--selected); box-shadow: inset 0 0 0 2px var(--primary) }
+
+@media print {
+  .tools, main > header button { display: none }
+  .card { break-inside: avoid; print-color-adjust: exact }
+}

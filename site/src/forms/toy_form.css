@@ -3,3 +3,10 @@
 .lines input { width: 100%; min-width: 0; text-align: end }
 .lines :global(.field-error) { grid-column: 1 / -1; order: 1 }
 .name { overflow-wrap: anywhere }
+
+/* On a phone, the name has a line to itself. */
+@media (max-width: 480px) {
+  .lines li { grid-template-columns: auto minmax(0, 1fr) 3.5rem auto; row-gap: 0.1rem }
+  .name { grid-area: 1 / 2 / 2 / -1 }
+  .lines :global(.part-picture) { grid-row: 1 / 3; align-self: end }
+}

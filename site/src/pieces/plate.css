@@ -7,7 +7,7 @@
   justify-content: center;
   align-content: center;
   row-gap: 0.75rem;
-  padding: 0.9rem 1.1rem;
+  padding: 0.9rem;
   border-radius: 0.75rem;
   background:
     var(--bolt) left 3px top 3px / 14px 14px no-repeat,
@@ -21,7 +21,8 @@
 /* The runner is a stripe through the middle of each pair. */
 .pair {
   display: grid;
-  grid-template-rows: 1fr 1fr;
+  grid-template: 1fr 1fr / minmax(0, 1fr);
+  width: min(4.5rem, 25%);
   row-gap: 1.25rem;
   padding-inline: 0.2rem;
   background: linear-gradient(var(--plastic), var(--plastic)) center / 100% 6px no-repeat;
@@ -33,7 +34,7 @@
   justify-items: center;
   align-content: center;
   gap: 0.15rem;
-  width: 4.1rem;
+  width: 100%;
   height: 4.1rem;
   padding: 0.2rem;
   border-radius: 0.7rem;

@@ -17,3 +17,9 @@ h1 :global(.badge) { font-family: var(--font-sans); letter-spacing: 0; vertical-
 .plate-area { display: grid; grid-template-rows: auto 1fr; gap: 0.6rem }
 .run-colors { --gap: 0.35rem }
 .color-chip[aria-pressed="true"] { box-shadow: inset 0 0 0 1.5px var(--primary) }
+
+@media (max-width: 480px) {
+  .totals { gap: 0.5rem }
+  .totals > div { flex: 1 1 min-content; font-size: 0.8rem }
+  .totals dt + dd { font-size: 1.5rem }
+}

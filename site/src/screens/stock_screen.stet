@@ -30,7 +30,7 @@ view Stock() at "/stock" in Layout {
   live columns = [
     data_table.column("name", "Part", width: 220, cell_class: "wrap"),
     data_table.column("colors", "In stock", width: 300, cell_class: "wrap", has_data: false),
-    data_table.column("total", "Total"),
+    data_table.column("total", "Total", cell_class: "wide-only"),
     data_table.column("molds", "Molds", width: 240, cell_class: "wrap"),
     data_table.column("cavities", "Working cavities"),
     data_table.actions_column("Edit"),
@@ -91,6 +91,7 @@ fn row_for(part: Part) -> Row {
 
 view Shelves(row: Row) {
   <span class="shelves">
+    if row.shelves.is_empty() { <span class="muted">"–"</span> }
     for shelf in row.shelves key shelf.color {
       <span class="color-chip">
         <Swatch color={shelf.color}/>"{shelf.count.with_commas()} {shelf.color.name}"
