@@ -56,6 +56,7 @@ pub fn draw_up(stock: Tally, runs: [Run], needs: Tally) -> Ledger {
       }
     }
 
+    if ledger.has(item) { continue }
     (made, needed) = (made_by(runs, item), count_in(needs, item))
     if made + needed > 0 { ledger[item] = balance(count_in(stock, item), made, needed) }
   }

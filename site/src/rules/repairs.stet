@@ -1,6 +1,7 @@
 // Ranks the plugged cavities by planning each order again, as if one had been repaired.
 import ./molds { Cavity, Mold, MoldId }
 import ./orders { Order }
+import ./parts { PartId }
 import ./plans { Plan }
 import ./register { Register }
 
@@ -83,28 +84,44 @@ pub fn overhauls(book: Register, jobs: [Job], repairs: [Repair]) -> List<Overhau
 }
 
 fn effects_of(mold: Mold, cavities: [Size], book: Register, jobs: [Job]) -> List<Effect> {
-  var all_molds = copy book.molds
-  for at in cavities { all_molds[mold.id].cavities[at].condition = :working }
-  repaired = all_molds.values()
-
-  // Planning is the slow part, so it's skipped for an order that wants none of these parts.
+  var repaired = copy mold
+  for at in cavities { repaired.cavities[at].condition = :working }
   parts = cavities.map(at => mold.cavities[at].part)
-  jobs.filter_map(job => {
-    if not job.plan.ledger.any((item, row) => row.needed() > row.stock and parts.has(item.part)) {
-      return none
-    }
+  family = family_of(repaired, book)
 
-    after = plans.plan(repaired, book.stock, job.order.needs(book.toys))
-    Effect { order: job.order, gain: try gain_between(job.plan, after) }
-  })
+  jobs.filter_map(job => Effect { order: job.order, gain: try gain_for(job, parts, family, book) })
 }
 
-// A plan that makes a part which was missing does more work, so its presses can't be compared.
-fn gain_between(before: Plan, after: Plan) -> Gain? {
-  if after.missing_items().size < before.missing_items().size {
-    return if after.is_impossible() { :helped } else { :unblocked }
+// A mold, and all those that are linked to it by the parts that they share. A repair can't change
+// the work of any other, so only these have to be planned again, which keeps a large studio quick.
+fn family_of(mold: Mold, book: Register) -> List<Mold> {
+  var family = List.filled(1, mold), next = 0
+  while next < family.size {
+    parts = Set.of(family[next].cavities.map(cavity => cavity.part))
+    for id, other in book.molds {
+      if family.any(member => member.id == id) { continue }
+      if other.cavities.any(cavity => parts.has(cavity.part)) { family.push(other) }
+    }
+
+    next += 1
   }
 
-  saved = before.presses() - after.presses()
-  if saved > 0 { :saves(saved) } else { none }
+  family
+}
+
+// `parts` are those of the repaired cavities, and `family` has the mold as it would then be.
+fn gain_for(job: Job, parts: [PartId], family: [Mold], book: Register) -> Gain? {
+  if not job.plan.ledger.any((item, row) => row.needed() > row.stock and parts.has(item.part)) {
+    return none
+  }
+
+  // A plan that makes a part which was missing does more work, so its presses can't be compared.
+  missing = job.plan.missing_items()
+  if missing.any(item => parts.has(item.part)) {
+    return if missing.all(item => parts.has(item.part)) { :unblocked } else { :helped }
+  }
+
+  before = family.sum(mold => molds.wear_on(mold.id, job.plan.runs))
+  after = plans.plan(family, book.stock, job.order.needs(book.toys)).presses()
+  if after < before { :saves(before - after) } else { none }
 }

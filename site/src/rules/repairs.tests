@@ -45,10 +45,15 @@ fn layout(letters: [Letter]) -> Text {
 test "making a repair changes an order's plan just as the list said" (
   first: [Letter; 5],
   second: [Letter; 3],
+  third: [Letter; 2],
   quantity: u8,
 ) {
   wanted = order(8, [(5, Int(quantity) + 1)])
-  book = studio([mold(1, layout(first)), mold(2, layout(second))], [toy(5, "abbc")], [wanted])
+  book = studio(
+    [mold(1, layout(first)), mold(2, layout(second)), mold(3, layout(third))],
+    [toy(5, "abbc")],
+    [wanted],
+  )
   before = book.plan_for(wanted)
   for repair in ranked(book, all_jobs(book)) {
     var repaired = copy book
