@@ -52,6 +52,11 @@ pub fn Register.plan_for(self, order: Order) -> Plan {
       and not plans.has_working_cavity(@molds.values(), item.part)
   }
 
+  // Otherwise the stock and the runs have every part of every toy.
+  claim result.is_impossible() or every item: Item {
+    count_in(@stock, item) + output(result.runs, item) >= ordered(order, @toys, item)
+  }
+
   plans.plan(@molds.values(), @stock, order.needs(@toys))
 }
 

@@ -131,3 +131,18 @@ test "two tabs can't both ship an order" {
   two.visit("/molds")
   expect two.texts(css(".life-words"))[0] == "31,380 of 50,000 presses left"
 }
+
+test "a quantity that's still being typed is the one that's shipped" {
+  tab = open_tab("/orders/41")
+  tab.type("Waddling Duck", "22")
+  tab.click("Mold and ship")
+  tab.click("Ship")
+  expect tab.has_text(css(".shipments"), "22 toys, 0 presses")
+}
+
+test "a life bar is drawn to scale, and stretches when the life is passed" {
+  tab = open_tab("/orders/42")
+  expect tab.attribute(css(".mold-card:first-child .life-spent"), "style") == "width: 61.5%;"
+  expect tab.attribute(css(".mold-card:first-child .life-planned"), "style") == "width: 0.4%;"
+  expect tab.attribute(css(".overrun .life-spent"), "style") == "width: 99.3%;"
+}
