@@ -46,7 +46,6 @@ fn top_up(edit runs: List<Run>, targets: Tally) {
   claim covers(runs, targets)
 
   for item, target in targets {
-    invariant has_same_setup(runs, old runs)
     invariant every done, count in targets { _rest.has(done) or output(runs, done) >= count }
 
     lacking = target - made_by(runs, item)
@@ -64,6 +63,8 @@ fn trim(edit runs: List<Run>, targets: Tally) {
 
   for at in 0..runs.size {
     invariant has_same_setup(runs, old runs) and covers(runs, targets)
+
+    // Trimming a later run only lowers the output, so a run that's tight stays tight.
     invariant every done in 0..at {
       runs[done].presses == 0 or is_tight(runs[done], runs, targets)
     }

@@ -73,9 +73,5 @@ fn balance(stock: Amount, made: Amount, needed: Amount) -> Balance {
 fn items_molded(runs: [Run]) -> List<Item> {
   claim every item: Item { output(runs, item) == 0 or result.has(item) }
 
-  prove every item: Item {
-    output(runs, item) == 0 or any run in runs { at_each_press(run, item) > 0 }
-  }
-
   runs.flat_map(run => run.items())
 }
