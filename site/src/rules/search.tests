@@ -41,6 +41,13 @@ test "the mold that makes the most at a press isn't always the one to run" {
   expect found == Found { presses: [0, 0, 30], is_fewest: true }
 }
 
+test "whole presses can need more than the fractional answer, rounded up" {
+  // Every two of four molds share a part. Half a press of each would do, but it takes three.
+  pairs = [[1, 1, 0, 0], [1, 0, 1, 0], [1, 0, 0, 1], [0, 1, 1, 0], [0, 1, 0, 1], [0, 0, 1, 1]]
+  found = fewest_presses(4, pairs.map(pair => demand(pair, 1)))
+  expect found.presses.sum() == 3 and found.is_fewest
+}
+
 test "a search that's cut short says so, and still makes enough" {
   demands = [demand([3, 1], 6), demand([1, 3], 6)]
   found = fewest_presses(2, demands, max_branches: 1)

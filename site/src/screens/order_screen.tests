@@ -33,6 +33,11 @@ test "an order shows its presses, its surplus and the mold life that it uses" {
     "Winding key, white 80 520 600 0",
   ]
   expect tab.texts(css(".equation")) == ["605 in stock + 6,190 made = 6,000 used + 795 surplus"]
+
+  // The wings' bar is the longest, at 1,565.
+  wings = "tbody tr:has(.share-surplus[style='width: 23.3%;'])"
+  expect tab.texts(css("{wings} .part-cell")) == ["Duck wing, yellow"]
+  expect tab.attribute(css("{wings} .share-used"), "style") == "width: 76.7%;"
 }
 
 test "a mold that runs in two colors wears by both, and shows one at a time" {
@@ -58,6 +63,8 @@ test "an order is impossible until the stock is enough or the cavity is repaired
     "Mouse tail, pink: 300 needed, 180 in stock, and every cavity for it is plugged."
   )
   expect tab.is_visible("120 missing")
+  expect tab.texts(css(".totals dd"))[..4]
+    == ["595", "for what can be made", "3,700", "for 3,600 needed"]
   tab.type("Scurrying Mouse", "180")
   tab.press("enter")
   expect tab.texts(css("h1 .badge")) == ["Ready"]

@@ -89,3 +89,12 @@ test "recorded runs go into stock, and wear their molds" {
   tab.click("Molds")
   expect tab.texts(css(".life-words"))[0] == "31,460 of 50,000 presses left"
 }
+
+test "setting up uses the stock only if it's being counted" {
+  tab = open_tab("/")
+  tab.click("Set up the runs")
+  expect tab.value("Presses in run 1") == "400"
+  tab.click("Count the stock too")
+  tab.click("Set up the runs")
+  expect tab.value("Presses in run 1") == "380" and tab.texts(css(".count")) == ["600"]
+}

@@ -20,6 +20,7 @@ test "the cavities are ranked, with what each would save on each order" {
     "Saves no presses by itself",
     "Saves no presses by itself",
   ]
+  expect tab.attribute(css(".repairs li:nth-child(3) .saving"), "style") == "width: 54.9%;"
   expect tab.texts(css(".effects a")) == [
     "Makes Pip and Penny possible",
     "91 on Harbor Toy Shop",
