@@ -56,11 +56,15 @@ test "a search that's cut short says so, and still makes enough" {
 
 test "trying every way to share one press fewer finds nothing better" (seed: u32) {
   var rng = random.new(seed)
-  run_count = 1 + rng.below(4)
-  demands = random_demands(edit rng, run_count, 24)
-  found = fewest_presses(run_count, demands)
-  expect found.is_fewest and meets(found.presses, demands)
-  expect not can_meet([], found.presses.sum() - 1, run_count, demands)
+
+  // Few cases need any branching, so each seed tries many.
+  for _ in 0..40 {
+    run_count = 1 + rng.below(4)
+    demands = random_demands(edit rng, run_count, 24)
+    found = fewest_presses(run_count, demands)
+    expect found.is_fewest and meets(found.presses, demands)
+    expect not can_meet([], found.presses.sum() - 1, run_count, demands)
+  }
 }
 
 test "rounding never leaves a demand short, even in the millions" (seed: u32) {
