@@ -11,6 +11,8 @@ It's written in Stet, whose pages are experimental. It has only been tried in Ch
     stet test           # runs the tests, many of them in Chromium
     stet release        # writes the site to site/dist
 
+Each screen has its own address, so a host has to answer an unknown path with index.html.
+
 ## Using it
 
 - **Press.** Pick a toy and set each run's presses. You see the whole toys, the scarcest part, and
@@ -66,8 +68,9 @@ These are **only tested**.
 - The figures that the repair list is ranked by. They're compared with making the repair and
   planning again.
 - That a valid shipment or run is accepted, and the warnings about mold life.
-- All that the screens add up and draw, which is read back and compared with figures worked out by
-  hand. So too the forms, Undo, backups, and two tabs at once.
+- What the screens add up and draw. Their main figures, lists and bars are read back, and compared
+  with answers worked out by hand.
+- The forms, Undo, backups, and two tabs at once.
 
 ## The code
 
