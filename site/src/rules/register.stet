@@ -154,6 +154,8 @@ pub fn Register.record_runs(edit self, runs: [Run]) {
   }
 
   claim if succeeds { is_worn_by(runs, old @molds, @molds) }
+  claim if succeeds { are_current(runs, old @molds) }
+  claim gains_only_what_can_be_molded(runs, old self, self)
 
   @produce(runs, Tally())
 }
@@ -171,6 +173,8 @@ pub fn Register.ship(edit self, order: Order, runs: [Run], day: time.Date) {
   }
 
   claim if succeeds { is_worn_by(runs, old @molds, @molds) }
+  claim if succeeds { are_current(runs, old @molds) }
+  claim gains_only_what_can_be_molded(runs, old self, self)
 
   // An order can't be shipped twice.
   claim if succeeds { (old @orders).has(order.id) and not @orders.has(order.id) }
@@ -184,6 +188,25 @@ pub fn Register.ship(edit self, order: Order, runs: [Run], day: time.Date) {
     toys: order.toy_count(),
     presses: molds.presses_in(runs),
   })
+}
+
+// `output` counts by each run's own copy of its mold, so that copy has to be the register's.
+spec fn are_current(runs: [Run], all_molds: Map<MoldId, Mold>) -> Bool {
+  every run in runs { all_molds.get(run.mold.id) == run.mold }
+}
+
+// Whatever the runs' copies say, the stock of an item rises only if a mold was run in its color,
+// and the register has a working cavity for it in that mold.
+spec fn gains_only_what_can_be_molded(runs: [Run], before: Register, after: Register) -> Bool {
+  every item: Item {
+    count_in(after.stock, item) <= count_in(before.stock, item) or any run in runs {
+      run.color == item.color
+        and before.molds.get(run.mold.id) is some(mold)
+        and any cavity in mold.cavities {
+          cavity.part == item.part and cavity.condition is :working
+        }
+    }
+  }
 }
 
 // Each mold has aged by its own presses, and is otherwise as it was.
@@ -207,6 +230,7 @@ fn Register.produce(edit self, runs: [Run], needs: Tally) {
   }
 
   claim if succeeds { is_worn_by(runs, old @molds, @molds) }
+  claim if succeeds { are_current(runs, old @molds) }
 
   if runs.any(run => @molds.get(run.mold.id) != run.mold) { fail Refusal.outdated }
   rows = ledger.draw_up(@stock, runs, needs)

@@ -77,6 +77,19 @@ test "a plan that was made before a cavity was plugged or the stock fell can't b
   expect book.ship(wanted, runs, some_day()) fails :outdated
 }
 
+test "a run can't be recorded once its mold has been plugged, repaired or removed" {
+  var book = small_studio()
+  runs = [Run { mold: book.molds[MoldId(1)], color: :red, presses: 10 }]
+  match each(0..3) {
+    0 => book.set_condition(MoldId(1), 2, :plugged(""))
+    1 => book.set_condition(MoldId(1), 3, :working)
+    else => book.remove_mold(MoldId(1))
+  }
+
+  expect book.record_runs(runs) fails :outdated
+  expect book.stock.is_empty()
+}
+
 test "runs that would overflow the stock or a mold's count are refused" {
   var book = studio([mold(1, "aa"), mold(2, "B", presses_done: max_count)], [], [])
   expect book.record_runs([
