@@ -3,7 +3,7 @@ import json { Json }
 import time
 import unicode
 import ./ledger { Ledger }
-import ./molds { Condition, Mold, MoldId, Run, output, wear_on }
+import ./molds { Cavity, Condition, Mold, MoldId, Run, output, wear_on }
 import ./orders { Order, OrderId, Quantity, Shipment, ordered }
 import ./parts { Count, max_count, Item, Part, PartId, Tally, count_in }
 import ./plans { Plan }
@@ -44,6 +44,11 @@ pub type Refusal = name_taken(Text) | in_use(by: Text) | outdated | too_many
 
 pub fn Register.new() -> Register { Register {} }
 
+// No other entry has been added, changed or removed.
+spec fn differs_only_at<K: Key, V: Equal>(id: K, before: Map<K, V>, after: Map<K, V>) -> Bool {
+  every other: K { other == id or after.get(other) == before.get(other) }
+}
+
 pub fn Register.plan_for(self, order: Order) -> Plan {
   // The order is impossible just when a part of its toys has neither enough stock nor a working
   // cavity.
@@ -67,6 +72,10 @@ pub fn Register.part_named(self, name: Str) -> Part? {
 }
 
 pub fn Register.save_part(edit self, part: Part) {
+  claim if fails { identical(self, old self) } else { @parts.get(part.id) == part }
+  claim identical(self, Register { ..old self, parts: @parts, next_id: @next_id })
+  claim differs_only_at(part.id, old @parts, @parts)
+
   if @parts.any((id, other) => id != part.id and is_same_name(other.name, part.name)) {
     fail Refusal.name_taken(part.name)
   }
@@ -76,12 +85,24 @@ pub fn Register.save_part(edit self, part: Part) {
 }
 
 pub fn Register.set_stock(edit self, item: Item, count: Count) {
+  claim succeeds == @parts.has(item.part)
+  claim if fails { identical(self, old self) } else { count_in(@stock, item) == count }
+  claim identical(self, Register { ..old self, stock: @stock })
+  claim differs_only_at(item, old @stock, @stock)
+
   if not @parts.has(item.part) { fail Refusal.outdated }
   if count == 0 { @stock.swap_remove(item) } else { @stock[item] = count }
 }
 
 // A part's stock goes with it.
 pub fn Register.remove_part(edit self, id: PartId) {
+  claim if fails { identical(self, old self) } else { not @parts.has(id) }
+  claim identical(self, Register { ..old self, parts: @parts, stock: @stock })
+  claim differs_only_at(id, old @parts, @parts)
+  claim every item: Item {
+    item.part == id or @stock.get(item) == (old @stock).get(item)
+  }
+
   for _, mold in @molds {
     if mold.has_cavity_for(id) { fail Refusal.in_use(mold.name) }
   }
@@ -95,6 +116,10 @@ pub fn Register.remove_part(edit self, id: PartId) {
 }
 
 pub fn Register.save_mold(edit self, mold: Mold) {
+  claim if fails { identical(self, old self) } else { @molds.get(mold.id) == mold }
+  claim identical(self, Register { ..old self, molds: @molds, next_id: @next_id })
+  claim differs_only_at(mold.id, old @molds, @molds)
+
   if not mold.cavities.all(cavity => @parts.has(cavity.part)) { fail Refusal.outdated }
   if @molds.any((id, other) => id != mold.id and is_same_name(other.name, mold.name)) {
     fail Refusal.name_taken(mold.name)
@@ -105,14 +130,39 @@ pub fn Register.save_mold(edit self, mold: Mold) {
 }
 
 pub fn Register.set_condition(edit self, id: MoldId, cavity: Size, condition: Condition) {
+  claim succeeds == ((old @molds).get(id) is some(was) and cavity < was.cavities.size)
+  claim if fails { identical(self, old self) }
+  claim identical(self, Register { ..old self, molds: @molds })
+  claim differs_only_at(id, old @molds, @molds)
+
+  // That cavity gets the condition, and the rest of its mold stays as it was.
+  claim if succeeds {
+    (was, now) = ((old @molds)[id], @molds[id])
+    now == Mold { ..was, cavities: now.cavities }
+      and now.cavities.size == was.cavities.size
+      and every at, each in now.cavities {
+        each
+          == if at == cavity { Cavity { ..was.cavities[at], condition } } else { was.cavities[at] }
+      }
+  }
+
   mold = @molds.get(id) else fail Refusal.outdated
   if cavity >= mold.cavities.size { fail Refusal.outdated }
   @molds[id].cavities[cavity].condition = condition
 }
 
-pub fn Register.remove_mold(edit self, id: MoldId) { @molds.retain((other, _) => other != id) }
+pub fn Register.remove_mold(edit self, id: MoldId) {
+  claim not @molds.has(id) and differs_only_at(id, old @molds, @molds)
+  claim identical(self, Register { ..old self, molds: @molds })
+
+  @molds.retain((other, _) => other != id)
+}
 
 pub fn Register.save_toy(edit self, toy: Toy) {
+  claim if fails { identical(self, old self) } else { @toys.get(toy.id) == toy }
+  claim identical(self, Register { ..old self, toys: @toys, next_id: @next_id })
+  claim differs_only_at(toy.id, old @toys, @toys)
+
   if not toy.recipe.all((item, _) => @parts.has(item.part)) { fail Refusal.outdated }
   if @toys.any((id, other) => id != toy.id and is_same_name(other.name, toy.name)) {
     fail Refusal.name_taken(toy.name)
@@ -123,6 +173,10 @@ pub fn Register.save_toy(edit self, toy: Toy) {
 }
 
 pub fn Register.remove_toy(edit self, id: ToyId) {
+  claim if fails { identical(self, old self) } else { not @toys.has(id) }
+  claim identical(self, Register { ..old self, toys: @toys })
+  claim differs_only_at(id, old @toys, @toys)
+
   for _, order in @orders {
     if order.quantities.has(id) { fail Refusal.in_use(order.name) }
   }
@@ -132,17 +186,37 @@ pub fn Register.remove_toy(edit self, id: ToyId) {
 
 // Orders may share a name, since one shop can order twice.
 pub fn Register.save_order(edit self, order: Order) {
+  claim if fails { identical(self, old self) } else { @orders.get(order.id) == order }
+  claim identical(self, Register { ..old self, orders: @orders, next_id: @next_id })
+  claim differs_only_at(order.id, old @orders, @orders)
+
   if not order.quantities.all((id, _) => @toys.has(id)) { fail Refusal.outdated }
   @next_id = max(@next_id, Int(order.id) + 1)
   @orders[order.id] = order
 }
 
 pub fn Register.set_quantity(edit self, id: OrderId, toy: ToyId, quantity: Quantity) {
+  claim succeeds == ((old @orders).has(id) and @toys.has(toy))
+  claim if fails { identical(self, old self) }
+  claim identical(self, Register { ..old self, orders: @orders })
+  claim differs_only_at(id, old @orders, @orders)
+  claim if succeeds {
+    (was, now) = ((old @orders)[id], @orders[id])
+    now.name == was.name
+      and now.quantities.get(toy) == quantity
+      and differs_only_at(toy, was.quantities, now.quantities)
+  }
+
   if not (@orders.has(id) and @toys.has(toy)) { fail Refusal.outdated }
   @orders[id].quantities[toy] = quantity
 }
 
-pub fn Register.remove_order(edit self, id: OrderId) { @orders.retain((other, _) => other != id) }
+pub fn Register.remove_order(edit self, id: OrderId) {
+  claim not @orders.has(id) and differs_only_at(id, old @orders, @orders)
+  claim identical(self, Register { ..old self, orders: @orders })
+
+  @orders.retain((other, _) => other != id)
+}
 
 // Records runs whose parts all go into stock.
 pub fn Register.record_runs(edit self, runs: [Run]) {
@@ -156,6 +230,7 @@ pub fn Register.record_runs(edit self, runs: [Run]) {
   claim if succeeds { is_worn_by(runs, old @molds, @molds) }
   claim if succeeds { are_current(runs, old @molds) }
   claim gains_only_what_can_be_molded(runs, old self, self)
+  claim identical(self, Register { ..old self, stock: @stock, molds: @molds })
 
   @produce(runs, Tally())
 }
@@ -176,8 +251,25 @@ pub fn Register.ship(edit self, order: Order, runs: [Run], day: time.Date) {
   claim if succeeds { are_current(runs, old @molds) }
   claim gains_only_what_can_be_molded(runs, old self, self)
 
-  // An order can't be shipped twice.
-  claim if succeeds { (old @orders).has(order.id) and not @orders.has(order.id) }
+  // What's shipped is the order as the register has it. It can't be shipped twice, and the other
+  // orders stay open.
+  claim if succeeds {
+    (old @orders).get(order.id) == order and not @orders.has(order.id)
+  }
+
+  claim differs_only_at(order.id, old @orders, @orders)
+
+  // The shipment is added to the history, and no part or toy is touched.
+  claim if succeeds {
+    @shipments.last() is some(added)
+      and @shipments == old @shipments + [added]
+      and added.name == order.name
+      and added.day == day
+      and added.toys == order.quantities.values().sum()
+      and added.presses == runs.sum(run => run.presses)
+  }
+
+  claim identical(@parts, old @parts) and identical(@toys, old @toys)
 
   if @orders.get(order.id) != order { fail Refusal.outdated }
   @produce(runs, order.needs(@toys))
@@ -211,11 +303,11 @@ spec fn gains_only_what_can_be_molded(runs: [Run], before: Register, after: Regi
 
 // Each mold has aged by its own presses, and is otherwise as it was.
 spec fn is_worn_by(runs: [Run], before: Map<MoldId, Mold>, after: Map<MoldId, Mold>) -> Bool {
-  every id, mold in before {
+  after.all((id, _) => before.has(id)) and every id, mold in before {
     after.get(id) is some(worn)
       and worn.presses_done
         == mold.presses_done + runs.sum(run => if run.mold.id == id { run.presses } else { 0 })
-      and worn.cavities == mold.cavities
+      and worn == Mold { ..mold, presses_done: worn.presses_done }
   }
 }
 

@@ -63,6 +63,13 @@ test "shipping wears the molds, and leaves the surplus as stock" {
   expect book.ship(wanted, runs, some_day()) fails :outdated
 }
 
+test "shipping one order leaves the others open" {
+  (first, second, third) = (order(4, [(2, 10)]), order(5, [(2, 10)]), order(6, [(2, 1)]))
+  var book = studio([mold(1, "aabB")], [toy(2, "abb")], [first, second, third])
+  book.ship(second, book.plan_for(second).runs, some_day())
+  expect book.orders.values() == [first, third]
+}
+
 test "a plan that was made before a cavity was plugged or the stock fell can't be shipped" {
   var book = small_studio()
   book.set_stock(item('b'), 3)
