@@ -62,6 +62,9 @@ pub fn Register.plan_for(self, order: Order) -> Plan {
     count_in(@stock, item) + output(result.runs, item) >= ordered(order, @toys, item)
   }
 
+  // Its runs are of the register's molds as they are now, so `ship` takes them.
+  claim are_current(result.runs, @molds)
+
   plans.plan(@molds.values(), @stock, order.needs(@toys))
 }
 
@@ -220,6 +223,11 @@ pub fn Register.remove_order(edit self, id: OrderId) {
 
 // Records runs whose parts all go into stock.
 pub fn Register.record_runs(edit self, runs: [Run]) {
+  claim succeeds
+    == (are_current(runs, old @molds)
+      and can_count_wear(runs, old @molds)
+      and every item: Item { count_in(old @stock, item) + output(runs, item) <= max_count })
+
   claim if fails { identical(self, old self) }
   claim if succeeds {
     every item: Item {
@@ -228,7 +236,6 @@ pub fn Register.record_runs(edit self, runs: [Run]) {
   }
 
   claim if succeeds { is_worn_by(runs, old @molds, @molds) }
-  claim if succeeds { are_current(runs, old @molds) }
   claim gains_only_what_can_be_molded(runs, old self, self)
   claim identical(self, Register { ..old self, stock: @stock, molds: @molds })
 
@@ -237,6 +244,16 @@ pub fn Register.record_runs(edit self, runs: [Run]) {
 
 // Records the runs, builds the order's toys and sends them off. The surplus becomes the new stock.
 pub fn Register.ship(edit self, order: Order, runs: [Run], day: time.Date) {
+  claim succeeds
+    == ((old @orders).get(order.id) == order
+      and are_current(runs, old @molds)
+      and can_count_wear(runs, old @molds)
+      and every item: Item {
+        0
+          <= count_in(old @stock, item) + output(runs, item) - ordered(order, @toys, item)
+          <= max_count
+      })
+
   claim if fails { identical(self, old self) }
 
   // No part appears from nowhere or goes missing, so an order can't leave with too few.
@@ -248,7 +265,6 @@ pub fn Register.ship(edit self, order: Order, runs: [Run], day: time.Date) {
   }
 
   claim if succeeds { is_worn_by(runs, old @molds, @molds) }
-  claim if succeeds { are_current(runs, old @molds) }
   claim gains_only_what_can_be_molded(runs, old self, self)
 
   // What's shipped is the order as the register has it. It can't be shipped twice, and the other
@@ -301,6 +317,14 @@ spec fn gains_only_what_can_be_molded(runs: [Run], before: Register, after: Regi
   }
 }
 
+// No mold's presses would pass the largest number that the register keeps.
+spec fn can_count_wear(runs: [Run], all_molds: Map<MoldId, Mold>) -> Bool {
+  every id, mold in all_molds {
+    mold.presses_done + runs.sum(run => if run.mold.id == id { run.presses } else { 0 })
+      <= max_count
+  }
+}
+
 // Each mold has aged by its own presses, and is otherwise as it was.
 spec fn is_worn_by(runs: [Run], before: Map<MoldId, Mold>, after: Map<MoldId, Mold>) -> Bool {
   after.all((id, _) => before.has(id)) and every id, mold in before {
@@ -312,6 +336,11 @@ spec fn is_worn_by(runs: [Run], before: Map<MoldId, Mold>, after: Map<MoldId, Mo
 }
 
 fn Register.produce(edit self, runs: [Run], needs: Tally) {
+  claim succeeds
+    == (are_current(runs, old @molds) and can_count_wear(runs, old @molds) and every item: Item {
+      0 <= count_in(old @stock, item) + output(runs, item) - count_in(needs, item) <= max_count
+    })
+
   claim if fails { identical(self, old self) }
   claim identical(self, Register { ..old self, stock: @stock, molds: @molds })
   claim if succeeds {
@@ -322,7 +351,6 @@ fn Register.produce(edit self, runs: [Run], needs: Tally) {
   }
 
   claim if succeeds { is_worn_by(runs, old @molds, @molds) }
-  claim if succeeds { are_current(runs, old @molds) }
 
   if runs.any(run => @molds.get(run.mold.id) != run.mold) { fail Refusal.outdated }
   rows = ledger.draw_up(@stock, runs, needs)
@@ -337,9 +365,7 @@ fn restocked(stock: Tally, rows: Ledger) -> Tally {
     }
   }
 
-  claim if succeeds {
-    every _, row in rows { row.surplus <= max_count }
-  }
+  claim succeeds == every _, row in rows { row.surplus <= max_count }
 
   if rows.any((_, row) => row.surplus > max_count) { fail Refusal.too_many }
   var after = copy stock
@@ -348,6 +374,7 @@ fn restocked(stock: Tally, rows: Ledger) -> Tally {
 }
 
 fn worn(before: Map<MoldId, Mold>, runs: [Run]) -> Map<MoldId, Mold> {
+  claim succeeds == can_count_wear(runs, before)
   claim if succeeds { is_worn_by(runs, before, result) }
   claim if succeeds {
     every id, mold in result {
