@@ -24,7 +24,7 @@ pub fn Balance.new_surplus(self) -> Amount { min(@made, @surplus) }
 pub type Ledger = Map<Item, Balance>
 
 // What the ledger should say about one item. It has a row only if the item is needed or made.
-spec fn is_row_for(row: Balance?, stock: Int, made: Int, needed: Int) -> Bool {
+pub spec fn is_row_for(row: Balance?, stock: Int, made: Int, needed: Int) -> Bool {
   balance = row else return made == 0 and needed == 0
   made + needed > 0
     and balance.stock == stock

@@ -56,7 +56,12 @@ pub data Item { part: PartId, color: Color }
 // How many there are of each item.
 pub type Tally = Map<Item, Amount>
 
-pub fn count_in(tally: Tally, item: Item) -> Amount { tally.get(item) else 0 }
+pub fn count_in(tally: Tally, item: Item) -> Amount {
+  // Most other claims count by this, and would share a mistake in it.
+  claim if tally.has(item) { result == tally[item] } else { result == 0 }
+
+  tally.get(item) else 0
+}
 
 pub Color is Json
 pub Shape is Json

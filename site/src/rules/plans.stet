@@ -14,6 +14,10 @@ pub fn Plan.presses(self) -> Int { molds.presses_in(@runs) }
 pub fn Plan.is_impossible(self) -> Bool { @ledger.any((_, row) => row.missing > 0) }
 
 pub fn Plan.missing_items(self) -> List<Item> {
+  claim every item: Item {
+    result.has(item) == (@ledger.get(item) is some(row) and row.missing > 0)
+  }
+
   @ledger.filter_map((item, row) => if row.missing > 0 { item } else { none })
 }
 
@@ -32,6 +36,11 @@ pub fn plan(all_molds: [Mold], stock: Tally, needs: Tally) -> Plan {
   claim is_ledger_of(result.ledger, stock, result.runs, needs)
   claim result.is_impossible()
     == any item, _ in needs { is_out_of_reach(item, all_molds, stock, needs) }
+
+  // The parts that it names as missing are just the ones that make it so.
+  claim every item: Item {
+    result.missing_items().has(item) == is_out_of_reach(item, all_molds, stock, needs)
+  }
 
   // Nobody runs a plan and then finds that a part which could have been molded is short.
   claim every item, needed in needs {
@@ -56,6 +65,12 @@ pub fn plan(all_molds: [Mold], stock: Tally, needs: Tally) -> Plan {
   useful = useful_runs(all_molds, targets)
   found = search.fewest_presses(useful.size, demands_on(useful, targets))
   runs = cover.settle(with_presses(useful, found.presses), targets)
+
+  // A part with no working cavity is made by none of the runs.
+  prove every item: Item {
+    has_working_cavity(all_molds, item.part) or output(runs, item) == 0
+  }
+
   Plan { runs, ledger: ledger.draw_up(stock, runs, needs), is_fewest: found.is_fewest }
 }
 

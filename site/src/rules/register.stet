@@ -2,8 +2,8 @@
 import json { Json }
 import time
 import unicode
-import ./ledger { Ledger }
-import ./molds { Cavity, Condition, Mold, MoldId, Run, output, wear_on }
+import ./ledger { Ledger, is_row_for }
+import ./molds { Cavity, Condition, Mold, MoldId, Run, at_each_press, output, wear_on }
 import ./orders { Order, OrderId, Quantity, Shipment, ordered }
 import ./parts { Count, max_count, Item, Part, PartId, Tally, count_in }
 import ./plans { Plan }
@@ -60,6 +60,25 @@ pub fn Register.plan_for(self, order: Order) -> Plan {
   // Otherwise the stock and the runs have every part of every toy.
   claim result.is_impossible() or every item: Item {
     count_in(@stock, item) + output(result.runs, item) >= ordered(order, @toys, item)
+  }
+
+  // Every part that the runs make or the order needs has a row, with the right figures.
+  claim every item: Item {
+    is_row_for(
+      result.ledger.get(item),
+      count_in(@stock, item),
+      output(result.runs, item),
+      ordered(order, @toys, item),
+    )
+  }
+
+  // With one press fewer in any run, a part that it makes would fall short.
+  claim every run in result.runs {
+    run.presses > 0 and any item: Item {
+      at_each_press(run, item) > 0
+        and count_in(@stock, item) + output(result.runs, item) - at_each_press(run, item)
+          < ordered(order, @toys, item)
+    }
   }
 
   // Its runs are of the register's molds as they are now, so `ship` takes them.

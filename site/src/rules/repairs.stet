@@ -8,7 +8,11 @@ import ./register { Register }
 // An order with its plan, as things stand.
 pub data Job { order: Order, plan: Plan }
 
-pub fn job_for(book: Register, order: Order) -> Job { Job { order, plan: book.plan_for(order) } }
+pub fn job_for(book: Register, order: Order) -> Job {
+  claim identical(result.order, order) and identical(result.plan, book.plan_for(order))
+
+  Job { order, plan: book.plan_for(order) }
+}
 
 // What a repair does for an order. One that's `unblocked` becomes possible, and one that's `helped`
 // gets a missing part but still lacks another.

@@ -1,6 +1,6 @@
 // Toys, the parts that they take, and how many whole ones a molding run yields.
 import json { Json }
-import ./ledger { Ledger }
+import ./ledger { Ledger, is_row_for }
 import ./molds { Run, made_by, output }
 import ./parts { Amount, Item, Name, Tally, count_in }
 
@@ -18,7 +18,11 @@ pub Figure is Json
 pub ToyId is Json
 pub Toy is Json
 
-pub fn Toy.takes(self, item: Item) -> Amount { @recipe.get(item) else 0 }
+pub fn Toy.takes(self, item: Item) -> Amount {
+  claim if @recipe.has(item) { result == @recipe[item] } else { result == 0 }
+
+  @recipe.get(item) else 0
+}
 
 // Adds the parts for this many of the toy to `needs`.
 pub fn Toy.add_needs(self, quantity: Amount, edit needs: Tally) {
@@ -30,6 +34,8 @@ pub fn Toy.add_needs(self, quantity: Amount, edit needs: Tally) {
 }
 
 pub fn Toy.needs(self, quantity: Amount) -> Tally {
+  claim every item: Item { count_in(result, item) == quantity * @takes(item) }
+
   var needs = Tally()
   @add_needs(quantity, edit needs)
   needs
@@ -65,6 +71,16 @@ pub data Yield { toys: Amount, ledger: Ledger }
 
 pub fn Toy.yield_from(self, stock: Tally, runs: [Run]) -> Yield {
   claim result.toys == @whole_toys(stock, runs)
+
+  // Every part that the runs make or those toys take has a row, with the right figures.
+  claim every item: Item {
+    is_row_for(
+      result.ledger.get(item),
+      count_in(stock, item),
+      output(runs, item),
+      result.toys * (@recipe.get(item) else 0),
+    )
+  }
 
   // The ledger uses just the parts of those toys, and none is missing.
   claim every item, balance in result.ledger {
