@@ -39,6 +39,7 @@ pub fn Mold.working_cavities(self, part: PartId) -> Amount {
 pub fn Mold.plugged_cavities(self) -> List<Size> {
   claim every at in 0..@cavities.size { result.has(at) == (@cavities[at].condition is :plugged(_)) }
   claim every at in result { at < @cavities.size }
+  claim result.size == @cavities.count(cavity => cavity.condition is :plugged(_))
 
   var found = List<Size>()
   for at, cavity in @cavities {

@@ -41,7 +41,7 @@ pub fn ranked(book: Register, jobs: [Job]) -> List<Repair> {
         or higher.presses_saved() >= lower.presses_saved())
   }
 
-  // The list has every plugged cavity, and no working one.
+  // The list has every plugged cavity of the register's molds, once, and no working one.
   claim every _, mold in book.molds {
     every at in 0..mold.cavities.size {
       if mold.cavities[at].condition is :plugged(_) {
@@ -50,7 +50,13 @@ pub fn ranked(book: Register, jobs: [Job]) -> List<Repair> {
     }
   }
 
-  claim every repair in result { repair.mold.cavities[repair.cavity].condition is :plugged(_) }
+  claim result.size
+    == book.molds.values().sum(mold => mold.cavities.count(each => each.condition is :plugged(_)))
+
+  claim every repair in result {
+    book.molds.get(repair.mold.id) == repair.mold
+      and repair.mold.cavities[repair.cavity].condition is :plugged(_)
+  }
 
   repairs = book.molds.values().flat_map(mold => repairs_of(mold, book, jobs))
   repairs.sorted_by(repair => (-repair.orders_held_up(), -repair.presses_saved()))
@@ -63,7 +69,10 @@ fn repairs_of(mold: Mold, book: Register, jobs: [Job]) -> List<Repair> {
     }
   }
 
-  claim every repair in result { repair.mold.cavities[repair.cavity].condition is :plugged(_) }
+  claim result.size == mold.cavities.count(each => each.condition is :plugged(_))
+  claim every repair in result {
+    identical(repair.mold, mold) and mold.cavities[repair.cavity].condition is :plugged(_)
+  }
 
   mold.plugged_cavities()
     .map(cavity => Repair { mold, cavity, effects: effects_of(mold, [cavity], book, jobs) })
