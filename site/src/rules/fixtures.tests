@@ -1,4 +1,5 @@
 // Short ways to write molds and counts in the tests of the rules.
+import random
 import ./molds { Cavity, Mold, MoldId }
 import ./orders { Order, OrderId, Quantity }
 import ./parts { Color, Item, Part, PartId, Tally }
@@ -42,15 +43,46 @@ pub fn order(id: Int, lines: [(Int, Int)]) -> Order {
   Order { id: OrderId(id), name: "Order {id}", quantities }
 }
 
-// A register with the parts a to d, and these records.
+// A register with the parts a to h, and these records.
 pub fn studio(all_molds: [Mold], all_toys: [Toy], all_orders: [Order]) -> Register {
   var book = Register()
-  for letter in "abcd".bytes {
+  for letter in "abcdefgh".bytes {
     book.save_part(Part { id: part(letter), name: "{Char(letter)}", shape: :gear })
   }
 
   for each_mold in all_molds { book.save_mold(each_mold) }
   for each_toy in all_toys { book.save_toy(each_toy) }
   for each_order in all_orders { book.save_order(each_order) }
+  book
+}
+
+fn random_item(edit rng: random.Rng) -> Item {
+  item("abcde"[rng.below(5)], color: Color.all[rng.below(3)])
+}
+
+// Up to five molds, with a third of their cavities plugged, three toys in three colors, up to three
+// orders and some stock. With so few parts, molds often share one, directly or through a third.
+pub fn random_studio(edit rng: random.Rng, largest_quantity: Int) -> Register {
+  var book = studio([], [], [])
+  for id in 0..=rng.below(5) {
+    letters = List.filled_by(1 + rng.below(6), _ => "abcdeabcdeABCDE"[rng.below(15)])
+    book.save_mold(mold(id, letters.utf8_lossy(), presses_done: rng.below(3) * 499))
+  }
+
+  for id in 0..3 {
+    var recipe = Map<Item, PerToy>()
+    for _ in 0..=rng.below(4) { recipe[random_item(edit rng)] = 1 + rng.below(3) }
+    book.save_toy(Toy { ..toy(id, "a"), recipe })
+  }
+
+  for id in 0..=rng.below(3) {
+    lines = List.filled_by(1 + rng.below(3), _ => (rng.below(3), 1 + rng.below(largest_quantity)))
+    book.save_order(order(id, lines))
+  }
+
+  for _ in 0..rng.below(12) {
+    book.set_stock(random_item(edit rng), rng.below(3 * largest_quantity))
+  }
+
   book
 }

@@ -1,4 +1,5 @@
-import ./fixtures { item, mold, order, studio, toy }
+import random
+import ./fixtures { item, mold, order, random_studio, studio, toy }
 
 fn all_jobs(book: Register) -> List<Job> { book.orders.values().map(each => job_for(book, each)) }
 
@@ -69,4 +70,66 @@ test "making a repair changes an order's plan just as the list said" (
       }
     }
   }
+}
+
+// What becomes of each order when these cavities are really repaired, and the whole register is
+// planned again.
+fn observed_effects(book: Register, id: MoldId, cavities: [Size]) -> List<Effect> {
+  var repaired = copy book
+  for at in cavities { repaired.set_condition(id, at, :working) }
+
+  var effects = List<Effect>()
+  for _, wanted in book.orders {
+    (before, after) = (book.plan_for(wanted), repaired.plan_for(wanted))
+    if after.missing_items().size < before.missing_items().size {
+      effects.push(Effect {
+        order: wanted,
+        gain: if after.is_impossible() { :helped } else { :unblocked },
+      })
+    } else if after.presses() < before.presses() {
+      effects.push(Effect { order: wanted, gain: :saves(before.presses() - after.presses()) })
+    }
+  }
+
+  effects
+}
+
+// The orders that are held up, and the presses that are saved on the others.
+fn worth(effects: [Effect]) -> (Int, Int) {
+  var held_up = 0, saved = 0
+  for effect in effects {
+    match effect.gain {
+      :saves(presses) => saved += presses
+      :unblocked | :helped => held_up += 1
+    }
+  }
+
+  (held_up, saved)
+}
+
+fn expect_true_to_planning_again(book: Register) {
+  jobs = all_jobs(book)
+  repairs = ranked(book, jobs)
+  for repair in repairs {
+    expect repair.effects == observed_effects(book, repair.mold.id, [repair.cavity])
+    expect (repair.orders_held_up(), repair.presses_saved()) == worth(repair.effects)
+  }
+
+  var expected = List<Overhaul>()
+  for id, each_mold in book.molds {
+    together = worth(observed_effects(book, id, each_mold.plugged_cavities())).1
+    apart = repairs.filter(repair => repair.mold.id == id).sum(repair => worth(repair.effects).1)
+    if together > apart {
+      expected.push(Overhaul { mold: each_mold, presses_saved: together })
+    }
+  }
+
+  expect overhauls(book, jobs, repairs) == expected.sorted_by(each => -each.presses_saved)
+}
+
+test "with several colors, toys, orders and stock, each repair does just what the list said" (
+  seed: u32,
+) {
+  var rng = random.new(seed)
+  for _ in 0..10 { expect_true_to_planning_again(random_studio(edit rng, 200)) }
 }
