@@ -48,3 +48,11 @@ test "nothing needed takes no presses, even with no molds" {
   found = plan([], Tally(), Tally())
   expect found.runs.is_empty() and found.is_fewest and not found.is_impossible()
 }
+
+// The simplex method once went round in circles here, and the plan took 330 presses. These 230 fill
+// every cavity with a part that's needed, so none can do better.
+test "molds that tie at every step still get the fewest presses" {
+  needs = tally([(item('a'), 320), (item('b'), 330), (item('c'), 230), (item('d'), 500)])
+  found = plan([mold(1, "aaaabc"), mold(2, "bbbcdd"), mold(3, "acdddd")], Tally(), needs)
+  expect runs_of(found) == [(1, :red, 60), (2, :red, 90), (3, :red, 80)] and found.is_fewest
+}

@@ -73,3 +73,30 @@ test "rounding never leaves a demand short, even in the millions" (seed: u32) {
   demands = random_demands(edit rng, run_count, 50_000_000)
   expect meets(fewest_presses(run_count, demands).presses, demands)
 }
+
+// The targets are just what some presses make. Every mold has as many cavities as the others, so
+// fewer presses would make too few parts. That gives the answer at a size that can't be tried in
+// full, and is full of ties.
+test "an order that some presses fill exactly takes that many, even in the millions" (seed: u32) {
+  var rng = random.new(seed)
+  for _ in 0..40 {
+    (run_count, part_count, cavities) = (2 + rng.below(7), 2 + rng.below(7), 1 + rng.below(64))
+    exact = List.filled_by(run_count, _ => 1 + rng.below(10_000_000))
+    var demands = List.filled(part_count, demand(List.filled(run_count, 0), 0))
+    for run, presses in exact {
+      for _ in 0..cavities {
+        edit wanted = demands[rng.below(part_count)]
+        wanted.per_press[run] += 1
+        wanted.target += presses
+      }
+    }
+
+    demands.retain(wanted => wanted.target > 0)
+    found = fewest_presses(run_count, demands)
+    expect meets(found.presses, demands)
+    if found.is_fewest { expect found.presses.sum() == exact.sum() }
+
+    // Even the first branch loses less than a press in each run, by rounding up.
+    expect found.presses.sum() < exact.sum() + run_count
+  }
+}

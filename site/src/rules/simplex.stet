@@ -4,13 +4,14 @@
 // Floats that are closer than this are taken to be equal.
 pub const tolerance = 0.000001
 
-// The method can go round in circles on ties, though that's very rare.
+// In exact arithmetic the method always ends, but rounding could keep it going.
 const max_pivots = 1000
 
 // Each row is a quantity that can't be negative. It has the quantity's present value, and then how
 // fast that changes with each of the quantities that are now held at zero. The first row is the
-// total of the presses, the next have each run's presses, and the rest are the limits.
-pub type Tableau { run_count: Size, rows: List<List<F64>> }
+// total of the presses, the next have each run's presses, and the rest are the limits. `held` has,
+// for each column, the row of the quantity that it holds at zero.
+pub type Tableau { run_count: Size, rows: List<List<F64>>, held: List<Size> }
 
 pub type Outcome = solved | unsolvable | gave_up
 
@@ -20,7 +21,7 @@ pub fn Tableau.new(run_count: Size) -> Tableau {
     rows.push(List.filled_by(run_count + 1, column => if column == run { 1.0 } else { 0.0 }))
   }
 
-  Tableau { run_count, rows }
+  Tableau { run_count, rows, held: List.filled_by(run_count + 1, column => column) }
 }
 
 pub fn Tableau.total(self) -> F64 { @rows[0][0] }
@@ -41,27 +42,33 @@ pub fn Tableau.add_limit(edit self, weights: [Int], least: Int) {
 // Mends one broken limit at a time, in the way that adds the least to the total.
 pub fn Tableau.solve(edit self) -> Outcome {
   for _ in 0..max_pivots {
-    broken = copy (@rows.first_where(row => row[0] < -tolerance) else return :solved)
-    @pivot(broken, @cheapest_column(broken) else return :unsolvable)
+    broken = @rows.find_where(row => row[0] < -tolerance) else return :solved
+    @pivot(broken, @cheapest_column(@rows[broken]) else return :unsolvable)
   }
 
   :gave_up
 }
 
-// A tie goes to the first column.
+// A tie goes to the column that holds the earliest row. That's Bland's rule, without which the
+// method can go round in circles.
 fn Tableau.cheapest_column(self, broken: [F64]) -> Size? {
   var cheapest: Size? = none, least_cost = 0.0
   for column in 1..broken.size {
     if broken[column] <= tolerance { continue }
     cost = @rows[0][column] / broken[column]
-    if cheapest is none or cost < least_cost - tolerance { (cheapest, least_cost) = (column, cost) }
+    is_better = cheapest is not some(other)
+      or cost < least_cost - tolerance
+      or (cost <= least_cost + tolerance and @held[column] < @held[other])
+    if is_better { (cheapest, least_cost) = (column, cost) }
   }
 
   cheapest
 }
 
 // Holds the broken quantity at zero, in place of the one that had this column.
-fn Tableau.pivot(edit self, broken: [F64], column: Size) {
+fn Tableau.pivot(edit self, broken_row: Size, column: Size) {
+  broken = copy @rows[broken_row]
+  @held[column] = broken_row
   for edit row in @rows {
     factor = row[column] / broken[column]
     for other, rate in broken { row[other] -= factor * rate }
