@@ -1,5 +1,6 @@
 import random
 import test_tabs { css, open_tab }
+import ./rules/fixtures
 import ./rules/molds { Cavity, Mold, MoldId }
 import ./rules/orders { Order, OrderId }
 import ./rules/parts { Color }
@@ -50,4 +51,19 @@ test "a large studio with huge orders is planned and ranked" with test_tabs {
   expect tab.count(css(".repairs li")) == 40
   tab.click(css(".repairs li:first-child button"))
   expect tab.count(css(".repairs li")) == 39
+}
+
+// rules/plans.tests says why the search is cut short at 1,002.
+test "an order says when its search was cut short, and not otherwise" with test_tabs {
+  twins = [fixtures.mold(1, "aaab"), fixtures.mold(2, "aaab"), fixtures.mold(3, "abbb")]
+  small = fixtures.studio(twins, [fixtures.toy(4, "ab")], [fixtures.order(5, [(4, 1002)])])
+  notice = "So many molds share these parts that there may be a plan with fewer presses."
+  tab = open_tab("/orders/5")
+  tab.store(:local, "register", json.encode(Saved { book: small, is_sample: false }))
+  tab.reload()
+  expect tab.texts(css(".totals dd"))[0] == "502" and tab.is_visible(notice)
+
+  tab.type("Toy 4", "1000")
+  tab.press("enter")
+  expect tab.texts(css(".totals dd"))[0] == "500" and not tab.is_visible(notice)
 }

@@ -61,6 +61,9 @@ pub fn plan(all_molds: [Mold], stock: Tally, needs: Tally) -> Plan {
     any mold in all_molds { identical(run.mold, mold) }
   }
 
+  // It says so if the search was cut short, and only then.
+  claim last search.fewest_presses returned searched and result.is_fewest == searched.is_fewest
+
   targets = moldable_shortages(all_molds, stock, needs)
   useful = useful_runs(all_molds, targets)
   found = search.fewest_presses(useful.size, demands_on(useful, targets))

@@ -56,3 +56,17 @@ test "molds that tie at every step still get the fewest presses" {
   found = plan([mold(1, "aaaabc"), mold(2, "bbbcdd"), mold(3, "acdddd")], Tally(), needs)
   expect runs_of(found) == [(1, :red, 60), (2, :red, 90), (3, :red, 80)] and found.is_fewest
 }
+
+// Half presses would make 1,002 of each in 501, and the twin molds have too many ways to share them
+// for the search to rule that out in whole ones.
+test "a plan says when its search was cut short, even if its other colors were easy" {
+  twins = [mold(1, "aaab"), mold(2, "aaab"), mold(3, "abbb")]
+  hard = [(item('a'), 1002), (item('b'), 1002)].list()
+  easy = [(item('a', color: :blue), 3)].list()
+  for needs in [hard + easy, easy + hard] {
+    found = plan(twins, Tally(), tally(needs))
+    expect found.presses() == 503 and not found.is_fewest
+  }
+
+  expect plan(twins, Tally(), tally(easy)).is_fewest
+}

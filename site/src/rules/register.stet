@@ -84,6 +84,9 @@ pub fn Register.plan_for(self, order: Order) -> Plan {
   // Its runs are of the register's molds as they are now, so `ship` takes them.
   claim are_current(result.runs, @molds)
 
+  // It passes on whether the search was cut short.
+  claim last plans.plan returned planned and result.is_fewest == planned.is_fewest
+
   plans.plan(@molds.values(), @stock, order.needs(@toys))
 }
 

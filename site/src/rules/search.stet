@@ -1,5 +1,5 @@
 // Searches for the fewest presses that meet some demands, when several molds can make the same
-// part. It's a branch and bound. Nothing here is proved, so ./cover settles what it finds.
+// part. It's a branch and bound. Its presses aren't proved, so ./cover settles them.
 import ./simplex { Tableau, tolerance }
 
 // The search has to keep up with someone's typing, so it tries only this many branches in a group.
@@ -17,6 +17,9 @@ pub fn fewest_presses(
   demands: [Demand],
   max_branches: Int = usual_max_branches,
 ) -> Found {
+  // One group that's cut short is enough, wherever it comes.
+  claim result.is_fewest == every branch_and_bound returned best { best.is_fewest }
+
   var found = Found { presses: List.filled(run_count, 0), is_fewest: true }
   for group in linked_runs(run_count, demands) {
     best = branch_and_bound(tableau_for(group, demands), group.size, max_branches)
@@ -56,11 +59,19 @@ fn tableau_for(group: [Int], demands: [Demand]) -> Tableau {
 }
 
 fn branch_and_bound(take start: Tableau, run_count: Size, max_branches: Int) -> Found {
+  claim if result.is_fewest {
+    every Tableau.solve returned outcome { outcome is not :gave_up }
+  }
+
   var best: List<Int>? = none, is_fewest = true
   var waiting = Deque<Tableau>()
   waiting.push_back(start)
 
   for _ in 0..max_branches {
+    invariant if is_fewest {
+      every Tableau.solve returned earlier { earlier is not :gave_up }
+    }
+
     var branch = waiting.pop_front() else break
     outcome = branch.solve()
     if outcome is :gave_up { is_fewest = false }

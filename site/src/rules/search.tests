@@ -54,6 +54,28 @@ test "a search that's cut short says so, and still makes enough" {
   expect not found.is_fewest and meets(found.presses, demands)
 }
 
+test "one group that's cut short is enough, whether it's first, last or between the others" {
+  at = each(0..3)
+  var demands = [demand([0, 0, 2, 0], 5), demand([0, 0, 0, 2], 5)].list()
+  demands.insert(at, demand([3, 1, 0, 0], 6))
+  demands.insert(at, demand([1, 3, 0, 0], 6))
+  expect not fewest_presses(4, demands, max_branches: 1).is_fewest
+  expect fewest_presses(4, demands).is_fewest
+}
+
+test "a search that's given few branches never calls a worse answer the fewest" (seed: u32) {
+  var rng = random.new(seed)
+  for _ in 0..40 {
+    run_count = 2 + rng.below(3)
+    demands = random_demands(edit rng, run_count, 24)
+    found = fewest_presses(run_count, demands, max_branches: 1 + rng.below(4))
+    expect meets(found.presses, demands)
+    if found.is_fewest {
+      expect not can_meet([], found.presses.sum() - 1, run_count, demands)
+    }
+  }
+}
+
 test "trying every way to share one press fewer finds nothing better" (seed: u32) {
   var rng = random.new(seed)
 
