@@ -119,7 +119,8 @@ fn family_of(mold: Mold, book: Register) -> List<Mold> {
     next += 1
   }
 
-  family
+  // A search that's cut short depends on the molds' order, so it has to be the register's.
+  book.molds.filter_map((id, _) => family.first_where(member => member.id == id))
 }
 
 // `parts` are those of the repaired cavities, and `family` has the mold as it would then be.

@@ -133,3 +133,32 @@ test "with several colors, toys, orders and stock, each repair does just what th
   var rng = random.new(seed)
   for _ in 0..10 { expect_true_to_planning_again(random_studio(edit rng, 200)) }
 }
+
+// Eight large molds share six parts, and the stock leaves just what some presses would make once
+// the one plugged cavity is repaired. Few plans fit that well, so the search often stops first.
+fn crowded_studio(seed: u32) -> Register {
+  var rng = random.new(seed)
+  var book = studio([], [toy(8, "abcdef")], [order(9, [(8, 100_000)])])
+  for letter in "abcdef".bytes { book.set_stock(item(letter), 100_000) }
+  for id in 0..8 {
+    (letters, presses) = (List.filled_by(48, _ => "abcdef"[rng.below(6)]), 100 + rng.below(100))
+    book.save_mold(mold(id, letters.utf8_lossy()))
+    for letter in letters {
+      book.set_stock(item(letter), book.stock[item(letter)] - presses)
+    }
+  }
+
+  book.set_condition(MoldId(rng.below(8)), 0, :plugged(""))
+  book
+}
+
+test "the list is true to planning again even where the search is cut short" (seed: u32) {
+  expect_true_to_planning_again(crowded_studio(seed))
+}
+
+// The list once planned the repaired mold first, and so missed the press that this repair saves.
+test "the list plans the molds in the order that the register does" {
+  book = crowded_studio(4)
+  expect_true_to_planning_again(book)
+  expect ranking(book).map(((_, _, gains)) => gains) == [[:saves(1)]]
+}
