@@ -1,4 +1,6 @@
-import ./fixtures { item, mold, order, part, studio, tally, toy }
+import random
+import ./fixtures { item, mold, order, part, random_studio, studio, tally, toy }
+import ./parts { Color }
 
 fn small_studio() -> Register {
   studio([mold(1, "aabB")], [toy(2, "abb"), toy(3, "ac")], [order(4, [(2, 10)])])
@@ -106,4 +108,49 @@ test "runs that would overflow the stock or a mold's count are refused" {
     Run { mold: book.molds[MoldId(2)], color: :red, presses: 1 },
   ]) fails :too_many
   expect book.stock.is_empty()
+}
+
+// How many more of an item have to be molded, or 0 if no mold can.
+fn shortage(book: Register, wanted: Order, of: Item) -> Int {
+  if book.molds.all((_, each_mold) => each_mold.working_cavities(of.part) == 0) { return 0 }
+  needed = wanted.quantities.map((id, quantity) => quantity * book.toys[id].takes(of)).sum()
+  max(0, needed - count_in(book.stock, of))
+}
+
+// Adds one press at a time, of every mold in turn, until some way leaves nothing short.
+fn fewest_by_trying(book: Register, wanted: Order, color: Color) -> Int {
+  ids = book.parts.keys()
+  var ways = Set.of([ids.map(id => shortage(book, wanted, Item { part: id, color }))]), presses = 0
+  while not ways.any(short => short.sum() == 0) {
+    var next = Set<List<Int>>()
+    for short in ways {
+      for _, pressed in book.molds {
+        next.add(
+          List.filled_by(ids.size, at => max(0, short[at] - pressed.working_cavities(ids[at])))
+        )
+      }
+    }
+
+    (ways, presses) = (next, presses + 1)
+  }
+
+  presses
+}
+
+// This starts from the register, and so also covers choosing the molds and colors to search among.
+test "an order's plan has as few presses in each color as trying every way does" (seed: u32) {
+  var rng = random.new(seed)
+  book = random_studio(edit rng, 3)
+  for _, wanted in book.orders {
+    found = book.plan_for(wanted)
+    expect found.is_fewest
+    fewest = Color.all.map(color => fewest_by_trying(book, wanted, color))
+    expect Color.all.map(color => found.runs.sum(run => if run.color == color {
+      run.presses
+    } else {
+      0
+    })) == fewest
+
+    expect found.presses() == fewest.sum()
+  }
 }
