@@ -50,6 +50,12 @@ pub fn Mold.plugged_cavities(self) -> List<Size> {
 }
 
 pub fn Mold.fully_repaired(self) -> Mold {
+  claim result == Mold { ..self, cavities: result.cavities }
+  claim result.cavities.size == @cavities.size
+  claim every at, cavity in result.cavities {
+    cavity.part == @cavities[at].part and cavity.condition is :working
+  }
+
   Mold { ..self, cavities: @cavities.map(cavity => Cavity { part: cavity.part }) }
 }
 
@@ -118,6 +124,24 @@ pub fn wear_on(mold: MoldId, runs: [Run]) -> Amount {
 
 // The molds that these runs would take past their rated life.
 pub fn worn_out_by(runs: [Run]) -> List<Mold> {
+  claim every mold in result {
+    is_overrun(mold, runs) and any run in runs { run.mold == mold }
+  }
+
+  // No warning is missed, as long as the runs agree about each mold.
+  claim every run in runs {
+    if is_overrun(run.mold, runs)
+        and runs.all(other => other.mold.id != run.mold.id or other.mold == run.mold) {
+      result.has(run.mold)
+    }
+  }
+
   by_id = Map.of(runs, run => (run.mold.id, run.mold))
   by_id.values().filter(mold => wear_on(mold.id, runs) > max(0, mold.life_left()))
+}
+
+// The mold is pressed, and ends up past its life.
+pub spec fn is_overrun(mold: Mold, runs: [Run]) -> Bool {
+  presses = runs.sum(run => if run.mold.id == mold.id { run.presses } else { 0 })
+  presses > 0 and mold.presses_done + presses > mold.life
 }

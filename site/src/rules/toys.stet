@@ -57,6 +57,12 @@ pub fn Toy.whole_toys(self, stock: Tally, runs: [Run]) -> Amount {
 
 // For each item in the recipe, how many toys there's enough of it for.
 pub fn Toy.enough_for(self, stock: Tally, runs: [Run]) -> List<(Item, Amount)> {
+  claim result.map(((item, _)) => item) == @recipe.keys()
+  claim every line in result {
+    (item, toys) = line
+    toys * @takes(item) <= count_in(stock, item) + output(runs, item) < (toys + 1) * @takes(item)
+  }
+
   @recipe.map((item, per_toy) => (item, (count_in(stock, item) + made_by(runs, item)) / per_toy))
 }
 
