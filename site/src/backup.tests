@@ -17,6 +17,18 @@ test "a backup carries the register to another browser" {
   expect not other.is_visible("Start your own") and not other.is_visible("Close")
 }
 
+test "the runs at the press start afresh with a backup, whose ids may mean other molds" {
+  tab = open_tab("/")
+  tab.type("Slider for run 1", "100")
+  expect tab.texts(css(".count")) == ["150"]
+  tab.click("Backups")
+  tab.click("Download a backup")
+  tab.add_file("backup.json", "application/json", tab.downloads()[0].body)
+  tab.type(css("input[type=file]"), "backup.json")
+  tab.click("Replace")
+  expect tab.texts(css(".count")) == ["450"]
+}
+
 test "a file that isn't a backup changes nothing" {
   tab = open_tab("/molds")
   tab.add_file("other.json", "application/json", each("", "\{}", "[1, 2").bytes)

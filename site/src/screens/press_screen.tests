@@ -37,6 +37,33 @@ test "the count follows the presses, the colors and the stock" {
   expect tab.texts(css(".count")) == ["30"]
 }
 
+// With 60 shells in stock there are 960. Without the plugs, the 1,245 wings would be the scarcest.
+test "counting the stock changes every figure, and not just the count" {
+  tab = open_tab("/")
+  tab.click("Count the stock too")
+  expect tab.texts(css(".count")) == ["480"] and tab.is_visible("142 lost to plugged cavities")
+  expect tab.texts(css(".supplies strong")) == ["480", "622", "630", "670", "875", "680"]
+  expect tab.texts(css("tbody td")).chunks(6).map(cells => cells[..5].join(" ")) == [
+    "Duck shell, yellow 60 900 960 0",
+    "Duck wing, yellow 45 1,200 960 285",
+    "Duck beak, orange 30 600 480 150",
+    "Duck foot, orange 140 1,200 960 380",
+    "Drive gear, white 250 1,500 960 790",
+    "Winding key, white 80 600 480 200",
+  ]
+  expect tab.texts(css(".equation")) == ["605 in stock + 6,000 made = 4,800 used + 1,805 surplus"]
+}
+
+test "runs aren't recorded if another tab plugs a cavity while the question is open" {
+  (one, two) = (open_tab("/"), open_tab("/molds"))
+  one.click("Record these runs")
+  two.click("Plug Beaks and feet cavity 1, Duck beak")
+  one.click("Record")
+  expect one.has_text(css(".toasts"), "nothing was saved")
+  one.click("Molds")
+  expect one.texts(css(".life-words"))[0] == "31,760 of 50,000 presses left"
+}
+
 test "presses that aren't a count are ignored" {
   tab = open_tab("/")
   for entry in ["", "-3", "lots", "1000000000"] {
