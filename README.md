@@ -47,29 +47,56 @@ has up to 1,000,000 of a toy.
 These are **proved** for every input, of the functions in site/src/rules, for calls that return.
 
 - A press makes one part in each working cavity. A plugged cavity yields nothing, and a run never
-  yields two colors.
+  yields two colors. That goes by the molds as the register has them: a run that was worked out
+  before a cavity was plugged can't be recorded or shipped.
 - For each part in each color, stock plus parts made equals parts used plus surplus, exactly. No
-  part that's needed or made is left out of that account.
+  part that's needed or made is left out of that account, for an order or for the Press screen.
 - An order is impossible exactly when a part that it needs has neither enough stock nor a working
-  cavity. Otherwise its plan supplies every part.
+  cavity, and those are the parts that it's short of. Otherwise its plan supplies every part.
 - No run in a plan could lose a press without some part falling short.
-- There are parts for the number of whole toys that's given, and not for one more.
+- A plan is marked as cut short exactly when the search of any group of its molds said so.
+- There are parts for the number of whole toys that's given, and not for one more. The same goes for
+  the number that each part is enough for.
 - When an order is shipped or runs are recorded, the stock changes by just what was made and used,
-  and each mold ages by just its own presses. If that's refused, nothing changes. Only an open order
-  can be shipped, and it's then closed.
-- The repair list has every plugged cavity and no working one. It's in order of the orders that each
-  holds up, and then of the presses that it saves.
+  and each mold ages by just its own presses. Shipping closes that order and no other, and adds it
+  to the history.
+- A shipment or a run is refused only if the order or a mold has changed or gone, a part would fall
+  short, or a count would pass 999,999,999.
+- Plugging or repairing a cavity changes that cavity alone. Saving or removing a record, or setting
+  a count, changes that one alone, except that a part's stock goes with it. When any of these
+  changes is refused, nothing changes.
+- The molds that a plan is said to wear out are just those that it runs and leaves past their life.
+- The repair list has each of the register's plugged cavities once, and no working one. It's in
+  order of the orders that each is said to hold up, and then of the presses that it's said to save.
 - No mold, toy, stock or order refers to a part or a toy that isn't in the register.
+
+One rule is proved of the whole page: it never ships, records runs or replaces the register unless
+the clerk has said yes to a question. What the question says is only tested.
+
+The proofs stop at what those functions return. They don't say that a screen passes the right values
+or draws the answer, or that no call panics.
+
+These are **checked at run time**.
+
+- A saved register or a backup is refused as it's read if it refers to a missing part or toy, or has
+  a number that's out of range.
+- Indexes and sums that the compiler couldn't prove safe. One that fails is a panic, and not a wrong
+  figure.
 
 These are **only tested**.
 
-- That a plan has the fewest presses of all. The search is compared with trying every possibility,
-  on small cases. A mistake in it could cost presses, but couldn't break the rules above.
-- The figures that the repair list is ranked by. They're compared with making the repair and
-  planning again.
-- That a valid shipment or run is accepted, and the warnings about mold life.
-- What the screens add up and draw. Their main figures, lists and bars are read back, and compared
-  with answers worked out by hand.
+- That a plan has the fewest presses of all unless it's marked as cut short, and that the search
+  notices when it runs out of branches. Plans are compared with trying every possibility on small
+  studios, and the search with known best answers in the millions. A mistake in it could cost
+  presses, but couldn't break the rules above.
+- The figures that the repair list is ranked by, and what a mold's cavities save together. They're
+  compared with making the repair and planning again, with several colors, toys and orders, with
+  stock, and where the search is cut short. There a saving is the gap between the two plans that
+  were found, which may not be the best two.
+- The toys that are lost to plugged cavities, and how much of a surplus is newly molded.
+- When saving or removing a record is refused, as for a name that's taken or a part that's in use.
+- What the screens add up and draw, including the notice that a search was cut short. Their main
+  figures, lists and bars are read back, and compared with answers worked out by hand.
 - The forms, Undo, backups, and two tabs at once.
 
 ## The code
