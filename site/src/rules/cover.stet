@@ -62,6 +62,7 @@ fn trim(edit runs: List<Run>, targets: Tally) {
   claim every run in runs { run.presses == 0 or is_tight(run, runs, targets) }
 
   for at in 0..runs.size {
+    // Only spare presses are taken, so the runs make enough at every step.
     invariant has_same_setup(runs, old runs) and covers(runs, targets)
 
     // Trimming a later run only lowers the output, so a run that's tight stays tight.
