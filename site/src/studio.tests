@@ -1,5 +1,5 @@
 import random
-import test_tabs { css, open_tab }
+import test_tabs { BrowserTab, css, open_tab }
 import ./rules/fixtures
 import ./rules/molds { Cavity, Mold, MoldId }
 import ./rules/orders { Order, OrderId }
@@ -66,4 +66,18 @@ test "an order says when its search was cut short, and not otherwise" with test_
   tab.type("Toy 4", "1000")
   tab.press("enter")
   expect tab.texts(css(".totals dd"))[0] == "500" and not tab.is_visible(notice)
+}
+
+// A browser that's killed can lose its last minute of writes, except in the area :unsent.
+fn crash(tab: BrowserTab) {
+  for key in tab.stored_keys(:local) { tab.store(:local, key, none, is_heard: false) }
+  tab.reload()
+}
+
+test "a shipment outlasts a crash of the browser" with test_tabs {
+  tab = open_tab("/orders/41")
+  tab.click("Mold and ship")
+  tab.click("Ship")
+  crash(tab)
+  expect tab.texts(css(".order-card h2")) == ["Science Museum", "Pip and Penny"]
 }
