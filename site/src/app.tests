@@ -76,5 +76,9 @@ test "every screen fits a phone" {
 
 test "clicking and typing at random never breaks the page" {
   set_time_limit(120s)
-  open_tab(each("/", "/orders/43", "/molds")).run_random_steps(60)
+  tab = open_tab(each("/", "/orders/43", "/molds"))
+  tab.run_random_steps(60)
+
+  // A crash of the browser can take what's saved here.
+  expect tab.stored_keys(:local).is_empty()
 }

@@ -81,3 +81,29 @@ test "a shipment outlasts a crash of the browser" with test_tabs {
   crash(tab)
   expect tab.texts(css(".order-card h2")) == ["Science Museum", "Pip and Penny"]
 }
+
+test "every screen looks the same after a crash, whatever was done before it" with test_tabs {
+  set_time_limit(120s)
+  tab = open_tab("/")
+  for step in each(
+    [
+      ["Marching Robot", "Remove run 1", "Count the stock too"].list(),
+      ["Record these runs", "Record", "Plug Duck body cavity 1, Duck shell"],
+      ["Start your own", "Replace"],
+      ["keep this one", "Plug Duck body cavity 1, Duck shell", "Undo last change"],
+    ].list()
+  ) {
+    tab.click(step)
+  }
+
+  before = screens(tab)
+  crash(tab)
+  expect screens(tab) == before
+}
+
+fn screens(tab: BrowserTab) -> List<Text> {
+  ["/", "/molds", "/toys"].map(address => {
+    tab.visit(address)
+    tab.screen()
+  })
+}
