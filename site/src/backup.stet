@@ -61,7 +61,7 @@ pub view BackupDialog(on.close) {
 pub view RegisterNotice() {
   if studio.is_unreadable {
     <p class="alert danger" role="alert">
-      "The saved register couldn't be read, so this is the sample. Open a backup to get yours back."
+      "The saved register couldn't be read, so this is a stand-in. Open a backup to get yours back."
     </p>
   } else if studio.is_sample {
     <p class="sample">

@@ -97,7 +97,7 @@ test "the sample can be kept, and loaded again" {
 
 test "a saved register that can't be read is reported" {
   tab = open_tab("/molds")
-  tab.store(:local, "register", "\{broken")
+  tab.store(each(:unsent, :local), "register", "\{broken")
   tab.reload()
   expect tab.has_text(css("main"), "The saved register couldn't be read")
 }

@@ -20,7 +20,9 @@ data Bench is Json {
 pub const usual_quantity = 600
 const usual_presses = 300
 
-live saved = storage.slot("bench", Bench {})
+// Earlier versions of the page saved here. It's only read, and stands in until the next change.
+live earlier = storage.slot("bench", Bench {})
+live saved = storage.slot("bench", @earlier.value, area: :unsent)
 
 // The toy or a mold may have been removed since it was chosen.
 pub live toy: Toy? = studio.book.toys.values().first_where(each => each.id == @saved.value.toy)

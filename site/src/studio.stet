@@ -10,18 +10,18 @@ import ./sample
 
 data Saved is Json { book: Register, is_sample: Bool }
 
+// Earlier versions of the page saved here. It's only read, and stands in until the next change.
+live earlier = storage.slot("register", Saved { book: sample.studio, is_sample: true })
+
 // Undoing a step from before another tab's change would erase that tab's work.
-live saved = storage.slot(
-  "register",
-  Saved { book: sample.studio, is_sample: true },
-  on.outside_change: forget_history(),
-)
+live saved =
+  storage.slot("register", @earlier.value, area: :unsent, on.outside_change: forget_history())
 
 var history = undo.History<Saved>.new(max_steps: 100)
 
 pub live book = @saved.value.book
 pub live is_sample = @saved.value.is_sample
-pub live is_unreadable = @saved.is_unreadable
+pub live is_unreadable = @saved.is_unreadable or (@saved.found is none and @earlier.is_unreadable)
 pub live jobs = @book.orders.values().map(order => repairs.job_for(@book, order))
 pub live can_undo = @history.can_undo()
 pub live can_redo = @history.can_redo()

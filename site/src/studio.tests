@@ -1,5 +1,5 @@
 import random
-import test_tabs { BrowserTab, css, open_tab }
+import test_tabs { BrowserTab, css, open_blank_tab, open_tab }
 import ./rules/fixtures
 import ./rules/molds { Cavity, Mold, MoldId }
 import ./rules/orders { Order, OrderId }
@@ -46,7 +46,7 @@ fn large_studio() -> Register {
 test "a large studio with huge orders is planned and ranked" with test_tabs {
   set_time_limit(120s)
   tab = open_tab("/repairs")
-  tab.store(:local, "register", json.encode(Saved { book: large_studio(), is_sample: false }))
+  tab.store(:unsent, "register", json.encode(Saved { book: large_studio(), is_sample: false }))
   tab.reload()
   expect tab.count(css(".repairs li")) == 40
   tab.click(css(".repairs li:first-child button"))
@@ -59,7 +59,7 @@ test "an order says when its search was cut short, and not otherwise" with test_
   small = fixtures.studio(twins, [fixtures.toy(4, "ab")], [fixtures.order(5, [(4, 1002)])])
   notice = "So many molds share these parts that there may be a plan with fewer presses."
   tab = open_tab("/orders/5")
-  tab.store(:local, "register", json.encode(Saved { book: small, is_sample: false }))
+  tab.store(:unsent, "register", json.encode(Saved { book: small, is_sample: false }))
   tab.reload()
   expect tab.texts(css(".totals dd"))[0] == "502" and tab.is_visible(notice)
 
@@ -106,4 +106,18 @@ fn screens(tab: BrowserTab) -> List<Text> {
     tab.visit(address)
     tab.screen()
   })
+}
+
+test "what an earlier version of the page saved is carried on" with test_tabs {
+  small = fixtures.studio([fixtures.mold(1, "aab")], [fixtures.toy(2, "ab")], [])
+  tab = open_blank_tab()
+  tab.store(:local, "register", json.encode(Saved { book: small, is_sample: false }))
+  tab.store(:local, "bench", `{"setups":[[2,[{"id":0,"mold":1,"color":"red","presses":7}]]]}`)
+  tab.visit("/")
+  expect tab.texts(css(".count")) == ["7"]
+
+  tab.click("Plug Mold 1 cavity 1, a")
+  tab.click("Count the stock too")
+  crash(tab)
+  expect tab.texts(css(".count")) == ["7"] and tab.is_visible("Repair Mold 1 cavity 1, a")
 }
