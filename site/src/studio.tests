@@ -121,3 +121,25 @@ test "what an earlier version of the page saved is carried on" with test_tabs {
   crash(tab)
   expect tab.texts(css(".count")) == ["7"] and tab.is_visible("Repair Mold 1 cavity 1, a")
 }
+
+fn stored_book(tab: BrowserTab) -> Register {
+  text = tab.stored(:unsent, "register") else return sample.studio
+  (json.try_decode<Saved>(text) else panic("the page saved what it can't read")).book
+}
+
+// Another tab records one more part. A tab that's frozen, or behind the Back button, doesn't hear
+// it.
+fn add_part_elsewhere(tab: BrowserTab, name: Str, is_heard: Bool) {
+  var other = stored_book(tab)
+  other.save_part(Part { id: PartId(other.next_id), name, shape: :gear })
+  text = json.encode(Saved { book: other, is_sample: true })
+  tab.store(:unsent, "register", text, is_heard: is_heard)
+}
+
+test "Undo doesn't erase what another tab saved while this one was asleep" with test_tabs {
+  tab = open_tab("/molds")
+  tab.click("Plug Racer body cavity 1, Racer body")
+  add_part_elsewhere(tab, "Hat", false)
+  tab.click("Undo last change")
+  expect stored_book(tab).part_named("Hat") is not none
+}
