@@ -143,3 +143,28 @@ test "Undo doesn't erase what another tab saved while this one was asleep" with 
   tab.click("Undo last change")
   expect stored_book(tab).part_named("Hat") is not none
 }
+
+type Turn = plug | undo | redo | undo_by_toast | other_tab | other_tab_unheard
+
+test "no mix of changes, Undo and Redo erases another tab's work" (turns: [Turn; 8])
+    with test_tabs {
+  set_time_limit(120s)
+  tab = open_tab("/molds")
+  var added = List<Text>()
+  for at, turn in turns {
+    match turn {
+      :plug =>
+        tab.click(css(".mold-card:nth-child({at + 1}) .pair:first-child .cavity:first-child"))
+      :undo => tab.press("ctrl+z")
+      :redo => tab.press("ctrl+shift+z")
+      :undo_by_toast => if tab.is_visible("Undo") { tab.click("Undo") }
+      :other_tab | :other_tab_unheard => {
+        added.push("Part {at}")
+        add_part_elsewhere(tab, "Part {at}", turn == :other_tab)
+      }
+    }
+
+    stored = stored_book(tab)
+    expect added.all(name => stored.part_named(name) is not none)
+  }
+}
