@@ -76,14 +76,16 @@ pub fn undo_change() {
   step_back()
 }
 
-fn step_back() {
-  var value = copy @saved.value
-  if @history.undo(edit value) { @saved.set(value) }
-}
+fn step_back() { travel((edit steps, edit value) => steps.undo(edit value)) }
 
-pub fn redo_change() {
+pub fn redo_change() { travel((edit steps, edit value) => steps.redo(edit value)) }
+
+fn travel(take_step: fn(edit undo.History<Saved>, edit Saved) -> Bool) {
+  // A tab that was frozen hasn't heard what the others saved, and so still has its history.
+  @saved.read_again()
+
   var value = copy @saved.value
-  if @history.redo(edit value) { @saved.set(value) }
+  if take_step(edit @history, edit value) { @saved.set(value) }
 }
 
 fn forget_history() {

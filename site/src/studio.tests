@@ -146,15 +146,14 @@ test "Undo doesn't erase what another tab saved while this one was asleep" with 
 
 type Turn = plug | undo | redo | undo_by_toast | other_tab | other_tab_unheard
 
-test "no mix of changes, Undo and Redo erases another tab's work" (turns: [Turn; 8])
-    with test_tabs {
+test "no mix of changes, Undo and Redo erases another tab's work" with test_tabs {
   set_time_limit(120s)
+  var rng = random.new(each(0..8)), added = List<Text>()
   tab = open_tab("/molds")
-  var added = List<Text>()
-  for at, turn in turns {
+  for at in 0..40 {
+    turn = Turn.all[rng.below(Turn.all.size)]
     match turn {
-      :plug =>
-        tab.click(css(".mold-card:nth-child({at + 1}) .pair:first-child .cavity:first-child"))
+      :plug => tab.click(css(".mold-card:first-child .pair:first-child .cavity:first-child"))
       :undo => tab.press("ctrl+z")
       :redo => tab.press("ctrl+shift+z")
       :undo_by_toast => if tab.is_visible("Undo") { tab.click("Undo") }
