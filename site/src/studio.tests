@@ -167,3 +167,35 @@ test "no mix of changes, Undo and Redo erases another tab's work" with test_tabs
     expect added.all(name => stored.part_named(name) is not none)
   }
 }
+
+test "a part that's undone isn't mistaken for the next one that's added" with test_tabs {
+  tab = open_tab("/molds")
+  tab.click("New mold")
+  tab.type("Add a cavity", "Frgo leg")
+  tab.press("enter")
+  tab.click("Undo")
+  tab.type("Add a cavity", "Frog head")
+  tab.press("enter")
+  expect tab.texts(css(".cavities .name")) == ["Removed part", "Frog head"]
+}
+
+test "a new toy doesn't get the runs of one that was undone" with test_tabs {
+  tab = open_tab("/")
+  add_toy(tab, "Spinner", "wheel")
+  tab.type("Slider for run 1", "10")
+  tab.click("Undo last change")
+  add_toy(tab, "Blinker", "eye")
+  expect tab.texts(css(".run h2")) == ["Eyes and gears"] and tab.texts(css(".count")) == ["600"]
+}
+
+// Leaves the tab at the press, with the new toy chosen.
+fn add_toy(tab: BrowserTab, name: Str, part: Str) {
+  tab.click("Toys")
+  tab.click("New toy")
+  tab.type("Name", name)
+  tab.type("Add a part", part)
+  tab.press("enter")
+  tab.click("Save")
+  tab.click("Press")
+  tab.click(name)
+}
