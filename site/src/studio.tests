@@ -199,3 +199,36 @@ fn add_toy(tab: BrowserTab, name: Str, part: Str) {
   tab.click("Press")
   tab.click(name)
 }
+
+// The runs at the press, open forms and addresses all hold ids, and outlive an Undo.
+test "an id never comes to mean another record, whatever is undone and redone" with test_tabs {
+  set_time_limit(120s)
+  var rng = random.new(each(0..4)), names = Map<Int, Text>()
+  tab = open_tab("/molds")
+  for at in 0..20 {
+    match rng.below(6) {
+      0 => add_with_new_part(tab, "Molds", "New mold", "Add a cavity", at)
+      1 => add_with_new_part(tab, "Toys", "New toy", "Add a part", at)
+      2 => tab.press("ctrl+shift+z")
+      else => tab.press("ctrl+z")
+    }
+
+    stored = stored_book(tab)
+    records = stored.parts.map((id, part) => (Int(id), "part {part.name}"))
+      + stored.molds.map((id, mold) => (Int(id), "mold {mold.name}"))
+      + stored.toys.map((id, toy) => (Int(id), "toy {toy.name}"))
+    for (id, name) in records {
+      if not names.has(id) { names[id] = name }
+      expect names[id] == name
+    }
+  }
+}
+
+fn add_with_new_part(tab: BrowserTab, screen: Str, button: Str, picker: Str, number: Int) {
+  tab.click(screen)
+  tab.click(button)
+  tab.type("Name", "Record {number}")
+  tab.type(picker, "Part {number}.")
+  tab.press("enter")
+  tab.click("Save")
+}
