@@ -85,7 +85,11 @@ fn travel(take_step: fn(edit undo.History<Saved>, edit Saved) -> Bool) {
   @saved.read_again()
 
   var value = copy @saved.value
-  if take_step(edit @history, edit value) { @saved.set(value) }
+  if not take_step(edit @history, edit value) { return }
+
+  // The runs at the press, or an open form, may still hold the id of a record that's undone.
+  value.book.skip_ids_of(@book)
+  @saved.set(value)
 }
 
 fn forget_history() {

@@ -44,6 +44,14 @@ pub type Refusal = name_taken(Text) | in_use(by: Text) | outdated | too_many
 
 pub fn Register.new() -> Register { Register {} }
 
+// Goes on from the ids that another version of the register has used, so that none is given twice.
+pub fn Register.skip_ids_of(edit self, other: Register) {
+  claim @next_id >= old @next_id and @next_id >= other.next_id
+  claim identical(self, Register { ..old self, next_id: @next_id })
+
+  @next_id = max(@next_id, other.next_id)
+}
+
 // No other entry has been added, changed or removed.
 spec fn differs_only_at<K: Key, V: Equal>(id: K, before: Map<K, V>, after: Map<K, V>) -> Bool {
   every other: K { other == id or after.get(other) == before.get(other) }
