@@ -101,3 +101,12 @@ test "a saved register that can't be read is reported" {
   tab.reload()
   expect tab.has_text(css("main"), "The saved register couldn't be read")
 }
+
+test "undoing a fresh start brings back the runs at the press" {
+  tab = open_tab("/")
+  tab.type("Slider for run 1", "100")
+  tab.click("Start your own")
+  tab.click("Replace")
+  tab.click("Undo last change")
+  expect tab.value("Presses in run 1") == "100" and tab.texts(css(".count")) == ["150"]
+}
