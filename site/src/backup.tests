@@ -1,4 +1,4 @@
-import test_tabs { css, open_blank_tab, open_tab }
+import test_tabs { BrowserTab, css, open_blank_tab, open_tab }
 
 with test_tabs
 
@@ -107,6 +107,51 @@ test "undoing a fresh start brings back the runs at the press" {
   tab.type("Slider for run 1", "100")
   tab.click("Start your own")
   tab.click("Replace")
+  tab.click("Undo last change")
+  expect tab.value("Presses in run 1") == "100" and tab.texts(css(".count")) == ["150"]
+}
+
+fn press_screen(tab: BrowserTab) -> List<Text> {
+  tab.texts(css(".run, .outcome, .empty, .toy-chooser [aria-pressed=true]"))
+}
+
+test "each register keeps its own runs through Undo and Redo, however it was replaced" {
+  set_time_limit(120s)
+  tab = open_tab("/")
+  tab.click("Marching Robot")
+  tab.type("Slider for run 1", "100")
+  first = press_screen(tab)
+
+  tab.click("Backups")
+  match each("Start empty", "Load the sample", "Download a backup") {
+    "Download a backup" => {
+      tab.click("Download a backup")
+      tab.add_file("backup.json", "application/json", tab.downloads()[0].body)
+      tab.type(css("input[type=file]"), "backup.json")
+    }
+    button => tab.click(button)
+  }
+
+  tab.click("Replace")
+  if tab.is_visible("Rocket Racer") {
+    tab.click("Rocket Racer")
+    tab.click("Remove run 1")
+  }
+
+  second = press_screen(tab)
+  expect second != first
+  for _ in 0..2 {
+    tab.press("ctrl+z")
+    expect press_screen(tab) == first
+    tab.press("ctrl+shift+z")
+    expect press_screen(tab) == second
+  }
+}
+
+test "undoing any other change leaves the runs as they are now" {
+  tab = open_tab("/")
+  tab.click("Repair Duck body cavity 3, Duck shell")
+  tab.type("Slider for run 1", "100")
   tab.click("Undo last change")
   expect tab.value("Presses in run 1") == "100" and tab.texts(css(".count")) == ["150"]
 }
