@@ -5,7 +5,6 @@ import json
 import locale
 import uploads
 import widgets/dialog
-import ./bench
 import ./rules/register { Register }
 import ./sample
 import ./studio
@@ -97,6 +96,5 @@ fn replace_if_sure(book: Register, question: Str, is_sample: Bool) -> Bool {
   }
 
   studio.replace_register(book, is_sample)
-  bench.clear()
   true
 }

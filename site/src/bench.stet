@@ -1,5 +1,6 @@
 // The runs that are being tried at the press, for each toy. They change nothing in the register
-// until they're recorded, so they're saved apart from it, and aren't part of Undo.
+// until they're recorded, so they're saved apart from it, and Undo leaves them alone unless it
+// brings back another register.
 import json { Json }
 import storage
 import ./rules/molds { Mold, MoldId, Run }
@@ -11,7 +12,7 @@ import ./studio
 
 pub data Setup is Json { key id: Int, mold: MoldId, color: Color, presses: Count }
 
-data Bench is Json {
+pub data Bench is Json {
   toy: ToyId? = none,
   setups: Map<ToyId, List<Setup>> = Map(),
   counts_stock: Bool = false,
@@ -23,6 +24,8 @@ const usual_presses = 300
 // Earlier versions of the page saved here. It's only read, and stands in until the next change.
 live earlier = storage.slot("bench", Bench {})
 live saved = storage.slot("bench", @earlier.value, area: :unsent)
+
+pub live contents = @saved.value
 
 // The toy or a mold may have been removed since it was chosen.
 pub live toy: Toy? = studio.book.toys.values().first_where(each => each.id == @saved.value.toy)
@@ -65,7 +68,7 @@ fn keep(changed: List<Setup>) {
 }
 
 // Another register may use the same ids for other toys and molds.
-pub fn clear() { @saved.set(Bench {}) }
+pub fn replace_all(other: Bench) { @saved.set(other) }
 
 pub fn choose_toy(id: ToyId) { @saved.change(it => it.toy = id) }
 

@@ -3,6 +3,7 @@ import json { Json }
 import storage
 import extra/undo
 import widgets/toasts
+import ./bench { Bench }
 import ./rules/parts { Item, Part, PartId }
 import ./rules/register { Refusal, Register }
 import ./rules/repairs
@@ -17,7 +18,12 @@ live earlier = storage.slot("register", Saved { book: sample.studio, is_sample: 
 live saved =
   storage.slot("register", @earlier.value, area: :unsent, on.outside_change: forget_history())
 
-var history = undo.History<Saved>.new(max_steps: 100)
+// The edition goes up when the register is replaced. The runs at the press refer to one edition's
+// toys and molds, so they come back only with a step that's from another.
+data Step { saved: Saved, edition: Int, bench: Bench }
+
+var edition = 0
+var history = undo.History<Step>.new(max_steps: 100)
 
 pub live book = @saved.value.book
 pub live is_sample = @saved.value.is_sample
@@ -45,7 +51,10 @@ pub fn try_change(
 }
 
 pub fn replace_register(other: Register, is_the_sample: Bool) {
-  change_saved("Replaced the register.", it => it = Saved { book: other, is_sample: is_the_sample })
+  before = save(it => it = Saved { book: other, is_sample: is_the_sample })
+  remember(before, "Replaced the register.")
+  @edition += 1
+  bench.replace_all(Bench {})
 }
 
 pub fn keep_sample() {
@@ -53,14 +62,21 @@ pub fn keep_sample() {
 }
 
 fn change_saved<E>(summary: Str, make_change: pure fn(edit Saved) fails E) fails E {
-  before = @saved.change(it => {
+  before = save(make_change)
+  if before != @saved.value { remember(before, summary) }
+}
+
+// Returns what was saved before.
+fn save<E>(make_change: pure fn(edit Saved) fails E) -> Saved fails E {
+  @saved.change(it => {
     was = copy it
     make_change(edit it)
     was
   })
+}
 
-  if before == @saved.value { return }
-  @history.record(before)
+fn remember(before: Saved, summary: Str) {
+  @history.record(Step { saved: before, edition: @edition, bench: bench.contents })
   offer_undo(summary)
 }
 
@@ -76,20 +92,24 @@ pub fn undo_change() {
   step_back()
 }
 
-fn step_back() { travel((edit steps, edit value) => steps.undo(edit value)) }
+fn step_back() { travel((edit steps, edit step) => steps.undo(edit step)) }
 
-pub fn redo_change() { travel((edit steps, edit value) => steps.redo(edit value)) }
+pub fn redo_change() { travel((edit steps, edit step) => steps.redo(edit step)) }
 
-fn travel(take_step: fn(edit undo.History<Saved>, edit Saved) -> Bool) {
+fn travel(take_step: fn(edit undo.History<Step>, edit Step) -> Bool) {
   // A tab that was frozen hasn't heard what the others saved, and so still has its history.
   @saved.read_again()
 
-  var value = copy @saved.value
-  if not take_step(edit @history, edit value) { return }
+  var step = Step { saved: @saved.value, edition: @edition, bench: bench.contents }
+  if not take_step(edit @history, edit step) { return }
 
   // The runs at the press, or an open form, may still hold the id of a record that's undone.
-  value.book.skip_ids_of(@book)
-  @saved.set(value)
+  step.saved.book.skip_ids_of(@book)
+  @saved.set(step.saved)
+  if step.edition != @edition {
+    @edition = step.edition
+    bench.replace_all(step.bench)
+  }
 }
 
 fn forget_history() {
