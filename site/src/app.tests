@@ -82,3 +82,12 @@ test "clicking and typing at random never breaks the page" {
   // A crash of the browser can take what's saved here.
   expect tab.stored_keys(:local).is_empty()
 }
+
+test "a double click on a plugged cavity doesn't leave it plugged without its note" {
+  tab = open_tab("/molds")
+  tab.double_click("Repair Duck body cavity 3, Duck shell")
+  expect tab.is_visible("Plug Duck body cavity 3, Duck shell")
+  tab.click("Undo last change")
+  tab.click("Repairs")
+  expect tab.value("Damage to Duck body cavity 3") == "Cracked core pin"
+}
