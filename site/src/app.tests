@@ -91,3 +91,24 @@ test "a double click on a plugged cavity doesn't leave it plugged without its no
   tab.click("Repairs")
   expect tab.value("Damage to Duck body cavity 3") == "Cracked core pin"
 }
+
+test "a double click saves just what a single click does" {
+  set_time_limit(120s)
+  (address, control) = each(
+    ("/molds", "Plug {first_shell}"),
+    ("/molds", "Repair Mouse cavity 4, Mouse tail"),
+    ("/", "Plug {first_shell}"),
+    ("/", "Remove run 1"),
+    ("/orders/41", "Repair Duck body cavity 3, Duck shell"),
+    ("/repairs", "Mark Duck body cavity 3 repaired"),
+    ("/repairs", "Mark all of Robot limbs repaired"),
+  )
+
+  (once, twice) = (open_tab(address), open_tab(address, browser: "laptop"))
+  once.click(control)
+  twice.double_click(control)
+  expect not once.stored_keys(:unsent).is_empty()
+  for key in ["register", "bench"] {
+    expect twice.stored(:unsent, key) == once.stored(:unsent, key)
+  }
+}
