@@ -27,13 +27,17 @@ view CavityButton(mold: Mold, at: Int, color: Color?) {
   part = studio.book.parts.get(cavity.part) else return
   verb = if cavity.is_plugged() { "Repair" } else { "Plug" }
 
+  // A double click would take back its own first click, and lose the note of the damage.
   <button
     type="button"
     class="cavity plain"
     class.plugged={cavity.is_plugged()}
     aria-label="{verb} {mold.name} cavity {at + 1}, {part.name}"
     data-tip={tip(cavity, part.name)}
-    on.click={if cavity.is_plugged() { repair(mold, at) } else { plug(mold, at) }}
+    on.click={
+      if event.click_count > 1 { return }
+      if cavity.is_plugged() { repair(mold, at) } else { plug(mold, at) }
+    }
   >
     <span class="cavity-number">"{at + 1}"</span>
     <PartPicture shape={part.shape} color={if cavity.is_plugged() { none } else { color }}/>
