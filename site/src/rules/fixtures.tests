@@ -86,3 +86,33 @@ pub fn random_studio(edit rng: random.Rng, largest_quantity: Int) -> Register {
 
   book
 }
+
+// Each mold makes four parts out of half again as many as there are molds, so nearly all of them
+// are linked. There are eight plugged cavities, and four orders in three colors.
+pub fn tangled_studio(edit rng: random.Rng, mold_count: Int) -> Register {
+  var book = Register()
+  part_count = mold_count * 3 / 2
+  for n in 0..part_count {
+    book.save_part(Part { id: PartId(n), name: "Part {n}", shape: :gear })
+  }
+
+  for id in 0..mold_count {
+    kinds = List.filled_by(4, _ => PartId(rng.below(part_count)))
+    cavities = List.filled_by(16, _ => Cavity { part: kinds[rng.below(4)] })
+    book.save_mold(Mold { ..mold(id, "a"), cavities, life: 50_000 })
+    if id < 8 { book.set_condition(MoldId(id), 0, :plugged("")) }
+  }
+
+  for id in 0..4 {
+    var recipe = Map<Item, PerToy>()
+    for _ in 0..48 {
+      needed = Item { part: PartId(rng.below(part_count)), color: Color.all[rng.below(3)] }
+      recipe[needed] = 1 + rng.below(4)
+    }
+
+    book.save_toy(Toy { ..toy(id, "a"), recipe })
+    book.save_order(order(id, [(id, 1 + rng.below(5000))]))
+  }
+
+  book
+}

@@ -1,5 +1,6 @@
 import random
-import ./fixtures { item, mold, order, random_studio, studio, toy }
+import sim
+import ./fixtures { item, mold, order, random_studio, studio, tangled_studio, toy }
 
 fn all_jobs(book: Register) -> List<Job> { book.orders.values().map(each => job_for(book, each)) }
 
@@ -161,4 +162,15 @@ test "the list plans the molds in the order that the register does" {
   book = crowded_studio(4)
   expect_true_to_planning_again(book)
   expect ranking(book).map(((_, _, gains)) => gains) == [[:saves(1)]]
+}
+
+// Nearly all of the search's time goes on the rows that it copies, and bytes don't vary by machine.
+fn megabytes_to_rank(book: Register) -> Int {
+  jobs = all_jobs(book)
+  sim.bytes_allocated(() => { _ = ranked(book, jobs) }) / 1_000_000
+}
+
+test "thirty molds that share their parts are ranked without undue work" {
+  var rng = random.new(1)
+  expect megabytes_to_rank(tangled_studio(edit rng, 30)) < 70
 }
