@@ -174,3 +174,14 @@ test "thirty molds that share their parts are ranked without undue work" {
   var rng = random.new(1)
   expect megabytes_to_rank(tangled_studio(edit rng, 30)) < 70
 }
+
+// A few studios are far harder than the rest, so the limit is on their sum.
+test "the work of ranking stays in bounds over many such studios" {
+  set_time_limit(120s)
+  var rng = random.new(2), megabytes = 0
+  for _ in 0..20 {
+    megabytes += megabytes_to_rank(tangled_studio(edit rng, 10 + rng.below(30)))
+  }
+
+  expect megabytes < 500
+}
