@@ -1,7 +1,7 @@
 // Ranks the plugged cavities by planning each order again, as if one had been repaired.
 import ./molds { Cavity, Mold, MoldId }
 import ./orders { Order }
-import ./parts { PartId }
+import ./parts { Color, PartId }
 import ./plans { Plan }
 import ./register { Register }
 
@@ -125,9 +125,13 @@ fn family_of(mold: Mold, book: Register) -> List<Mold> {
 
 // `parts` are those of the repaired cavities, and `family` has the mold as it would then be.
 fn gain_for(job: Job, parts: [PartId], family: [Mold], book: Register) -> Gain? {
-  if not job.plan.ledger.any((item, row) => row.needed() > row.stock and parts.has(item.part)) {
-    return none
+  // Each color is planned apart, so only those in which these parts are short can change.
+  var colors = Set<Color>()
+  for item, row in job.plan.ledger {
+    if row.needed() > row.stock and parts.has(item.part) { colors.add(item.color) }
   }
+
+  if colors.is_empty() { return none }
 
   // A plan that makes a part which was missing does more work, so its presses can't be compared.
   missing = job.plan.missing_items()
@@ -135,7 +139,10 @@ fn gain_for(job: Job, parts: [PartId], family: [Mold], book: Register) -> Gain? 
     return if missing.all(item => parts.has(item.part)) { :unblocked } else { :helped }
   }
 
-  before = family.sum(mold => molds.wear_on(mold.id, job.plan.runs))
-  after = plans.plan(family, book.stock, job.order.needs(book.toys)).presses()
+  var needs = job.order.needs(book.toys)
+  needs.retain((item, _) => colors.has(item.color))
+  runs = job.plan.runs.filter(run => colors.has(run.color))
+  before = family.sum(mold => molds.wear_on(mold.id, runs))
+  after = plans.plan(family, book.stock, needs).presses()
   if after < before { :saves(before - after) } else { none }
 }

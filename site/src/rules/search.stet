@@ -73,6 +73,9 @@ fn branch_and_bound(take start: Tableau, run_count: Size, max_branches: Int) -> 
     }
 
     var branch = waiting.pop_front() else break
+
+    // Solving can only raise a branch's total.
+    if not beats(round_up(branch.total()), best) { continue }
     outcome = branch.solve()
     if outcome is :gave_up { is_fewest = false }
     if outcome is not :solved or not beats(round_up(branch.total()), best) { continue }

@@ -7,11 +7,14 @@ pub const tolerance = 0.000001
 // In exact arithmetic the method always ends, but rounding could keep it going.
 const max_pivots = 1000
 
+// The search copies a tableau for each branch, and the copies share the rows that haven't changed.
+type Row = Frozen<List<F64>>
+
 // Each row is a quantity that can't be negative. It has the quantity's present value, and then how
 // fast that changes with each of the quantities that are now held at zero. The first row is the
 // total of the presses, the next have each run's presses, and the rest are the limits. `held` has,
 // for each column, the row of the quantity that it holds at zero.
-pub type Tableau { run_count: Size, rows: List<List<F64>>, held: List<Size> }
+pub type Tableau { run_count: Size, rows: List<Row>, held: List<Size> }
 
 pub type Outcome = solved | unsolvable | gave_up
 
@@ -21,7 +24,11 @@ pub fn Tableau.new(run_count: Size) -> Tableau {
     rows.push(List.filled_by(run_count + 1, column => if column == run { 1.0 } else { 0.0 }))
   }
 
-  Tableau { run_count, rows, held: List.filled_by(run_count + 1, column => column) }
+  Tableau {
+    run_count,
+    rows: rows.map(row => Frozen.of(row)),
+    held: List.filled_by(run_count + 1, column => column),
+  }
 }
 
 pub fn Tableau.total(self) -> F64 { @rows[0][0] }
@@ -32,11 +39,12 @@ pub fn Tableau.presses(self) -> List<F64> { @rows[1..@run_count + 1].map(row => 
 pub fn Tableau.add_limit(edit self, weights: [Int], least: Int) {
   var limit = List.filled(@run_count + 1, 0.0)
   for run, weight in weights {
+    if weight == 0 { continue }
     for column, rate in @rows[run + 1] { limit[column] += F64(weight) * rate }
   }
 
   limit[0] -= F64(least)
-  @rows.push(limit)
+  @rows.push(Frozen.of(limit))
 }
 
 // Mends one broken limit at a time, in the way that adds the least to the total.
@@ -70,9 +78,13 @@ fn Tableau.pivot(edit self, broken_row: Size, column: Size) {
   broken = copy @rows[broken_row]
   @held[column] = broken_row
   for edit row in @rows {
+    // Each mold makes few of the parts, so most rows don't depend on this column.
+    if row[column] == 0.0 { continue }
     factor = row[column] / broken[column]
-    for other, rate in broken { row[other] -= factor * rate }
-    row[column] = factor
+    var changed = copy row.value
+    for other, rate in broken { changed[other] -= factor * rate }
+    changed[column] = factor
+    row = Frozen.of(changed)
   }
 }
 
