@@ -70,3 +70,9 @@ test "a plan says when its search was cut short, even if its other colors were e
 
   expect plan(twins, Tally(), tally(easy)).is_fewest
 }
+
+test "a worn-out mold isn't run when a fresh one would take as few presses" {
+  all_molds = [mold(1, "abc", presses_done: 5000), mold(2, "acbba"), mold(3, "aab")]
+  found = plan(all_molds, Tally(), tally([(item('a'), 268), (item('b'), 158), (item('c'), 462)]))
+  expect runs_of(found) == [(2, :red, 462)]
+}
