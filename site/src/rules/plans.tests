@@ -1,3 +1,4 @@
+import random
 import ./fixtures { item, mold, tally }
 
 // Each run as its mold's number, its color and its presses.
@@ -75,4 +76,54 @@ test "a worn-out mold isn't run when a fresh one would take as few presses" {
   all_molds = [mold(1, "abc", presses_done: 5000), mold(2, "acbba"), mold(3, "aab")]
   found = plan(all_molds, Tally(), tally([(item('a'), 268), (item('b'), 158), (item('c'), 462)]))
   expect runs_of(found) == [(2, :red, 462)]
+}
+
+test "two molds that are alike share an order that would outlast either" {
+  twins = [mold(1, "a", presses_done: 900), mold(2, "a", presses_done: 920)]
+  found = plan(twins, Tally(), tally([(item('a'), 150)]))
+  expect runs_of(found) == [(1, :red, 100), (2, :red, 50)]
+
+  // The presses in both colors come out of the same life.
+  in_two_colors = plan(twins, Tally(), tally([(item('a'), 90), (item('a', color: :blue), 90)]))
+  expect in_two_colors.presses() == 180 and molds.worn_out_by(in_two_colors.runs).is_empty()
+}
+
+fn presses_past_life(all_molds: [Mold], presses: [Int]) -> List<Int> {
+  List.filled_by(presses.size, at => max(0, presses[at] - max(0, all_molds[at].life_left())))
+}
+
+// Every way to share this many presses among this many molds.
+fn sharings(presses: Int, mold_count: Int) -> List<List<Int>> {
+  if mold_count == 1 { return [List.filled(1, presses)] }
+  List
+    .filled_by(presses + 1, first => first)
+    .flat_map(first => sharings(presses - first, mold_count - 1).map(rest => rest + [first]))
+}
+
+test "no plan that's as short spares one mold's life without costing another's" (seed: u32) {
+  var rng = random.new(seed)
+  for _ in 0..10 {
+    all_molds = List.filled_by(2 + rng.below(3), id => {
+      letters = List.filled_by(1 + rng.below(5), _ => "abc"[rng.below(3)])
+      mold(id, letters.utf8_lossy(), presses_done: 985 + rng.below(20))
+    })
+
+    var needs = tally("abc".bytes.map(letter => (item(letter), rng.below(10))))
+    needs.retain((needed, _) => all_molds.any(each => each.has_cavity_for(needed.part)))
+    found = plan(all_molds, Tally(), needs)
+    past = presses_past_life(all_molds, all_molds.map(each => molds.wear_on(each.id, found.runs)))
+
+    for presses in sharings(found.presses(), all_molds.size) {
+      runs = List.filled_by(presses.size, at => Run {
+        mold: all_molds[at],
+        color: :red,
+        presses: presses[at],
+      })
+
+      if needs.any((needed, count) => molds.made_by(runs, needed) < count) { continue }
+      other = presses_past_life(all_molds, presses)
+      is_worse_somewhere = List.filled_by(past.size, at => other[at] > past[at]).has(true)
+      expect is_worse_somewhere or other == past
+    }
+  }
 }
