@@ -3,7 +3,7 @@ import ./cover
 import ./ledger { Ledger, is_ledger_of }
 import ./molds { Mold, Run, at_each_press, output }
 import ./parts { Color, Item, PartId, Tally, count_in }
-import ./search { Demand }
+import ./search { Demand, Wear }
 
 // The plan for an impossible order still makes all that can be made. `is_fewest` is false if the
 // search couldn't rule out a plan with fewer presses.
@@ -66,8 +66,15 @@ pub fn plan(all_molds: [Mold], stock: Tally, needs: Tally) -> Plan {
 
   targets = moldable_shortages(all_molds, stock, needs)
   useful = useful_runs(all_molds, targets)
-  found = search.fewest_presses(useful.size, demands_on(useful, targets))
-  runs = cover.settle(with_presses(useful, found.presses), targets)
+  demands = demands_on(useful, targets)
+  found = search.fewest_presses(useful.size, demands)
+  presses = if found.is_fewest {
+    search.spare_worn_molds(found.presses, wear_of(useful), demands)
+  } else {
+    found.presses
+  }
+
+  runs = cover.settle(with_presses(useful, presses), targets)
 
   // A part with no working cavity is made by none of the runs.
   prove every item: Item {
@@ -135,6 +142,10 @@ fn useful_runs_of(mold: Mold, targets: Tally) -> List<Run> {
 
 fn demands_on(runs: [Run], targets: Tally) -> List<Demand> {
   targets.map((item, target) => Demand { per_press: runs.map(run => run.per_press(item)), target })
+}
+
+fn wear_of(runs: [Run]) -> List<Wear> {
+  runs.map(run => Wear { mold: run.mold.id, life_left: run.mold.life_left() })
 }
 
 fn with_presses(runs: [Run], presses: [Int]) -> List<Run> {
