@@ -5,7 +5,7 @@ import json { Json }
 import storage
 import ./rules/molds { Mold, MoldId, Run }
 import ./rules/orders { Quantity }
-import ./rules/parts { Color, Count, Item, Tally }
+import ./rules/parts { Color, Count, Tally }
 import ./rules/plans { Plan }
 import ./rules/toys { Toy, ToyId }
 import ./studio
@@ -88,11 +88,11 @@ pub fn change_run(changed: Setup) {
 
 pub fn remove_run(id: Int) { keep(@setups.filter(setup => setup.id != id)) }
 
-// Replaces the runs with the fewest presses that yield this many of the chosen toy. Returns the
-// items that no runs could supply.
-pub fn set_up_for(quantity: Quantity) -> List<Item> {
-  needs = @toy?.needs(quantity) else return []
+// Replaces the runs with the fewest presses that yield this many of the chosen toy. Returns their
+// plan, which says if a part can't be supplied or the search was cut short.
+pub fn set_up_for(quantity: Quantity) -> Plan? {
+  needs = try @toy?.needs(quantity)
   plan = plans.plan(studio.book.molds.values(), @stock, needs)
   keep(setups_of(plan))
-  plan.missing_items()
+  plan
 }

@@ -68,6 +68,24 @@ test "an order says when its search was cut short, and not otherwise" with test_
   expect tab.texts(css(".totals dd"))[0] == "500" and not tab.is_visible(notice)
 }
 
+test "setting up the runs and the repair list say so too" with test_tabs {
+  twins = [fixtures.mold(1, "aaab"), fixtures.mold(2, "aaab"), fixtures.mold(3, "abbbA")]
+  quantity = each(1000, 1002)
+  small = fixtures.studio(twins, [fixtures.toy(4, "ab")], [fixtures.order(5, [(4, quantity)])])
+  tab = open_tab("/")
+  tab.store(:unsent, "register", json.encode(Saved { book: small, is_sample: false }))
+  tab.reload()
+  tab.type("Toys wanted", "{quantity}")
+  tab.click("Set up the runs")
+  expect tab.is_visible(
+    "So many molds share these parts that there may be a plan with fewer presses."
+  ) == (quantity == 1002)
+
+  tab.click("Repairs")
+  expect tab.is_visible("So many molds share these parts that a saving may be a few presses off.")
+    == (quantity == 1002)
+}
+
 // A browser that's killed can lose its last minute of writes, except in the area :unsent.
 fn crash(tab: BrowserTab) {
   for key in tab.stored_keys(:local) { tab.store(:local, key, none, is_heard: false) }

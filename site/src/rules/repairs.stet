@@ -19,8 +19,9 @@ pub fn job_for(book: Register, order: Order) -> Job {
 pub type Gain = saves(presses: Int) | unblocked | helped
 pub data Effect { order: Order, gain: Gain }
 
-// `cavity` is a position in the mold's cavities.
-pub data Repair { mold: Mold, cavity: Size, effects: List<Effect> }
+// `cavity` is a position in the mold's cavities. `is_exact` is false if a search was cut short in
+// one of the plans that were compared.
+pub data Repair { mold: Mold, cavity: Size, effects: List<Effect>, is_exact: Bool }
   where cavity < mold.cavities.size
 
 pub fn Repair.presses_saved(self) -> Int { presses_saved_by(@effects) }
@@ -74,8 +75,10 @@ fn repairs_of(mold: Mold, book: Register, jobs: [Job]) -> List<Repair> {
     identical(repair.mold, mold) and mold.cavities[repair.cavity].condition is :plugged(_)
   }
 
-  mold.plugged_cavities()
-    .map(cavity => Repair { mold, cavity, effects: effects_of(mold, [cavity], book, jobs) })
+  mold.plugged_cavities().map(cavity => {
+    (effects, is_exact) = effects_of(mold, [cavity], book, jobs)
+    Repair { mold, cavity, effects, is_exact }
+  })
 }
 
 // Repairing all of a mold's plugged cavities at once.
@@ -88,7 +91,7 @@ pub fn overhauls(book: Register, jobs: [Job], repairs: [Repair]) -> List<Overhau
   for id, mold in book.molds {
     plugged = mold.plugged_cavities()
     if plugged.size < 2 { continue }
-    together = presses_saved_by(effects_of(mold, plugged, book, jobs))
+    together = presses_saved_by(effects_of(mold, plugged, book, jobs).0)
     apart = repairs.sum(repair => if repair.mold.id == id { repair.presses_saved() } else { 0 })
     if together > apart { found.push(Overhaul { mold, presses_saved: together }) }
   }
@@ -96,13 +99,20 @@ pub fn overhauls(book: Register, jobs: [Job], repairs: [Repair]) -> List<Overhau
   found.sorted_by(overhaul => -overhaul.presses_saved)
 }
 
-fn effects_of(mold: Mold, cavities: [Size], book: Register, jobs: [Job]) -> List<Effect> {
+// Also returns whether the savings are exact.
+fn effects_of(mold: Mold, cavities: [Size], book: Register, jobs: [Job]) -> (List<Effect>, Bool) {
   var repaired = copy mold
   for at in cavities { repaired.cavities[at].condition = :working }
   parts = cavities.map(at => mold.cavities[at].part)
   family = family_of(repaired, book)
 
-  jobs.filter_map(job => Effect { order: job.order, gain: try gain_for(job, parts, family, book) })
+  var effects = List<Effect>(), is_exact = true
+  for job in jobs {
+    gain = gain_for(job, parts, family, book, edit is_exact) else continue
+    effects.push(Effect { order: job.order, gain })
+  }
+
+  (effects, is_exact)
 }
 
 // A mold, and all those that are linked to it by the parts that they share. A repair can't change
@@ -124,7 +134,13 @@ fn family_of(mold: Mold, book: Register) -> List<Mold> {
 }
 
 // `parts` are those of the repaired cavities, and `family` has the mold as it would then be.
-fn gain_for(job: Job, parts: [PartId], family: [Mold], book: Register) -> Gain? {
+fn gain_for(
+  job: Job,
+  parts: [PartId],
+  family: [Mold],
+  book: Register,
+  edit is_exact: Bool,
+) -> Gain? {
   // Each color is planned apart, so only those in which these parts are short can change.
   var colors = Set<Color>()
   for item, row in job.plan.ledger {
@@ -143,6 +159,8 @@ fn gain_for(job: Job, parts: [PartId], family: [Mold], book: Register) -> Gain? 
   needs.retain((item, _) => colors.has(item.color))
   runs = job.plan.runs.filter(run => colors.has(run.color))
   before = family.sum(mold => molds.wear_on(mold.id, runs))
-  after = plans.plan(family, book.stock, needs).presses()
+  replanned = plans.plan(family, book.stock, needs)
+  if not (job.plan.is_fewest and replanned.is_fewest) { is_exact = false }
+  after = replanned.presses()
   if after < before { :saves(before - after) } else { none }
 }

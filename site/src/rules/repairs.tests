@@ -157,6 +157,14 @@ test "the list is true to planning again even where the search is cut short" (se
   expect_true_to_planning_again(crowded_studio(seed))
 }
 
+test "a saving is marked as exact just when neither plan's search was cut short" (seed: u32) {
+  var book = crowded_studio(seed)
+  before = all_jobs(book)
+  repair = ranked(book, before)[0]
+  book.set_condition(repair.mold.id, repair.cavity, :working)
+  expect repair.is_exact == (before[0].plan.is_fewest and all_jobs(book)[0].plan.is_fewest)
+}
+
 // The list once planned the repaired mold first, and so missed the press that this repair saves.
 test "the list plans the molds in the order that the register does" {
   book = crowded_studio(4)

@@ -153,6 +153,9 @@ view Totals(plan: Plan) {
   </dl>
 }
 
+pub const cut_short_notice =
+  "So many molds share these parts that there may be a plan with fewer presses."
+
 view Warnings(plan: Plan) {
   for item, row in plan.ledger if row.missing > 0 key item {
     <p class="alert danger">
@@ -173,9 +176,7 @@ view Warnings(plan: Plan) {
     </p>
   }
   if not plan.is_fewest {
-    <p class="alert">
-      "So many molds share these parts that there may be a plan with fewer presses."
-    </p>
+    <p class="alert">{cut_short_notice}</p>
   }
 }
 

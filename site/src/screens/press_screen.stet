@@ -10,6 +10,7 @@ import ../pieces/toy_picture { ToyPicture }
 import ../rules/orders { Quantity }
 import ../rules/toys { Toy }
 import ../studio
+import ./order_screen { cut_short_notice }
 import ./press_runs { RunList }
 
 view Press() at "/" in Layout {
@@ -111,7 +112,9 @@ view Supplies(toy: Toy, count: Int) {
 
 view SetUpForm() {
   fn set_up(quantity: Quantity) {
-    for item in bench.set_up_for(quantity) {
+    plan = bench.set_up_for(quantity) else return
+    if not plan.is_fewest { toasts.show(cut_short_notice) }
+    for item in plan.missing_items() {
       toasts.show("No working cavity makes {part_name(item.part)}.", kind: :warning)
     }
   }
