@@ -62,3 +62,18 @@ test "a toy that's on order can't be removed" {
   tab.click("Remove")
   expect tab.is_visible("That can't be removed while “Science Museum” uses it.")
 }
+
+test "a toy isn't saved without a part whose name was typed but not picked" {
+  tab = open_tab("/toys")
+  tab.click("Edit Waddling Duck")
+  tab.type("Add a part", "Googly eye")
+  tab.focus("Name")
+  tab.click("Save")
+  expect tab.count(css("dialog")) == 1
+  expect tab.has_text(css("dialog"), "“Googly eye” hasn't been added. Pick it, or clear it.")
+
+  tab.type("Add a part", "Googly eye")
+  tab.press("enter")
+  tab.click("Save")
+  expect tab.texts(css(".toy-card:first-child li")).last() == "Googly eye, white × 1"
+}
