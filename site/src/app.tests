@@ -112,3 +112,19 @@ test "a double click saves just what a single click does" {
     expect twice.stored(:unsent, key) == once.stored(:unsent, key)
   }
 }
+
+test "no form is saved while its picker holds a name, and each is once that's cleared" {
+  (address, opener, picker) =
+    each(("/molds", "Edit Mouse", "Add a cavity"), ("/toys", "Edit Rocket Racer", "Add a part"))
+  tab = open_tab(address)
+  tab.click(opener)
+  tab.type(picker, each("Wheel", "whe", "A new part"))
+  tab.type("Name", "Renamed")
+  tab.click("Save")
+  expect tab.has_text(css("body"), "hasn't been added") and tab.is_disabled("Undo last change")
+
+  tab.type(picker, " ")
+  tab.focus("Name")
+  tab.click("Save")
+  expect tab.count(css("dialog")) == 0 and tab.is_visible("Edit Renamed")
+}
