@@ -10,7 +10,7 @@ import ../rules/parts { Count, Name, PartId }
 import ../rules/register { Register }
 import ../studio
 import ./form_parts { FormButtons, FormDialog, NameField, submit }
-import ./part_picker { PartPicker }
+import ./part_picker { PartPicker, refuse_unpicked }
 
 data Details { name: Name, life: Life, presses_done: Count, cavities: List<Cavity> }
 
@@ -20,6 +20,7 @@ pub view MoldForm(id: MoldId?, on.close) {
     new.presses_done.set(0)
   })
 
+  var unpicked = ""
   live cavities = @draft.cavities.filter_map(cavity => cavity.value())
 
   fn add_cavity(part: PartId) {
@@ -27,6 +28,8 @@ pub view MoldForm(id: MoldId?, on.close) {
   }
 
   fn save(change: Edit<Details?>) {
+    // A full mold has no picker to clear.
+    if @cavities.size < max_cavities { refuse_unpicked(@unpicked) }
     store(id, change)
     on.close()
   }
@@ -61,7 +64,7 @@ pub view MoldForm(id: MoldId?, on.close) {
           }
         </ol>
         if @cavities.size < max_cavities {
-          <PartPicker label="Add a cavity" on.pick={add_cavity(value)}/>
+          <PartPicker label="Add a cavity" typed={edit @unpicked} on.pick={add_cavity(value)}/>
         } else {
           <small>"A mold can't have more than {max_cavities} cavities."</small>
         }

@@ -1,4 +1,5 @@
 // A field that finds a part by its name, or adds one that isn't in the register yet.
+import calls
 import text_search
 import unicode
 import widgets/combobox
@@ -8,8 +9,14 @@ import ../studio
 
 type Choice = known(Part) | unknown(Name)
 
-pub view PartPicker(label: Str, on.pick: PartId) {
-  var typed = ""
+// A name that's still in the field looks as if it had been added, so its form mustn't be saved.
+pub fn refuse_unpicked(typed: Str) {
+  if not typed.is_blank() {
+    fail calls.invalid("“{unicode.trim(typed)}” hasn't been added. Pick it, or clear it.")
+  }
+}
+
+pub view PartPicker(label: Str, edit typed: Text, on.pick: PartId) {
   live choices = choices_for(unicode.trim(@typed))
 
   fn pick(choice: Choice) {

@@ -12,7 +12,7 @@ import ../rules/register { Register }
 import ../rules/toys { Figure, PerToy, Toy, ToyId }
 import ../studio
 import ./form_parts { FormButtons, FormDialog, NameField, submit }
-import ./part_picker { PartPicker }
+import ./part_picker { PartPicker, refuse_unpicked }
 
 data Line { item: Item, count: PerToy }
 data Details { name: Name, figure: Figure, lines: List<Line> }
@@ -20,6 +20,7 @@ data Details { name: Name, figure: Figure, lines: List<Line> }
 pub view ToyForm(id: ToyId?, on.close) {
   var draft = Draft.of(details_of(studio.book, id))
     .preset((edit new) => if id is none { new.figure.set(:box) })
+  var unpicked = ""
   live items = @draft.lines.filter_map(line => line.item.value())
 
   // The next part is often the same color as the last.
@@ -29,6 +30,7 @@ pub view ToyForm(id: ToyId?, on.close) {
   }
 
   fn save(change: Edit<Details?>) {
+    refuse_unpicked(@unpicked)
     store(id, change)
     on.close()
   }
@@ -68,7 +70,7 @@ pub view ToyForm(id: ToyId?, on.close) {
             />
           }
         </ul>
-        <PartPicker label="Add a part" on.pick={add_line(value)}/>
+        <PartPicker label="Add a part" typed={edit @unpicked} on.pick={add_line(value)}/>
       </fieldset>
       <FormButtons is_new={id is none} on.remove={remove()} on.cancel={on.close()}/>
     </form>
