@@ -24,20 +24,31 @@ Each screen has its own address, so a host has to answer an unknown path with in
 - **Molds, Toys and Stock** hold the records. Wherever a mold is drawn, click a cavity to plug or
   repair it.
 
-Ctrl+Z undoes a change to the register, and Ctrl+K finds an order. The box at the top right
-downloads or opens a backup, or starts an empty register.
+Ctrl+Z undoes a change to the register, and Ctrl+K finds an order. Undo goes back 100 changes, and
+starts over at a reload or when another tab saves. The box at the top right downloads or opens a
+backup, or starts an empty register.
 
 ## Questions that the brief left open
 
 - **Do open orders compete for stock?** Here they don't. Each is planned as if it ran next, and stock
-  is only taken when one ships. A repair's saving is the sum of what it saves on each.
+  is only taken when one ships. A repair's saving is the sum of what it saves on each. So two orders
+  can both be "Ready" on the same last parts, while the plugged cavity for those ranks last.
 - **Where does a cavity rank if an order is impossible without it?** First, since no number of
-  presses can stand in for it. An impossible order still shows the presses for its other parts, and
-  savings on those count.
+  presses can stand in for it. That's so even if the order lacks another part too. An impossible
+  order still shows the presses for its other parts, and savings on those count.
 - **Does a worn-out mold stop an order?** No, it's a warning. Plans go for the fewest presses, even
-  on a mold that's past its life, and lean toward the less worn mold only in a tie.
+  on a mold that's past its life. But such presses go to molds with life to spare wherever that adds
+  none, unless the search was cut short. Other ties don't always go to the less worn mold.
 - **Can several molds make one part?** Yes, and the work is shared among them. If the search for the
-  fewest presses is cut short, the order says that a better plan may exist.
+  fewest presses is cut short, the order, the repair list and "Set up the runs" say so.
+- **Are unsaved forms and the runs at the press protected?** No. Escape or a reload discards a form.
+  Changes to the runs can't be undone, so Ctrl+Z after one takes back the register's last change.
+- **What if the saved register can't be read?** The page says so until the next change, which saves
+  over it. The browser keeps the unreadable text, but the page has no way to get it back.
+- **How large can a studio be?** Repairs plans every order again for each plugged cavity, after
+  every change, and the page waits for it. Where nearly all the molds are linked by shared parts,
+  that took 1 second for 20 molds and 10 orders, and 6 to 8 seconds for 40 to 60 molds and 20 to 30
+  orders.
 
 There are twelve colors. A mold has up to 64 cavities, a toy takes up to 99 of a part, and an order
 has up to 1,000,000 of a toy.
@@ -71,15 +82,17 @@ These are **proved** for every input, of the functions in site/src/rules, for ca
 - No mold, toy, stock or order refers to a part or a toy that isn't in the register.
 
 One rule is proved of the whole page: it never ships, records runs or replaces the register unless
-the clerk has said yes to a question. What the question says is only tested.
+the clerk has said yes to a question. Undo and Redo don't ask again. What the question says is only
+tested, and it isn't updated if another tab changes the stock or a toy while it's open.
 
 The proofs stop at what those functions return. They don't say that a screen passes the right values
 or draws the answer, or that no call panics.
 
 These are **checked at run time**.
 
-- A saved register or a backup is refused as it's read if it refers to a missing part or toy, or has
-  a number that's out of range.
+- A saved register or a backup is refused as it's read if it refers to a missing part or toy, or a
+  mold, toy, stock or order has a number that's out of range. One that's been edited by hand isn't
+  checked further, so a misspelled section is read as empty.
 - Indexes and sums that the compiler couldn't prove safe. One that fails is a panic, and not a wrong
   figure.
 
@@ -89,6 +102,8 @@ These are **only tested**.
   notices when it runs out of branches. Plans are compared with trying every possibility on small
   studios, and the search with known best answers in the millions. A mistake in it could cost
   presses, but couldn't break the rules above.
+- That no press is past a mold's life if a plan as short could spare it. That's compared with every
+  way to share the presses, on small studios in one color. In others some sparing may be missed.
 - The figures that the repair list is ranked by, and what a mold's cavities save together. They're
   compared with making the repair and planning again, with several colors, toys and orders, with
   stock, and where the search is cut short. There a saving is the gap between the two plans that
@@ -97,7 +112,7 @@ These are **only tested**.
 - When saving or removing a record is refused, as for a name that's taken or a part that's in use.
 - What the screens add up and draw, including the notice that a search was cut short. Their main
   figures, lists and bars are read back, and compared with answers worked out by hand.
-- The forms, Undo, backups, and two tabs at once.
+- The forms, Undo, backups, two tabs at once, and that what's saved outlasts a crash of the browser.
 
 ## The code
 

@@ -75,7 +75,8 @@ view OrderDetail(job: Job) {
   <UsefulRepairs job={job}/>
 }
 
-// The register refuses the job if it has changed while the question was open.
+// The register refuses the job if, while the question was open, the order or one of its molds has
+// changed or a part has fallen short.
 action ship(job: Job) {
   skip if running
 
