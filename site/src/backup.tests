@@ -37,6 +37,41 @@ test "a file that isn't a backup changes nothing" {
   expect tab.has_text(css("dialog"), "Nothing was changed.") and tab.count(css(".mold-card")) == 9
 }
 
+const refusal = "That file isn't a backup of a register, or it's damaged. Nothing was changed."
+
+fn download_backup(tab: BrowserTab) -> Text {
+  tab.click("Backups")
+  tab.click("Download a backup")
+  tab.click("Close")
+  (tab.downloads().last() else panic("nothing was downloaded")).text()
+}
+
+fn choose_backup(tab: BrowserTab, text: Str) {
+  tab.add_file("chosen.json", "application/json", text.bytes)
+  tab.click("Backups")
+  tab.type(css("input[type=file]"), "chosen.json")
+}
+
+test "a backup with a misspelled section, or with none, is refused without a question" {
+  tab = open_tab("/molds")
+  misspelled = download_backup(tab).replace(`"molds":`, `"mold":`)
+  choose_backup(tab, each(misspelled, `{"toy_mold_register":{}}`))
+  expect tab.is_visible(refusal) and not tab.is_visible("Open this backup?")
+  expect tab.count(css(".mold-card")) == 9
+}
+
+test "a backup of an empty register opens" {
+  empty = open_tab("/molds", browser: "laptop")
+  empty.click("Start your own")
+  empty.click("Replace")
+
+  tab = open_tab("/molds")
+  choose_backup(tab, download_backup(empty))
+  expect tab.is_visible("Open this backup?")
+  tab.click("Replace")
+  expect tab.has_text(css("main"), "There are no molds yet.")
+}
+
 test "every screen of an empty register says what to do" {
   tab = open_tab("/")
   tab.click("Start your own")
