@@ -60,6 +60,27 @@ test "a backup with a misspelled section, or with none, is refused without a que
   expect tab.count(css(".mold-card")) == 9
 }
 
+// The sections are taken from what the page writes, so one that's added later is tried too. In an
+// empty register, no other section gives the loss away by referring to it.
+test "a backup opens only if it has every section that the page writes" {
+  set_time_limit(120s)
+  tab = open_tab("/molds")
+  whole = json.parse(json.encode(Backup { toy_mold_register: each(sample.studio, Register()) }))
+  for section in whole.at("toy_mold_register").entries() {
+    if section.value.as_list() is none { continue }
+    name = `"` + section.name + `":`
+    written = name + section.value.json()
+    for damaged in [`"other":[]`, name + "null", name + "0"] {
+      choose_backup(tab, whole.json().replace(written, damaged))
+      expect tab.is_visible(refusal) and not tab.is_visible("Open this backup?")
+      tab.click("Close")
+    }
+  }
+
+  choose_backup(tab, whole.json())
+  expect tab.is_visible("Open this backup?") and not tab.is_visible(refusal)
+}
+
 test "a backup of an empty register opens" {
   empty = open_tab("/molds", browser: "laptop")
   empty.click("Start your own")
