@@ -91,8 +91,9 @@ or draws the answer, or that no call panics.
 These are **checked at run time**.
 
 - A saved register or a backup is refused as it's read if it refers to a missing part or toy, or a
-  mold, toy, stock or order has a number that's out of range. One that's been edited by hand isn't
-  checked further, so a misspelled section is read as empty.
+  mold, toy, stock or order has a number that's out of range. A backup is also refused if it lacks
+  any of parts, stock, molds, toys, orders or shipments, though they may be empty. Text that's been
+  edited by hand isn't checked further.
 - Indexes and sums that the compiler couldn't prove safe. One that fails is a panic, and not a wrong
   figure.
 

@@ -22,8 +22,8 @@ pub view BackupDialog(on.close) {
     skip if running
 
     @problem = ""
-    if json.try_decode<Backup>(await Files.read_text(file) else "") is some(backup) {
-      replace_with(backup.toy_mold_register, "Open this backup?", false)
+    if read_backup(await Files.read_text(file) else "") is some(book) {
+      replace_with(book, "Open this backup?", false)
     } else {
       @problem = "That file isn't a backup of a register, or it's damaged. Nothing was changed."
     }
@@ -77,9 +77,17 @@ pub view RegisterNotice() {
   }
 }
 
-// Every field of a register has a default, so without this wrapper any JSON object would be read as
-// an empty one.
 data Backup is json.Json { toy_mold_register: Register }
+
+const sections = ["parts", "stock", "molds", "toys", "orders", "shipments"]
+
+// Every field of a register has a default, so decoding alone would take a lost section as empty.
+fn read_backup(text: Str) -> Register? {
+  document = json.parse(text) catch _ { return none }
+  written = document.at("toy_mold_register")
+  if not sections.all(name => written.at(name).has_value()) { return none }
+  json.try_decode<Backup>(text)?.toy_mold_register
+}
 
 fn download() {
   today = locale.local_date(Clock.now()) else panic("the clock is out of range")
