@@ -6,6 +6,14 @@ import ./rules/orders { Order, OrderId }
 import ./rules/parts { Color }
 import ./rules/toys { Toy, ToyId }
 
+// Opens the page in a browser that has this register saved.
+pub fn open_studio(address: Str, register: Register) -> BrowserTab {
+  tab = open_tab("/nowhere")
+  tab.store(:unsent, "register", json.encode(Saved { book: register, is_sample: false }))
+  tab.visit(address)
+  tab
+}
+
 // Sixty molds, of which every third also makes its neighbor's parts, with forty plugged cavities.
 fn large_studio() -> Register {
   var rng = random.new(1), large = Register()

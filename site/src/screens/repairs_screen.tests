@@ -1,4 +1,6 @@
 import test_tabs { css, open_tab }
+import ../rules/fixtures { mold, order, toy }
+import ../studio { open_studio }
 
 with test_tabs
 
@@ -59,4 +61,20 @@ test "the list ends up empty" {
   tab = open_tab("/repairs")
   for _ in 0..5 { tab.click(css(".repairs li:first-child button")) }
   expect tab.is_visible("No cavity is plugged, so there's nothing to repair.")
+}
+
+const cut_short = "So many molds share these parts that a saving may be a few presses off."
+
+// No one cavity of the third mold helps, so only its "together" figure takes a long search.
+test "what cavities save together has the notice if its search was cut short" {
+  quantity = each(1002, 1000)
+  twins = [mold(1, "aaab"), mold(2, "aaab"), mold(3, "ABBB")]
+  book = fixtures.studio(twins, [toy(4, "ab")], [order(5, [(4, quantity)])])
+  tab = open_studio(each("/repairs", "/orders/5"), book)
+  expect tab.is_visible("Repairing the 4 plugged cavities of Mold 3 together saves 500 presses.")
+  expect tab.is_visible(cut_short) == (quantity == 1002)
+
+  tab.click("Mark all of Mold 3 repaired")
+  tab.visit("/orders/5")
+  expect tab.has_text(css("main"), "there may be a plan with fewer presses") == (quantity == 1002)
 }
