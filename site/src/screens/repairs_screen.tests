@@ -1,5 +1,8 @@
+import random
 import test_tabs { css, open_tab }
 import ../rules/fixtures { mold, order, toy }
+import ../rules/molds { MoldId }
+import ../rules/register { Register }
 import ../studio { open_studio }
 
 with test_tabs
@@ -77,4 +80,26 @@ test "what cavities save together has the notice if its search was cut short" {
   tab.click("Mark all of Mold 3 repaired")
   tab.visit("/orders/5")
   expect tab.has_text(css("main"), "there may be a plan with fewer presses") == (quantity == 1002)
+}
+
+// Whether an order would say that its search was cut short, with these cavities of Mold 3 repaired.
+fn is_cut_short_after(book: Register, cavities: [Size]) -> Bool {
+  var repaired = copy book
+  for at in cavities { repaired.set_condition(MoldId(3), at, :working) }
+  repaired.orders.any((_, wanted) => not repaired.plan_for(wanted).is_fewest)
+}
+
+test "the notice shows just when a plan behind one of the list's figures was cut short" {
+  set_time_limit(120s)
+  var rng = random.new(each(0..24))
+  third = mold(3, ["ABBB", "aBBB", "AbBB", "ABBb", "abbbA", "abbbAA"][rng.below(6)])
+  twins = [mold(1, "aaab"), mold(2, "aaab"), third]
+  book = fixtures.studio(twins, [toy(4, "ab")], [order(5, [(4, 1000 + 2 * rng.below(4))])])
+  tab = open_studio("/repairs", book)
+
+  plugged = third.plugged_cavities()
+  expect tab.is_visible(cut_short)
+    == (is_cut_short_after(book, [])
+      or plugged.any(at => is_cut_short_after(book, [at]))
+      or (tab.count(css(".overhaul")) > 0 and is_cut_short_after(book, plugged)))
 }
