@@ -40,7 +40,8 @@ backup, or starts an empty register.
   on a mold that's past its life. But such presses go to molds with life to spare wherever that adds
   none, unless the search was cut short. Other ties don't always go to the less worn mold.
 - **Can several molds make one part?** Yes, and the work is shared among them. If the search for the
-  fewest presses is cut short, the order, the repair list and "Set up the runs" say so.
+  fewest presses is cut short, the order and "Set up the runs" say so. So does the repair list, if
+  any figure on it rests on such a search, including what cavities save together.
 - **Are unsaved forms and the runs at the press protected?** No. Escape or a reload discards a form.
   Changes to the runs can't be undone, so Ctrl+Z after one takes back the register's last change.
 - **What if the saved register can't be read?** The page says so until the next change, which saves

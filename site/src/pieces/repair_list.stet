@@ -14,7 +14,7 @@ pub view RepairList(ranking: List<Repair>, overhauls: List<Overhaul>) {
       <RepairRow rank={at + 1} repair={repair} most_saved={most_saved}/>
     }
   </ol>
-  if ranking.any(repair => not repair.is_exact) {
+  if ranking.any(repair => not repair.is_exact) or overhauls.any(each => not each.is_exact) {
     <p class="alert">"So many molds share these parts that a saving may be a few presses off."</p>
   }
   for overhaul in overhauls key overhaul.mold.id { <OverhaulNote overhaul={overhaul}/> }

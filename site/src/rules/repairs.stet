@@ -81,8 +81,8 @@ fn repairs_of(mold: Mold, book: Register, jobs: [Job]) -> List<Repair> {
   })
 }
 
-// Repairing all of a mold's plugged cavities at once.
-pub data Overhaul { mold: Mold, presses_saved: Int }
+// Repairing all of a mold's plugged cavities at once. `is_exact` is as for a Repair.
+pub data Overhaul { mold: Mold, presses_saved: Int, is_exact: Bool }
 
 // A mold is as slow as its scarcest part. So two cavities can each save nothing, and yet save a lot
 // together. These are the molds where that's so, given the `repairs` that `ranked` found.
@@ -91,9 +91,12 @@ pub fn overhauls(book: Register, jobs: [Job], repairs: [Repair]) -> List<Overhau
   for id, mold in book.molds {
     plugged = mold.plugged_cavities()
     if plugged.size < 2 { continue }
-    together = presses_saved_by(effects_of(mold, plugged, book, jobs).0)
+    (effects, is_exact) = effects_of(mold, plugged, book, jobs)
+    together = presses_saved_by(effects)
     apart = repairs.sum(repair => if repair.mold.id == id { repair.presses_saved() } else { 0 })
-    if together > apart { found.push(Overhaul { mold, presses_saved: together }) }
+    if together > apart {
+      found.push(Overhaul { mold, presses_saved: together, is_exact })
+    }
   }
 
   found.sorted_by(overhaul => -overhaul.presses_saved)

@@ -116,16 +116,15 @@ fn expect_true_to_planning_again(book: Register) {
     expect (repair.orders_held_up(), repair.presses_saved()) == worth(repair.effects)
   }
 
-  var expected = List<Overhaul>()
+  var expected = List<(Mold, Int)>()
   for id, each_mold in book.molds {
     together = worth(observed_effects(book, id, each_mold.plugged_cavities())).1
     apart = repairs.filter(repair => repair.mold.id == id).sum(repair => worth(repair.effects).1)
-    if together > apart {
-      expected.push(Overhaul { mold: each_mold, presses_saved: together })
-    }
+    if together > apart { expected.push((each_mold, together)) }
   }
 
-  expect overhauls(book, jobs, repairs) == expected.sorted_by(each => -each.presses_saved)
+  expect overhauls(book, jobs, repairs).map(each => (each.mold, each.presses_saved))
+    == expected.sorted_by(((_, saved)) => -saved)
 }
 
 test "with several colors, toys, orders and stock, each repair does just what the list said" (
