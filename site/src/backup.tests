@@ -158,6 +158,37 @@ test "a saved register that can't be read is reported" {
   expect tab.has_text(css("main"), "The saved register couldn't be read")
 }
 
+const download_text = "Download the unreadable register"
+
+// What the notice's button downloads, or none if there's no notice.
+fn offered_text(tab: BrowserTab) -> Text? {
+  if not tab.is_visible(download_text) { return none }
+  expect tab.has_text(css("main"), "The saved register couldn't be read")
+  tab.click(download_text)
+  tab.downloads().last()?.text()
+}
+
+test "an unreadable register is offered through a change and a reload, until it's discarded" {
+  set_time_limit(120s)
+  tab = open_tab("/molds")
+  tab.store(each(:unsent, :local), "register", "\{broken")
+  tab.reload()
+  tab.click("Plug Duck body cavity 1, Duck shell")
+  tab.reload()
+  expect tab.is_visible("Repair Duck body cavity 1, Duck shell")
+  expect offered_text(tab) == "\{broken"
+
+  tab.click("Discard it")
+  tab.click("Cancel")
+  expect offered_text(tab) == "\{broken"
+
+  tab.click("Discard it")
+  tab.click("Discard")
+  expect offered_text(tab) is none
+  tab.reload()
+  expect offered_text(tab) is none and tab.is_visible("Repair Duck body cavity 1, Duck shell")
+}
+
 test "undoing a fresh start brings back the runs at the press" {
   tab = open_tab("/")
   tab.type("Slider for run 1", "100")
