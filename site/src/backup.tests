@@ -1,3 +1,4 @@
+import random
 import test_tabs { BrowserTab, css, open_blank_tab, open_tab }
 
 with test_tabs
@@ -187,6 +188,52 @@ test "an unreadable register is offered through a change and a reload, until it'
   expect offered_text(tab) is none
   tab.reload()
   expect offered_text(tab) is none and tab.is_visible("Repair Duck body cavity 1, Duck shell")
+}
+
+// There are few texts, so that one comes again after another.
+const unreadable_texts = ["\{broken", "", " [1,\r\n\t“é🦆” ", `{"book":{"next_id":"x"}}`]
+
+test "the latest unreadable text is offered until it's discarded, whatever else is done" {
+  set_time_limit(120s)
+  var rng = random.new(each(0..4)), latest: Text? = none
+  tab = open_tab("/molds")
+  for _ in 0..30 {
+    match rng.below(9) {
+      0..=2 => {
+        latest = copy unreadable_texts[rng.below(unreadable_texts.size)]
+        tab.store(:unsent, "register", latest)
+      }
+      3..=5 => tab.click(css(".mold-card:first-child .pair:first-child .cavity:first-child"))
+      6 => tab.press("ctrl+z")
+      7 => tab.reload()
+      else => if latest is not none {
+        tab.click("Discard it")
+        tab.click("Discard")
+        latest = none
+      }
+    }
+
+    expect offered_text(tab) == latest
+  }
+}
+
+test "the notice outlasts each way to replace the register" {
+  set_time_limit(120s)
+  tab = open_tab("/molds")
+  tab.store(:unsent, "register", "\{broken")
+  tab.reload()
+  match each("Start empty", "Load the sample", "Open a backup") {
+    "Open a backup" => choose_backup(tab, download_backup(tab))
+    button => {
+      tab.click("Backups")
+      tab.click(button)
+    }
+  }
+
+  tab.click("Replace")
+  expect offered_text(tab) == "\{broken"
+  tab.reload()
+  expect offered_text(tab) == "\{broken"
 }
 
 test "undoing a fresh start brings back the runs at the press" {
