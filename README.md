@@ -44,8 +44,9 @@ backup, or starts an empty register.
   any figure on it rests on such a search, including what cavities save together.
 - **Are unsaved forms and the runs at the press protected?** No. Escape or a reload discards a form.
   Changes to the runs can't be undone, so Ctrl+Z after one takes back the register's last change.
-- **What if the saved register can't be read?** The page says so until the next change, which saves
-  over it. The browser keeps the unreadable text, but the page has no way to get it back.
+- **What if the saved register can't be read?** A notice stays, through changes, opened backups and
+  reloads, until you discard the text. It offers to download the text exactly as it was saved. If
+  this happens twice, the later text is offered, and "Discard it" discards both.
 - **How large can a studio be?** Repairs plans every order again for each plugged cavity, after
   every change, and the page waits for it. Where nearly all the molds are linked by shared parts,
   that took 1 second for 20 molds and 10 orders, and 6 to 8 seconds for 40 to 60 molds and 20 to 30
@@ -82,9 +83,10 @@ These are **proved** for every input, of the functions in site/src/rules, for ca
   order of the orders that each is said to hold up, and then of the presses that it's said to save.
 - No mold, toy, stock or order refers to a part or a toy that isn't in the register.
 
-One rule is proved of the whole page: it never ships, records runs or replaces the register unless
-the clerk has said yes to a question. Undo and Redo don't ask again. What the question says is only
-tested, and it isn't updated if another tab changes the stock or a toy while it's open.
+One rule is proved of the whole page: it never ships, records runs, replaces the register or
+discards an unreadable one unless the clerk has said yes to a question. Undo and Redo don't ask
+again. What the question says is only tested, and it isn't updated if another tab changes the stock
+or a toy while it's open.
 
 The proofs stop at what those functions return. They don't say that a screen passes the right values
 or draws the answer, or that no call panics.
@@ -114,6 +116,7 @@ These are **only tested**.
 - When saving or removing a record is refused, as for a name that's taken or a part that's in use.
 - What the screens add up and draw, including the notice that a search was cut short. Their main
   figures, lists and bars are read back, and compared with answers worked out by hand.
+- That nothing but "Discard it" loses an unreadable register, and that the latest one is offered.
 - The forms, Undo, backups, two tabs at once, and that what's saved outlasts a crash of the browser.
 
 ## The code
@@ -122,6 +125,7 @@ These are **only tested**.
 |-|-|
 | rules/ | The rules and their claims, with no state or views. `search` proposes presses, and `cover` settles them |
 | studio.stet, bench.stet | The saved register with its Undo, and the runs that are being tried |
+| backup.stet, unreadable.stet | Backups, and the text of a register that couldn't be read |
 | screens/, forms/, pieces/ | The views |
 
 It uses Stet's look, data table, dialogs, toasts, menus, tooltips, combobox, shortcuts, file button,

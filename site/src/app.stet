@@ -12,11 +12,14 @@ import ./screens/repairs_screen
 import ./screens/stock_screen
 import ./screens/toys_screen
 import ./studio
+import ./unreadable
 
-// No handler on any screen ships, records runs or replaces the register without a yes.
+// No handler on any screen ships, records runs, replaces the register or discards an unreadable one
+// without a yes.
 claim before Register.ship() { dialog.confirm returned true }
 claim before Register.record_runs() { dialog.confirm returned true }
 claim before studio.replace_register() { dialog.confirm returned true }
+claim before unreadable.discard() { dialog.confirm returned true }
 
 view NotFound(error: CallError) at else in Layout {
   <title>"Toy Mold Register"</title>

@@ -8,6 +8,7 @@ import widgets/dialog
 import ./rules/register { Register }
 import ./sample
 import ./studio
+import ./unreadable
 
 pub view BackupDialog(on.close) {
   var problem = ""
@@ -58,11 +59,8 @@ pub view BackupDialog(on.close) {
 
 // Says whose register this is, when it isn't the clerk's own.
 pub view RegisterNotice() {
-  if studio.is_unreadable {
-    <p class="alert danger" role="alert">
-      "The saved register couldn't be read, so this is a stand-in. Open a backup to get yours back."
-    </p>
-  } else if studio.is_sample {
+  if unreadable.text is some(text) { <UnreadableNotice text={text}/> }
+  if studio.is_sample and not studio.is_unreadable {
     <p class="sample">
       "This is a sample studio to play with. "
       <button
@@ -74,6 +72,35 @@ pub view RegisterNotice() {
       " or "
       <button class="link" on.click={studio.keep_sample()}>"keep this one"</button>
     </p>
+  }
+}
+
+view UnreadableNotice(text: Text) {
+  <div class="alert danger unreadable" role="alert">
+    <p>
+      if studio.is_unreadable {
+        "The saved register couldn't be read, so this is a stand-in. Open a backup to get yours back."
+      } else {
+        "The saved register couldn't be read earlier. Its text is kept until you discard it."
+      }
+    </p>
+    <div class="row">
+      <button on.click={Files.download(File([text], "unreadable-register.txt"))}>
+        <Icon name={icons.download}/>
+        "Download the unreadable register"
+      </button>
+      <button on.click={discard_if_sure(text)}>"Discard it"</button>
+    </div>
+  </div>
+}
+
+action discard_if_sure(text: Text) {
+  skip if running
+
+  question = "Discard the unreadable register?"
+  detail = "Its text will be gone for good. The register that's open now stays as it is."
+  if await dialog.confirm(question, detail: detail, accept: "Discard", is_destructive: true) {
+    unreadable.discard(text)
   }
 }
 

@@ -1,5 +1,5 @@
 import random
-import test_tabs { BrowserTab, css, open_blank_tab, open_tab }
+import test_tabs { BrowserTab, css, open_blank_tab, open_tab, wait }
 
 with test_tabs
 
@@ -165,8 +165,12 @@ const download_text = "Download the unreadable register"
 fn offered_text(tab: BrowserTab) -> Text? {
   if not tab.is_visible(download_text) { return none }
   expect tab.has_text(css("main"), "The saved register couldn't be read")
+
+  // Chromium drops downloads that come in a burst.
+  wait(2s)
+  earlier = tab.downloads().size
   tab.click(download_text)
-  tab.downloads().last()?.text()
+  tab.downloads()[earlier].text()
 }
 
 test "an unreadable register is offered through a change and a reload, until it's discarded" {
@@ -234,6 +238,35 @@ test "the notice outlasts each way to replace the register" {
   expect offered_text(tab) == "\{broken"
   tab.reload()
   expect offered_text(tab) == "\{broken"
+}
+
+test "text that an earlier version of the page saved over is offered too" {
+  tab = open_tab("/molds")
+  tab.store(each(:unsent, :local), "register.unread", "\{broken")
+  tab.reload()
+  expect offered_text(tab) == "\{broken"
+}
+
+test "a tab that slept through the damage offers the text once it has saved over it" {
+  tab = open_tab("/molds")
+  tab.store(:unsent, "register", "\{broken", is_heard: false)
+  tab.click("Plug Duck body cavity 1, Duck shell")
+  expect offered_text(tab) == "\{broken"
+}
+
+test "a yes discards only the text that was asked about, and does so in every tab" {
+  (one, two) = (open_tab("/molds"), open_tab("/molds"))
+  one.store(:unsent, "register", "first")
+  one.click("Discard it")
+  one.store(:unsent, "register", "second")
+  one.click("Discard")
+  two.reload()
+  expect offered_text(one) == "second" and offered_text(two) == "second"
+
+  one.click("Discard it")
+  one.click("Discard")
+  wait(1s)
+  expect offered_text(one) is none and offered_text(two) is none
 }
 
 test "undoing a fresh start brings back the runs at the press" {

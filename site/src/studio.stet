@@ -32,6 +32,8 @@ pub live jobs = @book.orders.values().map(order => repairs.job_for(@book, order)
 pub live can_undo = @history.can_undo()
 pub live can_redo = @history.can_redo()
 
+pub fn can_read(text: Str) -> Bool { json.try_decode<Saved>(text) is not none }
+
 // `summary` tells the clerk what was done.
 pub fn change<E>(summary: Str, make_change: pure fn(edit Register) fails E) fails E {
   change_saved(summary, it => make_change(edit it.book))
