@@ -1,4 +1,4 @@
-import test_tabs { css, open_tab }
+import test_tabs { BrowserTab, css, open_tab }
 
 with test_tabs
 
@@ -124,4 +124,67 @@ test "setting up uses the stock only if it's being counted" {
   tab.click("Count the stock too")
   tab.click("Set up the runs")
   expect tab.value("Presses in run 1") == "380" and tab.texts(css(".count")) == ["600"]
+}
+
+const duck_runs: List<Text> = ["Duck body", "Beaks and feet", "Clockwork"]
+
+fn is_harbor_open(tab: BrowserTab) -> Bool {
+  tab.click("Orders")
+  is_open = tab.texts(css(".order-card h2")).has("Harbor Toy Shop")
+  tab.click("Press")
+  is_open
+}
+
+test "Undo brings back a removed run, and only then the shipment before it" {
+  tab = open_tab("/orders/41")
+  tab.click("Mold and ship")
+  tab.click("Ship")
+  tab.click("Press")
+  tab.click("Remove run 1")
+  expect not tab.has_text(css("body"), "Changed the runs")
+
+  tab.press("ctrl+z")
+  expect tab.texts(css(".run h2")) == duck_runs and not is_harbor_open(tab)
+  expect tab.is_visible("Undid: Changed the runs for Waddling Duck.")
+  tab.press("ctrl+z")
+  expect tab.is_visible("Undid: Shipped Harbor Toy Shop.") and is_harbor_open(tab)
+  tab.click("Redo")
+  expect tab.is_visible("Redid: Shipped Harbor Toy Shop.") and not is_harbor_open(tab)
+  expect tab.texts(css(".run h2")) == duck_runs
+}
+
+// Holds the slider of run 1, which goes up to 1,000, and drags it through about these presses.
+fn drag_slider(tab: BrowserTab, stops: [Int]) {
+  box = tab.bounding_box("Slider for run 1")
+  for at, presses in stops {
+    tab.point_at("Slider for run 1", box.width * F64(presses) / 1000.0, box.height / 2.0)
+    if at == 0 { tab.pointer_down() }
+  }
+}
+
+test "one drag of a slider is one step, and choosing a toy is none" {
+  set_time_limit(120s)
+  tab = open_tab("/")
+  tab.click("Record these runs")
+  tab.click("Record")
+  drag_slider(tab, [300, 250, 180, 100])
+  tab.pointer_up()
+  dragged = tab.value("Presses in run 1").to_int() else panic("the presses aren't a number")
+  expect dragged < 110 and tab.texts(css(".count")) == ["{dragged * 3 / 2}"]
+
+  tab.click("Marching Robot")
+  tab.click("Waddling Duck")
+  tab.press("ctrl+z")
+  expect tab.value("Presses in run 1") == "300" and tab.texts(css(".count")) == ["450"]
+  expect tab.texts(css(".life-words"))[0] == "Uses 0.6% of its life, leaving 31,160 presses"
+  tab.click("Toys")
+  expect tab.is_visible("The stock builds 480")
+}
+
+test "a message's Undo button goes once the runs are changed" {
+  tab = open_tab("/")
+  tab.click("Plug Duck body cavity 1, Duck shell")
+  expect tab.is_visible("Undo")
+  tab.click("Remove run 3")
+  expect not tab.is_visible("Undo")
 }
