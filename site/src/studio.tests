@@ -1,5 +1,5 @@
 import random
-import test_tabs { BrowserTab, css, open_blank_tab, open_tab }
+import test_tabs { BrowserTab, css, open_blank_tab, open_tab, role, wait }
 import ./rules/fixtures
 import ./rules/molds { Cavity, Mold, MoldId }
 import ./rules/orders { Order, OrderId }
@@ -191,6 +191,128 @@ test "no mix of changes, Undo and Redo erases another tab's work" with test_tabs
 
     stored = stored_book(tab)
     expect added.all(name => stored.part_named(name) is not none)
+  }
+}
+
+fn stored_bench(tab: BrowserTab) -> Bench {
+  text = tab.stored(:unsent, "bench") else return Bench {}
+  json.try_decode<Bench>(text) else panic("the page saved what it can't read")
+}
+
+// All that Undo and Redo may change.
+fn stored_work(tab: BrowserTab) -> Text {
+  json.encode(stored_book(tab)) + json.encode(stored_bench(tab).setups)
+}
+
+type Move = plug | add_run | remove_run | recolor | retype | slide | set_up
+
+// Each call needs a higher `number`, so that it changes something. Returns the step's message.
+fn make_move(tab: BrowserTab, move: Move, number: Int) -> Text {
+  match if tab.count(css(".run")) == 0 { Move.add_run } else { move } {
+    :plug => {
+      cavity = css(".run:first-child .pair:first-child .cavity:first-child")
+      name = tab.name_of(cavity).cut(',').0.replace("Plug ", "Plugged ")
+      tab.click(cavity)
+      return name.replace("Repair ", "Repaired ") + "."
+    }
+    :add_run => {
+      tab.click("Add a run")
+      tab.click(role(:menuitem, "Mouse"))
+    }
+    :remove_run => tab.click("Remove run 1")
+    :recolor => tab.type(
+      "Color of run 1",
+      if tab.value("Color of run 1") == "blue" { "Pink" } else { "Blue" },
+    )
+    :retype => {
+      tab.type("Presses in run 1", "{900 + number}")
+      tab.press("enter")
+      tab.focus("Slider for run 1")
+    }
+    :slide => tab.type("Slider for run 1", "{900 + number}")
+    :set_up => {
+      tab.type("Toys wanted", "{12 * (number + 1)}")
+      tab.click("Set up the runs")
+    }
+  }
+
+  "Changed the runs for {tab.texts(css(".toy-chooser [aria-pressed=true]"))[0]}."
+}
+
+test "Undo and Redo go through every kind of step in turn, and name each" with test_tabs {
+  set_time_limit(120s)
+  tab = open_tab("/")
+  var rng = random.new(each(0..3)), done = 0
+  var versions = List.filled(1, stored_work(tab)), messages = List<Text>()
+  for number in 0..50 {
+    wait(6s / (1 + rng.below(2)))
+    match rng.below(10) {
+      0..=3 => {
+        messages.truncate(done)
+        versions.truncate(done + 1)
+        messages.push(make_move(tab, Move.all[rng.below(Move.all.size)], number))
+        versions.push(stored_work(tab))
+        done += 1
+      }
+      4..=6 => if done > 0 {
+        choices = (stored_bench(tab).toy, stored_bench(tab).counts_stock)
+        done -= 1
+        if tab.is_visible("Undo") {
+          expect tab.is_visible(messages[done])
+          tab.click("Undo")
+        } else {
+          tab.press("ctrl+z")
+        }
+
+        expect tab.is_visible("Undid: {messages[done]}")
+        expect (stored_bench(tab).toy, stored_bench(tab).counts_stock) == choices
+      }
+      7 => if done < messages.size {
+        tab.press("ctrl+shift+z")
+        expect tab.is_visible("Redid: {messages[done]}")
+        done += 1
+      }
+      8 => tab.click(["Waddling Duck", "Rocket Racer"][rng.below(2)])
+      else => tab.click("Count the stock too")
+    }
+
+    expect stored_work(tab) == versions[done]
+    expect tab.is_enabled("Undo last change") == (done > 0)
+    expect tab.is_enabled("Redo") == (done < messages.size)
+  }
+}
+
+// Another tab gives the mouse one run, of this many presses.
+fn set_run_elsewhere(tab: BrowserTab, presses: Int, is_heard: Bool) {
+  var other = stored_bench(tab)
+  other.setups[ToyId(34)] = [bench.Setup { id: 0, mold: MoldId(29), color: :gray, presses }]
+  tab.store(:unsent, "bench", json.encode(other), is_heard: is_heard)
+}
+
+test "no mix of steps at the press erases another tab's runs or records" with test_tabs {
+  set_time_limit(120s)
+  var rng = random.new(each(0..3)), added = List<Text>(), presses: Int? = none
+  tab = open_tab("/")
+  for number in 0..40 {
+    wait(1s)
+    match rng.below(10) {
+      0..=2 => _ = make_move(tab, Move.all[rng.below(Move.all.size)], number)
+      3..=5 => tab.press("ctrl+z")
+      6 => tab.press("ctrl+shift+z")
+      7 => tab.click("Count the stock too")
+      8 => {
+        presses = number
+        set_run_elsewhere(tab, number, rng.below(2) == 0)
+      }
+      else => {
+        added.push("Part {number}")
+        add_part_elsewhere(tab, "Part {number}", rng.below(2) == 0)
+      }
+    }
+
+    stored = stored_book(tab)
+    expect added.all(name => stored.part_named(name) is not none)
+    expect stored_bench(tab).setups.get(ToyId(34)).map(setups => Int(setups[0].presses)) == presses
   }
 }
 
