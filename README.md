@@ -24,9 +24,18 @@ Each screen has its own address, so a host has to answer an unknown path with in
 - **Molds, Toys and Stock** hold the records. Wherever a mold is drawn, click a cavity to plug or
   repair it.
 
-Ctrl+Z undoes a change to the register, and Ctrl+K finds an order. Undo goes back 100 changes, and
-starts over at a reload or when another tab saves. The box at the top right downloads or opens a
-backup, or starts an empty register.
+Ctrl+K finds an order. The box at the top right downloads or opens a backup, or starts an empty
+register.
+
+Ctrl+Z takes back your latest step and no other, and Undo and Redo each say what they did.
+
+- A step is a change to the register or to a toy's runs: adding or removing a run, changing its
+  color or presses, or "Set up the runs". One drag of a slider is one step.
+- Choosing a toy and "Count the stock too" aren't steps, and nor is anything that changes nothing.
+- A message's Undo button goes as soon as there's a later step.
+- Undo goes back 100 steps. It starts over at a reload, or when another tab changes the register or
+  the runs, so it never erases that tab's work.
+- In a text field, Ctrl+Z undoes the typing.
 
 ## Questions that the brief left open
 
@@ -42,8 +51,7 @@ backup, or starts an empty register.
 - **Can several molds make one part?** Yes, and the work is shared among them. If the search for the
   fewest presses is cut short, the order and "Set up the runs" say so. So does the repair list, if
   any figure on it rests on such a search, including what cavities save together.
-- **Are unsaved forms and the runs at the press protected?** No. Escape or a reload discards a form.
-  Changes to the runs can't be undone, so Ctrl+Z after one takes back the register's last change.
+- **Are unsaved forms protected?** No. Escape or a reload discards a form.
 - **What if the saved register can't be read?** A notice stays, through changes, opened backups and
   reloads, until you discard the text. It offers to download the text exactly as it was saved. If
   this happens twice, the later text is offered, and "Discard it" discards both.

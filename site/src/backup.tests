@@ -300,7 +300,8 @@ test "each register keeps its own runs through Undo and Redo, however it was rep
   }
 
   tab.click("Replace")
-  if tab.is_visible("Rocket Racer") {
+  steps = if tab.is_visible("Rocket Racer") { 2 } else { 1 }
+  if steps == 2 {
     tab.click("Rocket Racer")
     tab.click("Remove run 1")
   }
@@ -308,17 +309,17 @@ test "each register keeps its own runs through Undo and Redo, however it was rep
   second = press_screen(tab)
   expect second != first
   for _ in 0..2 {
-    tab.press("ctrl+z")
+    for _ in 0..steps { tab.press("ctrl+z") }
     expect press_screen(tab) == first
-    tab.press("ctrl+shift+z")
+    for _ in 0..steps { tab.press("ctrl+shift+z") }
     expect press_screen(tab) == second
   }
 }
 
 test "undoing any other change leaves the runs as they are now" {
   tab = open_tab("/")
-  tab.click("Repair Duck body cavity 3, Duck shell")
   tab.type("Slider for run 1", "100")
+  tab.click("Repair Duck body cavity 3, Duck shell")
   tab.click("Undo last change")
   expect tab.value("Presses in run 1") == "100" and tab.texts(css(".count")) == ["150"]
 }

@@ -1,6 +1,6 @@
 // The runs that are being tried at the press, for each toy. They change nothing in the register
-// until they're recorded, so they're saved apart from it, and Undo leaves them alone unless it
-// brings back another register.
+// until they're recorded, so they're saved apart from it. Each change to them is a step of Undo,
+// but choosing a toy or counting the stock isn't.
 import json { Json }
 import storage
 import ./rules/molds { Mold, MoldId, Run }
@@ -23,7 +23,13 @@ const usual_presses = 300
 
 // Earlier versions of the page saved here. It's only read, and stands in until the next change.
 live earlier = storage.slot("bench", Bench {})
-live saved = storage.slot("bench", @earlier.value, area: :unsent)
+
+live saved =
+  storage.slot("bench", @earlier.value, area: :unsent, on.outside_change: hear_other_tab())
+
+// The runs as this tab last knew them, to tell whether another has changed them or only chosen a
+// toy.
+var known_runs = @saved.value.setups
 
 pub live contents = @saved.value
 
@@ -62,13 +68,39 @@ fn setups_of(plan: Plan) -> List<Setup> {
   })
 }
 
-fn keep(changed: List<Setup>) {
-  id = @toy?.id else return
-  @saved.change(it => it.setups[id] = copy changed)
+fn keep(changed: List<Setup>, is_drag: Bool = false) {
+  chosen = copy @toy else return
+  is_different = changed != @setups
+  before = save(it => it.setups[chosen.id] = copy changed)
+  if is_different {
+    studio.remember_runs(before, "Changed the runs for {chosen.name}.", is_drag)
+  }
 }
 
 // Another register may use the same ids for other toys and molds.
-pub fn replace_all(other: Bench) { @saved.set(other) }
+pub fn replace_all(other: Bench) { _ = save(it => it = copy other) }
+
+pub fn replace_runs(other: Bench) { _ = save(it => it.setups = other.setups) }
+
+// Returns what was saved before.
+fn save(make_change: pure fn(edit Bench)) -> Bench {
+  read_again()
+  before = @saved.change(it => {
+    was = copy it
+    make_change(edit it)
+    was
+  })
+
+  @known_runs = @saved.value.setups
+  before
+}
+
+pub fn read_again() { @saved.read_again() }
+
+fn hear_other_tab() {
+  if @saved.value.setups != @known_runs { studio.forget_history() }
+  @known_runs = @saved.value.setups
+}
 
 pub fn choose_toy(id: ToyId) { @saved.change(it => it.toy = id) }
 
@@ -82,8 +114,8 @@ pub fn add_run(mold: Mold) {
   keep(@setups + [Setup { id, mold: mold.id, color, presses: usual_presses }])
 }
 
-pub fn change_run(changed: Setup) {
-  keep(@setups.map(setup => if setup.id == changed.id { changed } else { setup }))
+pub fn change_run(changed: Setup, is_drag: Bool = false) {
+  keep(@setups.map(setup => if setup.id == changed.id { changed } else { setup }), is_drag: is_drag)
 }
 
 pub fn remove_run(id: Int) { keep(@setups.filter(setup => setup.id != id)) }

@@ -1,4 +1,5 @@
-// The register as this browser keeps it. Every change goes through `change`, and so can be undone.
+// The register as this browser keeps it, and the history that Undo and Redo go through. Every
+// change to the register goes through `change`, and ./bench reports each change to the runs.
 import json { Json }
 import storage
 import extra/undo
@@ -14,16 +15,23 @@ data Saved is Json { book: Register, is_sample: Bool }
 // Earlier versions of the page saved here. It's only read, and stands in until the next change.
 live earlier = storage.slot("register", Saved { book: sample.studio, is_sample: true })
 
-// Undoing a step from before another tab's change would erase that tab's work.
 live saved =
   storage.slot("register", @earlier.value, area: :unsent, on.outside_change: forget_history())
 
-// The edition goes up when the register is replaced. The runs at the press refer to one edition's
-// toys and molds, so they come back only with a step that's from another.
-data Step { saved: Saved, edition: Int, bench: Bench }
+// What a step changed. The runs at the press refer to one register's toys and molds, so replacing
+// the register changes both.
+type Scope = register | runs | both
 
-var edition = 0
-var history = undo.History<Step>.new(max_steps: 100)
+data Step { summary: Text, scope: Scope }
+
+// How things stood between two steps. `made_by` is none for the page as it was opened.
+data Version { saved: Saved, bench: Bench, made_by: Step? }
+
+var history = undo.History<Version>.new(max_steps: 100)
+
+// The step that made things as they are now.
+var latest: Step? = none
+var is_dragging = false
 
 pub live book = @saved.value.book
 pub live is_sample = @saved.value.is_sample
@@ -54,8 +62,7 @@ pub fn try_change(
 
 pub fn replace_register(other: Register, is_the_sample: Bool) {
   before = save(it => it = Saved { book: other, is_sample: is_the_sample })
-  remember(before, "Replaced the register.")
-  @edition += 1
+  remember_change(before, Step { summary: "Replaced the register.", scope: :both })
   bench.replace_all(Bench {})
 }
 
@@ -65,7 +72,7 @@ pub fn keep_sample() {
 
 fn change_saved<E>(summary: Str, make_change: pure fn(edit Saved) fails E) fails E {
   before = save(make_change)
-  if before != @saved.value { remember(before, summary) }
+  if before != @saved.value { remember_change(before, Step { summary, scope: :register }) }
 }
 
 // Returns what was saved before.
@@ -77,45 +84,83 @@ fn save<E>(make_change: pure fn(edit Saved) fails E) -> Saved fails E {
   })
 }
 
-fn remember(before: Saved, summary: Str) {
-  @history.record(Step { saved: before, edition: @edition, bench: bench.contents })
-  offer_undo(summary)
+fn remember_change(before: Saved, step: Step) {
+  bench.read_again()
+  remember(before, bench.contents, step)
+  offer_undo(step.summary)
 }
 
-// Only the latest change has a toast, so its button can't take back a different one.
+// Each move of a drag joins the step that the first began, until `end_drag`.
+pub fn remember_runs(before: Bench, summary: Str, is_drag: Bool) {
+  @saved.read_again()
+  step = Step { summary, scope: :runs }
+  if not (is_drag and @is_dragging and @latest == step) { remember(@saved.value, before, step) }
+  @is_dragging = is_drag
+}
+
+pub fn end_drag() { @is_dragging = false }
+
+fn remember(saved_before: Saved, bench_before: Bench, step: Step) {
+  close_step()
+  @history.record(Version { saved: saved_before, bench: bench_before, made_by: @latest })
+  @latest = step
+}
+
+// A step that's no longer the latest can't be added to, and its toast's button would take back a
+// different one.
+fn close_step() {
+  end_drag()
+  offer_undo.stop()
+}
+
 action offer_undo(summary: Text) {
   restart if running
 
-  if await toasts.show_with_button(summary, "Undo", duration: 6s) { step_back() }
+  if await toasts.show_with_button(summary, "Undo", duration: 6s) { undo_change() }
 }
 
 pub fn undo_change() {
-  offer_undo.stop()
-  step_back()
+  var version = current_version()
+  step = @latest else return
+  if @history.undo(edit version) { restore(version, step, "Undid") }
 }
 
-fn step_back() { travel((edit steps, edit step) => steps.undo(edit step)) }
-
-pub fn redo_change() { travel((edit steps, edit step) => steps.redo(edit step)) }
-
-fn travel(take_step: fn(edit undo.History<Step>, edit Step) -> Bool) {
-  // A tab that was frozen hasn't heard what the others saved, and so still has its history.
-  @saved.read_again()
-
-  var step = Step { saved: @saved.value, edition: @edition, bench: bench.contents }
-  if not take_step(edit @history, edit step) { return }
-
-  // The runs at the press, or an open form, may still hold the id of a record that's undone.
-  step.saved.book.skip_ids_of(@book)
-  @saved.set(step.saved)
-  if step.edition != @edition {
-    @edition = step.edition
-    bench.replace_all(step.bench)
+pub fn redo_change() {
+  var version = current_version()
+  if @history.redo(edit version) {
+    restore(version, version.made_by else panic("no step made this version"), "Redid")
   }
 }
 
-fn forget_history() {
-  offer_undo.stop()
+fn current_version() -> Version {
+  // A tab that was frozen hasn't heard what the others saved, and so still has its history.
+  @saved.read_again()
+  bench.read_again()
+  Version { saved: @saved.value, bench: bench.contents, made_by: @latest }
+}
+
+// Brings back as much of a version as the step changed.
+fn restore(take version: Version, step: Step, verb: Str) {
+  close_step()
+  @latest = version.made_by
+  if step.scope is not :runs {
+    // The runs at the press, or an open form, may still hold the id of a record that's undone.
+    version.saved.book.skip_ids_of(@book)
+    @saved.set(version.saved)
+  }
+
+  match step.scope {
+    :register => {}
+    :runs => bench.replace_runs(version.bench)
+    :both => bench.replace_all(version.bench)
+  }
+
+  toasts.show("{verb}: {step.summary}")
+}
+
+// Undoing a step from before another tab's change would erase that tab's work.
+pub fn forget_history() {
+  close_step()
   @history.clear()
 }
 

@@ -316,6 +316,20 @@ test "no mix of steps at the press erases another tab's runs or records" with te
   }
 }
 
+test "a step that follows another tab's unheard save can still be undone" with test_tabs {
+  tab = open_tab("/")
+  if each(true, false) {
+    set_run_elsewhere(tab, 5, false)
+  } else {
+    add_part_elsewhere(tab, "Hat", false)
+  }
+
+  before = stored_work(tab)
+  _ = make_move(tab, each(Move.plug, Move.remove_run), 0)
+  tab.press("ctrl+z")
+  expect stored_work(tab) == before and tab.is_disabled("Undo last change")
+}
+
 test "a part that's undone isn't mistaken for the next one that's added" with test_tabs {
   tab = open_tab("/molds")
   tab.click("New mold")
@@ -331,7 +345,7 @@ test "a new toy doesn't get the runs of one that was undone" with test_tabs {
   tab = open_tab("/")
   add_toy(tab, "Spinner", "wheel")
   tab.type("Slider for run 1", "10")
-  tab.click("Undo last change")
+  for _ in 0..2 { tab.click("Undo last change") }
   add_toy(tab, "Blinker", "eye")
   expect tab.texts(css(".run h2")) == ["Eyes and gears"] and tab.texts(css(".count")) == ["600"]
 }

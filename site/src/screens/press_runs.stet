@@ -55,11 +55,9 @@ view RunCard(number: Int, setup: Setup) {
   var reach = 1000
   live slider_end = max(@reach, setup.presses)
 
-  fn set_presses(count: Count) { bench.change_run(Setup { ..setup, presses: count }) }
-
   fn slide_to(count: Count) {
     @reach = @slider_end
-    set_presses(count)
+    bench.change_run(Setup { ..setup, presses: count }, is_drag: true)
   }
 
   mold = studio.book.molds.get(setup.mold) else return
@@ -89,11 +87,12 @@ view RunCard(number: Int, setup: Setup) {
             inputmode="numeric"
             aria-label="Presses in run {number}"
             value={setup.presses}
-            on.change={set_presses(value)}
+            on.change={bench.change_run(Setup { ..setup, presses: value })}
           />
           <span>"presses"</span>
         </span>
       </div>
+      // A drag that ends where it began has no change event, so the next press ends it too.
       <input
         type="range"
         aria-label="Slider for run {number}"
@@ -101,6 +100,8 @@ view RunCard(number: Int, setup: Setup) {
         max={@slider_end}
         value={setup.presses}
         on.input={slide_to(value)}
+        on.change={studio.end_drag()}
+        on.pointerdown={studio.end_drag()}
       />
       <LifeBar mold={mold} planned={molds.wear_on(mold.id, bench.runs)}/>
     </div>

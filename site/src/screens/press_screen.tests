@@ -188,3 +188,53 @@ test "a message's Undo button goes once the runs are changed" {
   tab.click("Remove run 3")
   expect not tab.is_visible("Undo")
 }
+
+test "each drag is a step of its own, and the slider follows Undo while it has the focus" {
+  set_time_limit(120s)
+  tab = open_tab("/")
+  drag_slider(tab, [300, 500, 600])
+  tab.pointer_up()
+  first = tab.value("Slider for run 1")
+  drag_slider(tab, [600, 700, 800])
+  tab.pointer_up()
+  for presses in [first, "300"] {
+    tab.press("ctrl+z")
+    expect tab.value("Slider for run 1") == presses and tab.value("Presses in run 1") == presses
+  }
+
+  expect tab.is_disabled("Undo last change")
+}
+
+test "Ctrl+Z during a drag takes back the drag so far, and the rest is a new step" {
+  tab = open_tab("/")
+  tab.click("Remove run 3")
+  drag_slider(tab, [300, 500])
+  tab.press("ctrl+z")
+  expect tab.value("Presses in run 1") == "300"
+  tab.point_at("Slider for run 1", 20.0, 5.0)
+  tab.pointer_up()
+  tab.press("ctrl+z")
+  expect tab.value("Presses in run 1") == "300" and tab.count(css(".run")) == 2
+}
+
+test "setting up the runs as they already are isn't a step" {
+  tab = open_tab("/")
+  tab.click("Set up the runs")
+  tab.click("Set up the runs")
+  tab.press("ctrl+z")
+  expect tab.value("Presses in run 1") == "300" and tab.is_disabled("Undo last change")
+}
+
+test "Undo starts over when another tab changes the runs, but not when it only chooses a toy" {
+  (one, two) = (open_tab("/"), open_tab("/"))
+  one.click("Remove run 1")
+  two.click("Rocket Racer")
+  two.click("Count the stock too")
+  one.press("ctrl+z")
+  expect one.is_visible("Undid: Changed the runs for Waddling Duck.")
+  expect one.is_checked("Count the stock too") and one.texts(css(".run h2")).has("Racer body")
+
+  one.click("Plug Racer body cavity 1, Racer body")
+  two.click("Remove run 1")
+  expect one.is_disabled("Undo last change") and not one.is_visible("Undo")
+}
