@@ -116,3 +116,25 @@ pub fn tangled_studio(edit rng: random.Rng, mold_count: Int) -> Register {
 
   book
 }
+
+// Forty molds that are all linked, of which the first twenty have a plugged cavity. With twenty
+// orders, ranking those takes about half a minute in a browser.
+pub fn linked_studio(order_count: Int) -> Register {
+  var book = Register(), recipe = Map<Item, PerToy>()
+  for n in 1..=40 {
+    book.save_part(Part { id: PartId(n), name: "P{n}", shape: :gear })
+    recipe[Item { part: PartId(n), color: :red }] = 1
+  }
+
+  for n in 1..=40 {
+    cavities = [(1, 6), (2, 5), (3, 3), (7, 2)].flat_map(
+      ((factor, count)) => List.filled(count, Cavity { part: PartId(factor * n % 40 + 1) })
+    )
+    book.save_mold(Mold { id: MoldId(n), name: "M{n}", cavities, life: 1_000_000, presses_done: 0 })
+    if n <= 20 { book.set_condition(MoldId(n), 0, :plugged("")) }
+  }
+
+  book.save_toy(Toy { ..toy(1, "a"), recipe })
+  for n in 1..=order_count { book.save_order(order(n, [(1, 100 * n + 1)])) }
+  book
+}

@@ -1,5 +1,5 @@
 import random
-import test_tabs { css, open_tab }
+import test_tabs { BrowserTab, css, open_tab, wait }
 import ../rules/fixtures { mold, order, toy }
 import ../rules/molds { MoldId }
 import ../rules/register { Register }
@@ -102,4 +102,51 @@ test "the notice shows just when a plan behind one of the list's figures was cut
     == (is_cut_short_after(book, [])
       or plugged.any(at => is_cut_short_after(book, [at]))
       or (tab.count(css(".overhaul")) > 0 and is_cut_short_after(book, plugged)))
+}
+
+// In a test, a worker's job takes 10 ms of the page's clock, and a step takes none. So these tests
+// see the page while the work goes on.
+const working = "Working out the repairs…"
+
+fn figures(tab: BrowserTab) -> List<Text> { tab.texts(css(".gain, .overhaul")) }
+
+test "a large studio's page answers while the repairs are worked out" {
+  set_time_limit(120s)
+  tab = open_studio("/molds", fixtures.linked_studio(1))
+  tab.click("Repairs")
+  expect tab.is_visible(working) and figures(tab).is_empty()
+  tab.click("Toys")
+  expect tab.texts(css("h1")) == ["Toys"]
+
+  tab.click("Repairs")
+  wait(1s)
+  expect not tab.is_visible(working) and tab.count(css(".repairs li")) == 20
+  before = figures(tab)
+  tab.type(css(".repairs li:first-child input"), "Rust ")
+  tab.press("enter")
+  expect not tab.is_visible(working) and figures(tab) == before
+  expect tab.value(css(".repairs li:first-child input")) == "Rust"
+}
+
+test "a list that was begun before an Undo never appears after it" {
+  set_time_limit(120s)
+  tab = open_studio("/repairs", fixtures.linked_studio(1))
+  wait(1s)
+  before = figures(tab)
+  tab.click(css(".repairs li:first-child button"))
+  expect tab.is_visible(working) and figures(tab).is_empty()
+  tab.press("ctrl+z")
+  always(() => tab.is_visible(working) or figures(tab) == before, () => wait(1s))
+  expect figures(tab) == before and tab.count(css(".repairs li")) == 20
+}
+
+test "an order's presses don't wait for its repairs" {
+  set_time_limit(120s)
+  book = fixtures.linked_studio(1)
+  tab = open_studio("/orders", book)
+  tab.click("Order 1")
+  expect tab.is_visible(working) and figures(tab).is_empty()
+  expect tab.texts(css(".totals dd"))[0] == "{book.plan_for(book.orders.values()[0]).presses()}"
+  wait(1s)
+  expect not tab.is_visible(working) and figures(tab)[0] == "Saves 2 presses 2 on Order 1"
 }
