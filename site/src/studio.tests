@@ -148,7 +148,7 @@ test "what an earlier version of the page saved is carried on" with test_tabs {
   expect tab.texts(css(".count")) == ["7"] and tab.is_visible("Repair Mold 1 cavity 1, a")
 }
 
-fn stored_book(tab: BrowserTab) -> Register {
+pub fn stored_book(tab: BrowserTab) -> Register {
   text = tab.stored(:unsent, "register") else return sample.studio
   (json.try_decode<Saved>(text) else panic("the page saved what it can't read")).book
 }

@@ -1,9 +1,11 @@
 import random
 import test_tabs { BrowserTab, css, open_tab, wait }
+import ../pieces/life_bar { presses }
 import ../rules/fixtures { mold, order, toy }
 import ../rules/molds { MoldId }
 import ../rules/register { Register }
-import ../studio { open_studio }
+import ../rules/repairs
+import ../studio { open_studio, stored_book }
 
 with test_tabs
 
@@ -149,4 +151,70 @@ test "an order's presses don't wait for its repairs" {
   expect tab.texts(css(".totals dd"))[0] == "{book.plan_for(book.orders.values()[0]).presses()}"
   wait(1s)
   expect not tab.is_visible(working) and figures(tab)[0] == "Saves 2 presses 2 on Order 1"
+}
+
+// The name and the saving of each row, and what each mold's cavities save together.
+fn shown_list(tab: BrowserTab) -> List<Text> {
+  tab.texts(css(".repairs h3, .gain strong, .overhaul strong"))
+}
+
+// The same, worked out at once. Every part of this register can be made.
+fn true_list(book: Register) -> List<Text> {
+  jobs = book.orders.values().map(wanted => repairs.job_for(book, wanted))
+  ranking = repairs.ranked(book, jobs)
+  rows = ranking.flat_map(repair => {
+    part = book.parts[repair.mold.cavities[repair.cavity].part]
+    saved = repair.presses_saved()
+    [
+      "{repair.mold.name} cavity {repair.cavity + 1} {part.name}",
+      if saved == 0 { "Saves no presses by itself" } else { "Saves {presses(saved)}" },
+    ]
+  })
+
+  rows + repairs.overhauls(book, jobs, ranking).map(each => presses(each.presses_saved))
+}
+
+test "a list that's shown as finished is that of the register as it now is" {
+  set_time_limit(120s)
+  var rng = random.new(each(0..3))
+  all_molds = [mold(1, "aaabAAAABB"), mold(2, "aaabAABBBB"), mold(3, "abAABBBBBB")]
+  all_orders = List.filled_by(20, id => order(id, [(4, 100 + rng.below(900))]))
+  tab = open_studio("/repairs", fixtures.studio(all_molds, [toy(4, "ab")], all_orders))
+  other = open_tab("/molds")
+  wait(1s)
+  var was_working = false
+  for _ in 0..25 {
+    match rng.below(7) {
+      0 | 1 => tab.press_in(css(".repairs li:nth-child({1 + rng.below(3)}) button"), "enter")
+      2 => tab.press("ctrl+z")
+      3 => tab.press("ctrl+shift+z")
+      4 => other.click(css(".mold-card:first-child .pair:last-child .cavity:last-child"))
+      else => wait(6ms)
+    }
+
+    if tab.is_visible(working) {
+      was_working = true
+      expect figures(tab).is_empty()
+    } else {
+      expect shown_list(tab) == true_list(stored_book(tab))
+    }
+  }
+
+  wait(1s)
+  expect was_working and shown_list(tab) == true_list(stored_book(tab))
+}
+
+test "in the sample, the list is never waited for, and the focus stays where it is" {
+  (tab, other) = (open_tab("/repairs"), open_tab("/molds"))
+  tab.focus("Damage to Clockwork cavity 5")
+  always(
+    () => not tab.is_visible(working) and not figures(tab).is_empty(),
+    () => {
+      other.click("Plug Clockwork cavity 1, Drive gear")
+      wait(1s)
+      expect tab.count(css(".repairs li")) == 6 and tab.is_focused("Damage to Clockwork cavity 5")
+      tab.click("Mark Mouse cavity 4 repaired")
+      tab.press("ctrl+z")
+    },
+  )
 }
