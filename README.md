@@ -55,10 +55,13 @@ Ctrl+Z takes back your latest step and no other, and Undo and Redo each say what
 - **What if the saved register can't be read?** A notice stays, through changes, opened backups and
   reloads, until you discard the text. It offers to download the text exactly as it was saved. If
   this happens twice, the later text is offered, and "Discard it" discards both.
-- **How large can a studio be?** Repairs plans every order again for each plugged cavity, after
-  every change, and the page waits for it. Where nearly all the molds are linked by shared parts,
-  that took 1 second for 20 molds and 10 orders, and 6 to 8 seconds for 40 to 60 molds and 20 to 30
-  orders.
+- **How large can a studio be?** A repair list plans every order again for each plugged cavity,
+  which takes about half a minute for 40 linked molds, 20 plugged cavities and 20 orders. Meanwhile
+  the page goes on answering, and says "Working out the repairs…". The earlier rows stay, without
+  their figures, and a list that's shown as finished is that of the register as it now is. The work
+  starts over after any change but a note of the damage, and when you come back to the screen. A
+  studio like the sample gets its list at once. If the browser can't load the worker that does the
+  work, the page waits for the list.
 
 There are twelve colors. A mold has up to 64 cavities, a toy takes up to 99 of a part, and an order
 has up to 1,000,000 of a toy.
@@ -122,6 +125,7 @@ These are **only tested**.
   were found, which may not be the best two.
 - The toys that are lost to plugged cavities, and how much of a surplus is newly molded.
 - When saving or removing a record is refused, as for a name that's taken or a part that's in use.
+- That a finished repair list is never out of date, and that the page answers while it's worked out.
 - What the screens add up and draw, including the notice that a search was cut short. Their main
   figures, lists and bars are read back, and compared with answers worked out by hand.
 - That nothing but "Discard it" loses an unreadable register, and that the latest one is offered.
@@ -133,6 +137,7 @@ These are **only tested**.
 |-|-|
 | rules/ | The rules and their claims, with no state or views. `search` proposes presses, and `cover` settles them |
 | studio.stet, bench.stet | The saved register with its Undo, and the runs that are being tried |
+| ranking.stet | Keeps a repair list up to date, in a worker if it may be slow |
 | backup.stet, unreadable.stet | Backups, and the text of a register that couldn't be read |
 | screens/, forms/, pieces/ | The views |
 

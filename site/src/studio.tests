@@ -56,9 +56,11 @@ test "a large studio with huge orders is planned and ranked" with test_tabs {
   tab = open_tab("/repairs")
   tab.store(:unsent, "register", json.encode(Saved { book: large_studio(), is_sample: false }))
   tab.reload()
-  expect tab.count(css(".repairs li")) == 40
+  wait(1s)
+  expect tab.count(css(".repairs li .gain")) == 40
   tab.click(css(".repairs li:first-child button"))
-  expect tab.count(css(".repairs li")) == 39
+  wait(1s)
+  expect tab.count(css(".repairs li .gain")) == 39
 }
 
 // rules/plans.tests says why the search is cut short at 1,002.

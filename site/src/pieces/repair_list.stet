@@ -6,28 +6,45 @@ import ./life_bar { presses }
 import ./part_picture { PartPicture }
 import ./plate
 
-pub view RepairList(ranking: List<Repair>, overhauls: List<Overhaul>) {
+// While a new list is being worked out, the earlier one's rows stay without their figures. So the
+// clerk can go on noting damage and marking repairs.
+pub view RepairList(ranking: List<Repair>, overhauls: List<Overhaul>, is_working: Bool) {
   most_saved = ranking.map(repair => repair.presses_saved()).max() else 0
 
-  <ol class="card repairs" tabindex="-1">
+  <ol class="card repairs" tabindex="-1" aria-busy={is_working}>
     for at, repair in ranking key (repair.mold.id, repair.cavity) {
-      <RepairRow rank={at + 1} repair={repair} most_saved={most_saved}/>
+      <RepairRow
+        rank={at + 1}
+        repair={repair}
+        most_saved={most_saved}
+        has_figures={not is_working}
+      />
     }
   </ol>
-  if ranking.any(repair => not repair.is_exact) or overhauls.any(each => not each.is_exact) {
-    <p class="alert">"So many molds share these parts that a saving may be a few presses off."</p>
+  if is_working {
+    <p class="alert working" role="status">
+      <span class="spinner"></span>"Working out the repairs…"
+    </p>
+  } else {
+    if ranking.any(repair => not repair.is_exact) or overhauls.any(each => not each.is_exact) {
+      <p class="alert">"So many molds share these parts that a saving may be a few presses off."</p>
+    }
+    for overhaul in overhauls key overhaul.mold.id { <OverhaulNote overhaul={overhaul}/> }
   }
-  for overhaul in overhauls key overhaul.mold.id { <OverhaulNote overhaul={overhaul}/> }
 }
 
-view RepairRow(rank: Int, repair: Repair, most_saved: Int) {
-  cavity = repair.mold.cavities[repair.cavity]
+view RepairRow(rank: Int, repair: Repair, most_saved: Int, has_figures: Bool) {
+  // The repair's own copy of its mold may be from before a note or a repair.
+  mold = studio.book.molds.get(repair.mold.id) else return
+  cavity = mold.cavities.get(repair.cavity) else return
+  :plugged(damage) = cavity.condition else return
   part = studio.book.parts.get(cavity.part) else return
-  name = "{repair.mold.name} cavity {repair.cavity + 1}"
-  damage = if cavity.condition is :plugged(words) { words } else { "" }
+  name = "{mold.name} cavity {repair.cavity + 1}"
 
   <li>
-    <span class="rank">"{rank}"</span>
+    <span class="rank">
+      if has_figures { "{rank}" }
+    </span>
     <PartPicture shape={part.shape}/>
     <div class="what">
       <h3>"{name} " <span class="muted">{part.name}</span></h3>
@@ -39,15 +56,19 @@ view RepairRow(rank: Int, repair: Repair, most_saved: Int) {
         on.change={note_damage(repair, value)}
       />
     </div>
-    <div class="gain">
-      <Gain repair={repair} most_saved={most_saved}/>
-      <small class="effects">
-        for effect in repair.effects key effect.order.id {
-          <a href="/orders/{Int(effect.order.id)}">{describe(effect)}</a>
-        }
-      </small>
-    </div>
-    <button aria-label="Mark {name} repaired" on.click={plate.repair(repair.mold, repair.cavity)}>
+    if has_figures {
+      <div class="gain">
+        <Gain repair={repair} most_saved={most_saved}/>
+        <small class="effects">
+          for effect in repair.effects key effect.order.id {
+            <a href="/orders/{Int(effect.order.id)}">{describe(effect)}</a>
+          }
+        </small>
+      </div>
+    } else {
+      <div class="skeleton"></div>
+    }
+    <button aria-label="Mark {name} repaired" on.click={plate.repair(mold, repair.cavity)}>
       <Icon name={icons.wrench}/>
       "Mark repaired"
     </button>

@@ -184,6 +184,17 @@ pub fn Register.set_condition(edit self, id: MoldId, cavity: Size, condition: Co
   @molds[id].cavities[cavity].condition = condition
 }
 
+pub fn Register.without_damage_notes(self) -> Register {
+  var plain = copy self
+  for id, mold in @molds {
+    for at in mold.plugged_cavities() {
+      plain.set_condition(id, at, :plugged("")) catch _ { panic("a plugged cavity has gone") }
+    }
+  }
+
+  plain
+}
+
 pub fn Register.remove_mold(edit self, id: MoldId) {
   claim not @molds.has(id) and differs_only_at(id, old @molds, @molds)
   claim identical(self, Register { ..old self, molds: @molds })

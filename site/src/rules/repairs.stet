@@ -102,6 +102,47 @@ pub fn overhauls(book: Register, jobs: [Job], repairs: [Repair]) -> List<Overhau
   found.sorted_by(overhaul => -overhaul.presses_saved)
 }
 
+// All that a repair list shows.
+pub data Ranking { repairs: List<Repair> = [], overhauls: List<Overhaul> = [] }
+
+pub fn rank(book: Register, all_orders: [Order]) -> Ranking {
+  if plugged_count(book) == 0 { return Ranking {} }
+
+  jobs = all_orders.map(order => job_for(book, order))
+  repairs = ranked(book, jobs)
+  Ranking { repairs, overhauls: overhauls(book, jobs, repairs) }
+}
+
+// The costs in `is_quick_to_rank` come from timing studios in Chromium, where this much took up to
+// a third of a second. The sample's is under a tenth of it.
+const max_quick_cost = 10_000
+const cost_per_sharing_mold = 10
+
+// A guess at whether `rank` would be over before anyone minded the wait.
+pub fn is_quick_to_rank(book: Register, all_orders: [Order]) -> Bool {
+  var makers = Map<PartId, Int>()
+  for _, mold in book.molds {
+    for part in Set.of(mold.cavities.map(cavity => cavity.part)) {
+      makers.get_or_insert(part, 0) += 1
+    }
+  }
+
+  // Only a part that several molds make takes a search.
+  to_plan = all_orders.sum(order => order.needs(book.toys).keys().sum(item => {
+    sharing = makers.get(item.part) else 0
+    if sharing > 1 { sharing * cost_per_sharing_mold } else { 1 }
+  }))
+
+  // The orders are planned as they are, again for each cavity, and again for each overhaul.
+  plugged = plugged_count(book)
+  to_find_family = book.molds.size.pow(2) / 10
+  plugged == 0 or (1 + plugged + plugged / 2) * (to_plan + to_find_family) <= max_quick_cost
+}
+
+fn plugged_count(book: Register) -> Int {
+  book.molds.values().sum(mold => mold.plugged_cavities().size)
+}
+
 // Also returns whether the savings are exact.
 fn effects_of(mold: Mold, cavities: [Size], book: Register, jobs: [Job]) -> (List<Effect>, Bool) {
   var repaired = copy mold

@@ -1,5 +1,7 @@
+import json
 import random
 import sim
+import ../sample
 import ./fixtures { item, mold, order, random_studio, studio, tangled_studio, toy }
 
 fn all_jobs(book: Register) -> List<Job> { book.orders.values().map(each => job_for(book, each)) }
@@ -191,4 +193,25 @@ test "the work of ranking stays in bounds over many such studios" {
   }
 
   expect megabytes < 500
+}
+
+test "a note of the damage changes no figure, and is all that's left out of a list's basis" (
+  seed: u32,
+) {
+  var rng = random.new(seed)
+  book = random_studio(edit rng, 200)
+  plain = book.without_damage_notes()
+  expect json.encode(plain) == json.encode(book).replace("Cracked", "")
+  expect ranking(plain) == ranking(book)
+}
+
+test "a studio like the sample is ranked at once, and a linked one isn't" {
+  var worn = copy sample.studio
+  for id, each_mold in sample.studio.molds {
+    for at in 0..each_mold.cavities.size { worn.set_condition(id, at, :plugged("")) }
+  }
+
+  expect is_quick_to_rank(worn, worn.orders.values())
+  linked = fixtures.linked_studio(1)
+  expect not is_quick_to_rank(linked, linked.orders.values())
 }

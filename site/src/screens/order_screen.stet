@@ -11,6 +11,7 @@ import ../pieces/life_bar { LifeBar, presses }
 import ../pieces/plate { Plate }
 import ../pieces/repair_list { RepairList }
 import ../pieces/toy_picture { ToyPicture }
+import ../ranking { ranking_for }
 import ../rules/molds { Mold, Run }
 import ../rules/orders { Order, OrderId, Quantity }
 import ../rules/parts { Color, Item }
@@ -72,7 +73,7 @@ view OrderDetail(job: Job) {
     <h2>"Parts and surplus"</h2>
     <LedgerTable ledger={job.plan.ledger}/>
   </section>
-  <UsefulRepairs job={job}/>
+  <UsefulRepairs key={job.order.id} order={job.order.id}/>
 }
 
 // The register refuses the job if, while the question was open, the order or one of its molds has
@@ -94,15 +95,15 @@ action ship(job: Job) {
   }
 }
 
-view UsefulRepairs(job: Job) {
-  live ranking = repairs.ranked(studio.book, [job])
-  live useful = @ranking.filter(repair => not repair.effects.is_empty())
-  live overhauls = repairs.overhauls(studio.book, [job], @ranking)
+view UsefulRepairs(order: OrderId) {
+  live list = ranking_for(order)
+  live useful = @list.latest.repairs.filter(repair => not repair.effects.is_empty())
+  live overhauls = @list.latest.overhauls
 
-  if not (@useful.is_empty() and @overhauls.is_empty()) {
+  if @list.is_working or not (@useful.is_empty() and @overhauls.is_empty()) {
     <section>
       <h2>"Repairs that would help this order"</h2>
-      <RepairList ranking={@useful} overhauls={@overhauls}/>
+      <RepairList ranking={@useful} overhauls={@overhauls} is_working={@list.is_working}/>
     </section>
   }
 }

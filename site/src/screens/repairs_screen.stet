@@ -1,12 +1,10 @@
 // The repair list, over all the open orders.
 import ../layout { Layout }
 import ../pieces/repair_list { RepairList }
-import ../rules/repairs
-import ../studio
+import ../ranking { ranking_for }
 
 view Repairs() at "/repairs" in Layout {
-  live ranking = repairs.ranked(studio.book, studio.jobs)
-  live overhauls = repairs.overhauls(studio.book, studio.jobs, @ranking)
+  live list = ranking_for(none)
 
   <title>"Repairs · Toy Mold Register"</title>
   <header>
@@ -17,9 +15,13 @@ view Repairs() at "/repairs" in Layout {
       </p>
     </hgroup>
   </header>
-  if @ranking.is_empty() {
+  if @list.latest.repairs.is_empty() and not @list.is_working {
     <p class="empty">"No cavity is plugged, so there's nothing to repair."</p>
   } else {
-    <RepairList ranking={@ranking} overhauls={@overhauls}/>
+    <RepairList
+      ranking={@list.latest.repairs}
+      overhauls={@list.latest.overhauls}
+      is_working={@list.is_working}
+    />
   }
 }
