@@ -11,6 +11,8 @@ It's written in Stet, whose pages are experimental. It has only been tried in Ch
     stet test           # runs the tests, many of them in Chromium
     stet release        # writes the site to site/dist
 
+`stet build && python3 slow/linked_studio.py` times a large studio's repair list in Chromium.
+
 Each screen has its own address, so a host has to answer an unknown path with index.html.
 
 ## Using it

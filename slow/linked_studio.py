@@ -1,0 +1,177 @@
+#!/usr/bin/env python3
+"""Times the repair list of 40 linked molds and 20 orders, in the built site and in Chromium.
+
+A page test's clock stands still while the page computes, so only this can see the page freeze. It
+takes over a minute. From the project's top:
+
+    stet build && python3 slow/linked_studio.py
+"""
+import functools
+import http.server
+import json
+import os
+import subprocess
+import tempfile
+import threading
+import time
+
+SITE = os.environ.get("SITE", "site/tmp/site")
+IS_WORKING = 'document.body.innerText.includes("Working out the repairs…")'
+
+# Each mold's saving, as the page gave it before the list was worked out in a worker.
+SAVINGS = [
+    (12, 159), (4, 151), (20, 128), (16, 88), (8, 76), (9, 50), (11, 48), (13, 36), (19, 24),
+    (1, 23), (3, 19), (7, 13), (2, 12), (6, 12), (14, 11), (18, 9), (15, 5), (5, 4), (10, 3),
+    (17, 2),
+]
+EXPECTED = [f"M{n} cavity 1 P{n + 1}: Saves {saved} presses" for n, saved in SAVINGS]
+
+
+def register():
+    def mold(n):
+        layout = [(1, 6), (2, 5), (3, 3), (7, 2)]
+        cavities = [{"part": factor * n % 40 + 1} for factor, count in layout for _ in range(count)]
+        if n <= 20:
+            cavities[0]["condition"] = {"plugged": ""}
+        return {"name": f"M{n}", "cavities": cavities, "life": 1_000_000, "presses_done": 0}
+
+    def section(count, record):
+        return [[n, {"id": n, **record(n)}] for n in range(1, count + 1)]
+
+    recipe = [[{"part": n, "color": "red"}, 1] for n in range(1, 41)]
+    return {
+        "parts": section(40, lambda n: {"name": f"P{n}", "shape": "gear"}),
+        "stock": [],
+        "molds": section(40, mold),
+        "toys": section(1, lambda n: {"name": "Toy", "figure": "duck", "recipe": recipe}),
+        "orders": section(20, lambda n: {"name": f"Order {n}", "quantities": [[1, 100 * n + 1]]}),
+        "shipments": [],
+        "next_id": 41,
+    }
+
+
+class Site(http.server.SimpleHTTPRequestHandler):
+    def do_GET(self):
+        if not os.path.isfile(self.translate_path(self.path)):
+            self.path = "/index.html"
+        super().do_GET()
+
+    def log_message(self, *_):
+        pass
+
+
+class Tab:
+    """Drives Chromium by its DevTools protocol, whose messages each end with a zero byte."""
+
+    def __init__(self, chromium):
+        self.chromium, self.unread, self.count, self.session = chromium, b"", 0, {}
+        target = self.call("Target.createTarget", url="about:blank")["targetId"]
+        self.session = self.call("Target.attachToTarget", targetId=target, flatten=True)
+
+    def call(self, method, **params):
+        self.count += 1
+        request = {"id": self.count, "method": method, "params": params, **self.session}
+        self.chromium.stdin.write(json.dumps(request).encode() + b"\0")
+        self.chromium.stdin.flush()
+        while True:
+            while b"\0" not in self.unread:
+                more = self.chromium.stdout.read1()
+                assert more, "Chromium has gone"
+                self.unread += more
+            message, self.unread = self.unread.split(b"\0", 1)
+            reply = json.loads(message)
+            if reply.get("id") == self.count:
+                return reply["result"]
+
+    def run(self, code):
+        return self.call("Runtime.evaluate", expression=code, returnByValue=True)["result"].get("value")
+
+    def expect(self, what, step, condition, seconds):
+        """Takes a step, after which the condition has to come true in time."""
+        start = time.monotonic()
+        step()
+        while not self.run(f"Boolean({condition})") and time.monotonic() - start < seconds:
+            time.sleep(0.02)
+        taken = time.monotonic() - start
+        print(f"{taken:6.2f} s  {what}")
+        assert taken < seconds, f"that should take under {seconds} s"
+
+    def click(self, selector):
+        self.run(f"document.querySelector({json.dumps(selector)}).click()")
+
+    def press(self, **key):
+        for kind in ["keyDown", "keyUp"]:
+            self.call("Input.dispatchKeyEvent", type=kind, **key)
+
+    def finished_list(self):
+        self.expect("the list is finished", lambda: None, f"!{IS_WORKING}", 300)
+        return self.run("""[...document.querySelectorAll(".repairs li")].map(row =>
+            row.querySelector("h3").textContent + ": " + row.querySelector("strong").textContent)""")
+
+
+def check(tab, url):
+    def load():
+        tab.call("Page.navigate", url=f"{url}/molds")
+
+    def open_repairs():
+        tab.expect("Repairs opens", lambda: tab.click("nav a[href='/repairs']"), IS_WORKING, 1)
+
+    def repair_first():
+        tab.expect("a repair is marked", lambda: tab.click(".repairs li button"), IS_WORKING, 1)
+
+    def note_damage():
+        tab.run('document.querySelector(".repairs input").focus()')
+        tab.call("Input.insertText", text="Rust")
+        tab.run("document.activeElement.blur()")
+
+    def undo():
+        tab.press(key="z", code="KeyZ", modifiers=2)
+
+    def shows(text):
+        return f"document.body.innerText.includes({json.dumps(text)})"
+
+    tab.expect("the sample loads", load, shows("Duck body"), 30)
+    saved = json.dumps({"book": register(), "is_sample": False})
+    tab.run(f"localStorage.setItem('register', {json.dumps(saved)})")
+    tab.expect("the studio loads", load, shows("M40"), 30)
+
+    open_repairs()
+    time.sleep(1)
+    tab.expect("Stock opens", lambda: tab.click("nav a[href='/stock']"), shows("Parts and stock"), 1)
+    open_repairs()
+    assert tab.finished_list() == EXPECTED
+
+    tab.expect("damage is noted", note_damage, shows("Noted the damage."), 1)
+    assert not tab.run(IS_WORKING) and tab.finished_list() == EXPECTED
+
+    repair_first()
+    tab.expect("the repair is undone", undo, shows("Undid: Repaired M12 cavity 1."), 1)
+    assert tab.finished_list() == EXPECTED
+
+    repair_first()
+    assert len(tab.finished_list()) == 19
+    tab.expect("that's undone too", undo, IS_WORKING, 1)
+    assert tab.finished_list() == EXPECTED
+
+    has_presses = f'document.querySelector(".totals") && {IS_WORKING}'
+    tab.expect("an order opens", lambda: tab.click(".effects a[href='/orders/20']"), has_presses, 1)
+    assert tab.finished_list()
+
+
+def main():
+    server = http.server.ThreadingHTTPServer(("127.0.0.1", 0), functools.partial(Site, directory=SITE))
+    threading.Thread(target=server.serve_forever, daemon=True).start()
+    command = (
+        'exec "${CHROME_PATH:-chromium}" --headless --no-sandbox --remote-debugging-pipe'
+        ' --user-data-dir="$0" 3<&0 4>&1 >/dev/null 2>&1'
+    )
+    with tempfile.TemporaryDirectory(ignore_cleanup_errors=True) as profile:
+        pipes = {"stdin": subprocess.PIPE, "stdout": subprocess.PIPE}
+        with subprocess.Popen(["sh", "-c", command, profile], **pipes) as chromium:
+            try:
+                check(Tab(chromium), f"http://127.0.0.1:{server.server_port}")
+            finally:
+                chromium.terminate()
+
+
+main()
