@@ -39,36 +39,36 @@ Ctrl+Z takes back your latest step and no other, and Undo and Redo each say what
   the runs, so it never erases that tab's work.
 - In a text field, Ctrl+Z undoes the typing.
 
-## Questions that the brief left open
+## Rules beyond the brief
 
-- **Do open orders compete for stock?** Here they don't. Each is planned as if it ran next, and stock
-  is only taken when one ships. A repair's saving is the sum of what it saves on each. So two orders
-  can both be "Ready" on the same last parts, while the plugged cavity for those ranks last.
-- **Where does a cavity rank if an order is impossible without it?** First, since no number of
-  presses can stand in for it. That's so even if the order lacks another part too. An impossible
-  order still shows the presses for its other parts, and savings on those count.
-- **Does a worn-out mold stop an order?** No, it's a warning. Plans go for the fewest presses, even
-  on a mold that's past its life. But such presses go to molds with life to spare wherever that adds
-  none, unless the search was cut short. Other ties don't always go to the less worn mold.
-- **Can several molds make one part?** Yes, and the work is shared among them. If the search for the
-  fewest presses is cut short, the order and "Set up the runs" say so. So does the repair list, if
-  any figure on it rests on such a search, including what cavities save together.
-- **Are unsaved forms protected?** No. Escape or a reload discards a form.
-- **What if the saved register can't be read?** A notice stays, through changes, opened backups and
-  reloads, until you discard the text. It offers to download the text exactly as it was saved. If
-  this happens twice, the later text is offered, and "Discard it" discards both.
-- **How large can a studio be?** A repair list plans every order again for each plugged cavity,
-  which takes about half a minute for 40 linked molds, 20 plugged cavities and 20 orders. Meanwhile
-  the page goes on answering, and says "Working out the repairs…". The earlier rows stay, without
-  their figures, and a list that's shown as finished is that of the register as it now is. The work
-  starts over after any change but a note of the damage, and when you come back to the screen. A
-  studio like the sample gets its list at once. If the browser can't load the worker that does the
-  work, the page waits for the list.
+- **Each open order is planned as if it ran next,** and stock is only taken when one ships. Sharing
+  the stock comes later. A repair's saving is the sum of what it saves on each. So two orders can
+  both be "Ready" on the same last parts, while the plugged cavity for those ranks last.
+- **A cavity that holds up an order ranks first,** even if the order lacks another part too. An
+  impossible order still shows the presses for its other parts, and savings on those count.
+- **A mold past its life is a warning, and doesn't stop an order.** Plans go for the fewest presses,
+  even on such a mold. But those presses go to molds with life to spare wherever that adds none,
+  unless the search was cut short.
+- **Ties among molds with life to spare needn't go by wear.**
+- **Molds that make the same part share the work.** If the search for the fewest presses is cut
+  short, the order and "Set up the runs" say so. So does the repair list, if any figure on it rests
+  on such a search, including what cavities save together.
+- **Escape or a reload discards a form.**
+- **The question before shipping needn't follow another tab's changes.**
+- **An unreadable register is kept until you discard it.** A notice stays, through changes, opened
+  backups and reloads, and offers to download the text exactly as it was saved. If this happens
+  twice, the later text is offered, and "Discard it" discards both.
+- **A repair list that's shown as finished is that of the register as it now is.** It takes about
+  half a minute for 40 linked molds, 20 plugged cavities and 20 orders. Meanwhile the page goes on
+  answering, and says "Working out the repairs…", and the earlier rows stay without their figures.
+  The work starts over after any change but a note of the damage, and when you come back to the
+  screen. A studio like the sample gets its list at once. If the browser can't load the worker that
+  does the work, the page waits for the list.
 
 There are twelve colors. A mold has up to 64 cavities, a toy takes up to 99 of a part, and an order
 has up to 1,000,000 of a toy.
 
-## The rules
+## What's proved and what's tested
 
 These are **proved** for every input, of the functions in site/src/rules, for calls that return.
 
@@ -98,8 +98,7 @@ These are **proved** for every input, of the functions in site/src/rules, for ca
 
 One rule is proved of the whole page: it never ships, records runs, replaces the register or
 discards an unreadable one unless the clerk has said yes to a question. Undo and Redo don't ask
-again. What the question says is only tested, and it isn't updated if another tab changes the stock
-or a toy while it's open.
+again. What the question says is only tested.
 
 The proofs stop at what those functions return. They don't say that a screen passes the right values
 or draws the answer, or that no call panics.
