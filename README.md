@@ -19,20 +19,23 @@ Each screen has its own address, so a host has to answer an unknown path with in
 
 - **Press.** Pick a toy and set each run's presses. You see the whole toys, the scarcest part, and
   what the plugs cost. "Record these runs" puts the parts in stock and wears the molds.
-- **Orders.** Open one for its presses from each mold, its surplus and the mold life that it uses.
-  "Mold and ship" records all that, and leaves the surplus in stock.
+- **Orders** is the queue, where each can be moved earlier, later or to the front. Open one for its
+  presses from each mold, its surplus and the mold life that it uses. "Mold and ship" records all
+  that, and leaves the surplus in stock.
 - **Repairs** ranks the plugged cavities by the presses that they'd save, and points out molds whose
   cavities save more together than apart.
 - **Molds, Toys and Stock** hold the records. Wherever a mold is drawn, click a cavity to plug or
-  repair it.
+  repair it. Molds also shows the presses that are queued on each, and the order that takes it past
+  its life.
 
 Ctrl+K finds an order. The box at the top right downloads or opens a backup, or starts an empty
 register.
 
 Ctrl+Z takes back your latest step and no other, and Undo and Redo each say what they did.
 
-- A step is a change to the register or to a toy's runs: adding or removing a run, changing its
-  color or presses, or "Set up the runs". One drag of a slider is one step.
+- A step is a change to the register, such as moving an order, or to a toy's runs: adding or
+  removing a run, changing its color or presses, or "Set up the runs". One drag of a slider is one
+  step.
 - Choosing a toy and "Count the stock too" aren't steps, and nor is anything that changes nothing.
 - A message's Undo button goes as soon as there's a later step.
 - Undo goes back 100 steps. It starts over at a reload, or when another tab changes the register or
@@ -41,23 +44,40 @@ Ctrl+Z takes back your latest step and no other, and Undo and Redo each say what
 
 ## Rules beyond the brief
 
-- **Each open order is planned as if it ran next,** and stock is only taken when one ships. Sharing
-  the stock comes later. A repair's saving is the sum of what it saves on each. So two orders can
-  both be "Ready" on the same last parts, while the plugged cavity for those ranks last.
-- **A cavity that holds up an order ranks first,** even if the order lacks another part too. An
-  impossible order still shows the presses for its other parts, and savings on those count.
+- **The open orders are one queue.** A new order goes last, and an edited one keeps its place. An
+  older register or backup opens in the sequence that it was listed in.
+- **Each order is planned for its own fewest presses, on the stock and mold wear that the orders
+  ahead will leave,** surplus included. It says so wherever those aren't today's counts. So no part
+  is promised twice, and no plan depends on the orders behind it. The Press and Stock screens keep
+  to today's stock.
+- **An impossible order keeps its place,** and still shows the presses for its other parts. It
+  takes, makes and wears nothing for those behind, and isn't in the totals on Orders and Molds.
+- **Only the first possible order can be shipped,** and that changes no figure of those behind it.
+  A shipment is refused if, while the question was open, the order lost its turn or its runs changed.
+- **A repair is judged by comparing the whole queue with the same queue after it.**
+  - A cavity holds up each order that, in its place, is short of its part. It then ranks first, even
+    if the order lacks another part too.
+  - Its saving is the net over the orders that are short of the same parts, in the same colors, both
+    ways, or of none. A net loss ranks below no saving.
+  - A mold is pointed out if its cavities together save some presses, and more than they do apart.
+  - An order's own list has the repairs that save it presses or supply a part that it's short of,
+    with that order's figures alone.
 - **A mold past its life is a warning, and doesn't stop an order.** Plans go for the fewest presses,
   even on such a mold. But those presses go to molds with life to spare wherever that adds none,
   unless the search was cut short.
 - **Ties among molds with life to spare needn't go by wear.**
 - **Molds that make the same part share the work.** If the search for the fewest presses is cut
   short, the order and "Set up the runs" say so. So does the repair list, if any figure on it rests
-  on such a search, including what cavities save together.
+  on such a search, including what cavities save together. A figure rests on the searches of all the
+  possible orders ahead too.
 - **Escape or a reload discards a form.**
 - **The question before shipping needn't follow another tab's changes.**
 - **An unreadable register is kept until you discard it.** A notice stays, through changes, opened
   backups and reloads, and offers to download the text exactly as it was saved. If this happens
   twice, the later text is offered, and "Discard it" discards both.
+- **The queue's figures are never out of date.** For a large studio, Orders, Molds and an order's
+  screen say "Working out the queue…" in their place, and go on answering. Orders can be moved
+  meanwhile, but not shipped. A studio like the sample gets its figures at once.
 - **A repair list that's shown as finished is that of the register as it now is.** It takes about
   half a minute for 40 linked molds, 20 plugged cavities and 20 orders. Meanwhile the page goes on
   answering, and says "Working out the repairs…", and the earlier rows stay without their figures.
