@@ -72,7 +72,9 @@ pub fn keep_sample() {
 
 fn change_saved<E>(summary: Str, make_change: pure fn(edit Saved) fails E) fails E {
   before = save(make_change)
-  if before != @saved.value { remember_change(before, Step { summary, scope: :register }) }
+  if before != @saved.value or before.book.orders.keys() != @book.orders.keys() {
+    remember_change(before, Step { summary, scope: :register })
+  }
 }
 
 // Returns what was saved before.

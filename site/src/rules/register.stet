@@ -9,6 +9,7 @@ import ./parts { Count, max_count, Item, Part, PartId, Tally, count_in }
 import ./plans { Plan }
 import ./toys { Toy, ToyId }
 
+// The orders are a queue, in the sequence that their map has. `==` doesn't see that sequence.
 pub type Register {
   pub readonly parts: Map<PartId, Part> = Map(),
   pub readonly stock: Tally = Map(),
@@ -234,6 +235,16 @@ pub fn Register.save_order(edit self, order: Order) {
   claim identical(self, Register { ..old self, orders: @orders, next_id: @next_id })
   claim differs_only_at(order.id, old @orders, @orders)
 
+  // A new order goes last, and an edited one keeps its place.
+  claim if succeeds {
+    was = (old @orders).keys()
+    if (old @orders).has(order.id) {
+      @orders.keys() == was
+    } else {
+      @orders.keys() == was + [order.id]
+    }
+  }
+
   if not order.quantities.all((id, _) => @toys.has(id)) { fail Refusal.outdated }
   @next_id = max(@next_id, Int(order.id) + 1)
   @orders[order.id] = order
@@ -243,7 +254,7 @@ pub fn Register.set_quantity(edit self, id: OrderId, toy: ToyId, quantity: Quant
   claim succeeds == ((old @orders).has(id) and @toys.has(toy))
   claim if fails { identical(self, old self) }
   claim identical(self, Register { ..old self, orders: @orders })
-  claim differs_only_at(id, old @orders, @orders)
+  claim differs_only_at(id, old @orders, @orders) and @orders.keys() == (old @orders).keys()
   claim if succeeds {
     (was, now) = ((old @orders)[id], @orders[id])
     now.name == was.name
@@ -255,8 +266,29 @@ pub fn Register.set_quantity(edit self, id: OrderId, toy: ToyId, quantity: Quant
   @orders[id].quantities[toy] = quantity
 }
 
+// Places count from 1.
+pub fn Register.place_of(self, id: OrderId) -> Int? { @orders.position(id).map(at => at + 1) }
+
+pub fn Register.move_order(edit self, id: OrderId, place: Int) {
+  claim succeeds == ((old @orders).has(id) and 1 <= place <= (old @orders).size)
+  claim if fails { identical(self, old self) } else { @orders.keys()[place - 1] == id }
+  claim identical(self, Register { ..old self, orders: @orders })
+
+  // No order is changed or lost, and the others keep their sequence.
+  claim every other: OrderId { @orders.get(other) == (old @orders).get(other) }
+  claim @orders.keys().filter(other => other != id)
+    == (old @orders).keys().filter(other => other != id)
+
+  from = @orders.position(id) else fail Refusal.outdated
+  if not (1 <= place <= @orders.size) { fail Refusal.outdated }
+  var ids = @orders.keys()
+  ids.insert(place - 1, ids.remove(from))
+  @orders = Map.of(ids, each => (each, @orders[each]))
+}
+
 pub fn Register.remove_order(edit self, id: OrderId) {
   claim not @orders.has(id) and differs_only_at(id, old @orders, @orders)
+  claim @orders.keys() == (old @orders).keys().filter(other => other != id)
   claim identical(self, Register { ..old self, orders: @orders })
 
   @orders.retain((other, _) => other != id)

@@ -154,3 +154,21 @@ test "an order's plan has as few presses in each color as trying every way does"
     expect found.presses() == fewest.sum()
   }
 }
+
+fn sequence(book: Register) -> List<Int> { book.orders.keys().map(id => Int(id)) }
+
+test "an order moves to any place, and the others keep their sequence" {
+  var book = studio([], [toy(9, "a")], [1, 2, 3, 4].map(id => order(id, [(9, id)])))
+  book.move_order(OrderId(3), 1)
+  expect sequence(book) == [3, 1, 2, 4]
+  book.move_order(OrderId(1), 4)
+  expect sequence(book) == [3, 2, 4, 1] and book.place_of(OrderId(4)) == 3
+  expect book.move_order(OrderId(1), each(0, 5)) fails :outdated
+  expect book.move_order(OrderId(7), 1) fails :outdated
+
+  book.save_order(order(2, [(9, 50)]))
+  book.save_order(order(0, [(9, 50)]))
+  book.remove_order(OrderId(3))
+  expect sequence(book) == [2, 4, 1, 0]
+  expect sequence(json.decode<Register>(json.encode(book))) == [2, 4, 1, 0]
+}

@@ -7,6 +7,7 @@ import ../pieces/item_label { item_name }
 import ../pieces/life_bar { presses }
 import ../pieces/toy_picture { ToyPicture }
 import ../rules/molds
+import ../rules/orders { Order }
 import ../rules/plans { Plan }
 import ../rules/repairs { Job }
 import ../studio
@@ -31,7 +32,7 @@ view Orders() at "/orders" in Layout {
     <p class="empty">"There are no open orders. Add one to see the presses that it needs."</p>
   }
   <div class="cards">
-    for job in studio.jobs key job.order.id { <OrderCard job={job}/> }
+    for at, job in studio.jobs key job.order.id { <OrderCard job={job} place={at + 1}/> }
   </div>
   if not studio.book.shipments.is_empty() {
     <section>
@@ -50,8 +51,9 @@ view Orders() at "/orders" in Layout {
   }
 }
 
-view OrderCard(job: Job) {
+view OrderCard(job: Job, place: Int) {
   <article class="card order-card">
+    <span class="place">"Place {place}"</span>
     <ul class="stage">
       for id, quantity in job.order.quantities key id {
         toy = studio.book.toys.get(id) else continue
@@ -68,7 +70,31 @@ view OrderCard(job: Job) {
       </hgroup>
       <StatusBadge plan={job.plan}/>
     </header>
+    <Moves order={job.order} place={place}/>
   </article>
+}
+
+view Moves(order: Order, place: Int) {
+  (is_first, is_last) = (place == 1, place == studio.book.orders.size)
+
+  <div class="row moves" role="group" aria-label="Move {order.name}">
+    <button class="ghost small" disabled={is_first} on.click={move(order, place - 1)}>
+      "Move earlier"
+    </button>
+    <button class="ghost small" disabled={is_last} on.click={move(order, place + 1)}>
+      "Move later"
+    </button>
+    <button class="ghost small" disabled={is_first} on.click={move(order, 1)}>
+      "Move to the front"
+    </button>
+  </div>
+}
+
+pub fn move(order: Order, place: Int) {
+  studio.try_change(
+    "Moved {order.name} to place {place}.",
+    book => book.move_order(order.id, place),
+  )
 }
 
 fn summary(plan: Plan) -> Text {
