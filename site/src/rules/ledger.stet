@@ -64,6 +64,17 @@ pub fn draw_up(stock: Tally, runs: [Run], needs: Tally) -> Ledger {
   ledger
 }
 
+// The stock once the job is done.
+pub fn restocked(stock: Tally, rows: Ledger) -> Tally {
+  claim every item: Item {
+    result.get(item) == if rows.get(item) is some(row) { row.surplus } else { stock.get(item) }
+  }
+
+  var after = copy stock
+  for item, row in rows { after[item] = row.surplus }
+  after
+}
+
 fn balance(stock: Amount, made: Amount, needed: Amount) -> Balance {
   used = min(needed, stock + made)
   Balance { stock, made, used, surplus: stock + made - used, missing: needed - used }

@@ -1,6 +1,6 @@
 // Molds, their cavities, and what a run of presses makes.
 import json { Json }
-import ./parts { Amount, Color, Count, Item, Name, PartId }
+import ./parts { Amount, Color, Item, Name, PartId }
 
 pub const max_cavities = 64
 
@@ -12,12 +12,13 @@ pub type MoldId = distinct Int
 // The number of presses that a mold is built to last.
 pub type Life = Int where 1 <= it <= parts.max_count, "Enter a whole number from 1 to 999,999,999."
 
+// A mold as the queue will leave it may have done more presses than the register can keep.
 pub data Mold {
   key id: MoldId,
   name: Name,
   cavities: List<Cavity>,
   life: Life,
-  presses_done: Count,
+  presses_done: Amount,
 } where 1 <= cavities.size <= max_cavities
 
 pub Condition is Json
@@ -120,6 +121,30 @@ pub fn presses_in(runs: [Run]) -> Amount { runs.sum(run => run.presses) }
 // The life that these runs take from one mold, whatever their colors.
 pub fn wear_on(mold: MoldId, runs: [Run]) -> Amount {
   runs.sum(run => if run.mold.id == mold { run.presses } else { 0 })
+}
+
+// Each mold has aged by its own presses, and is otherwise as it was.
+pub spec fn is_worn_by(runs: [Run], before: Map<MoldId, Mold>, after: Map<MoldId, Mold>) -> Bool {
+  after.all((id, _) => before.has(id)) and every id, mold in before {
+    after.get(id) is some(aged)
+      and aged.presses_done
+        == mold.presses_done + runs.sum(run => if run.mold.id == id { run.presses } else { 0 })
+      and aged == Mold { ..mold, presses_done: aged.presses_done }
+  }
+}
+
+pub fn worn(before: Map<MoldId, Mold>, runs: [Run]) -> Map<MoldId, Mold> {
+  claim is_worn_by(runs, before, result)
+  claim every id, mold in result {
+    before.get(id) is some(was) and identical(mold, Mold { ..was, presses_done: mold.presses_done })
+  }
+
+  var after = copy before
+  for id, mold in before {
+    after[id].presses_done = mold.presses_done + wear_on(id, runs)
+  }
+
+  after
 }
 
 // The molds that these runs would take past their rated life.

@@ -2,8 +2,8 @@
 import json { Json }
 import time
 import unicode
-import ./ledger { Ledger, is_row_for }
-import ./molds { Cavity, Condition, Mold, MoldId, Run, at_each_press, output, wear_on }
+import ./ledger { is_row_for }
+import ./molds { Cavity, Condition, Mold, MoldId, Run, at_each_press, is_worn_by, output }
 import ./orders { Order, OrderId, Quantity, Shipment, ordered }
 import ./parts { Count, max_count, Item, Part, PartId, Tally, count_in }
 import ./plans { Plan }
@@ -36,6 +36,8 @@ pub type Register {
   claim every _, order in @orders {
     every id, _ in order.quantities { @toys.has(id) }
   }
+
+  claim every _, mold in @molds { mold.presses_done <= max_count }
 
 pub Register is Json
 
@@ -155,6 +157,7 @@ pub fn Register.save_mold(edit self, mold: Mold) {
   claim differs_only_at(mold.id, old @molds, @molds)
 
   if not mold.cavities.all(cavity => @parts.has(cavity.part)) { fail Refusal.outdated }
+  if mold.presses_done > max_count { fail Refusal.too_many }
   if @molds.any((id, other) => id != mold.id and is_same_name(other.name, mold.name)) {
     fail Refusal.name_taken(mold.name)
   }
@@ -398,16 +401,6 @@ spec fn can_count_wear(runs: [Run], all_molds: Map<MoldId, Mold>) -> Bool {
   }
 }
 
-// Each mold has aged by its own presses, and is otherwise as it was.
-spec fn is_worn_by(runs: [Run], before: Map<MoldId, Mold>, after: Map<MoldId, Mold>) -> Bool {
-  after.all((id, _) => before.has(id)) and every id, mold in before {
-    after.get(id) is some(worn)
-      and worn.presses_done
-        == mold.presses_done + runs.sum(run => if run.mold.id == id { run.presses } else { 0 })
-      and worn == Mold { ..mold, presses_done: worn.presses_done }
-  }
-}
-
 fn Register.produce(edit self, runs: [Run], needs: Tally) {
   claim succeeds
     == (are_current(runs, old @molds) and can_count_wear(runs, old @molds) and every item: Item {
@@ -428,39 +421,11 @@ fn Register.produce(edit self, runs: [Run], needs: Tally) {
   if runs.any(run => @molds.get(run.mold.id) != run.mold) { fail Refusal.outdated }
   rows = ledger.draw_up(@stock, runs, needs)
   if rows.any((item, row) => row.missing > 0 or not @parts.has(item.part)) { fail Refusal.outdated }
-  (@stock, @molds) = (restocked(@stock, rows), worn(@molds, runs))
-}
-
-fn restocked(stock: Tally, rows: Ledger) -> Tally {
-  claim if succeeds {
-    every item: Item {
-      result.get(item) == if rows.get(item) is some(row) { row.surplus } else { stock.get(item) }
-    }
+  aged = molds.worn(@molds, runs)
+  if rows.any((_, row) => row.surplus > max_count)
+      or aged.any((_, mold) => mold.presses_done > max_count) {
+    fail Refusal.too_many
   }
 
-  claim succeeds == every _, row in rows { row.surplus <= max_count }
-
-  if rows.any((_, row) => row.surplus > max_count) { fail Refusal.too_many }
-  var after = copy stock
-  for item, row in rows { after[item] = row.surplus }
-  after
-}
-
-fn worn(before: Map<MoldId, Mold>, runs: [Run]) -> Map<MoldId, Mold> {
-  claim succeeds == can_count_wear(runs, before)
-  claim if succeeds { is_worn_by(runs, before, result) }
-  claim if succeeds {
-    every id, mold in result {
-      before.get(id) is some(was)
-        and identical(mold, Mold { ..was, presses_done: mold.presses_done })
-    }
-  }
-
-  var after = copy before
-  for id, mold in before {
-    after[id].presses_done =
-      Count.of(mold.presses_done + wear_on(id, runs)) else fail Refusal.too_many
-  }
-
-  after
+  (@stock, @molds) = (ledger.restocked(@stock, rows), aged)
 }

@@ -172,3 +172,11 @@ test "an order moves to any place, and the others keep their sequence" {
   expect sequence(book) == [2, 4, 1, 0]
   expect sequence(json.decode<Register>(json.encode(book))) == [2, 4, 1, 0]
 }
+
+test "the register keeps no mold with more presses than it can count" {
+  var book = studio([mold(1, "a", presses_done: max_count)], [], [])
+  expect book.save_mold(mold(1, "a", presses_done: max_count + 1)) fails :too_many
+  text = json.encode(book)
+  expect json.try_decode<Register>(text) == book
+  expect json.try_decode<Register>(text.replace("{max_count}", "{max_count + 1}")) is none
+}
