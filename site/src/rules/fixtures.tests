@@ -1,5 +1,6 @@
 // Short ways to write molds and counts in the tests of the rules.
 import random
+import time
 import ./molds { Cavity, Mold, MoldId }
 import ./orders { Order, OrderId, Quantity }
 import ./parts { Color, Item, Part, PartId, Tally }
@@ -56,6 +57,8 @@ pub fn studio(all_molds: [Mold], all_toys: [Toy], all_orders: [Order]) -> Regist
   book
 }
 
+pub fn some_day() -> time.Date { time.Date.parse("2027-01-08") else panic("it's a date") }
+
 fn random_item(edit rng: random.Rng) -> Item {
   item("abcde"[rng.below(5)], color: Color.all[rng.below(3)])
 }
@@ -82,6 +85,19 @@ pub fn random_studio(edit rng: random.Rng, largest_quantity: Int) -> Register {
 
   for _ in 0..rng.below(12) {
     book.set_stock(random_item(edit rng), rng.below(3 * largest_quantity))
+  }
+
+  book
+}
+
+// As above, with up to four more orders, and stock of the parts that no mold makes. So orders often
+// compete for the last of a part.
+pub fn random_queue(edit rng: random.Rng) -> Register {
+  var book = random_studio(edit rng, 200)
+  for id in 3..3 + rng.below(5) { book.save_order(order(id, [(rng.below(3), 1 + rng.below(200))])) }
+  for id in book.parts.keys() {
+    if book.molds.any((_, each_mold) => each_mold.working_cavities(id) > 0) { continue }
+    for color in Color.all[..3] { book.set_stock(Item { part: id, color }, rng.below(1000)) }
   }
 
   book

@@ -1,5 +1,5 @@
 import random
-import ./fixtures { item, mold, order, part, random_studio, studio, tally, toy }
+import ./fixtures { item, mold, order, part, random_studio, some_day, studio, tally, toy }
 import ./parts { Color }
 
 fn small_studio() -> Register {
@@ -48,8 +48,6 @@ test "a register reads back, unless it has been made inconsistent" {
   expect json.try_decode<Register>(text) == small_studio()
   expect json.try_decode<Register>(text.replace(`"part":99`, `"part":55`)) is none
 }
-
-fn some_day() -> time.Date { time.Date.parse("2027-01-08") else panic("it's a date") }
 
 test "shipping wears the molds, and leaves the surplus as stock" {
   var book = small_studio()
