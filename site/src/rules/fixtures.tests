@@ -44,6 +44,12 @@ pub fn order(id: Int, lines: [(Int, Int)]) -> Order {
   Order { id: OrderId(id), name: "Order {id}", quantities }
 }
 
+// The orders One, Two and so on, each for a quantity of one toy.
+pub fn numbered(lines: [(Int, Int)]) -> List<Order> {
+  names = ["One", "Two", "Three", "Four"]
+  List.filled_by(lines.size, at => Order { ..order(at + 1, [lines[at]]), name: names[at] })
+}
+
 // A register with the parts a to h, and these records.
 pub fn studio(all_molds: [Mold], all_toys: [Toy], all_orders: [Order]) -> Register {
   var book = Register()

@@ -2,7 +2,7 @@
 import ./ledger
 import ./molds { Mold, MoldId }
 import ./orders { Order }
-import ./parts { Tally }
+import ./parts { Tally, count_in }
 import ./plans { Plan }
 import ./register { Register }
 
@@ -32,4 +32,29 @@ pub fn jobs_for(book: Register, waiting: [Order]) -> List<Job> {
   }
 
   jobs
+}
+
+// Whether the orders ahead change the stock of any part in the job's table.
+pub fn Job.has_other_stock(self, book: Register) -> Bool {
+  @plan.ledger.any((item, row) => row.stock != count_in(book.stock, item))
+}
+
+// The presses that the orders ahead add to a mold, given the copy of it that a job runs.
+pub fn wear_ahead(mold: Mold, book: Register) -> Int {
+  mold.presses_done - book.molds[mold.id].presses_done
+}
+
+pub fn Job.goes_by_todays_counts(self, book: Register) -> Bool {
+  not @has_other_stock(book) and @plan.runs.all(run => wear_ahead(run.mold, book) == 0)
+}
+
+pub data Total { orders: Int, presses: Int }
+
+pub fn total_of(jobs: [Job]) -> Total {
+  claim result.orders == jobs.count(job => not job.plan.is_impossible())
+  claim result.presses
+    == jobs.sum(job => if job.plan.is_impossible() { 0 } else { job.plan.presses() })
+
+  possible = jobs.filter(job => not job.plan.is_impossible())
+  Total { orders: possible.size, presses: possible.sum(job => job.plan.presses()) }
 }

@@ -14,15 +14,15 @@ import ../pieces/toy_picture { ToyPicture }
 import ../ranking { ranking_for }
 import ../rules/molds { Mold, Run }
 import ../rules/orders { Order, OrderId, Quantity }
-import ../rules/parts { Color, Item }
+import ../rules/parts { Color, Item, count_in }
 import ../rules/plans { Plan }
-import ../rules/repairs { Job }
+import ../rules/queue { Job, wear_ahead }
 import ../rules/toys { ToyId }
 import ../studio
 import ./orders_screen { StatusBadge }
 
 view OrderScreen(id: Int) at "/orders/{id}" in Layout {
-  live job = studio.book.orders.get(OrderId(id)).map(order => repairs.job_for(studio.book, order))
+  live job = studio.jobs.first_where(each => each.order.id == OrderId(id))
 
   <title>"{@job?.order.name else "Order"} · Toy Mold Register"</title>
   if @job is some(job) {
@@ -42,6 +42,7 @@ view OrderDetail(job: Job) {
     <hgroup>
       <a class="back" href="/orders"><Icon name={icons.arrow_left}/>"All orders"</a>
       <h1>"{job.order.name} " <StatusBadge plan={job.plan}/></h1>
+      <Place job={job}/>
     </hgroup>
     <div class="row">
       <button class="ghost" on.click={@is_editing = true}><Icon name={icons.pencil}/>"Edit"</button>
@@ -71,9 +72,23 @@ view OrderDetail(job: Job) {
   </section>
   <section>
     <h2>"Parts and surplus"</h2>
+    if job.has_other_stock(studio.book) {
+      <p class="muted">"The stock here is what's left after the orders ahead, and not today's."</p>
+    }
     <LedgerTable ledger={job.plan.ledger}/>
   </section>
   <UsefulRepairs key={job.order.id} order={job.order.id}/>
+}
+
+view Place(job: Job) {
+  place = studio.book.place_of(job.order.id) else return
+
+  <p>
+    "Place {place} of {studio.book.orders.size}"
+    if not job.goes_by_todays_counts(studio.book) {
+      ", planned on what's left after the orders ahead"
+    }
+  </p>
 }
 
 // The register refuses the job if, while the question was open, the order or one of its molds has
@@ -164,7 +179,7 @@ view Warnings(plan: Plan) {
       <Icon name={icons.ban}/>
       <span>
         <strong>"{item_name(item)}: "</strong>
-        "{row.needed().with_commas()} needed, {row.stock.with_commas()} in stock, and {why_not_made(item)}."
+        "{row.needed().with_commas()} needed, {stock_of(item, row.stock)}, and {why_not_made(item)}."
       </span>
     </p>
   }
@@ -173,13 +188,19 @@ view Warnings(plan: Plan) {
       <Icon name={icons.triangle_alert}/>
       <span>
         <strong>"{mold.name}: "</strong>
-        "{presses(molds.wear_on(mold.id, plan.runs))} needed, but it's rated for only {max(0, mold.life_left()).with_commas()} more."
+        "{presses(molds.wear_on(mold.id, plan.runs))} needed, but it's rated for only {max(0, mold.life_left()).with_commas()} more"
+        if wear_ahead(mold, studio.book) > 0 { " after the orders ahead." } else { "." }
       </span>
     </p>
   }
   if not plan.is_fewest {
     <p class="alert">{cut_short_notice}</p>
   }
+}
+
+fn stock_of(item: Item, count: Int) -> Text {
+  is_todays = count == count_in(studio.book.stock, item)
+  "{count.with_commas()} {if is_todays { "in stock" } else { "left after the orders ahead" }}"
 }
 
 fn why_not_made(item: Item) -> Str {
@@ -191,6 +212,9 @@ fn why_not_made(item: Item) -> Str {
 view MoldWork(mold: Mold, runs: List<Run>) {
   var chosen: Color? = none
   live shown = (runs.first_where(run => run.color == @chosen) else runs.first())?.color
+
+  worn = runs.first()?.mold else return
+  ahead = wear_ahead(worn, studio.book)
 
   <article class="card mold-card">
     <header>
@@ -215,7 +239,12 @@ view MoldWork(mold: Mold, runs: List<Run>) {
       </div>
       <Plate mold={mold} color={@shown}/>
     </div>
-    <LifeBar mold={mold} planned={molds.presses_in(runs)}/>
+    <div>
+      <LifeBar mold={worn} planned={molds.presses_in(runs)}/>
+      if ahead > 0 {
+        <small class="muted">"After {presses(ahead)} for the orders ahead"</small>
+      }
+    </div>
   </article>
 }
 

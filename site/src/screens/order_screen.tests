@@ -6,7 +6,8 @@ with test_tabs
 test "each order is summed up in the list" {
   tab = open_tab("/orders")
   expect tab.texts(css(".order-card hgroup p"))
-    == ["925 presses in 3 runs", "1,298 presses in 7 runs", "Short of Mouse tail, pink"]
+    == ["925 presses in 3 runs", "1,278 presses in 7 runs", "Short of Mouse tail, pink"]
+  expect tab.is_visible("2,203 presses for 2 orders")
   expect tab.texts(css(".badge")) == ["Ready", "Outlasts a mold", "Impossible"]
   expect tab.texts(css(".order-card:nth-child(2) li"))
     == ["450 × Marching Robot", "150 × Rocket Racer"]
@@ -43,10 +44,11 @@ test "an order shows its presses, its surplus and the mold life that it uses" {
 test "a mold that runs in two colors wears by both, and shows one at a time" {
   tab = open_tab("/orders/42")
   first_gear = css(".mold-card:first-child .pair:first-child .cavity:first-child path")
-  expect tab.texts(css(".press-count"))[0] == "398 presses"
-  expect tab.texts(css(".life-words"))[0] == "Uses 0.4% of its life, leaving 38,122 presses"
+  expect tab.texts(css(".press-count"))[0] == "378 presses"
+  expect tab.texts(css(".life-words"))[0] == "Uses 0.4% of its life, leaving 37,882 presses"
+  expect tab.is_visible("After 260 presses for the orders ahead")
   expect tab.attribute(first_gear, "fill") == Color.red.hex
-  tab.click("340 in white")
+  tab.click("320 in white")
   expect tab.attribute(first_gear, "fill") == Color.white.hex
   expect tab.texts(css(".part-cell")).last() == "Drive gear, red all surplus"
 }
@@ -64,15 +66,15 @@ test "an order is impossible until the stock is enough or the cavity is repaired
   )
   expect tab.is_visible("120 missing")
   expect tab.texts(css(".totals dd"))[..4]
-    == ["595", "for what can be made", "3,700", "for 3,600 needed"]
+    == ["575", "for what can be made", "3,545", "for 3,600 needed"]
   tab.type("Scurrying Mouse", "180")
   tab.press("enter")
-  expect tab.texts(css("h1 .badge")) == ["Ready"]
+  expect tab.texts(css("h1 .badge")) == ["Outlasts a mold"]
   tab.type("Scurrying Mouse", "181")
   tab.press("enter")
   expect tab.texts(css("h1 .badge")) == ["Impossible"]
   tab.click("Repair Mouse cavity 4, Mouse tail")
-  expect tab.texts(css("h1 .badge")) == ["Ready"]
+  expect tab.texts(css("h1 .badge")) == ["Outlasts a mold"]
 }
 
 test "stock that's left over is surplus, but isn't newly molded" {
@@ -149,7 +151,31 @@ test "a quantity that's still being typed is the one that's shipped" {
 
 test "a life bar is drawn to scale, and stretches when the life is passed" {
   tab = open_tab("/orders/42")
-  expect tab.attribute(css(".mold-card:first-child .life-spent"), "style") == "width: 61.5%;"
+  expect tab.attribute(css(".mold-card:first-child .life-spent"), "style") == "width: 61.7%;"
   expect tab.attribute(css(".mold-card:first-child .life-planned"), "style") == "width: 0.4%;"
   expect tab.attribute(css(".overrun .life-spent"), "style") == "width: 99.3%;"
+}
+
+const other_stock = "The stock here is what's left after the orders ahead, and not today's."
+
+test "an order says so only where it doesn't go by today's counts" {
+  tab = open_tab("/orders/41")
+  expect tab.is_visible("Place 1 of 3") and not tab.has_text(css("main"), "orders ahead")
+
+  // Harbor leaves 350 gears, and wears Clockwork but not Running gear.
+  tab.visit("/orders/42")
+  expect tab.is_visible("Place 2 of 3, planned on what's left after the orders ahead")
+  expect tab.is_visible(other_stock)
+  expect tab.texts(css("tbody td"))
+    .chunks(6)
+    .any(cells => cells[..2] == ["Drive gear, white", "350"])
+  expect tab.texts(css(".mold-card:has(.life + small) h3")) == ["Clockwork"]
+
+  tab.visit("/orders/43")
+  expect tab.is_visible(
+    "Running gear: 120 presses needed, but it's rated for only 0 more after the orders ahead."
+  )
+  expect tab.is_visible("Uses 0.6% of its life, and ends 180 presses past it")
+  tab.visit("/orders")
+  expect tab.texts(css(".order-card:has(small) h2")) == ["Science Museum", "Pip and Penny"]
 }

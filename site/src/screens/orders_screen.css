@@ -1,3 +1,5 @@
+.total { font: 800 1.25rem var(--font-heading) }
+
 .order-card { position: relative; display: grid; grid-template-rows: 1fr auto auto; gap: 0.9rem }
 .order-card:hover { border-color: var(--primary) }
 

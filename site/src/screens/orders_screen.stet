@@ -9,7 +9,7 @@ import ../pieces/toy_picture { ToyPicture }
 import ../rules/molds
 import ../rules/orders { Order }
 import ../rules/plans { Plan }
-import ../rules/repairs { Job }
+import ../rules/queue { Job }
 import ../studio
 
 view Orders() at "/orders" in Layout {
@@ -19,7 +19,7 @@ view Orders() at "/orders" in Layout {
   <header>
     <hgroup>
       <h1>"Orders"</h1>
-      <p>"Each is planned as if it were the next to run, with all of today's stock."</p>
+      <p>"They run in turn. Each is planned on the stock and mold life that those ahead leave."</p>
     </hgroup>
     <button class="primary" disabled={studio.book.toys.is_empty()} on.click={@is_adding = true}>
       <Icon name={icons.plus}/>"New order"
@@ -30,6 +30,9 @@ view Orders() at "/orders" in Layout {
     <p class="empty"><span>"An order needs a toy. " <a href="/toys">"Add one first"</a></span></p>
   } else if studio.jobs.is_empty() {
     <p class="empty">"There are no open orders. Add one to see the presses that it needs."</p>
+  } else {
+    total = queue.total_of(studio.jobs)
+    <p class="total">"{presses(total.presses)} for {total.orders.with_noun("order", "orders")}"</p>
   }
   <div class="cards">
     for at, job in studio.jobs key job.order.id { <OrderCard job={job} place={at + 1}/> }
@@ -67,6 +70,9 @@ view OrderCard(job: Job, place: Int) {
       <hgroup>
         <h2><a href="/orders/{Int(job.order.id)}">{job.order.name}</a></h2>
         <p>{summary(job.plan)}</p>
+        if not job.goes_by_todays_counts(studio.book) {
+          <small class="muted">"After the orders ahead"</small>
+        }
       </hgroup>
       <StatusBadge plan={job.plan}/>
     </header>

@@ -1,4 +1,6 @@
 import test_tabs { BrowserTab, css, open_tab, wait }
+import ../rules/fixtures { item, mold, toy }
+import ../studio { open_studio }
 
 with test_tabs
 
@@ -14,8 +16,10 @@ test "a new order needs a toy, and opens once it's saved" {
   tab.click("Save")
   expect tab.texts(css("h1")) == ["Fair Ready"]
   tab.click("All orders")
-  expect tab.texts(css(".order-card hgroup p")).last() == "All from stock"
+  expect summaries(tab).last() == "35 presses in 3 runs"
   expect tab.texts(css(".order-card:last-child li")) == ["22 × Waddling Duck"]
+  click_move(tab, 4, "Move to the front")
+  expect summaries(tab)[0] == "All from stock"
 }
 
 test "a toy can be taken out of an order, and the order removed" {
@@ -24,7 +28,7 @@ test "a toy can be taken out of an order, and the order removed" {
   tab.type(css("dialog .toys label:last-child input"), "")
   tab.click("Save")
   expect tab.texts(css("h1")) == ["Pip and Penny Ready"]
-    and tab.texts(css(".totals dd"))[0] == "125"
+    and tab.texts(css(".totals dd"))[0] == "188"
 
   tab.click("Edit")
   tab.click("Remove")
@@ -90,4 +94,87 @@ test "a double click moves one order by one place" {
   tab = open_tab("/orders")
   tab.double_click(css(".order-card:first-child button", text: "Move later"))
   expect listed(tab) == [museum, harbor, pip]
+}
+
+pub fn summaries(tab: BrowserTab) -> List<Text> { tab.texts(css(".order-card hgroup p")) }
+
+fn statuses(tab: BrowserTab) -> List<Text> { tab.texts(css(".order-card .badge")) }
+
+test "two orders can't both be ready on the same last parts" {
+  var book =
+    fixtures.studio([mold(1, "aB")], [toy(9, "ab")], fixtures.numbered([(9, 60), (9, 60), (9, 40)]))
+  book.set_stock(item('b'), 100)
+  tab = open_studio("/orders", book)
+  expect statuses(tab) == ["Ready", "Impossible", "Ready"]
+  expect summaries(tab) == ["60 presses in 1 run", "Short of b, red", "40 presses in 1 run"]
+  expect tab.is_visible("100 presses for 2 orders")
+
+  tab.click("Two")
+  expect tab.is_visible(
+    "b, red: 60 needed, 40 left after the orders ahead, and every cavity for it is plugged."
+  )
+  tab.click("All orders")
+  click_move(tab, 2, "Move earlier")
+  expect listed(tab) == ["Two", "One", "Three"]
+    and statuses(tab) == ["Ready", "Impossible", "Ready"]
+}
+
+test "an order outlasts a mold by the wear of those ahead" {
+  wanted = fixtures.numbered([(9, 60), (9, 40), (9, 1), (9, 5)])
+  tab = open_studio(
+    "/orders",
+    fixtures.studio([mold(1, "a", presses_done: 900)], [toy(9, "a")], wanted),
+  )
+  expect statuses(tab) == ["Ready", "Ready", "Outlasts a mold", "Outlasts a mold"]
+}
+
+test "an impossible order at the front changes nothing for those behind" {
+  tab = open_tab("/orders")
+  click_move(tab, 3, "Move to the front")
+  expect summaries(tab)
+    == ["Short of Mouse tail, pink", "925 presses in 3 runs", "1,278 presses in 7 runs"]
+  expect tab.is_visible("2,203 presses for 2 orders")
+  tab.click(pip)
+  expect tab.texts(css(".totals dd"))[..2] == ["595", "for what can be made"]
+}
+
+test "an edited order keeps its place, through a reload and a backup" {
+  tab = open_tab("/orders")
+  click_move(tab, 2, "Move to the front")
+  expect summaries(tab)[..2] == ["1,298 presses in 7 runs", "905 presses in 3 runs"]
+  tab.click(harbor)
+  tab.click("Edit")
+  tab.type("Name", "Quay")
+  tab.click("Save")
+  tab.visit("/orders")
+  tab.reload()
+  expect listed(tab) == [museum, "Quay", pip]
+
+  tab.click("Backups")
+  tab.click("Download a backup")
+  other = open_tab("/orders", browser: "laptop")
+  open_backup(other, tab.downloads()[0].text())
+  expect listed(other) == [museum, "Quay", pip]
+}
+
+fn open_backup(tab: BrowserTab, text: Str) {
+  tab.add_file("backup.json", "application/json", text.bytes)
+  tab.click("Backups")
+  tab.type(css("input[type=file]"), "backup.json")
+  tab.click("Replace")
+}
+
+// This is how the page wrote a backup before it had a queue.
+const older_backup = """
+  \{"toy_mold_register":\{"parts":[[1,\{"id":1,"name":"a","shape":"gear"}]],"stock":[],"molds":[],
+  "toys":[[2,\{"id":2,"name":"Top","figure":"box","recipe":[[\{"part":1,"color":"red"},1]]}]],
+  "orders":[[5,\{"id":5,"name":"Mill","quantities":[[2,1]]}],
+  [3,\{"id":3,"name":"Zoo","quantities":[[2,1]]}],[4,\{"id":4,"name":"Fair","quantities":[[2,1]]}]],
+  "shipments":[],"next_id":6}}
+  """
+
+test "an older backup opens in the sequence that it was listed in" {
+  tab = open_tab("/orders")
+  open_backup(tab, older_backup)
+  expect listed(tab) == ["Mill", "Zoo", "Fair"] and tab.is_visible("0 presses for 0 orders")
 }
