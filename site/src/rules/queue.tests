@@ -53,6 +53,7 @@ test "shipping the first possible order changes no plan behind it" (seed: u32) {
   var rng = random.new(seed)
   var book = random_queue(edit rng)
   before = all_jobs(book)
+  expect book.next_to_ship() == before.first_where(job => not job.plan.is_impossible())?.order
   at = before.find_where(job => not job.plan.is_impossible()) else return
   book.ship(before[at].order, before[at].plan.runs, some_day())
   expect all_jobs(book)[at..] == before[at + 1..]

@@ -101,6 +101,23 @@ pub fn Register.plan_for(self, order: Order) -> Plan {
   plans.plan(@molds.values(), @stock, order.needs(@toys))
 }
 
+// The first possible order. Those ahead of it take nothing, so it's planned on today's stock.
+pub fn Register.next_to_ship(self) -> Order? {
+  claim result == @orders.values().first_where(order => not @plan_for(order).is_impossible())
+
+  @orders.values().first_where(order => @can_supply(order))
+}
+
+// This takes no search, so it's quick in any studio.
+fn Register.can_supply(self, order: Order) -> Bool {
+  claim result == not @plan_for(order).is_impossible()
+
+  order.needs(@toys).all(
+    (item, needed) => count_in(@stock, item) >= needed
+      or @molds.values().any(mold => mold.working_cavities(item.part) > 0)
+  )
+}
+
 fn is_same_name(one: Str, other: Str) -> Bool { unicode.name_key(one) == unicode.name_key(other) }
 
 pub fn Register.part_named(self, name: Str) -> Part? {
@@ -319,10 +336,12 @@ pub fn Register.record_runs(edit self, runs: [Run]) {
 }
 
 // Records the runs, builds the order's toys and sends them off. The surplus becomes the new stock.
+// The orders behind were planned on what this one's plan leaves, so no other runs will do.
 pub fn Register.ship(edit self, order: Order, runs: [Run], day: time.Date) {
   claim succeeds
-    == ((old @orders).get(order.id) == order
-      and are_current(runs, old @molds)
+    == ((old self).next_to_ship() is some(next)
+      and next == order
+      and runs == (old self).plan_for(next).runs
       and can_count_wear(runs, old @molds)
       and every item: Item {
         0
@@ -350,6 +369,9 @@ pub fn Register.ship(edit self, order: Order, runs: [Run], day: time.Date) {
   }
 
   claim differs_only_at(order.id, old @orders, @orders)
+  claim if succeeds {
+    @orders.keys() == (old @orders).keys().filter(other => other != order.id)
+  }
 
   // The shipment is added to the history, and no part or toy is touched.
   claim if succeeds {
@@ -363,7 +385,8 @@ pub fn Register.ship(edit self, order: Order, runs: [Run], day: time.Date) {
 
   claim identical(@parts, old @parts) and identical(@toys, old @toys)
 
-  if @orders.get(order.id) != order { fail Refusal.outdated }
+  next = @next_to_ship() else fail Refusal.outdated
+  if next != order or runs != @plan_for(next).runs { fail Refusal.outdated }
   @produce(runs, order.needs(@toys))
   @remove_order(order.id)
   @shipments.push(Shipment {

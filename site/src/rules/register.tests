@@ -63,14 +63,18 @@ test "shipping wears the molds, and leaves the surplus as stock" {
   expect book.ship(wanted, runs, some_day()) fails :outdated
 }
 
-test "shipping one order leaves the others open" {
-  (first, second, third) = (order(4, [(2, 10)]), order(5, [(2, 10)]), order(6, [(2, 1)]))
-  var book = studio([mold(1, "aabB")], [toy(2, "abb")], [first, second, third])
+test "only the first possible order ships, and it leaves the others open" {
+  (first, second, third) = (order(4, [(3, 10)]), order(5, [(2, 10)]), order(6, [(2, 1)]))
+  var book = studio([mold(1, "aabB")], [toy(2, "abb"), toy(3, "ac")], [first, second, third])
+  for other in [first, third] {
+    expect book.ship(other, book.plan_for(other).runs, some_day()) fails :outdated
+  }
+
   book.ship(second, book.plan_for(second).runs, some_day())
   expect book.orders.values() == [first, third]
 }
 
-test "a plan that was made before a cavity was plugged or the stock fell can't be shipped" {
+test "a plan that was made before a cavity was plugged or the stock changed can't be shipped" {
   var book = small_studio()
   book.set_stock(item('b'), 3)
   wanted = order(4, [(2, 10)])
@@ -80,7 +84,7 @@ test "a plan that was made before a cavity was plugged or the stock fell can't b
   plugged.set_condition(MoldId(1), 2, :plugged(""))
   expect plugged.ship(wanted, runs, some_day()) fails :outdated
 
-  book.set_stock(item('b'), 2)
+  book.set_stock(item('b'), each(2, 4))
   expect book.ship(wanted, runs, some_day()) fails :outdated
 }
 

@@ -2,6 +2,8 @@
 h1 { overflow-wrap: anywhere }
 h1 :global(.badge) { font-family: var(--font-sans); letter-spacing: 0; vertical-align: middle }
 
+.turn { flex-wrap: wrap; align-items: center; justify-content: space-between; overflow-wrap: anywhere }
+
 .overview { display: flex; flex-wrap: wrap; align-items: center; gap: 1.25rem 2rem }
 
 .stage { --toy-size: 6.5rem; display: flex; flex: 1 1 24rem; flex-wrap: wrap; justify-content: center; gap: 0.75rem 1.5rem; margin: 0 }

@@ -19,7 +19,7 @@ import ../rules/plans { Plan }
 import ../rules/queue { Job, wear_ahead }
 import ../rules/toys { ToyId }
 import ../studio
-import ./orders_screen { StatusBadge }
+import ./orders_screen { StatusBadge, move }
 
 view OrderScreen(id: Int) at "/orders/{id}" in Layout {
   live job = studio.jobs.first_where(each => each.order.id == OrderId(id))
@@ -37,6 +37,8 @@ view OrderScreen(id: Int) at "/orders/{id}" in Layout {
 
 view OrderDetail(job: Job) {
   var is_editing = false
+  live next = studio.book.next_to_ship()
+  live is_next = @next?.id == job.order.id
 
   <header>
     <hgroup>
@@ -46,7 +48,7 @@ view OrderDetail(job: Job) {
     </hgroup>
     <div class="row">
       <button class="ghost" on.click={@is_editing = true}><Icon name={icons.pencil}/>"Edit"</button>
-      <button class="primary" disabled={job.plan.is_impossible()} on.click={ship(job)}>
+      <button class="primary" disabled={not @is_next} on.click={ship(job)}>
         <Icon name={icons.truck}/>
         "Mold and ship"
       </button>
@@ -54,6 +56,12 @@ view OrderDetail(job: Job) {
   </header>
   if @is_editing {
     <OrderForm id={job.order.id} on.close={@is_editing = false}/>
+  }
+  if @next is some(next) and not @is_next and not job.plan.is_impossible() {
+    <p class="alert turn">
+      <span>"{next.name} ships first."</span>
+      <button on.click={move(job.order, 1)}>"Move to the front"</button>
+    </p>
   }
   <div class="card overview">
     <Quantities order={job.order} is_possible={not job.plan.is_impossible()}/>
@@ -91,8 +99,8 @@ view Place(job: Job) {
   </p>
 }
 
-// The register refuses the job if, while the question was open, the order or one of its molds has
-// changed or a part has fallen short.
+// The register refuses the job if, while the question was open, the order has lost its turn, or it
+// or its runs have changed.
 action ship(job: Job) {
   skip if running
 

@@ -1,4 +1,7 @@
-import test_tabs { css, open_tab }
+import json
+import test_tabs { BrowserTab, css, open_tab, wait }
+import ../studio { stored_book }
+import ./orders_screen { click_move, harbor, museum, pip, summaries }
 
 with test_tabs
 
@@ -178,4 +181,71 @@ test "an order says so only where it doesn't go by today's counts" {
   expect tab.is_visible("Uses 0.6% of its life, and ends 180 presses past it")
   tab.visit("/orders")
   expect tab.texts(css(".order-card:has(small) h2")) == ["Science Museum", "Pip and Penny"]
+}
+
+test "a later order says which ships first, and can be moved to the front" {
+  tab = open_tab("/orders/42")
+  expect tab.is_disabled("Mold and ship") and tab.is_visible("Harbor Toy Shop ships first.")
+  tab.click("Move to the front")
+  expect tab.is_visible("Moved Science Museum to place 1.")
+  expect tab.texts(css(".totals dd"))[0] == "1,298" and tab.is_enabled("Mold and ship")
+  expect not tab.has_text(css("main"), "ships first")
+
+  tab.press("ctrl+z")
+  expect tab.is_visible("Undid: Moved Science Museum to place 1.")
+  expect tab.texts(css(".totals dd"))[0] == "1,278" and tab.is_disabled("Mold and ship")
+  tab.visit("/orders/43")
+  expect not tab.has_text(css("main"), "ships first")
+}
+
+test "an order ships from behind an impossible one, unless it loses its turn meanwhile" {
+  (tab, other) = (open_tab("/orders"), open_tab("/orders"))
+  click_move(tab, 3, "Move to the front")
+  tab.click(harbor)
+  tab.click("Mold and ship")
+  keeps_turn = each(true, false)
+  click_move(
+    other,
+    if keeps_turn { 1 } else { 3 },
+    if keeps_turn { "Move later" } else { "Move to the front" },
+  )
+  before = json.encode(stored_book(tab))
+  tab.click("Ship")
+  expect tab.has_text(css(".toasts"), "nothing was saved") == not keeps_turn
+  expect (json.encode(stored_book(tab)) == before) == not keeps_turn
+  expect stored_book(tab).shipments.map(each => each.presses).sum()
+    == if keeps_turn { 925 } else { 0 }
+}
+
+// The runs, mold life, parts and status of an order.
+fn figures(tab: BrowserTab, name: Str) -> List<Text> {
+  tab.click(name)
+  shown = tab.texts(css("h1, .totals dd, .color-chip, .life-words, tbody td"))
+  tab.click("Orders")
+  wait(1s)
+  shown
+}
+
+test "each order ships with the presses that were shown, and those behind stay as they were" {
+  set_time_limit(120s)
+  tab = open_tab("/molds")
+  tab.click("Repair Mouse cavity 4, Mouse tail")
+  tab.click("Orders")
+  expect summaries(tab).map(words => words.cut(' ').0) == ["925", "1,278", "695"]
+  expect tab.is_visible("2,898 presses for 3 orders")
+
+  names = [harbor, museum, pip]
+  before = names.map(name => figures(tab, name))
+  for at, name in names {
+    tab.click(name)
+    tab.click("Mold and ship")
+    tab.click("Ship")
+    wait(1s)
+    expect names[at + 1..].map(behind => figures(tab, behind)) == before[at + 1..]
+  }
+
+  expect stored_book(tab).shipments.map(each => each.presses) == [925, 1278, 695]
+  tab.click("Molds")
+  expect tab.is_visible("37,767 of 100,000 presses left")
+  expect tab.is_visible("180 presses past its life of 20,000")
 }
