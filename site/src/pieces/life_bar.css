@@ -13,4 +13,4 @@
 .life-words { color: var(--muted-foreground) }
 
 .overrun .life-planned, .overrun .life-spent:only-child { background: var(--destructive-fill) }
-.overrun .life-words { color: var(--destructive); font-weight: 600 }
+.life-words.past { color: var(--destructive); font-weight: 600 }

@@ -1,7 +1,9 @@
 // How much of a mold's life is gone, and how much some planned presses would take.
 import ../rules/molds { Mold }
 
-pub view LifeBar(mold: Mold, planned: Int = 0) {
+// With `tells_today`, the planned presses are only drawn, and the words give today's count.
+pub view LifeBar(mold: Mold, planned: Int = 0, tells_today: Bool = false) {
+  told = if tells_today { 0 } else { planned }
   left = mold.life_left() - planned
   scale = F64(max(mold.life, mold.presses_done + planned))
 
@@ -18,7 +20,7 @@ pub view LifeBar(mold: Mold, planned: Int = 0) {
         ></span>
       }
     </div>
-    <small class="life-words">{describe(mold, planned)}</small>
+    <small class="life-words" class.past={told > mold.life_left()}>{describe(mold, told)}</small>
   </div>
 }
 

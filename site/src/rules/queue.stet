@@ -1,6 +1,6 @@
 // Plans the open orders in turn, each on what those ahead of it will leave.
 import ./ledger
-import ./molds { Mold, MoldId }
+import ./molds { Mold, MoldId, wear_on }
 import ./orders { Order }
 import ./parts { Tally, count_in }
 import ./plans { Plan }
@@ -57,4 +57,30 @@ pub fn total_of(jobs: [Job]) -> Total {
 
   possible = jobs.filter(job => not job.plan.is_impossible())
   Total { orders: possible.size, presses: possible.sum(job => job.plan.presses()) }
+}
+
+// What the possible orders ask of one mold. `outlasted_by` is the first of them that runs it and
+// leaves it past its life.
+pub data Load { presses: Int, outlasted_by: Order? }
+
+pub fn load_on(mold: Mold, jobs: [Job]) -> Load {
+  claim result.presses == queued_on(mold.id, jobs)
+
+  var load = Load { presses: 0, outlasted_by: none }
+  for job in jobs {
+    if job.plan.is_impossible() { continue }
+    presses = wear_on(mold.id, job.plan.runs)
+    load.presses += presses
+    if presses > 0 and load.presses > mold.life_left() and load.outlasted_by is none {
+      load.outlasted_by = job.order
+    }
+  }
+
+  load
+}
+
+spec fn queued_on(mold: MoldId, jobs: [Job]) -> Int {
+  jobs.sum(job => if job.plan.is_impossible() { 0 } else {
+    job.plan.runs.sum(run => if run.mold.id == mold { run.presses } else { 0 })
+  })
 }

@@ -3,9 +3,10 @@ import icons { Icon }
 import ../forms/form_parts { EditButton }
 import ../forms/mold_form { MoldForm }
 import ../layout { Layout }
-import ../pieces/life_bar { LifeBar }
+import ../pieces/life_bar { LifeBar, presses }
 import ../pieces/plate { Plate }
 import ../rules/molds { Mold }
+import ../rules/queue { Load }
 import ../studio
 
 view Molds() at "/molds" in Layout {
@@ -26,11 +27,13 @@ view Molds() at "/molds" in Layout {
     <p class="empty">"There are no molds yet. Add one, and say which part each cavity makes."</p>
   }
   <div class="cards">
-    for mold in studio.book.molds.values() { <MoldCard mold={mold}/> }
+    for mold in studio.book.molds.values() {
+      <MoldCard mold={mold} load={queue.load_on(mold, studio.jobs)}/>
+    }
   </div>
 }
 
-view MoldCard(mold: Mold) {
+view MoldCard(mold: Mold, load: Load) {
   var is_editing = false
 
   working = mold.cavities.count(cavity => not cavity.is_plugged())
@@ -44,7 +47,15 @@ view MoldCard(mold: Mold) {
       <EditButton name={mold.name} on.open={@is_editing = true}/>
     </header>
     <Plate mold={mold}/>
-    <LifeBar mold={mold}/>
+    <div>
+      <LifeBar mold={mold} planned={load.presses} tells_today/>
+      <p class="queued">
+        if load.presses > 0 { <small>"{presses(load.presses)} queued"</small> }
+        if load.outlasted_by is some(order) {
+          <small class="danger">"Past its life at {order.name}"</small>
+        }
+      </p>
+    </div>
   </article>
   if @is_editing { <MoldForm id={mold.id} on.close={@is_editing = false}/> }
 }

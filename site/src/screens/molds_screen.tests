@@ -1,4 +1,6 @@
-import test_tabs { css, open_tab, wait }
+import test_tabs { BrowserTab, css, open_tab, wait }
+import ../rules/fixtures { mold, numbered, toy }
+import ../studio { open_studio }
 
 with test_tabs
 
@@ -69,4 +71,37 @@ test "without its mold, an order is impossible and the press yields nothing" {
   tab.click("Press")
   expect tab.texts(css(".run h2")) == ["Duck body", "Clockwork"]
     and tab.texts(css(".count")) == ["0"]
+}
+
+fn queued(tab: BrowserTab, card: Int) -> List<Text> {
+  tab.texts(css(".mold-card:nth-child({card}) .queued small"))
+}
+
+// Clockwork is the third mold, Running gear the eighth and Mouse the ninth.
+test "each mold shows the presses that the possible orders queue on it" {
+  tab = open_tab("/molds")
+  expect queued(tab, 3) == ["638 presses queued"]
+  expect queued(tab, 8) == ["150 presses queued", "Past its life at Science Museum"]
+  expect queued(tab, 9).is_empty() and tab.count(css(".mold-card:last-child .life-planned")) == 0
+  expect tab.attribute(css(".mold-card:nth-child(3) .life-planned"), "style") == "width: 0.6%;"
+  expect tab.texts(css(".overrun .life-words")) == ["90 of 20,000 presses left"]
+
+  tab.click("Repair Mouse cavity 4, Mouse tail")
+  expect queued(tab, 3) == ["753 presses queued"]
+  expect queued(tab, 8) == ["270 presses queued", "Past its life at Science Museum"]
+}
+
+test "a mold is past its life at the first order that runs it and leaves it so" {
+  wanted = numbered([(9, 60), (9, 40), (9, 1), (9, 5)])
+  book = fixtures.studio([mold(1, "a", presses_done: 900)], [toy(9, "a")], wanted)
+  expect queued(open_studio("/molds", book), 1) == ["106 presses queued", "Past its life at Three"]
+}
+
+test "a mold that's past its life already names no order that's impossible or doesn't run it" {
+  all_molds = [mold(1, "a", presses_done: 2000), mold(2, "b")]
+  all_toys = [toy(7, "b"), toy(8, "ac"), toy(9, "a")]
+  tab = open_studio("/molds", fixtures.studio(all_molds, all_toys, numbered([
+    (7, 5), (8, 5), (9, 1),
+  ])))
+  expect queued(tab, 1) == ["1 press queued", "Past its life at Three"]
 }
