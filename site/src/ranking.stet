@@ -2,6 +2,7 @@
 import json
 import worker
 import ./rules/orders { OrderId }
+import ./rules/queue
 import ./rules/repairs { Ranking }
 import ./studio
 
@@ -9,7 +10,7 @@ data Finished { basis: Text, ranking: Ranking }
 
 // The list for one order, or for all of them if that's none.
 pub helper ranking_for(only: OrderId?) {
-  live wanted = studio.book.orders.values().filter(order => only is none or order.id == only)
+  live wanted = queue.orders_through(studio.book, only)
 
   // All that the figures may depend on. It's text because `==` ignores the order of a register's
   // records, and a search doesn't.
@@ -17,7 +18,7 @@ pub helper ranking_for(only: OrderId?) {
 
   // A small studio's list comes with the change itself, so it doesn't flicker.
   live at_once: Ranking? = if repairs.is_quick_to_rank(studio.book, @wanted) {
-    repairs.rank(studio.book, @wanted)
+    repairs.rank(studio.book, only)
   } else {
     none
   }
@@ -33,12 +34,12 @@ pub helper ranking_for(only: OrderId?) {
     restart on @basis
 
     if @finished?.basis == @basis { return }
-    (asked, book, all_orders) = (copy @basis, copy studio.book, copy @wanted)
+    (asked, book, order) = (copy @basis, copy studio.book, only)
 
     // If the worker's script can't be loaded, a wait is better than no list.
     ranking = @at_once
-      else await worker.run(() => repairs.rank(book, all_orders))
-      else repairs.rank(book, all_orders)
+      else await worker.run(() => repairs.rank(book, order))
+      else repairs.rank(book, order)
     @finished = Finished { basis: asked, ranking }
   }
 }

@@ -85,6 +85,8 @@ view Gain(repair: Repair, most_saved: Int) {
   } else if saved > 0 {
     <strong>"Saves {presses(saved)}"</strong>
     <span class="saving" style.width="{(100.0 * F64(saved) / F64(most_saved)).round_to(1)}%"></span>
+  } else if saved < 0 {
+    <strong class="warning">"Costs {presses(-saved)}"</strong>
   } else {
     <strong class="muted">"Saves no presses by itself"</strong>
   }
@@ -92,8 +94,10 @@ view Gain(repair: Repair, most_saved: Int) {
 
 fn describe(effect: Effect) -> Text {
   match effect.gain {
+    :saves(count) if count < 0 => "{(-count).with_commas()} more on {effect.order.name}"
     :saves(count) => "{count.with_commas()} on {effect.order.name}"
-    :unblocked => "Makes {effect.order.name} possible"
+    :unblocked | :freed => "Makes {effect.order.name} possible"
+    :blocked => "Makes {effect.order.name} impossible"
     :helped => "{effect.order.name} needs this and more"
   }
 }

@@ -1,7 +1,7 @@
 // Plans the open orders in turn, each on what those ahead of it will leave.
 import ./ledger
 import ./molds { Mold, MoldId, wear_on }
-import ./orders { Order }
+import ./orders { Order, OrderId }
 import ./parts { Tally, count_in }
 import ./plans { Plan }
 import ./register { Register }
@@ -21,6 +21,13 @@ pub fn Supplies.after(self, plan: Plan) -> Supplies {
 
 // An order with its plan, in its place. Its runs have the molds as the orders ahead leave them.
 pub data Job { order: Order, plan: Plan }
+
+// The queue from its front as far as one order, or all of it if that's none.
+pub fn orders_through(book: Register, last: OrderId?) -> List<Order> {
+  id = last else return book.orders.values()
+  place = book.place_of(id) else return []
+  book.orders.values()[..place]
+}
 
 // `waiting` has the register's orders from the front of the queue, and may stop before its end.
 pub fn jobs_for(book: Register, waiting: [Order]) -> List<Job> {

@@ -1,40 +1,38 @@
-// Ranks the plugged cavities by planning each order again, as if one had been repaired.
-import ./molds { Cavity, Mold, MoldId }
-import ./orders { Order }
-import ./parts { Color, PartId }
+// Ranks the plugged cavities by planning the queue again, as if one had been repaired.
+import ./molds { Mold }
+import ./orders { Order, OrderId }
+import ./parts { PartId }
 import ./plans { Plan }
+import ./queue { Job }
 import ./register { Register }
+import ./replan
 
-// An order with its plan, as things stand.
-pub data Job { order: Order, plan: Plan }
-
-pub fn job_for(book: Register, order: Order) -> Job {
-  claim identical(result.order, order) and identical(result.plan, book.plan_for(order))
-
-  Job { order, plan: book.plan_for(order) }
-}
-
-// What a repair does for an order. One that's `unblocked` becomes possible, and one that's `helped`
-// gets a missing part but still lacks another.
-pub type Gain = saves(presses: Int) | unblocked | helped
+// What a repair does for an order. It `saves` a negative number if it adds presses. An order that
+// was short of the cavity's part is `unblocked`, or only `helped` if it's still impossible. Any
+// other is `freed` or `blocked` if it becomes possible or impossible by what those ahead then take.
+pub type Gain = saves(presses: Int) | unblocked | helped | freed | blocked
 pub data Effect { order: Order, gain: Gain }
 
 // `cavity` is a position in the mold's cavities. `is_exact` is false if a search was cut short in
-// one of the plans that were compared.
+// a plan that its figures rest on.
 pub data Repair { mold: Mold, cavity: Size, effects: List<Effect>, is_exact: Bool }
   where cavity < mold.cavities.size
 
 pub fn Repair.presses_saved(self) -> Int { presses_saved_by(@effects) }
 
-pub fn Repair.orders_held_up(self) -> Int { @effects.count(effect => effect.gain is not :saves(_)) }
+pub fn Repair.orders_held_up(self) -> Int {
+  @effects.count(effect => effect.gain is :unblocked | :helped)
+}
+
+pub fn Repair.is_useful(self) -> Bool { @orders_held_up() > 0 or @presses_saved() > 0 }
 
 fn presses_saved_by(effects: [Effect]) -> Int {
   effects.sum(effect => if effect.gain is :saves(presses) { presses } else { 0 })
 }
 
 // No number of presses can stand in for a part that can't be made, so a cavity that holds up an
-// order goes before any that only slows one down.
-pub fn ranked(book: Register, jobs: [Job]) -> List<Repair> {
+// order goes before any that only slows one down. With `only`, the figures are that order's alone.
+pub fn ranked(book: Register, jobs: [Job], only: OrderId? = none) -> List<Repair> {
   claim every at in 1..result.size {
     (higher, lower) = (result[at - 1], result[at])
     higher.orders_held_up() >= lower.orders_held_up()
@@ -59,11 +57,11 @@ pub fn ranked(book: Register, jobs: [Job]) -> List<Repair> {
       and repair.mold.cavities[repair.cavity].condition is :plugged(_)
   }
 
-  repairs = book.molds.values().flat_map(mold => repairs_of(mold, book, jobs))
+  repairs = book.molds.values().flat_map(mold => repairs_of(mold, book, jobs, only))
   repairs.sorted_by(repair => (-repair.orders_held_up(), -repair.presses_saved()))
 }
 
-fn repairs_of(mold: Mold, book: Register, jobs: [Job]) -> List<Repair> {
+fn repairs_of(mold: Mold, book: Register, jobs: [Job], only: OrderId?) -> List<Repair> {
   claim every at in 0..mold.cavities.size {
     if mold.cavities[at].condition is :plugged(_) {
       any repair in result { repair.mold.id == mold.id and repair.cavity == at }
@@ -76,7 +74,7 @@ fn repairs_of(mold: Mold, book: Register, jobs: [Job]) -> List<Repair> {
   }
 
   mold.plugged_cavities().map(cavity => {
-    (effects, is_exact) = effects_of(mold, [cavity], book, jobs)
+    (effects, is_exact) = effects_of(mold, [cavity], book, jobs, only)
     Repair { mold, cavity, effects, is_exact }
   })
 }
@@ -86,15 +84,20 @@ pub data Overhaul { mold: Mold, presses_saved: Int, is_exact: Bool }
 
 // A mold is as slow as its scarcest part. So two cavities can each save nothing, and yet save a lot
 // together. These are the molds where that's so, given the `repairs` that `ranked` found.
-pub fn overhauls(book: Register, jobs: [Job], repairs: [Repair]) -> List<Overhaul> {
+pub fn overhauls(
+  book: Register,
+  jobs: [Job],
+  repairs: [Repair],
+  only: OrderId? = none,
+) -> List<Overhaul> {
   var found = List<Overhaul>()
   for id, mold in book.molds {
     plugged = mold.plugged_cavities()
     if plugged.size < 2 { continue }
-    (effects, is_exact) = effects_of(mold, plugged, book, jobs)
+    (effects, is_exact) = effects_of(mold, plugged, book, jobs, only)
     together = presses_saved_by(effects)
     apart = repairs.sum(repair => if repair.mold.id == id { repair.presses_saved() } else { 0 })
-    if together > apart {
+    if together > max(0, apart) {
       found.push(Overhaul { mold, presses_saved: together, is_exact })
     }
   }
@@ -105,12 +108,13 @@ pub fn overhauls(book: Register, jobs: [Job], repairs: [Repair]) -> List<Overhau
 // All that a repair list shows.
 pub data Ranking { repairs: List<Repair> = [], overhauls: List<Overhaul> = [] }
 
-pub fn rank(book: Register, all_orders: [Order]) -> Ranking {
+// The list for one order, or for all of them if that's none.
+pub fn rank(book: Register, only: OrderId?) -> Ranking {
   if plugged_count(book) == 0 { return Ranking {} }
 
-  jobs = all_orders.map(order => job_for(book, order))
-  repairs = ranked(book, jobs)
-  Ranking { repairs, overhauls: overhauls(book, jobs, repairs) }
+  jobs = queue.jobs_for(book, queue.orders_through(book, only))
+  repairs = ranked(book, jobs, only: only)
+  Ranking { repairs, overhauls: overhauls(book, jobs, repairs, only: only) }
 }
 
 // The costs in `is_quick_to_rank` come from timing studios in Chromium, where this much took up to
@@ -144,67 +148,75 @@ fn plugged_count(book: Register) -> Int {
 }
 
 // Also returns whether the savings are exact.
-fn effects_of(mold: Mold, cavities: [Size], book: Register, jobs: [Job]) -> (List<Effect>, Bool) {
+fn effects_of(
+  mold: Mold,
+  cavities: [Size],
+  book: Register,
+  jobs: [Job],
+  only: OrderId?,
+) -> (List<Effect>, Bool) {
   var repaired = copy mold
   for at in cavities { repaired.cavities[at].condition = :working }
   parts = cavities.map(at => mold.cavities[at].part)
-  family = family_of(repaired, book)
+
+  // A repair changes no presses until it reaches an order that has to mold one of its parts.
+  replanned = if jobs.any(job => lacks_stock(job.plan, parts)) {
+    replan.plans_with(repaired, book, jobs)
+  } else {
+    jobs.map(job => job.plan)
+  }
 
   var effects = List<Effect>(), is_exact = true
-  for job in jobs {
-    gain = gain_for(job, parts, family, book, edit is_exact) else continue
-    effects.push(Effect { order: job.order, gain })
+  var is_reached = false, is_exact_ahead = true
+  for at, job in jobs {
+    (before, after) = (job.plan, replanned[at])
+
+    // Stock that a cut-short search leaves may be all that keeps the repair from reaching an order.
+    is_reached =
+      is_reached or lacks_stock(before, parts) or (not is_exact_ahead and needs_any(before, parts))
+
+    if only is none or only == job.order.id {
+      if gain_for(before, after, parts) is some(gain) {
+        effects.push(Effect { order: job.order, gain })
+      }
+
+      if is_reached and are_comparable(before, after) {
+        is_exact = is_exact and is_exact_ahead and before.is_fewest and after.is_fewest
+      }
+    }
+
+    is_exact_ahead = is_exact_ahead and leaves_exact(before) and leaves_exact(after)
   }
 
   (effects, is_exact)
 }
 
-// A mold, and all those that are linked to it by the parts that they share. A repair can't change
-// the work of any other, so only these have to be planned again, which keeps a large studio quick.
-fn family_of(mold: Mold, book: Register) -> List<Mold> {
-  var family = List.filled(1, mold), next = 0
-  while next < family.size {
-    parts = Set.of(family[next].cavities.map(cavity => cavity.part))
-    for id, other in book.molds {
-      if family.any(member => member.id == id) { continue }
-      if other.cavities.any(cavity => parts.has(cavity.part)) { family.push(other) }
-    }
-
-    next += 1
-  }
-
-  // A search that's cut short depends on the molds' order, so it has to be the register's.
-  book.molds.filter_map((id, _) => family.first_where(member => member.id == id))
+fn lacks_stock(plan: Plan, parts: [PartId]) -> Bool {
+  plan.ledger.any((item, row) => row.needed() > row.stock and parts.has(item.part))
 }
 
-// `parts` are those of the repaired cavities, and `family` has the mold as it would then be.
-fn gain_for(
-  job: Job,
-  parts: [PartId],
-  family: [Mold],
-  book: Register,
-  edit is_exact: Bool,
-) -> Gain? {
-  // Each color is planned apart, so only those in which these parts are short can change.
-  var colors = Set<Color>()
-  for item, row in job.plan.ledger {
-    if row.needed() > row.stock and parts.has(item.part) { colors.add(item.color) }
+fn needs_any(plan: Plan, parts: [PartId]) -> Bool {
+  plan.ledger.any((item, row) => row.needed() > 0 and parts.has(item.part))
+}
+
+// What an impossible order leaves rests on no search.
+fn leaves_exact(plan: Plan) -> Bool { plan.is_fewest or plan.is_impossible() }
+
+// Plans that are short of different parts do different work, so their presses can't be compared.
+fn are_comparable(before: Plan, after: Plan) -> Bool {
+  Set.of(before.missing_items()) == Set.of(after.missing_items())
+}
+
+// `parts` are those of the repaired cavities.
+fn gain_for(before: Plan, after: Plan, parts: [PartId]) -> Gain? {
+  if before.missing_items().any(item => parts.has(item.part)) {
+    return if after.is_impossible() { :helped } else { :unblocked }
   }
 
-  if colors.is_empty() { return none }
-
-  // A plan that makes a part which was missing does more work, so its presses can't be compared.
-  missing = job.plan.missing_items()
-  if missing.any(item => parts.has(item.part)) {
-    return if missing.all(item => parts.has(item.part)) { :unblocked } else { :helped }
+  if before.is_impossible() != after.is_impossible() {
+    return if after.is_impossible() { :blocked } else { :freed }
   }
 
-  var needs = job.order.needs(book.toys)
-  needs.retain((item, _) => colors.has(item.color))
-  runs = job.plan.runs.filter(run => colors.has(run.color))
-  before = family.sum(mold => molds.wear_on(mold.id, runs))
-  replanned = plans.plan(family, book.stock, needs)
-  if not (job.plan.is_fewest and replanned.is_fewest) { is_exact = false }
-  after = replanned.presses()
-  if after < before { :saves(before - after) } else { none }
+  saved = before.presses() - after.presses()
+  if saved != 0 and are_comparable(before, after) { :saves(saved) } else { none }
 }

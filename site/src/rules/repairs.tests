@@ -2,9 +2,11 @@ import json
 import random
 import sim
 import ../sample
-import ./fixtures { item, mold, order, random_studio, studio, tangled_studio, toy }
-
-fn all_jobs(book: Register) -> List<Job> { book.orders.values().map(each => job_for(book, each)) }
+import ./fixtures {
+  item, mold, numbered, order, random_queue, random_studio, studio, tangled_studio, toy,
+}
+import ./molds { MoldId }
+import ./queue { all_jobs, plans_by_shipping }
 
 // Each repair as its mold's number, its cavity's position and what it gains.
 fn ranking(book: Register) -> List<(Int, Int, List<Gain>)> {
@@ -75,23 +77,59 @@ test "making a repair changes an order's plan just as the list said" (
   }
 }
 
-// What becomes of each order when these cavities are really repaired, and the whole register is
-// planned again.
-fn observed_effects(book: Register, id: MoldId, cavities: [Size]) -> List<Effect> {
+test "a repair can cost presses, and then goes below one that saves none" {
+  all_molds = [mold(1, "abc"), mold(2, "aaB"), mold(3, "D")]
+  book = studio(all_molds, [toy(8, "aab"), toy(9, "c")], numbered([(8, 100), (9, 100)]))
+  expect ranking(book) == [(3, 0, []), (2, 2, [:saves(50), :saves(-100)])]
+}
+
+test "an order that a repair frees or blocks isn't held up by its cavity" {
+  all_toys = [toy(7, "ab"), toy(8, "bc"), toy(9, "c")]
+  var book = studio([mold(1, "A")], all_toys, numbered([(7, 10), (8, 10), (9, 10)]))
+  for letter in "bc".bytes { book.set_stock(item(letter), 10) }
+  expect ranking(book) == [(1, 0, [:unblocked, :blocked, :freed])]
+  expect rank(book, none).repairs[0].orders_held_up() == 1
+  expect [1, 2, 3].map(id => rank(book, OrderId(id)).repairs[0].is_useful()) == [true, false, false]
+}
+
+// Either repair alone takes the presses from the mold that also makes Two's part.
+test "cavities that cost less together than apart aren't said to save" {
+  all_molds = [mold(1, "abc"), mold(2, "aaBB")]
+  book = studio(all_molds, [toy(8, "aab"), toy(9, "c")], numbered([(8, 100), (9, 100)]))
+  found = rank(book, none)
+  expect found.repairs.map(repair => repair.presses_saved()) == [-50, -50]
+  expect found.overhauls.is_empty()
+}
+
+// What becomes of each order when these cavities are really repaired, and the queue is really
+// shipped.
+fn observed_effects(book: Register, id: MoldId, cavities: [Size], only: OrderId?) -> List<Effect> {
   var repaired = copy book
   for at in cavities { repaired.set_condition(id, at, :working) }
+  (without, with_repair) = (plans_by_shipping(book), plans_by_shipping(repaired))
 
   var effects = List<Effect>()
-  for _, wanted in book.orders {
-    (before, after) = (book.plan_for(wanted), repaired.plan_for(wanted))
-    if after.missing_items().size < before.missing_items().size {
-      effects.push(Effect {
-        order: wanted,
-        gain: if after.is_impossible() { :helped } else { :unblocked },
-      })
-    } else if after.presses() < before.presses() {
-      effects.push(Effect { order: wanted, gain: :saves(before.presses() - after.presses()) })
+  for place, wanted in book.orders.values() {
+    if only is not none and only != wanted.id { continue }
+    (before, after) = (without[place], with_repair[place])
+    is_held_up = cavities.any(
+      at => before.missing_items().any(short => short.part == book.molds[id].cavities[at].part)
+    )
+
+    gain: Gain = if before.missing_items() == after.missing_items() {
+      if before.presses() == after.presses() { continue }
+      :saves(before.presses() - after.presses())
+    } else if not after.is_impossible() {
+      if is_held_up { :unblocked } else { :freed }
+    } else if not before.is_impossible() {
+      :blocked
+    } else if is_held_up {
+      :helped
+    } else {
+      continue
     }
+
+    effects.push(Effect { order: wanted, gain })
   }
 
   effects
@@ -104,28 +142,28 @@ fn worth(effects: [Effect]) -> (Int, Int) {
     match effect.gain {
       :saves(presses) => saved += presses
       :unblocked | :helped => held_up += 1
+      :freed | :blocked => {}
     }
   }
 
   (held_up, saved)
 }
 
-fn expect_true_to_planning_again(book: Register) {
-  jobs = all_jobs(book)
-  repairs = ranked(book, jobs)
+fn expect_true_to_planning_again(book: Register, only: OrderId? = none) {
+  Ranking { repairs, overhauls: together_list } = rank(book, only)
   for repair in repairs {
-    expect repair.effects == observed_effects(book, repair.mold.id, [repair.cavity])
+    expect repair.effects == observed_effects(book, repair.mold.id, [repair.cavity], only)
     expect (repair.orders_held_up(), repair.presses_saved()) == worth(repair.effects)
   }
 
   var expected = List<(Mold, Int)>()
   for id, each_mold in book.molds {
-    together = worth(observed_effects(book, id, each_mold.plugged_cavities())).1
+    together = worth(observed_effects(book, id, each_mold.plugged_cavities(), only)).1
     apart = repairs.filter(repair => repair.mold.id == id).sum(repair => worth(repair.effects).1)
-    if together > apart { expected.push((each_mold, together)) }
+    if together > apart and together > 0 { expected.push((each_mold, together)) }
   }
 
-  expect overhauls(book, jobs, repairs).map(each => (each.mold, each.presses_saved))
+  expect together_list.map(each => (each.mold, each.presses_saved))
     == expected.sorted_by(((_, saved)) => -saved)
 }
 
@@ -134,6 +172,13 @@ test "with several colors, toys, orders and stock, each repair does just what th
 ) {
   var rng = random.new(seed)
   for _ in 0..10 { expect_true_to_planning_again(random_studio(edit rng, 200)) }
+}
+
+test "where orders compete for parts, so does the whole list and each order's own" (seed: u32) {
+  var rng = random.new(seed)
+  book = random_queue(edit rng)
+  expect_true_to_planning_again(book)
+  expect_true_to_planning_again(book, only: book.orders.key_at(rng.below(book.orders.size)))
 }
 
 // Eight large molds share six parts, and the stock leaves just what some presses would make once
@@ -166,6 +211,22 @@ test "a saving is marked as exact just when neither plan's search was cut short"
   expect repair.is_exact == (before[0].plan.is_fewest and all_jobs(book)[0].plan.is_fewest)
 }
 
+// plans.tests says why the search for toy 7 is cut short at 1,002. No mold makes e.
+test "a figure isn't exact if it rests on a cut-short search of a possible order ahead" {
+  all_molds = [mold(1, "aaab"), mold(2, "aaab"), mold(3, "abbb"), mold(4, "cC"), mold(5, "D")]
+  all_toys = [toy(7, "ab"), toy(8, "abe"), toy(9, "ac")]
+  (lines, only, is_exact) = each(
+    ([(7, 1002), (9, 10)], 2, false),
+    ([(7, 1000), (9, 10)], 2, true),
+    ([(8, 1002), (9, 10)], 2, true),
+    ([(9, 10), (7, 1002)], 1, true),
+  )
+
+  found = rank(studio(all_molds, all_toys, numbered(lines)), OrderId(only)).repairs
+  expect found.map(repair => (repair.presses_saved(), repair.is_exact))
+    == [(5, is_exact), (0, true)]
+}
+
 // The list once planned the repaired mold first, and so missed the press that this repair saves.
 test "the list plans the molds in the order that the register does" {
   book = crowded_studio(4)
@@ -181,7 +242,7 @@ fn megabytes_to_rank(book: Register) -> Int {
 
 test "thirty molds that share their parts are ranked without undue work" {
   var rng = random.new(1)
-  expect megabytes_to_rank(tangled_studio(edit rng, 30)) < 70
+  expect megabytes_to_rank(tangled_studio(edit rng, 30)) < 150
 }
 
 // A few studios are far harder than the rest, so the limit is on their sum.
@@ -192,7 +253,7 @@ test "the work of ranking stays in bounds over many such studios" {
     megabytes += megabytes_to_rank(tangled_studio(edit rng, 10 + rng.below(30)))
   }
 
-  expect megabytes < 500
+  expect megabytes < 1100
 }
 
 test "a note of the damage changes no figure, and is all that's left out of a list's basis" (

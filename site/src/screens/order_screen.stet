@@ -120,7 +120,7 @@ action ship(job: Job) {
 
 view UsefulRepairs(order: OrderId) {
   live list = ranking_for(order)
-  live useful = @list.latest.repairs.filter(repair => not repair.effects.is_empty())
+  live useful = @list.latest.repairs.filter(repair => repair.is_useful())
   live overhauls = @list.latest.overhauls
 
   if @list.is_working or not (@useful.is_empty() and @overhauls.is_empty()) {

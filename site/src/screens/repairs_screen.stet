@@ -11,7 +11,7 @@ view Repairs() at "/repairs" in Layout {
     <hgroup>
       <h1>"Repairs"</h1>
       <p>
-        "Plugged cavities, ranked by the presses that each would save on the open orders. Any that holds up an order goes first."
+        "Plugged cavities, ranked by the presses that each would save over the whole queue. Any that holds up an order goes first."
       </p>
     </hgroup>
   </header>

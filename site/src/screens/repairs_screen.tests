@@ -1,16 +1,17 @@
 import random
 import test_tabs { BrowserTab, css, open_tab, wait }
 import ../pieces/life_bar { presses }
-import ../rules/fixtures { mold, order, toy }
+import ../rules/fixtures { item, mold, numbered, order, toy }
 import ../rules/molds { MoldId }
+import ../rules/queue
 import ../rules/register { Register }
 import ../rules/repairs
 import ../studio { open_studio, stored_book }
 
 with test_tabs
 
-// Duck body: 380 presses fall to 289 for the Harbor, and 60 to 49 for Pip and Penny.
-// Clockwork: the Museum's 340 white presses fall to 284, and the keys set the pace of the others.
+// Duck body: 380 presses fall to 289 for the Harbor, and 80 to 60 for Pip and Penny.
+// Clockwork: the Museum's 320 white presses fall to 225, which leaves Pip and Penny 190 fewer keys.
 test "the cavities are ranked, with what each would save on each order" {
   tab = open_tab("/repairs")
   expect tab.texts(css(".repairs h3")) == [
@@ -22,30 +23,69 @@ test "the cavities are ranked, with what each would save on each order" {
   ]
   expect tab.texts(css(".gain strong")) == [
     "Holds up 1 order",
-    "Saves 102 presses",
-    "Saves 56 presses",
+    "Saves 111 presses",
+    "Saves no presses by itself",
     "Saves no presses by itself",
     "Saves no presses by itself",
   ]
-  expect tab.attribute(css(".repairs li:nth-child(3) .saving"), "style") == "width: 54.9%;"
   expect tab.texts(css(".effects a")) == [
     "Makes Pip and Penny possible",
     "91 on Harbor Toy Shop",
-    "11 on Pip and Penny",
-    "56 on Science Museum",
+    "20 on Pip and Penny",
+    "95 on Science Museum",
+    "95 more on Pip and Penny",
   ]
   expect tab.is_visible(
     "Repairing the 2 plugged cavities of Robot limbs together saves 75 presses."
   )
+
+  // Either of the limbs' cavities saves 75 once the other is repaired.
+  tab.click("Mark Robot limbs cavity 2 repaired")
+  expect tab.attribute(css(".repairs li:nth-child(3) .saving"), "style") == "width: 67.6%;"
 }
 
 test "an order's own list has just what helps it, and a repair saves what it said" {
   tab = open_tab("/orders/42")
-  expect tab.texts(css(".gain strong")) == ["Saves 56 presses"]
+  expect tab.texts(css(".gain strong")) == ["Saves 95 presses"]
+  expect tab.texts(css(".effects a")) == ["95 on Science Museum"]
   tab.click("Mark all of Robot limbs repaired")
-  expect tab.texts(css(".totals dd"))[0] == "1,223"
+  expect tab.texts(css(".totals dd"))[0] == "1,203"
   tab.click("Mark Clockwork cavity 5 repaired")
-  expect tab.texts(css(".totals dd"))[0] == "1,167"
+  expect tab.texts(css(".totals dd"))[0] == "1,108"
+}
+
+test "an order's own list leaves out a repair that costs it presses" {
+  tab = open_tab("/orders/43")
+  expect tab.texts(css(".repairs h3"))
+    == ["Mouse cavity 4 Mouse tail", "Duck body cavity 3 Duck shell"]
+  expect tab.texts(css(".gain strong")) == ["Holds up 1 order", "Saves 20 presses"]
+}
+
+test "a cavity holds up an order whose part is taken by one ahead" {
+  var book = fixtures.studio([mold(1, "aB")], [toy(9, "ab")], numbered([(9, 60), (9, 60), (9, 40)]))
+  book.set_stock(item('b'), 100)
+  expect figures(open_studio("/repairs", book)) == ["Holds up 1 order Makes Two possible"]
+}
+
+test "a net loss goes below a repair that saves none" {
+  all_molds = [mold(1, "abc"), mold(2, "aaB"), mold(3, "D")]
+  book = fixtures.studio(all_molds, [toy(8, "aab"), toy(9, "c")], numbered([(8, 100), (9, 100)]))
+  tab = open_studio("/repairs", book)
+  expect tab.texts(css(".repairs h3")) == ["Mold 3 cavity 1 d", "Mold 2 cavity 3 b"]
+  expect tab.texts(css(".gain strong, .effects a"))
+    == ["Saves no presses by itself", "Costs 50 presses", "50 on One", "100 more on Two"]
+}
+
+test "a repair says which order it makes impossible" {
+  all_toys = [toy(8, "ab"), toy(9, "b")]
+  var book = fixtures.studio([mold(1, "A"), mold(2, "B")], all_toys, numbered([(8, 100), (9, 100)]))
+  book.set_stock(item('b'), 100)
+  expect open_studio("/repairs", book).texts(css(".gain strong, .effects a")) == [
+    "Holds up 1 order",
+    "Makes One possible",
+    "Makes Two impossible",
+    "Saves no presses by itself",
+  ]
 }
 
 test "a double click repairs only one cavity" {
@@ -160,14 +200,20 @@ fn shown_list(tab: BrowserTab) -> List<Text> {
 
 // The same, worked out at once. Every part of this register can be made.
 fn true_list(book: Register) -> List<Text> {
-  jobs = book.orders.values().map(wanted => repairs.job_for(book, wanted))
+  jobs = queue.all_jobs(book)
   ranking = repairs.ranked(book, jobs)
   rows = ranking.flat_map(repair => {
     part = book.parts[repair.mold.cavities[repair.cavity].part]
     saved = repair.presses_saved()
     [
       "{repair.mold.name} cavity {repair.cavity + 1} {part.name}",
-      if saved == 0 { "Saves no presses by itself" } else { "Saves {presses(saved)}" },
+      if saved == 0 {
+        "Saves no presses by itself"
+      } else if saved < 0 {
+        "Costs {presses(-saved)}"
+      } else {
+        "Saves {presses(saved)}"
+      },
     ]
   })
 

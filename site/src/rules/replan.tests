@@ -1,0 +1,42 @@
+import random
+import ./fixtures { mold, order, studio, toy }
+import ./queue { all_jobs }
+
+// Three families of molds, and a part that only stock supplies. The search in the first family is
+// often cut short, and the second has twins that are nearly worn out, so they're often spared.
+fn families(edit rng: random.Rng) -> Register {
+  layouts = ["aaab", "aaab", "abbbA", "cd", "cdD", "cC", "eF", "ffG"]
+  all_molds =
+    List.filled_by(layouts.size, id => mold(id, layouts[id], presses_done: rng.below(1000)))
+  recipes = ["ab", "ab", "c", "cd", "ef", "gh", "h"]
+  all_toys = List.filled_by(recipes.size, id => toy(id, recipes[id]))
+  all_orders = List.filled_by(
+    5,
+    id => order(
+      id,
+      List.filled_by(1 + rng.below(3), _ => (rng.below(7), 200 + 2 * rng.below(100))),
+    ),
+  )
+
+  var book = studio(all_molds, all_toys, all_orders)
+  book.set_stock(fixtures.item('h'), rng.below(800))
+  book
+}
+
+fn in_sequence(plan: Plan) -> Plan {
+  Plan { ..plan, runs: plan.runs.sorted_by(run => (Int(run.mold.id), Int(run.color))) }
+}
+
+test "the plans are those of the whole queue, once the mold is really repaired" (seed: u32) {
+  set_time_limit(120s)
+  var rng = random.new(seed)
+  book = if seed % 2 == 0 { families(edit rng) } else { fixtures.random_queue(edit rng) }
+  jobs = all_jobs(book)
+  for _, each_mold in book.molds {
+    if each_mold.plugged_cavities().is_empty() { continue }
+    var repaired = copy book
+    repaired.save_mold(each_mold.fully_repaired())
+    expect plans_with(each_mold.fully_repaired(), book, jobs).map(in_sequence)
+      == all_jobs(repaired).map(job => in_sequence(job.plan))
+  }
+}
