@@ -1,6 +1,7 @@
 // Keeps a repair list up to date with the register, without holding up the page.
 import json
 import worker
+import ./planning
 import ./rules/orders { OrderId }
 import ./rules/queue
 import ./rules/repairs { Ranking }
@@ -12,9 +13,7 @@ data Finished { basis: Text, ranking: Ranking }
 pub helper ranking_for(only: OrderId?) {
   live wanted = queue.orders_through(studio.book, only)
 
-  // All that the figures may depend on. It's text because `==` ignores the order of a register's
-  // records, and a search doesn't.
-  live basis = json.encode(studio.book.without_damage_notes()) + json.encode(@wanted)
+  live basis = planning.basis + json.encode(@wanted)
 
   // A small studio's list comes with the change itself, so it doesn't flicker.
   live at_once: Ranking? = if repairs.is_quick_to_rank(studio.book, @wanted) {

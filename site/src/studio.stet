@@ -6,7 +6,6 @@ import extra/undo
 import widgets/toasts
 import ./bench { Bench }
 import ./rules/parts { Item, Part, PartId }
-import ./rules/queue
 import ./rules/register { Refusal, Register }
 import ./sample
 
@@ -36,7 +35,6 @@ var is_dragging = false
 pub live book = @saved.value.book
 pub live is_sample = @saved.value.is_sample
 pub live is_unreadable = @saved.is_unreadable or (@saved.found is none and @earlier.is_unreadable)
-pub live jobs = queue.jobs_for(@book, @book.orders.values())
 pub live can_undo = @history.can_undo()
 pub live can_redo = @history.can_redo()
 

@@ -27,23 +27,11 @@ h3 .muted { font-size: 0.9rem; font-weight: 400; white-space: nowrap }
 
 .skeleton { height: 1.2rem }
 
-/* It comes after the rows so as not to move them, and stays in sight however long they are. */
-.working {
-  position: sticky;
-  bottom: 1rem;
-  width: fit-content;
-  align-items: center;
-  margin-inline: auto;
-  background: var(--primary);
-  color: var(--primary-foreground);
-}
-
 .overhaul { display: flex; flex-wrap: wrap; align-items: center; gap: 0.75rem; background: var(--selected) }
 .overhaul p { flex: 1 1 14rem; max-width: none; margin: 0 }
 
 @media (max-width: 720px) {
   .repairs li { grid-template-columns: 1.5rem auto minmax(0, 1fr); column-gap: 0.6rem }
   .gain, .skeleton, .repairs button { grid-column: 3 }
-  .working { bottom: 9rem }
   .repairs button { justify-self: start }
 }

@@ -5,6 +5,7 @@ import ../studio
 import ./life_bar { presses }
 import ./part_picture { PartPicture }
 import ./plate
+import ./working { Working }
 
 // While a new list is being worked out, the earlier one's rows stay without their figures. So the
 // clerk can go on noting damage and marking repairs.
@@ -22,9 +23,7 @@ pub view RepairList(ranking: List<Repair>, overhauls: List<Overhaul>, is_working
     }
   </ol>
   if is_working {
-    <p class="alert working" role="status">
-      <span class="spinner"></span>"Working out the repairs…"
-    </p>
+    <Working what="repairs"/>
   } else {
     if ranking.any(repair => not repair.is_exact) or overhauls.any(each => not each.is_exact) {
       <p class="alert">"So many molds share these parts that a saving may be a few presses off."</p>

@@ -5,12 +5,15 @@ import ../forms/mold_form { MoldForm }
 import ../layout { Layout }
 import ../pieces/life_bar { LifeBar, presses }
 import ../pieces/plate { Plate }
+import ../pieces/working { Working }
+import ../planning { queue_for }
 import ../rules/molds { Mold }
 import ../rules/queue { Load }
 import ../studio
 
 view Molds() at "/molds" in Layout {
   var is_adding = false
+  live planned = queue_for(none)
 
   <title>"Molds · Toy Mold Register"</title>
   <header>
@@ -28,9 +31,10 @@ view Molds() at "/molds" in Layout {
   }
   <div class="cards">
     for mold in studio.book.molds.values() {
-      <MoldCard mold={mold} load={queue.load_on(mold, studio.jobs)}/>
+      <MoldCard mold={mold} load={queue.load_on(mold, @planned.jobs else [])}/>
     }
   </div>
+  if @planned.jobs is none { <Working what="queue"/> }
 }
 
 view MoldCard(mold: Mold, load: Load) {

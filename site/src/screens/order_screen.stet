@@ -11,6 +11,8 @@ import ../pieces/life_bar { LifeBar, presses }
 import ../pieces/plate { Plate }
 import ../pieces/repair_list { RepairList }
 import ../pieces/toy_picture { ToyPicture }
+import ../pieces/working { Working }
+import ../planning { queue_for }
 import ../ranking { ranking_for }
 import ../rules/molds { Mold, Run }
 import ../rules/orders { Order, OrderId, Quantity }
@@ -22,11 +24,11 @@ import ../studio
 import ./orders_screen { StatusBadge, move }
 
 view OrderScreen(id: Int) at "/orders/{id}" in Layout {
-  live job = studio.jobs.first_where(each => each.order.id == OrderId(id))
+  live order = studio.book.orders.get(OrderId(id))
 
-  <title>"{@job?.order.name else "Order"} · Toy Mold Register"</title>
-  if @job is some(job) {
-    <OrderDetail job={job}/>
+  <title>"{@order?.name else "Order"} · Toy Mold Register"</title>
+  if @order is some(order) {
+    <OrderDetail order={order}/>
   } else {
     <div class="empty">
       <p>"This order isn't open. It may have been shipped or removed."</p>
@@ -35,38 +37,58 @@ view OrderScreen(id: Int) at "/orders/{id}" in Layout {
   }
 }
 
-view OrderDetail(job: Job) {
+view OrderDetail(order: Order) {
   var is_editing = false
+  live planned = queue_for(order.id)
+
+  // This is none while the queue is being worked out.
+  live job: Job? = @planned.jobs?.last()
+  live is_possible = @job is some(job) and not job.plan.is_impossible()
   live next = studio.book.next_to_ship()
-  live is_next = @next?.id == job.order.id
+  live is_next = @next?.id == order.id
 
   <header>
     <hgroup>
       <a class="back" href="/orders"><Icon name={icons.arrow_left}/>"All orders"</a>
-      <h1>"{job.order.name} " <StatusBadge plan={job.plan}/></h1>
-      <Place job={job}/>
+      <h1>
+        "{order.name} "
+        if @job is some(job) { <StatusBadge plan={job.plan}/> }
+      </h1>
+      <p>
+        if studio.book.place_of(order.id) is some(place) {
+          "Place {place} of {studio.book.orders.size}"
+        }
+        if @job is some(job) and not job.goes_by_todays_counts(studio.book) {
+          ", planned on what's left after the orders ahead"
+        }
+      </p>
     </hgroup>
     <div class="row">
       <button class="ghost" on.click={@is_editing = true}><Icon name={icons.pencil}/>"Edit"</button>
-      <button class="primary" disabled={not @is_next} on.click={ship(job)}>
+      <button class="primary" disabled={not (@is_possible and @is_next)} on.click={ship(order.id)}>
         <Icon name={icons.truck}/>
         "Mold and ship"
       </button>
     </div>
   </header>
   if @is_editing {
-    <OrderForm id={job.order.id} on.close={@is_editing = false}/>
+    <OrderForm id={order.id} on.close={@is_editing = false}/>
   }
-  if @next is some(next) and not @is_next and not job.plan.is_impossible() {
+  if @is_possible and not @is_next and @next is some(next) {
     <p class="alert turn">
       <span>"{next.name} ships first."</span>
-      <button on.click={move(job.order, 1)}>"Move to the front"</button>
+      <button on.click={move(order, 1)}>"Move to the front"</button>
     </p>
   }
   <div class="card overview">
-    <Quantities order={job.order} is_possible={not job.plan.is_impossible()}/>
-    <Totals plan={job.plan}/>
+    <Quantities order={order} is_possible={@is_possible}/>
+    if @job is some(job) { <Totals plan={job.plan}/> } else { <Working what="queue"/> }
   </div>
+  if @job is some(job) { <Work job={job}/> }
+  <UsefulRepairs key={order.id} order={order.id}/>
+}
+
+view Work(job: Job) {
   <Warnings plan={job.plan}/>
   <section>
     <h2>"Presses from each mold"</h2>
@@ -85,35 +107,22 @@ view OrderDetail(job: Job) {
     }
     <LedgerTable ledger={job.plan.ledger}/>
   </section>
-  <UsefulRepairs key={job.order.id} order={job.order.id}/>
 }
 
-view Place(job: Job) {
-  place = studio.book.place_of(job.order.id) else return
-
-  <p>
-    "Place {place} of {studio.book.orders.size}"
-    if not job.goes_by_todays_counts(studio.book) {
-      ", planned on what's left after the orders ahead"
-    }
-  </p>
-}
-
-// The register refuses the job if, while the question was open, the order has lost its turn, or it
-// or its runs have changed.
-action ship(job: Job) {
+// The register refuses the order if, while the question was open, it has lost its turn, or it or
+// its runs have changed.
+action ship(id: OrderId) {
   skip if running
 
-  surplus =
-    job.plan.ledger.values().sum(row => row.surplus).with_noun("surplus part", "surplus parts")
-  detail = "This records {presses(job.plan.presses())} on the molds, builds {job.order.toy_count().with_noun("toy", "toys")} and leaves {surplus} in stock."
-  if not await dialog.confirm("Ship {job.order.name}?", detail: detail, accept: "Ship") { return }
+  // It's planned afresh, since the plan that's shown may be from before a note of the damage.
+  order = copy (studio.book.orders.get(id) else return)
+  plan = studio.book.plan_for(order)
+  surplus = plan.ledger.values().sum(row => row.surplus).with_noun("surplus part", "surplus parts")
+  detail = "This records {presses(plan.presses())} on the molds, builds {order.toy_count().with_noun("toy", "toys")} and leaves {surplus} in stock."
+  if not await dialog.confirm("Ship {order.name}?", detail: detail, accept: "Ship") { return }
 
   today = locale.local_date(Clock.now()) else panic("the clock is out of range")
-  if studio.try_change(
-    "Shipped {job.order.name}.",
-    book => book.ship(job.order, job.plan.runs, today),
-  ) {
+  if studio.try_change("Shipped {order.name}.", book => book.ship(order, plan.runs, today)) {
     router.push("/orders")
   }
 }

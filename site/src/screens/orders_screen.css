@@ -1,4 +1,4 @@
-.total { font: 800 1.25rem var(--font-heading) }
+.total { display: flex; align-items: center; gap: 0.6rem; font: 800 1.25rem var(--font-heading) }
 
 .order-card { position: relative; display: grid; grid-template-rows: 1fr auto auto; gap: 0.9rem }
 .order-card:hover { border-color: var(--primary) }
@@ -10,6 +10,10 @@
 .stage { --toy-size: 7.5rem; display: flex; flex-wrap: wrap; justify-content: center; gap: 0.5rem 1rem; margin: 0 }
 .stage li { display: grid; justify-items: center; gap: 0.25rem; margin: 0; text-align: center; overflow-wrap: anywhere }
 .badge { flex: none }
+.skeleton { width: 9rem; height: 1lh }
+
+/* There's always room for three lines, so the buttons stay put as the figures come and go. */
+.order-card hgroup { min-height: 4.5rem }
 
 .place {
   position: absolute;

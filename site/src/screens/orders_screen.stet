@@ -6,6 +6,7 @@ import ../layout { Layout }
 import ../pieces/item_label { item_name }
 import ../pieces/life_bar { presses }
 import ../pieces/toy_picture { ToyPicture }
+import ../planning { queue_for }
 import ../rules/molds
 import ../rules/orders { Order }
 import ../rules/plans { Plan }
@@ -14,6 +15,7 @@ import ../studio
 
 view Orders() at "/orders" in Layout {
   var is_adding = false
+  live planned = queue_for(none)
 
   <title>"Orders · Toy Mold Register"</title>
   <header>
@@ -28,14 +30,18 @@ view Orders() at "/orders" in Layout {
   if @is_adding { <OrderForm id={none} on.close={@is_adding = false}/> }
   if studio.book.toys.is_empty() {
     <p class="empty"><span>"An order needs a toy. " <a href="/toys">"Add one first"</a></span></p>
-  } else if studio.jobs.is_empty() {
+  } else if studio.book.orders.is_empty() {
     <p class="empty">"There are no open orders. Add one to see the presses that it needs."</p>
-  } else {
-    total = queue.total_of(studio.jobs)
+  } else if @planned.jobs is some(jobs) {
+    total = queue.total_of(jobs)
     <p class="total">"{presses(total.presses)} for {total.orders.with_noun("order", "orders")}"</p>
+  } else {
+    <p class="total" role="status"><span class="spinner"></span>"Working out the queue…"</p>
   }
   <div class="cards">
-    for at, job in studio.jobs key job.order.id { <OrderCard job={job} place={at + 1}/> }
+    for at, order in studio.book.orders.values() {
+      <OrderCard order={order} place={at + 1} job={@planned.jobs?.get(at)}/>
+    }
   </div>
   if not studio.book.shipments.is_empty() {
     <section>
@@ -54,11 +60,12 @@ view Orders() at "/orders" in Layout {
   }
 }
 
-view OrderCard(job: Job, place: Int) {
+// `job` is none while the queue is being worked out.
+view OrderCard(order: Order, place: Int, job: Job?) {
   <article class="card order-card">
     <span class="place">"Place {place}"</span>
     <ul class="stage">
-      for id, quantity in job.order.quantities key id {
+      for id, quantity in order.quantities key id {
         toy = studio.book.toys.get(id) else continue
         <li>
           <ToyPicture toy={toy}/>
@@ -68,15 +75,19 @@ view OrderCard(job: Job, place: Int) {
     </ul>
     <header>
       <hgroup>
-        <h2><a href="/orders/{Int(job.order.id)}">{job.order.name}</a></h2>
-        <p>{summary(job.plan)}</p>
-        if not job.goes_by_todays_counts(studio.book) {
-          <small class="muted">"After the orders ahead"</small>
+        <h2><a href="/orders/{Int(order.id)}">{order.name}</a></h2>
+        if job is some(known) {
+          <p>{summary(known.plan)}</p>
+          if not known.goes_by_todays_counts(studio.book) {
+            <small class="muted">"After the orders ahead"</small>
+          }
+        } else {
+          <div class="skeleton"></div>
         }
       </hgroup>
-      <StatusBadge plan={job.plan}/>
+      if job is some(known) { <StatusBadge plan={known.plan}/> }
     </header>
-    <Moves order={job.order} place={place}/>
+    <Moves order={order} place={place}/>
   </article>
 }
 
