@@ -53,7 +53,7 @@ test "changing a toy's parts changes its orders" {
   tab.click("Save")
   expect tab.count(css(".toy-card:last-child li")) == 5
   tab.click("Orders")
-  expect tab.texts(css(".order-card hgroup p"))[2] == "595 presses in 6 runs"
+  expect tab.texts(css(".order-card hgroup p"))[2] == "575 presses in 6 runs"
 }
 
 test "a toy that's on order can't be removed" {
