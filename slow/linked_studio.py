@@ -1,5 +1,5 @@
 #!/usr/bin/env python3
-"""Times the repair list of 40 linked molds and 20 orders, in the built site and in Chromium.
+"""Times the queue and the repair list of 40 linked molds and 20 orders, in the built site and in Chromium.
 
 A page test's clock stands still while the page computes, so only this can see the page freeze. It
 takes over a minute. From the project's top:
@@ -17,14 +17,21 @@ import time
 
 SITE = os.environ.get("SITE", "site/tmp/site")
 IS_WORKING = 'document.body.innerText.includes("Working out the repairs…")'
+IS_PLANNING = 'document.body.innerText.includes("Working out the queue…")'
 
-# Each mold's saving, as the page gave it before the list was worked out in a worker.
-SAVINGS = [
-    (12, 159), (4, 151), (20, 128), (16, 88), (8, 76), (9, 50), (11, 48), (13, 36), (19, 24),
-    (1, 23), (3, 19), (7, 13), (2, 12), (6, 12), (14, 11), (18, 9), (15, 5), (5, 4), (10, 3),
-    (17, 2),
+# These come from the slow model in the tests of the rules, which really ships each order in turn.
+PRESSES = [
+    270, 519, 781, 1038, 1297, 1556, 1815, 2073, 2333, 2594, 2849, 3110, 3369, 3628, 3885, 4145,
+    4405, 4664, 4920, 5181,
 ]
-EXPECTED = [f"M{n} cavity 1 P{n + 1}: Saves {saved} presses" for n, saved in SAVINGS]
+SAVINGS = [
+    (12, 154), (4, 151), (20, 126), (16, 90), (8, 78), (9, 42), (11, 41), (13, 22), (19, 21),
+    (1, 20), (3, 14), (14, 10), (6, 7), (2, 5), (7, 5), (18, 5), (15, 4), (10, 3),
+]
+EXPECTED = [f"M{n} cavity 1 P{n + 1}: Saves {saved} presses" for n, saved in SAVINGS] + [
+    "M5 cavity 1 P6: Saves 1 press",
+    "M17 cavity 1 P18: Saves no presses by itself",
+]
 
 
 def register():
@@ -108,10 +115,23 @@ class Tab:
         return self.run("""[...document.querySelectorAll(".repairs li")].map(row =>
             row.querySelector("h3").textContent + ": " + row.querySelector("strong").textContent)""")
 
+    def finished_queue(self):
+        self.expect("the queue is finished", lambda: None, f"!{IS_PLANNING}", 60)
+        lines = self.run('[...document.querySelectorAll(".order-card hgroup p")].map(p => p.textContent)')
+        return [int(line.split()[0].replace(",", "")) for line in lines]
+
 
 def check(tab, url):
     def load():
-        tab.call("Page.navigate", url=f"{url}/molds")
+        tab.call("Page.navigate", url=f"{url}/toys")
+
+    def follow(address, condition):
+        tab.expect(f"{address} opens", lambda: tab.click(f"a[href='{address}']"), condition, 1)
+
+    def move_last_to_front():
+        button = ".order-card:last-child button:last-child"
+        tab.run(f"document.querySelector('{button}').focus()")
+        tab.expect("an order is moved", lambda: tab.click(button), IS_PLANNING, 1)
 
     def open_repairs():
         tab.expect("Repairs opens", lambda: tab.click("nav a[href='/repairs']"), IS_WORKING, 1)
@@ -130,14 +150,28 @@ def check(tab, url):
     def shows(text):
         return f"document.body.innerText.includes({json.dumps(text)})"
 
-    tab.expect("the sample loads", load, shows("Duck body"), 30)
+    tab.expect("the sample loads", load, shows("Waddling Duck"), 30)
     saved = json.dumps({"book": register(), "is_sample": False})
     tab.run(f"localStorage.setItem('register', {json.dumps(saved)})")
-    tab.expect("the studio loads", load, shows("M40"), 30)
+    tab.expect("the studio loads", load, shows("P40"), 30)
+
+    for addresses in [["/orders"], ["/molds"], ["/orders", "/orders/20"]]:
+        for address in addresses:
+            follow(address, f"location.pathname == '{address}' && {IS_PLANNING}")
+        follow("/stock", shows("Parts and stock"))
+
+    follow("/orders", IS_PLANNING)
+    assert tab.finished_queue() == PRESSES
+    follow("/molds", shows("presses queued"))
+    follow("/orders", shows(f"{sum(PRESSES):,} presses for 20 orders"))
+    move_last_to_front()
+    tab.expect("the move is undone", undo, shows("Undid: Moved Order 20 to place 1."), 1)
+    time.sleep(3)
+    assert tab.finished_queue() == PRESSES
 
     open_repairs()
     time.sleep(1)
-    tab.expect("Stock opens", lambda: tab.click("nav a[href='/stock']"), shows("Parts and stock"), 1)
+    follow("/stock", shows("Parts and stock"))
     open_repairs()
     assert tab.finished_list() == EXPECTED
 
@@ -156,6 +190,12 @@ def check(tab, url):
     has_presses = f'document.querySelector(".totals") && {IS_WORKING}'
     tab.expect("an order opens", lambda: tab.click(".effects a[href='/orders/20']"), has_presses, 1)
     assert tab.finished_list()
+
+    follow("/orders", shows("Order 1"))
+    follow("/orders/1", shows("Ready"))
+    tab.expect("the question opens", lambda: tab.click("header .primary"), shows("Ship Order 1?"), 1)
+    tab.expect("it ships", lambda: tab.click("dialog .primary"), shows("101 toys, 270 presses"), 1)
+    assert tab.finished_queue() == PRESSES[1:]
 
 
 def main():
