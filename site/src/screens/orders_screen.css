@@ -28,6 +28,7 @@
 
 /* It lies above the link, so a click on a disabled button doesn't open the order. */
 .moves { --gap: 0.1rem; position: relative; justify-content: space-between; padding-top: 0.5rem; border-top: 1px solid var(--border) }
+.moves button { padding-inline: 0.4rem }
 
 @media print {
   .moves { display: none }
