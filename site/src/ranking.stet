@@ -36,9 +36,8 @@ pub helper ranking_for(only: OrderId?) {
     (asked, book, order) = (copy @basis, copy studio.book, only)
 
     // If the worker's script can't be loaded, a wait is better than no list.
-    ranking = @at_once
-      else await worker.run(() => repairs.rank(book, order))
-      else repairs.rank(book, order)
+    ranking =
+      @at_once else await worker.run(() => repairs.rank(book, order)) else repairs.rank(book, order)
     @finished = Finished { basis: asked, ranking }
   }
 }

@@ -100,7 +100,10 @@ pub fn random_studio(edit rng: random.Rng, largest_quantity: Int) -> Register {
 // compete for the last of a part.
 pub fn random_queue(edit rng: random.Rng) -> Register {
   var book = random_studio(edit rng, 200)
-  for id in 3..3 + rng.below(5) { book.save_order(order(id, [(rng.below(3), 1 + rng.below(200))])) }
+  for id in 3..3 + rng.below(5) {
+    book.save_order(order(id, [(rng.below(3), 1 + rng.below(200))]))
+  }
+
   for id in book.parts.keys() {
     if book.molds.any((_, each_mold) => each_mold.working_cavities(id) > 0) { continue }
     for color in Color.all[..3] { book.set_stock(Item { part: id, color }, rng.below(1000)) }

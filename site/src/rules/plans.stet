@@ -1,7 +1,7 @@
 // Works out the runs that an order needs.
 import ./cover
 import ./ledger { Ledger, is_ledger_of }
-import ./molds { Mold, Run, at_each_press, output }
+import ./molds { Mold, MoldId, Run, at_each_press, output }
 import ./parts { Color, Item, PartId, Tally, count_in }
 import ./search { Demand, Wear }
 
@@ -27,13 +27,42 @@ pub spec fn has_working_cavity(all_molds: [Mold], part: PartId) -> Bool {
   }
 }
 
+pub proof fn wear_changes_no_cavity(
+  runs: [Run],
+  before: Map<MoldId, Mold>,
+  after: Map<MoldId, Mold>,
+) {
+  require molds.is_worn_by(runs, before, after)
+  claim every part: PartId {
+    has_working_cavity(after.values(), part) == has_working_cavity(before.values(), part)
+  }
+
+  prove every id, mold in before {
+    after.has(id) and identical(after[id].cavities, mold.cavities)
+  }
+
+  prove every id, mold in after {
+    before.has(id) and identical(before[id].cavities, mold.cavities)
+  }
+}
+
 // The item has neither enough stock nor a working cavity.
 pub spec fn is_out_of_reach(item: Item, all_molds: [Mold], stock: Tally, needs: Tally) -> Bool {
   count_in(stock, item) < count_in(needs, item) and not has_working_cavity(all_molds, item.part)
 }
 
+pub fn is_within_reach(all_molds: [Mold], stock: Tally, needs: Tally) -> Bool {
+  claim result == every item, _ in needs { not is_out_of_reach(item, all_molds, stock, needs) }
+
+  needs.all(
+    (item, needed) => count_in(stock, item) >= needed
+      or all_molds.any(mold => mold.working_cavities(item.part) > 0)
+  )
+}
+
 pub fn plan(all_molds: [Mold], stock: Tally, needs: Tally) -> Plan {
   claim is_ledger_of(result.ledger, stock, result.runs, needs)
+  claim identical(result.ledger, ledger.draw_up(stock, result.runs, needs))
   claim result.is_impossible()
     == any item, _ in needs { is_out_of_reach(item, all_molds, stock, needs) }
 

@@ -60,13 +60,16 @@ spec fn differs_only_at<K: Key, V: Equal>(id: K, before: Map<K, V>, after: Map<K
   every other: K { other == id or after.get(other) == before.get(other) }
 }
 
-pub fn Register.plan_for(self, order: Order) -> Plan {
-  // The order is impossible just when a part of its toys has neither enough stock nor a working
-  // cavity.
-  claim result.is_impossible() == any item: Item {
-    count_in(@stock, item) < ordered(order, @toys, item)
-      and not plans.has_working_cavity(@molds.values(), item.part)
+// A part of its toys has neither enough stock nor a working cavity.
+pub spec fn is_impossible_in(book: Register, order: Order) -> Bool {
+  any item: Item {
+    count_in(book.stock, item) < ordered(order, book.toys, item)
+      and not plans.has_working_cavity(book.molds.values(), item.part)
   }
+}
+
+pub fn Register.plan_for(self, order: Order) -> Plan {
+  claim result.is_impossible() == is_impossible_in(self, order)
 
   // Otherwise the stock and the runs have every part of every toy.
   claim result.is_impossible() or every item: Item {
@@ -103,19 +106,20 @@ pub fn Register.plan_for(self, order: Order) -> Plan {
 
 // The first possible order. Those ahead of it take nothing, so it's planned on today's stock.
 pub fn Register.next_to_ship(self) -> Order? {
-  claim result == @orders.values().first_where(order => not @plan_for(order).is_impossible())
+  claim if result is some(next) {
+    @orders.get(next.id) is some(known) and identical(known, next)
+  }
+
+  claim result == @orders.values().first_where(order => not is_impossible_in(self, order))
 
   @orders.values().first_where(order => @can_supply(order))
 }
 
 // This takes no search, so it's quick in any studio.
 fn Register.can_supply(self, order: Order) -> Bool {
-  claim result == not @plan_for(order).is_impossible()
+  claim result == not is_impossible_in(self, order)
 
-  order.needs(@toys).all(
-    (item, needed) => count_in(@stock, item) >= needed
-      or @molds.values().any(mold => mold.working_cavities(item.part) > 0)
-  )
+  plans.is_within_reach(@molds.values(), @stock, order.needs(@toys))
 }
 
 fn is_same_name(one: Str, other: Str) -> Bool { unicode.name_key(one) == unicode.name_key(other) }
@@ -296,14 +300,22 @@ pub fn Register.move_order(edit self, id: OrderId, place: Int) {
 
   // No order is changed or lost, and the others keep their sequence.
   claim every other: OrderId { @orders.get(other) == (old @orders).get(other) }
-  claim @orders.keys().filter(other => other != id)
-    == (old @orders).keys().filter(other => other != id)
+  claim if succeeds and (old @orders).position(id) is some(from) {
+    (was, now) = ((old @orders).keys(), @orders.keys())
+    now[..place - 1] + now[place..] == was[..from] + was[from + 1..]
+  }
 
   from = @orders.position(id) else fail Refusal.outdated
   if not (1 <= place <= @orders.size) { fail Refusal.outdated }
   var ids = @orders.keys()
   ids.insert(place - 1, ids.remove(from))
+  prove every later in 0..ids.size {
+    every earlier in 0..later { ids[earlier] != ids[later] }
+  }
+
+  prove every other: OrderId { ids.has(other) == @orders.has(other) }
   @orders = Map.of(ids, each => (each, @orders[each]))
+  prove identical(@orders.keys(), ids)
 }
 
 pub fn Register.remove_order(edit self, id: OrderId) {
@@ -339,9 +351,8 @@ pub fn Register.record_runs(edit self, runs: [Run]) {
 // The orders behind were planned on what this one's plan leaves, so no other runs will do.
 pub fn Register.ship(edit self, order: Order, runs: [Run], day: time.Date) {
   claim succeeds
-    == ((old self).next_to_ship() is some(next)
-      and next == order
-      and runs == (old self).plan_for(next).runs
+    == ((old self).next_to_ship() == order
+      and runs == (old self).plan_for(order).runs
       and can_count_wear(runs, old @molds)
       and every item: Item {
         0
@@ -361,6 +372,18 @@ pub fn Register.ship(edit self, order: Order, runs: [Run], day: time.Date) {
 
   claim if succeeds { is_worn_by(runs, old @molds, @molds) }
   claim gains_only_what_can_be_molded(runs, old self, self)
+
+  // An order that's impossible stays so, and goes on taking nothing from those behind it.
+  claim every other: Order {
+    if is_impossible_in(old self, other) { is_impossible_in(self, other) }
+  }
+
+  // It leaves the very supplies that ./queue planned the next order on.
+  claim if succeeds {
+    plan = (old self).plan_for(order)
+    identical(@stock, ledger.restocked(old @stock, plan.ledger))
+      and identical(@molds, molds.worn(old @molds, plan.runs))
+  }
 
   // What's shipped is the order as the register has it. It can't be shipped twice, and the other
   // orders stay open.
@@ -385,9 +408,15 @@ pub fn Register.ship(edit self, order: Order, runs: [Run], day: time.Date) {
 
   claim identical(@parts, old @parts) and identical(@toys, old @toys)
 
-  next = @next_to_ship() else fail Refusal.outdated
-  if next != order or runs != @plan_for(next).runs { fail Refusal.outdated }
+  if @next_to_ship() != order or runs != @plan_for(order).runs { fail Refusal.outdated }
+  prove @orders.get(order.id) == order and are_current(runs, @molds)
   @produce(runs, order.needs(@toys))
+  proof plans.wear_changes_no_cavity(runs, old @molds, @molds)
+  prove every item: Item {
+    plans.has_working_cavity((old @molds).values(), item.part)
+      or count_in(@stock, item) <= count_in(old @stock, item)
+  }
+
   @remove_order(order.id)
   @shipments.push(Shipment {
     name: order.name,
@@ -440,6 +469,11 @@ fn Register.produce(edit self, runs: [Run], needs: Tally) {
   }
 
   claim if succeeds { is_worn_by(runs, old @molds, @molds) }
+  claim gains_only_what_can_be_molded(runs, old self, self)
+  claim if succeeds {
+    identical(@stock, ledger.restocked(old @stock, ledger.draw_up(old @stock, runs, needs)))
+      and identical(@molds, molds.worn(old @molds, runs))
+  }
 
   if runs.any(run => @molds.get(run.mold.id) != run.mold) { fail Refusal.outdated }
   rows = ledger.draw_up(@stock, runs, needs)

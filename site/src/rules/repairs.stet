@@ -58,6 +58,8 @@ pub fn ranked(book: Register, jobs: [Job], only: OrderId? = none) -> List<Repair
   }
 
   repairs = book.molds.values().flat_map(mold => repairs_of(mold, book, jobs, only))
+  prove repairs.size
+    == book.molds.values().sum(mold => mold.cavities.count(each => each.condition is :plugged(_)))
   repairs.sorted_by(repair => (-repair.orders_held_up(), -repair.presses_saved()))
 }
 
