@@ -36,14 +36,6 @@ pub proof fn wear_changes_no_cavity(
   claim every part: PartId {
     has_working_cavity(after.values(), part) == has_working_cavity(before.values(), part)
   }
-
-  prove every id, mold in before {
-    after.has(id) and identical(after[id].cavities, mold.cavities)
-  }
-
-  prove every id, mold in after {
-    before.has(id) and identical(before[id].cavities, mold.cavities)
-  }
 }
 
 // The item has neither enough stock nor a working cavity.

@@ -134,7 +134,6 @@ proof fn impossible_orders_leave_everything(ahead: [Order], book: Register) {
 
   if ahead.last() is some(last) {
     impossible_orders_leave_everything(ahead[..ahead.size - 1], book)
-    prove is_beyond(supplies_in(book), last, book)
   }
 }
 

@@ -309,9 +309,6 @@ pub fn Register.move_order(edit self, id: OrderId, place: Int) {
   if not (1 <= place <= @orders.size) { fail Refusal.outdated }
   var ids = @orders.keys()
   ids.insert(place - 1, ids.remove(from))
-  prove every later in 0..ids.size {
-    every earlier in 0..later { ids[earlier] != ids[later] }
-  }
 
   prove every other: OrderId { ids.has(other) == @orders.has(other) }
   @orders = Map.of(ids, each => (each, @orders[each]))
