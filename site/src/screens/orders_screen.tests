@@ -178,3 +178,16 @@ test "an older backup opens in the sequence that it was listed in" {
   open_backup(tab, older_backup)
   expect listed(tab) == ["Mill", "Zoo", "Fair"] and tab.is_visible("0 presses for 0 orders")
 }
+
+test "the keyboard can go on moving an order, and undo that from a button that's now disabled" {
+  tab = open_tab("/orders")
+  tab.resize(1280, 800)
+  (place, button, moved) =
+    each((1, "Move later", [museum, pip, harbor]), (3, "Move earlier", [pip, harbor, museum]))
+  tab.press_in(css(".order-card:nth-child({place}) button", text: button), "enter")
+  wait(1s)
+  tab.press("enter")
+  expect listed(tab) == moved.map(name => copy name)
+  for _ in 0..2 { tab.press("ctrl+z") }
+  expect listed(tab) == [harbor, museum, pip]
+}
