@@ -11,7 +11,7 @@ It's written in Stet, whose pages are experimental. It has only been tried in Ch
     stet test           # runs the tests, many of them in Chromium
     stet release        # writes the site to site/dist
 
-`stet build && python3 slow/linked_studio.py` times a large studio's repair list in Chromium.
+`stet build && python3 slow/linked_studio.py` times a large studio's queue and repairs in Chromium.
 
 Each screen has its own address, so a host has to answer an unknown path with index.html.
 
@@ -76,8 +76,9 @@ Ctrl+Z takes back your latest step and no other, and Undo and Redo each say what
   backups and reloads, and offers to download the text exactly as it was saved. If this happens
   twice, the later text is offered, and "Discard it" discards both.
 - **The queue's figures are never out of date.** For a large studio, Orders, Molds and an order's
-  screen say "Working out the queue…" in their place, and go on answering. Orders can be moved
-  meanwhile, but not shipped. A studio like the sample gets its figures at once.
+  screen say "Working out the queue…" in their place, and go on answering. That takes about two
+  seconds for 40 linked molds and 20 orders. Orders can be moved meanwhile, but not shipped. A studio
+  like the sample gets its figures at once.
 - **A repair list that's shown as finished is that of the register as it now is.** It takes about
   half a minute for 40 linked molds, 20 plugged cavities and 20 orders. Meanwhile the page goes on
   answering, and says "Working out the repairs…", and the earlier rows stay without their figures.
@@ -99,6 +100,17 @@ These are **proved** for every input, of the functions in site/src/rules, for ca
   part that's needed or made is left out of that account, for an order or for the Press screen.
 - An order is impossible exactly when a part that it needs has neither enough stock nor a working
   cavity, and those are the parts that it's short of. Otherwise its plan supplies every part.
+- No part is promised twice. Each order's table starts from today's stock, plus all that the possible
+  orders ahead make, less all that they use. That's never negative, at any place or at the end. Its
+  molds are the register's, aged by just the presses of those orders.
+- An order's plan goes by the orders ahead of it, and never by those behind.
+- Shipping the first possible order changes no plan behind it. That's proved in two halves: a
+  shipment leaves the very stock and molds that the queue had counted on, and from those the orders
+  behind get the same plans. The two together are tested.
+- The total on Orders and the presses queued on a mold are those of the possible orders. A mold is
+  past its life at the first of them that runs it and leaves it so.
+- A move puts an order in the place that's asked for, and changes no order. The others keep their
+  sequence when one is moved, removed or shipped. A new order goes last, and an edited one stays put.
 - No run in a plan could lose a press without some part falling short.
 - A plan is marked as cut short exactly when the search of any group of its molds said so.
 - There are parts for the number of whole toys that's given, and not for one more. The same goes for
@@ -106,8 +118,9 @@ These are **proved** for every input, of the functions in site/src/rules, for ca
 - When an order is shipped or runs are recorded, the stock changes by just what was made and used,
   and each mold ages by just its own presses. Shipping closes that order and no other, and adds it
   to the history.
-- A shipment or a run is refused only if the order or a mold has changed or gone, a part would fall
-  short, or a count would pass 999,999,999.
+- An order ships exactly when it's unchanged, it's the first possible one, its runs are still its
+  plan, and no count would pass 999,999,999. A run is refused only if its mold has changed or gone,
+  or a count would pass that.
 - Plugging or repairing a cavity changes that cavity alone. Saving or removing a record, or setting
   a count, changes that one alone, except that a part's stock goes with it. When any of these
   changes is refused, nothing changes.
@@ -140,13 +153,16 @@ These are **only tested**.
   presses, but couldn't break the rules above.
 - That no press is past a mold's life if a plan as short could spare it. That's compared with every
   way to share the presses, on small studios in one color. In others some sparing may be missed.
-- The figures that the repair list is ranked by, and what a mold's cavities save together. They're
-  compared with making the repair and planning again, with several colors, toys and orders, with
-  stock, and where the search is cut short. There a saving is the gap between the two plans that
-  were found, which may not be the best two.
+- The figures that the repair list is ranked by, what it says of each order, and what a mold's
+  cavities save together. They're compared with making the repair and shipping each order in turn,
+  with several colors, toys and orders, with stock that they compete for, and where the search is cut
+  short. There a saving is the gap between the two queues that were found, which may not be the best.
 - The toys that are lost to plugged cavities, and how much of a surplus is newly molded.
 - When saving or removing a record is refused, as for a name that's taken or a part that's in use.
-- That a finished repair list is never out of date, and that the page answers while it's worked out.
+- That the queue's figures and a finished repair list are never out of date, and that the page
+  answers while they're worked out.
+- That the queue's sequence outlasts a reload and a backup, and when an order says that its counts
+  aren't today's.
 - What the screens add up and draw, including the notice that a search was cut short. Their main
   figures, lists and bars are read back, and compared with answers worked out by hand.
 - That nothing but "Discard it" loses an unreadable register, and that the latest one is offered.
@@ -156,13 +172,14 @@ These are **only tested**.
 
 | In site/src | |
 |-|-|
-| rules/ | The rules and their claims, with no state or views. `search` proposes presses, and `cover` settles them |
+| rules/ | The rules and their claims, with no state or views. `search` proposes presses, and `cover` settles them. `queue` plans the orders in turn, and `replan` does so again for a repair |
 | studio.stet, bench.stet | The saved register with its Undo, and the runs that are being tried |
-| ranking.stet | Keeps a repair list up to date, in a worker if it may be slow |
+| planning.stet, ranking.stet | Keep the queue's plans and a repair list up to date, in a worker if they may be slow |
 | backup.stet, unreadable.stet | Backups, and the text of a register that couldn't be read |
 | screens/, forms/, pieces/ | The views |
 
 It uses Stet's look, data table, dialogs, toasts, menus, tooltips, combobox, shortcuts, file button,
-icons and undo. Two parts that might have fit were left. The combobox's MultiSelect holds each option
+icons and undo. Three parts that might have fit were left. The combobox's MultiSelect holds each option
 once, where a mold has many cavities for one part. Tabs switch a panel, where each screen here has an
-address of its own.
+address of its own. Sortable moves rows by a drag or a handle, where an order is moved by three named
+buttons, and the rest of its card is a link.
