@@ -40,3 +40,18 @@ test "the plans are those of the whole queue, once the mold is really repaired" 
       == all_jobs(repaired).map(job => in_sequence(job.plan))
   }
 }
+
+// rules/plans.tests says why the search is cut short once the third mold is repaired.
+test "a repair that cuts a search short changes how another family's molds are spared" {
+  twins = [mold(4, "c", presses_done: 900), mold(5, "c", presses_done: 920)].list()
+  all_molds = twins + [mold(1, "aaab"), mold(2, "aaab"), mold(3, "aBBB")]
+  all_orders = [order(1, [(8, 1002), (9, 150)]), order(2, [(9, 10)])]
+  var book = studio(all_molds, [toy(8, "ab"), toy(9, "c")], all_orders)
+  jobs = all_jobs(book)
+  found = plans_with(mold(3, "abbb"), book, jobs)
+  expect jobs[0].plan.is_fewest and not found[0].is_fewest
+  expect found[1].runs != jobs[1].plan.runs
+
+  book.save_mold(mold(3, "abbb"))
+  expect found.map(in_sequence) == all_jobs(book).map(job => in_sequence(job.plan))
+}
