@@ -21,7 +21,7 @@ Each screen has its own address, so a host has to answer an unknown path with in
   what the plugs cost. "Record these runs" puts the parts in stock and wears the molds.
 - **Orders** is the queue, where each can be moved earlier, later or to the front. Open one for its
   presses from each mold, its surplus and the mold life that it uses. "Mold and ship" records all
-  that, and leaves the surplus in stock.
+  that, and leaves the surplus in stock. "Ship now" does so for an order that's further down.
 - **Repairs** ranks the plugged cavities by the presses that they'd save, and points out molds whose
   cavities save more together than apart.
 - **Molds, Toys and Stock** hold the records. Wherever a mold is drawn, click a cavity to plug or
@@ -52,8 +52,19 @@ Ctrl+Z takes back your latest step and no other, and Undo and Redo each say what
   to today's stock.
 - **An impossible order keeps its place,** and still shows the presses for its other parts. It
   takes, makes and wears nothing for those behind, and isn't in the totals on Orders and Molds.
-- **Only the first possible order can be shipped,** and that changes no figure of those behind it.
-  A shipment is refused if, while the question was open, the order lost its turn or its runs changed.
+- **"Mold and ship" is only for the first possible order,** and changes no figure of those behind
+  it. It's refused if, while the question was open, the order lost its turn or its runs changed.
+- **"Ship now" ships a later possible order out of its turn,** with just the runs on its screen. They
+  go on today's molds and stock. The others keep their sequence, and are planned again.
+  - It's refused if those runs and today's stock don't cover the order, as when it counts on the
+    surplus of an order ahead. The sample's Science Museum does. The refusal says what's lacking.
+  - It's refused if, while the question was open, the order was changed or closed, became impossible
+    in its place, or got other runs. Each refusal says which.
+  - A run is the same if it has the same mold, color and presses, and no cavity of that mold has
+    been changed, plugged or repaired. The mold's name, life, wear and notes of damage don't matter,
+    and nor does the order's place.
+  - If a large studio changed meanwhile, the yes waits for the queue to be worked out again, and the
+    page goes on answering. If you've left the order's screen by then, you stay where you are.
 - **A repair is judged by comparing the whole queue with the same queue after it.**
   - A cavity holds up each order that, in its place, is short of its part. It then ranks first, even
     if the order lacks another part too.
