@@ -5,7 +5,8 @@ import storage
 import extra/undo
 import widgets/toasts
 import ./bench { Bench }
-import ./rules/parts { Item, Part, PartId }
+import ./pieces/item_label { item_name }
+import ./rules/parts { Item, Part, PartId, Tally }
 import ./rules/register { Refusal, Register }
 import ./sample
 
@@ -170,5 +171,18 @@ pub fn explain(refusal: Refusal) -> Text {
     :in_use(by) => "That can't be removed while “{by}” uses it."
     :outdated => "The register changed meanwhile, so nothing was saved. Look again, and retry."
     :too_many => "That would take a count past {parts.max_count.with_commas()}."
+    :order_closed => "That order was shipped or removed meanwhile, so nothing was saved."
+    :order_changed => "The order changed meanwhile, so nothing was saved. Look again, and retry."
+    :order_impossible => "The order became impossible meanwhile, so nothing was saved."
+    :runs_changed =>
+      "The order's runs changed meanwhile, so nothing was saved. Look again, and retry."
+    :not_yet_made(lacking) => "The order counts on parts that the orders ahead have yet to make ({some_of(lacking)}), so nothing was saved. Move it to the front to plan it on today's stock."
   }
+}
+
+// A large order can lack more kinds of part than a message has room for.
+fn some_of(tally: Tally) -> Text {
+  named = tally.map((item, count) => "{count.with_commas()} of {item_name(item)}")
+  if named.size <= 3 { return named.join("; ") }
+  "{named[..2].join("; ")}; and {named.size - 2} other kinds"
 }

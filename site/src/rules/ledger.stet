@@ -75,6 +75,21 @@ pub fn restocked(stock: Tally, rows: Ledger) -> Tally {
   after
 }
 
+// How many are missing of each item that falls short.
+pub fn missing_from(rows: Ledger) -> Tally {
+  claim every item: Item {
+    result.get(item)
+      == if rows.get(item) is some(row) and row.missing > 0 { row.missing } else { none }
+  }
+
+  var missing = Tally()
+  for item, row in rows {
+    if row.missing > 0 { missing[item] = row.missing }
+  }
+
+  missing
+}
+
 fn balance(stock: Amount, made: Amount, needed: Amount) -> Balance {
   used = min(needed, stock + made)
   Balance { stock, made, used, surplus: stock + made - used, missing: needed - used }

@@ -64,6 +64,22 @@ pub fn Mold.has_cavity_for(self, part: PartId) -> Bool {
   @cavities.any(cavity => cavity.part == part)
 }
 
+// Whether they have the same cavities, plugged in the same places. The damage may be noted
+// otherwise.
+pub fn Mold.has_same_cavities(self, other: Mold) -> Bool {
+  claim result == are_cut_alike(self, other)
+
+  plain = @cavities.map(cavity => (cavity.part, cavity.is_plugged()))
+  plain == other.cavities.map(cavity => (cavity.part, cavity.is_plugged()))
+}
+
+pub spec fn are_cut_alike(one: Mold, other: Mold) -> Bool {
+  one.cavities.size == other.cavities.size and every at, cavity in one.cavities {
+    cavity.part == other.cavities[at].part
+      and (cavity.condition is :working) == (other.cavities[at].condition is :working)
+  }
+}
+
 // This is negative for a mold that has outlived its rating.
 pub fn Mold.life_left(self) -> Int { @life - @presses_done }
 
@@ -114,6 +130,31 @@ pub fn made_by(runs: [Run], item: Item) -> Amount {
   claim result == output(runs, item)
 
   runs.sum(run => run.makes(item))
+}
+
+// Whether the press room would do the same for both. A plan lists its runs by the life that their
+// molds have left, so neither that nor their sequence counts.
+pub fn are_same_runs(some_runs: [Run], others: [Run]) -> Bool {
+  claim result == (are_among(some_runs, others) and are_among(others, some_runs))
+
+  some_runs.all(run => others.any(other => run.is_same_as(other)))
+    and others.all(run => some_runs.any(other => run.is_same_as(other)))
+}
+
+pub spec fn are_among(runs: [Run], others: [Run]) -> Bool {
+  every run in runs {
+    any other in others {
+      (run.mold.id, run.color, run.presses) == (other.mold.id, other.color, other.presses)
+        and are_cut_alike(run.mold, other.mold)
+    }
+  }
+}
+
+fn Run.is_same_as(self, other: Run) -> Bool {
+  @mold.id == other.mold.id
+    and @color == other.color
+    and @presses == other.presses
+    and @mold.has_same_cavities(other.mold)
 }
 
 pub fn presses_in(runs: [Run]) -> Amount { runs.sum(run => run.presses) }

@@ -3,7 +3,9 @@ import json { Json }
 import time
 import unicode
 import ./ledger { is_row_for }
-import ./molds { Cavity, Condition, Mold, MoldId, Run, at_each_press, is_worn_by, output }
+import ./molds {
+  Cavity, Condition, Mold, MoldId, Run, are_among, are_cut_alike, at_each_press, is_worn_by, output,
+}
 import ./orders { Order, OrderId, Quantity, Shipment, ordered }
 import ./parts { Count, max_count, Item, Part, PartId, Tally, count_in }
 import ./plans { Plan }
@@ -42,8 +44,17 @@ pub type Register {
 pub Register is Json
 
 // `outdated` means that the change was asked for on the strength of something that has since
-// changed.
-pub type Refusal = name_taken(Text) | in_use(by: Text) | outdated | too_many
+// changed. The cases after `too_many` are for an order that's shipped out of its turn.
+pub type Refusal =
+  | name_taken(Text)
+  | in_use(by: Text)
+  | outdated
+  | too_many
+  | order_closed
+  | order_changed
+  | order_impossible
+  | runs_changed
+  | not_yet_made(Tally)
 
 pub fn Register.new() -> Register { Register {} }
 
@@ -395,12 +406,7 @@ pub fn Register.ship(edit self, order: Order, runs: [Run], day: time.Date) {
 
   // The shipment is added to the history, and no part or toy is touched.
   claim if succeeds {
-    @shipments.last() is some(added)
-      and @shipments == old @shipments + [added]
-      and added.name == order.name
-      and added.day == day
-      and added.toys == order.quantities.values().sum()
-      and added.presses == runs.sum(run => run.presses)
+    is_added_to_history(order, runs, day, old @shipments, @shipments)
   }
 
   claim identical(@parts, old @parts) and identical(@toys, old @toys)
@@ -414,6 +420,101 @@ pub fn Register.ship(edit self, order: Order, runs: [Run], day: time.Date) {
       or count_in(@stock, item) <= count_in(old @stock, item)
   }
 
+  @close(order, runs, day)
+}
+
+// Ships an order out of its turn. `order` and `runs` are what the clerk said yes to, and `plan` is
+// the one that the order now has in its place, if it still has a place. That's passed in because it
+// may take seconds to work out.
+pub fn Register.rush(edit self, order: Order, runs: [Run], plan: Plan?, day: time.Date) {
+  claim succeeds
+    == ((old @orders).get(order.id) == order
+      and plan is some(latest)
+      and not latest.is_impossible()
+      and are_among(runs, latest.runs)
+      and are_among(latest.runs, runs)
+      and can_be_run(runs, old @molds)
+      and can_count_wear(runs, old @molds)
+      and every item: Item {
+        0
+          <= count_in(old @stock, item) + output(runs, item) - ordered(order, @toys, item)
+          <= max_count
+      })
+
+  claim if fails { identical(self, old self) }
+
+  // The wear of the orders ahead, which the runs' copies of the molds have, isn't recorded.
+  claim if succeeds { is_worn_by(runs, old @molds, @molds) }
+
+  // Nor is their surplus, so no toy leaves with a part that hasn't been made.
+  claim if succeeds {
+    every item: Item {
+      count_in(old @stock, item) + output(runs, item)
+        == ordered(order, @toys, item) + count_in(@stock, item)
+    }
+  }
+
+  claim gains_only_what_can_be_molded(runs, old self, self)
+
+  // It closes that order and no other, and the others keep their sequence.
+  claim differs_only_at(order.id, old @orders, @orders)
+  claim if succeeds {
+    not @orders.has(order.id)
+      and @orders.keys() == (old @orders).keys().filter(other => other != order.id)
+  }
+
+  claim if succeeds {
+    is_added_to_history(order, runs, day, old @shipments, @shipments)
+  }
+
+  claim identical(@parts, old @parts) and identical(@toys, old @toys)
+
+  known = @orders.get(order.id) else fail Refusal.order_closed
+  if known != order { fail Refusal.order_changed }
+  now = plan else fail Refusal.order_closed
+  if not molds.are_same_runs(runs, now.runs) { fail Refusal.runs_changed }
+  if now.is_impossible() { fail Refusal.order_impossible }
+  todays = on_todays_molds(runs, @molds) else fail Refusal.runs_changed
+
+  needs = order.needs(@toys)
+  lacking = ledger.missing_from(ledger.draw_up(@stock, todays, needs))
+  if not lacking.is_empty() { fail Refusal.not_yet_made(lacking) }
+  @produce(todays, needs)
+  @close(order, runs, day)
+}
+
+// The same runs, with the register's molds in place of those that the orders ahead would leave.
+fn on_todays_molds(runs: [Run], all_molds: Map<MoldId, Mold>) -> List<Run>? {
+  if not runs.all(run => all_molds.get(run.mold.id)?.has_same_cavities(run.mold) == true) {
+    return none
+  }
+
+  runs.map(run => Run { ..run, mold: all_molds[run.mold.id] })
+}
+
+// The register has each run's mold, with the cavities that the run counts on.
+spec fn can_be_run(runs: [Run], all_molds: Map<MoldId, Mold>) -> Bool {
+  every run in runs {
+    all_molds.get(run.mold.id) is some(mold) and are_cut_alike(mold, run.mold)
+  }
+}
+
+spec fn is_added_to_history(
+  order: Order,
+  runs: [Run],
+  day: time.Date,
+  before: [Shipment],
+  after: [Shipment],
+) -> Bool {
+  after.last() is some(added)
+    and after == before + [added]
+    and added.name == order.name
+    and added.day == day
+    and added.toys == order.quantities.values().sum()
+    and added.presses == runs.sum(run => run.presses)
+}
+
+fn Register.close(edit self, order: Order, runs: [Run], day: time.Date) {
   @remove_order(order.id)
   @shipments.push(Shipment {
     name: order.name,

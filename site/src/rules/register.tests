@@ -1,6 +1,7 @@
 import random
 import ./fixtures { item, mold, order, part, random_studio, some_day, studio, tally, toy }
 import ./parts { Color }
+import ./queue { Job, all_jobs }
 
 fn small_studio() -> Register {
   studio([mold(1, "aabB")], [toy(2, "abb"), toy(3, "ac")], [order(4, [(2, 10)])])
@@ -181,4 +182,130 @@ test "the register keeps no mold with more presses than it can count" {
   text = json.encode(book)
   expect json.try_decode<Register>(text) == book
   expect json.try_decode<Register>(text.replace("{max_count}", "{max_count + 1}")) is none
+}
+
+// One leaves 60 presses on the first mold and 60 c, so Two has 10 presses of that mold and 30 of
+// the second.
+fn rush_studio() -> Register {
+  var book = studio(
+    [mold(1, "acD"), mold(2, "b", presses_done: 30)],
+    [toy(8, "a"), toy(9, "abbb")],
+    fixtures.numbered([(8, 60), (9, 10), (8, 5)]),
+  )
+  book.set_stock(item('e'), 7)
+  book
+}
+
+fn rush_as_agreed(edit book: Register, agreed: Job) {
+  plan = all_jobs(book).first_where(job => job.order.id == agreed.order.id)?.plan
+  book.rush(agreed.order, agreed.plan.runs, plan, some_day())
+}
+
+fn wear(book: Register) -> List<Int> { book.molds.map((_, each_mold) => each_mold.presses_done) }
+
+test "a rush records its own runs, and not the wear or the surplus of the orders ahead" {
+  var book = rush_studio()
+  rush_as_agreed(edit book, all_jobs(book)[1])
+  expect wear(book) == [10, 60] and sequence(book) == [1, 3]
+  expect "abcde".bytes.map(letter => count_in(book.stock, item(letter))) == [0, 0, 10, 0, 7]
+  expect book.shipments == [Shipment { name: "Two", day: some_day(), toys: 10, presses: 40 }]
+}
+
+test "a rush is refused if its order or its runs have changed, and says which" {
+  var book = rush_studio()
+  agreed = all_jobs(book)[1]
+  change = each(0..10)
+  match change {
+    0 => book.remove_order(OrderId(2))
+    1 => book.set_quantity(OrderId(2), ToyId(9), 11)
+    2 => book.save_order(Order { ..agreed.order, name: "Deux" })
+    3 => book.set_stock(item('b'), 1)
+    4 => book.set_stock(item('b'), 30)
+    5 => book.remove_mold(MoldId(2))
+    6 => book.save_toy(toy(9, "abb"))
+
+    // These keep the presses, but not what comes of them.
+    7 => book.set_condition(MoldId(1), 1, :plugged(""))
+    8 => book.set_condition(MoldId(1), 2, :working)
+    else => book.save_mold(mold(3, "b"))
+  }
+
+  before = json.encode(book)
+  match change {
+    0 => expect rush_as_agreed(edit book, agreed) fails :order_closed
+    1 | 2 => expect rush_as_agreed(edit book, agreed) fails :order_changed
+    else => expect rush_as_agreed(edit book, agreed) fails :runs_changed
+  }
+
+  expect json.encode(book) == before
+}
+
+test "a change that leaves an order and its runs as they were doesn't stop its rush" {
+  var book = rush_studio()
+  agreed = all_jobs(book)[1]
+  match each(0..7) {
+    0 => book.move_order(OrderId(3), 1)
+    1 => book.move_order(OrderId(2), 1)
+    2 => book.set_quantity(OrderId(1), ToyId(8), 5)
+    3 => book.set_stock(item('a'), 60)
+    4 => book.set_condition(MoldId(1), 2, :plugged("Rust"))
+    5 => book.save_mold(Mold { ..mold(1, "acD", presses_done: 4), name: "Renamed", life: 9000 })
+    else => book.ship(all_jobs(book)[0].order, all_jobs(book)[0].plan.runs, some_day())
+  }
+
+  before = wear(book)
+  rush_as_agreed(edit book, agreed)
+  expect wear(book) == [before[0] + 10, before[1] + 30] and not book.orders.has(OrderId(2))
+}
+
+test "a rush can't use parts that the orders ahead have yet to make" {
+  var book =
+    studio([mold(1, "ab")], [toy(8, "a"), toy(9, "b")], fixtures.numbered([(8, 30), (9, 50)]))
+  agreed = all_jobs(book)[1]
+  expect agreed.plan.presses() == 20
+  expect rush_as_agreed(edit book, agreed) fails :not_yet_made(_)
+
+  // Once they're made, the same runs will do.
+  book.ship(all_jobs(book)[0].order, all_jobs(book)[0].plan.runs, some_day())
+  rush_as_agreed(edit book, agreed)
+  expect wear(book) == [50]
+}
+
+test "an order that has become impossible in its place can't take the parts of those ahead" {
+  var book = studio([mold(1, "aB")], [toy(9, "ab")], fixtures.numbered([(9, 60), (9, 40)]))
+  book.set_stock(item('b'), 100)
+  agreed = all_jobs(book)[1]
+  book.set_stock(item('b'), 99)
+  expect rush_as_agreed(edit book, agreed) fails :order_impossible
+}
+
+test "a rush that would overflow a mold's count is refused" {
+  worn = mold(1, "a", presses_done: max_count - 5)
+  var book = studio([worn], [toy(9, "a")], fixtures.numbered([(9, 60), (9, 6), (9, 5)]))
+  expect rush_as_agreed(edit book, all_jobs(book)[1]) fails :too_many
+  rush_as_agreed(edit book, all_jobs(book)[2])
+  expect wear(book) == [max_count]
+}
+
+fn possible_ones(jobs: [Job]) -> List<OrderId> {
+  jobs.filter(job => not job.plan.is_impossible()).map(job => job.order.id)
+}
+
+test "a rush ships if today's stock and its runs cover it, and makes no other order impossible" (
+  seed: u32,
+) {
+  var rng = random.new(seed)
+  book = fixtures.random_queue(edit rng)
+  jobs = all_jobs(book)
+  for job in jobs {
+    if job.plan.is_impossible() { continue }
+    var after = copy book
+    if job.plan.ledger.any((of, row) => count_in(book.stock, of) + row.made < row.needed()) {
+      expect rush_as_agreed(edit after, job) fails :not_yet_made(_)
+      continue
+    }
+
+    rush_as_agreed(edit after, job)
+    expect possible_ones(all_jobs(after)) == possible_ones(jobs).filter(id => id != job.order.id)
+  }
 }
