@@ -17,6 +17,7 @@ import ./unreadable
 // No handler on any screen ships, records runs, replaces the register or discards an unreadable one
 // without a yes.
 claim before Register.ship() { dialog.confirm returned true }
+claim before Register.rush() { dialog.confirm returned true }
 claim before Register.record_runs() { dialog.confirm returned true }
 claim before studio.replace_register() { dialog.confirm returned true }
 claim before unreadable.discard() { dialog.confirm returned true }

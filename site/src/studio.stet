@@ -41,6 +41,9 @@ pub live can_redo = @history.can_redo()
 
 pub fn can_read(text: Str) -> Bool { json.try_decode<Saved>(text) is not none }
 
+// A tab that was frozen hasn't heard what the others saved.
+pub fn read_again() { @saved.read_again() }
+
 // `summary` tells the clerk what was done.
 pub fn change<E>(summary: Str, make_change: pure fn(edit Register) fails E) fails E {
   change_saved(summary, it => make_change(edit it.book))

@@ -2,6 +2,7 @@
 import icons { Icon }
 import locale
 import router
+import time
 import widgets/dialog
 import ../forms/order_form { OrderForm }
 import ../layout { Layout }
@@ -19,6 +20,7 @@ import ../rules/orders { Order, OrderId, Quantity }
 import ../rules/parts { Color, Item, count_in }
 import ../rules/plans { Plan }
 import ../rules/queue { Job, wear_ahead }
+import ../rules/register { Refusal }
 import ../rules/toys { ToyId }
 import ../studio
 import ./orders_screen { StatusBadge, move }
@@ -77,7 +79,12 @@ view OrderDetail(order: Order) {
   if @is_possible and not @is_next and @next is some(next) {
     <p class="alert turn">
       <span>"{next.name} ships first."</span>
-      <button on.click={move(order, 1)}>"Move to the front"</button>
+      <span class="row">
+        <button on.click={move(order, 1)}>"Move to the front"</button>
+        <button on.click={if @job is some(shown) { ship_now(shown) }}>
+          "Ship now"
+        </button>
+      </span>
     </p>
   }
   <div class="card overview">
@@ -121,10 +128,35 @@ action ship(id: OrderId) {
   detail = "This records {presses(plan.presses())} on the molds, builds {order.toy_count().with_noun("toy", "toys")} and leaves {surplus} in stock."
   if not await dialog.confirm("Ship {order.name}?", detail: detail, accept: "Ship") { return }
 
-  today = locale.local_date(Clock.now()) else panic("the clock is out of range")
-  if studio.try_change("Shipped {order.name}.", book => book.ship(order, plan.runs, today)) {
+  day = today()
+  if studio.try_change("Shipped {order.name}.", book => book.ship(order, plan.runs, day)) {
     router.push("/orders")
   }
+}
+
+// Ships an order out of its turn, with the runs that its screen shows.
+action ship_now(shown: Job) {
+  skip if running
+
+  (order, runs) = (shown.order, shown.plan.runs)
+  detail = "This records {presses(shown.plan.presses())} on the molds and builds {order.toy_count().with_noun("toy", "toys")}."
+  if not await dialog.confirm("Ship {order.name} now?", detail: detail, accept: "Ship") { return }
+
+  screen = router.segments()
+  plan = await planning.latest_plan(order.id)
+  (basis, day) = (copy planning.basis, today())
+  is_shipped = studio.try_change("Shipped {order.name} out of turn.", book => {
+    // Another tab may have saved in the instant since the plan was made.
+    if planning.basis_of(book) != basis { fail Refusal.outdated }
+    book.rush(order, runs, plan, day)
+  })
+
+  // In a large studio, the clerk may have gone elsewhere during the wait.
+  if is_shipped and router.segments() == screen { router.push("/orders") }
+}
+
+fn today() -> time.Date {
+  locale.local_date(Clock.now()) else panic("the clock is out of range")
 }
 
 view UsefulRepairs(order: OrderId) {

@@ -1,7 +1,9 @@
 import json
 import test_tabs { BrowserTab, css, open_tab, wait }
-import ../studio { stored_book }
-import ./orders_screen { click_move, harbor, museum, pip, summaries }
+import ../rules/fixtures { item, mold, numbered, toy }
+import ../rules/register { Register }
+import ../studio { open_studio, stored_book }
+import ./orders_screen { click_move, harbor, listed, museum, pip, statuses, summaries }
 
 with test_tabs
 
@@ -248,4 +250,144 @@ test "each order ships with the presses that were shown, and those behind stay a
   tab.click("Molds")
   expect tab.is_visible("37,767 of 100,000 presses left")
   expect tab.is_visible("180 presses past its life of 20,000")
+}
+
+fn three_orders() -> Register {
+  wanted = numbered([(8, 100), (9, 30), (8, 20)])
+  fixtures.studio([mold(1, "aa"), mold(2, "b")], [toy(8, "a"), toy(9, "b")], wanted)
+}
+
+fn click_ship_now(tab: BrowserTab) {
+  tab.click("Ship now")
+  tab.click("Ship")
+  wait(1s)
+}
+
+fn wear(tab: BrowserTab) -> List<Int> { stored_book(tab).molds.map((_, each) => each.presses_done) }
+
+fn stock(tab: BrowserTab) -> parts.Tally {
+  var counts = stored_book(tab).stock
+  counts.retain((_, count) => count > 0)
+  counts
+}
+
+test "a later order ships out of its turn after a yes, and that's saved" {
+  tab = open_studio("/orders/1", three_orders())
+  expect not tab.is_visible("Ship now")
+  tab.visit("/orders/2")
+  tab.click("Ship now")
+  expect tab.is_visible("Ship Two now?")
+  expect tab.is_visible("This records 30 presses on the molds and builds 30 toys.")
+  tab.click("Cancel")
+  expect json.encode(stored_book(tab)) == json.encode(three_orders())
+  expect tab.is_disabled("Undo last change")
+
+  tab.click("Ship now")
+  tab.double_click("Ship")
+  expect tab.is_visible("Shipped Two out of turn.") and tab.address() == "/orders"
+  for _ in 0..2 {
+    expect listed(tab) == ["One", "Three"] and tab.texts(css(".place")) == ["Place 1", "Place 2"]
+    expect summaries(tab) == ["50 presses in 1 run", "10 presses in 1 run"]
+    expect tab.is_visible("60 presses for 2 orders") and tab.count(css(".shipments li")) == 1
+    expect tab.has_text(css(".shipments"), "Two")
+    expect tab.has_text(css(".shipments"), "30 toys, 30 presses")
+    expect wear(tab) == [0, 30] and stock(tab).is_empty()
+    tab.reload()
+  }
+}
+
+test "a rush is one step of Undo, which brings the order back to its place" {
+  tab = open_studio("/orders/2", three_orders())
+  click_ship_now(tab)
+  tab.press("ctrl+z")
+  expect tab.is_visible("Undid: Shipped Two out of turn.") and tab.is_disabled("Undo last change")
+  expect listed(tab) == ["One", "Two", "Three"] and wear(tab) == [0, 0]
+  expect tab.count(css(".shipments li")) == 0
+  tab.press("ctrl+shift+z")
+  expect listed(tab) == ["One", "Three"]
+    and wear(tab) == [0, 30]
+    and tab.count(css(".shipments li")) == 1
+}
+
+test "a rush makes what its screen showed, and leaves the stock for the order ahead" {
+  var book = fixtures.studio([mold(1, "a")], [toy(9, "a")], numbered([(9, 50), (9, 30)]))
+  book.set_stock(item('a'), 50)
+  tab = open_studio("/orders", book)
+  expect summaries(tab) == ["All from stock", "30 presses in 1 run"]
+  tab.click("Two")
+  click_ship_now(tab)
+  expect wear(tab) == [30] and stock(tab) == book.stock and summaries(tab) == ["All from stock"]
+}
+
+test "the sample's queue is planned again on what a rush leaves" {
+  tab = open_tab("/orders")
+  var expected = stock(tab)
+  tab.click("New order")
+  tab.type("Name", "Spring Fair")
+  tab.type("Rocket Racer", "100")
+  tab.click("Save")
+  expect tab.has_text(css("hgroup"), "Place 4 of 4") and tab.texts(css(".totals dd"))[0] == "260"
+  expect tab.texts(css(".mold-card h3")) == ["Clockwork", "Racer body", "Running gear"]
+  expect tab.texts(css(".color-chip")) == ["50 in red", "60 in white", "50 in red", "100 in black"]
+
+  click_ship_now(tab)
+  expected[Item { part: parts.PartId(6), color: :white }] = 200
+  expected[Item { part: parts.PartId(5), color: :red }] = 250
+  expect stock(tab) == expected
+  expect summaries(tab)[..2].map(words => words.cut(' ').0) == ["865", "1,338"]
+  expect wear(tab) == [18_240, 9_615, 61_590, 12_050, 7_300, 31_900, 4_170, 20_010, 14_770]
+  tab.click("Molds")
+  expect tab.is_visible("10 presses past its life of 20,000")
+}
+
+test "an impossible order can't be rushed, and one behind it can" {
+  var book = fixtures.studio([mold(1, "aB")], [toy(9, "ab")], numbered([(9, 60), (9, 60), (9, 40)]))
+  book.set_stock(item('b'), 100)
+  tab = open_studio("/orders/2", book)
+  expect tab.texts(css("h1")) == ["Two Impossible"] and not tab.is_visible("Ship now")
+  tab.visit("/orders/3")
+  click_ship_now(tab)
+  expect wear(tab) == [40] and stock(tab) == fixtures.tally([(item('b'), 60)])
+  expect statuses(tab) == ["Ready", "Impossible"] and summaries(tab)[0] == "60 presses in 1 run"
+}
+
+test "a rush can use up the mold life that an order ahead was to have" {
+  wanted = numbered([(9, 60), (9, 50)])
+  book = fixtures.studio([mold(1, "a", presses_done: 900)], [toy(9, "a")], wanted)
+  tab = open_studio("/orders", book)
+  expect statuses(tab) == ["Ready", "Outlasts a mold"]
+  tab.click("Two")
+  click_ship_now(tab)
+  expect listed(tab) == ["One"] and statuses(tab) == ["Outlasts a mold"]
+  tab.click("Molds")
+  expect tab.is_visible("50 of 1,000 presses left")
+}
+
+// The Museum's runs count on the 350 white gears that Harbor leaves, and today there are 250.
+test "a rush that counts on the surplus of an order ahead is refused, and says what's lacking" {
+  tab = open_tab("/orders/42")
+  click_ship_now(tab)
+  expect tab.is_visible(
+    "The order counts on parts that the orders ahead have yet to make (100 of Drive gear, white), so nothing was saved. Move it to the front to plan it on today's stock."
+  )
+  expect tab.stored(:unsent, "register") is none and tab.address() == "/orders/42"
+}
+
+test "a refusal names up to three kinds of part, and otherwise counts the rest" {
+  (letters, words) = each(
+    ("bcd", "(5 of b, red; 5 of c, red; 5 of d, red)"),
+    ("bcde", "(5 of b, red; 5 of c, red; and 2 other kinds)"),
+  )
+  wanted = numbered([(8, 30), (9, 5)])
+  book = fixtures.studio([mold(1, "abcde")], [toy(8, "a"), toy(9, letters)], wanted)
+  tab = open_studio("/orders/2", book)
+  click_ship_now(tab)
+  expect tab.has_text(css(".toasts"), words)
+}
+
+test "a quantity that's still being typed is the one that's rushed" {
+  tab = open_studio("/orders/2", three_orders())
+  tab.type("Toy 9", "22")
+  click_ship_now(tab)
+  expect tab.has_text(css(".shipments"), "22 toys, 22 presses")
 }

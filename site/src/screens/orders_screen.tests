@@ -98,7 +98,7 @@ test "a double click moves one order by one place" {
 
 pub fn summaries(tab: BrowserTab) -> List<Text> { tab.texts(css(".order-card hgroup p")) }
 
-fn statuses(tab: BrowserTab) -> List<Text> { tab.texts(css(".order-card .badge")) }
+pub fn statuses(tab: BrowserTab) -> List<Text> { tab.texts(css(".order-card .badge")) }
 
 test "two orders can't both be ready on the same last parts" {
   var book =
