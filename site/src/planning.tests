@@ -4,9 +4,10 @@ import ./pieces/life_bar { presses }
 import ./rules/fixtures { mold, order, toy }
 import ./rules/register { Register }
 import ./screens/orders_screen { click_move, listed, summaries }
-import ./studio { open_studio, stored_book }
+import ./studio { open_studio, save_elsewhere, stored_book }
 import ./rules/parts
 import ./rules/toys
+import ./rules/molds
 
 with test_tabs
 
@@ -130,4 +131,61 @@ test "in the sample, the queue is never waited for" {
       wait(1s)
     },
   )
+}
+
+fn shipped_presses(tab: BrowserTab) -> List<Int> {
+  stored_book(tab).shipments.map(shipment => shipment.presses)
+}
+
+test "a rush isn't offered while the queue is worked out, and then takes no more work" {
+  set_time_limit(120s)
+  tab = open_studio("/orders/2", busy_studio())
+  wait(1s)
+  tab.type("Toy 20", "50")
+  tab.press("enter")
+  expect tab.is_visible(working) and not tab.is_visible("Ship now")
+  wait(1s)
+  tab.click("Ship now")
+  tab.click("Ship")
+  expect shipped_presses(tab) == [150]
+}
+
+test "a rush waits for the queue after another tab's change, and goes by the last change" {
+  set_time_limit(120s)
+  var book = busy_studio()
+  tab = open_studio("/orders/2", book)
+  wait(1s)
+  tab.click("Ship now")
+  book.set_quantity(OrderId(3), toys.ToyId(20), 7)
+  save_elsewhere(tab, book, each(true, false))
+  tab.click("Ship")
+  expect tab.is_visible(working) and shipped_presses(tab).is_empty()
+
+  keeps_runs = each(true, false)
+  if keeps_runs { book.remove_order(OrderId(3)) } else { book.remove_mold(molds.MoldId(1)) }
+  wait(5ms)
+  save_elsewhere(tab, book, false)
+  wait(1s)
+  if keeps_runs {
+    expect shipped_presses(tab) == [600] and listed(tab) == ["Order 1"]
+  } else {
+    expect tab.has_text(css(".toasts"), "The order's runs changed")
+    expect json.encode(stored_book(tab)) == json.encode(book)
+  }
+}
+
+test "a rush that's waiting still ships if the clerk goes elsewhere, and leaves them there" {
+  set_time_limit(120s)
+  var book = busy_studio()
+  tab = open_studio("/orders/2", book)
+  wait(1s)
+  tab.click("Ship now")
+  book.remove_order(OrderId(3))
+  save_elsewhere(tab, book, true)
+  tab.click("Ship")
+  tab.click("Toys")
+  expect shipped_presses(tab).is_empty()
+  wait(1s)
+  expect tab.is_visible("Shipped Order 2 out of turn.") and tab.address() == "/toys"
+  expect shipped_presses(tab) == [600]
 }

@@ -155,6 +155,11 @@ pub fn stored_book(tab: BrowserTab) -> Register {
   (json.try_decode<Saved>(text) else panic("the page saved what it can't read")).book
 }
 
+pub fn save_elsewhere(tab: BrowserTab, register: Register, is_heard: Bool) {
+  text = json.encode(Saved { book: register, is_sample: false })
+  tab.store(:unsent, "register", text, is_heard: is_heard)
+}
+
 // Another tab records one more part. A tab that's frozen, or behind the Back button, doesn't hear
 // it.
 fn add_part_elsewhere(tab: BrowserTab, name: Str, is_heard: Bool) {

@@ -2,7 +2,7 @@ import json
 import test_tabs { BrowserTab, css, open_tab, wait }
 import ../rules/fixtures { item, mold, numbered, toy }
 import ../rules/register { Register }
-import ../studio { open_studio, stored_book }
+import ../studio { open_studio, save_elsewhere, stored_book }
 import ./orders_screen { click_move, harbor, listed, museum, pip, statuses, summaries }
 
 with test_tabs
@@ -390,4 +390,80 @@ test "a quantity that's still being typed is the one that's rushed" {
   tab.type("Toy 9", "22")
   click_ship_now(tab)
   expect tab.has_text(css(".shipments"), "22 toys, 22 presses")
+}
+
+// Another tab saves a change while the question is open. A tab that's frozen doesn't hear it.
+fn ask_to_rush(tab: BrowserTab, changed: Register, is_heard: Bool) {
+  tab.click("Ship now")
+  save_elsewhere(tab, changed, is_heard)
+  tab.click("Ship")
+}
+
+test "a rush is refused if another tab changes its runs while the question is open" {
+  (tab, other) = (open_studio("/orders/2", three_orders()), open_tab("/stock"))
+  tab.click("Ship now")
+  other.click("Edit b")
+  other.type("Red", "10")
+  other.click("Save")
+  tab.click("Ship")
+  expect tab.is_visible(
+    "The order's runs changed meanwhile, so nothing was saved. Look again, and retry."
+  )
+  expect tab.texts(css(".totals dd"))[0] == "20" and wear(tab) == [0, 0]
+  expect stored_book(tab).orders.size == 3 and tab.is_disabled("Undo last change")
+}
+
+test "a rush goes ahead if another tab only moves an order, and Undo keeps that move" {
+  (tab, other) = (open_studio("/orders/2", three_orders()), open_tab("/orders"))
+  tab.click("Ship now")
+  click_move(other, 3, "Move to the front")
+  tab.click("Ship")
+  expect listed(tab) == ["Three", "One"] and wear(tab) == [0, 30]
+  tab.press("ctrl+z")
+  expect listed(tab) == ["Three", "One", "Two"] and wear(tab) == [0, 0]
+}
+
+test "each refusal of a rush says why, even in a tab that didn't hear of the change" {
+  var book = fixtures.studio([mold(1, "aB")], [toy(9, "ab")], numbered([(9, 60), (9, 40)]))
+  book.set_stock(item('b'), 100)
+  tab = open_studio("/orders/2", book)
+  (change, reason) = each(
+    (0, "That order was shipped or removed meanwhile, so nothing was saved."),
+    (1, "The order changed meanwhile, so nothing was saved. Look again, and retry."),
+    (2, "The order became impossible meanwhile, so nothing was saved."),
+    (3, "The order's runs changed meanwhile, so nothing was saved. Look again, and retry."),
+  )
+  match change {
+    0 => book.remove_order(OrderId(2))
+    1 => book.set_quantity(OrderId(2), ToyId(9), 39)
+    2 => book.set_stock(item('b'), 99)
+    else => book.set_stock(item('a'), 61)
+  }
+
+  ask_to_rush(tab, book, each(true, false))
+  expect tab.is_visible(reason) and json.encode(stored_book(tab)) == json.encode(book)
+}
+
+test "a rush keeps a change that its tab didn't hear of, and so does its Undo" {
+  var book = three_orders()
+  tab = open_studio("/orders/2", book)
+  book.set_stock(item('c'), 5)
+  ask_to_rush(tab, book, false)
+  expect wear(tab) == [0, 30] and stock(tab) == book.stock
+  wait(1s)
+  tab.press("ctrl+z")
+  expect json.encode(stored_book(tab)) == json.encode(book)
+}
+
+test "two tabs can rush an order each, but can't both rush the same one" {
+  is_same = each(true, false)
+  one = open_studio("/orders/2", three_orders())
+  two = open_tab(if is_same { "/orders/2" } else { "/orders/3" })
+  for button in ["Ship now", "Ship"] {
+    one.click(button)
+    two.click(button)
+  }
+
+  expect two.has_text(css(".toasts"), "was shipped or removed") == is_same
+  expect wear(two) == [if is_same { 0 } else { 10 }, 30]
 }
