@@ -55,7 +55,9 @@ pub fn try_change(
   make_change: pure fn(edit Register) fails Refusal,
 ) -> ignorable Bool {
   change(summary, make_change) catch refusal {
-    toasts.show(explain(refusal), kind: :error)
+    // A list of parts takes longer to read than the other reasons.
+    duration = if refusal is :not_yet_made(_) { 20s } else { 5s }
+    toasts.show(explain(refusal), kind: :error, duration: duration)
     return false
   }
 

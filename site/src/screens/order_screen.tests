@@ -367,6 +367,7 @@ test "a rush can use up the mold life that an order ahead was to have" {
 test "a rush that counts on the surplus of an order ahead is refused, and says what's lacking" {
   tab = open_tab("/orders/42")
   click_ship_now(tab)
+  wait(15s)
   expect tab.is_visible(
     "The order counts on parts that the orders ahead have yet to make (100 of Drive gear, white), so nothing was saved. Move it to the front to plan it on today's stock."
   )
