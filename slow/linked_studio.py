@@ -1,5 +1,5 @@
 #!/usr/bin/env python3
-"""Times the queue and the repair list of 40 linked molds and 20 orders, in the built site and in Chromium.
+"""Times the queue, the repair list and a rush, for 40 linked molds and 20 orders, in the built site.
 
 A page test's clock stands still while the page computes, so only this can see the page freeze. It
 takes over a minute. From the project's top:
@@ -18,6 +18,10 @@ import time
 SITE = os.environ.get("SITE", "site/tmp/site")
 IS_WORKING = 'document.body.innerText.includes("Working out the repairs…")'
 IS_PLANNING = 'document.body.innerText.includes("Working out the queue…")'
+
+# The page reads the plain key only until it has saved under one of its own.
+KEY = "Object.keys(localStorage).find(key => key.endsWith('/register')) ?? 'register'"
+STORED = f"JSON.parse(localStorage.getItem({KEY}))"
 
 # These come from the slow model in the tests of the rules, which really ships each order in turn.
 PRESSES = [
@@ -55,6 +59,23 @@ def register():
         "shipments": [],
         "next_id": 41,
     }
+
+
+def with_rush_order(book):
+    """Adds a last order with a mold of its own, so that it counts on no surplus of those ahead."""
+    records = {
+        "parts": {"name": "P41", "shape": "gear"},
+        "molds": {"name": "M41", "cavities": [{"part": 41}], "life": 1000, "presses_done": 0},
+        "toys": {"name": "Top", "figure": "box", "recipe": [[{"part": 41, "color": "red"}, 1]]},
+        "orders": {"name": "Rush", "quantities": [[41, 30]]},
+    }
+    for section, record in records.items():
+        book[section].append([41, {"id": 41, **record}])
+    return {**book, "next_id": 42}
+
+
+def shows(text):
+    return f"document.body.innerText.includes({json.dumps(text)})"
 
 
 class Site(http.server.SimpleHTTPRequestHandler):
@@ -110,6 +131,24 @@ class Tab:
         for kind in ["keyDown", "keyUp"]:
             self.call("Input.dispatchKeyEvent", type=kind, **key)
 
+    def undo(self):
+        self.press(key="z", code="KeyZ", modifiers=2)
+
+    def follow(self, address, condition):
+        self.expect(f"{address} opens", lambda: self.click(f"a[href='{address}']"), condition, 1)
+
+    def save(self, book):
+        saved = json.dumps({"book": book, "is_sample": False})
+        self.run(f"localStorage.setItem({KEY}, {json.dumps(saved)})")
+
+    def open_studio(self, url, book):
+        def load():
+            self.call("Page.navigate", url=f"{url}/toys")
+
+        self.expect("the sample loads", load, shows("Waddling Duck"), 30)
+        self.save(book)
+        self.expect("the studio loads", load, shows("P40"), 30)
+
     def finished_list(self):
         self.expect("the list is finished", lambda: None, f"!{IS_WORKING}", 300)
         return self.run("""[...document.querySelectorAll(".repairs li")].map(row =>
@@ -122,11 +161,7 @@ class Tab:
 
 
 def check(tab, url):
-    def load():
-        tab.call("Page.navigate", url=f"{url}/toys")
-
-    def follow(address, condition):
-        tab.expect(f"{address} opens", lambda: tab.click(f"a[href='{address}']"), condition, 1)
+    follow, undo = tab.follow, tab.undo
 
     def move_last_to_front():
         button = ".order-card:last-child button:last-child"
@@ -144,17 +179,7 @@ def check(tab, url):
         tab.call("Input.insertText", text="Rust")
         tab.run("document.activeElement.blur()")
 
-    def undo():
-        tab.press(key="z", code="KeyZ", modifiers=2)
-
-    def shows(text):
-        return f"document.body.innerText.includes({json.dumps(text)})"
-
-    tab.expect("the sample loads", load, shows("Waddling Duck"), 30)
-    saved = json.dumps({"book": register(), "is_sample": False})
-    tab.run(f"localStorage.setItem('register', {json.dumps(saved)})")
-    tab.expect("the studio loads", load, shows("P40"), 30)
-
+    tab.open_studio(url, register())
     for addresses in [["/orders"], ["/molds"], ["/orders", "/orders/20"]]:
         for address in addresses:
             follow(address, f"location.pathname == '{address}' && {IS_PLANNING}")
@@ -198,6 +223,36 @@ def check(tab, url):
     assert tab.finished_queue() == PRESSES[1:]
 
 
+def check_rush(tab, url):
+    def ask(address):
+        tab.follow("/orders", shows("Rush"))
+        tab.follow(address, f"location.pathname == '{address}'")
+        tab.expect("its plan is finished", lambda: None, shows("Ship now"), 60)
+        tab.expect("the question opens", lambda: tab.click(".turn button:last-child"), shows("now?"), 1)
+
+    def say_ship():
+        tab.click("dialog .primary")
+
+    book = with_rush_order(register())
+    tab.open_studio(url, book)
+    ask("/orders/20")
+    tab.expect("a rush is refused", say_ship, shows("have yet to make"), 1)
+    ask("/orders/41")
+    tab.expect("a rush ships", say_ship, shows("30 toys, 30 presses"), 1)
+    tab.expect("the rush is undone", tab.undo, shows("Undid: Shipped Rush out of turn."), 1)
+
+    # This time the register changes behind the question, so the yes has to wait for the queue.
+    ask("/orders/41")
+    book["parts"][0][1]["name"] = "Renamed"
+    tab.save(book)
+    tab.expect("a rush waits", say_ship, f"location.pathname == '/orders/41' && {IS_PLANNING}", 1)
+    tab.follow("/stock", shows("Parts and stock"))
+    tab.expect("it ships after the wait", lambda: None, f"{STORED}.book.shipments.length", 60)
+    assert tab.run(f"{STORED}.book.parts[0][1].name") == "Renamed"
+    tab.follow("/orders", shows("30 toys, 30 presses"))
+    assert tab.finished_queue() == PRESSES
+
+
 def main():
     server = http.server.ThreadingHTTPServer(("127.0.0.1", 0), functools.partial(Site, directory=SITE))
     threading.Thread(target=server.serve_forever, daemon=True).start()
@@ -205,13 +260,14 @@ def main():
         'exec "${CHROME_PATH:-chromium}" --headless --no-sandbox --remote-debugging-pipe'
         ' --user-data-dir="$0" 3<&0 4>&1 >/dev/null 2>&1'
     )
-    with tempfile.TemporaryDirectory(ignore_cleanup_errors=True) as profile:
-        pipes = {"stdin": subprocess.PIPE, "stdout": subprocess.PIPE}
-        with subprocess.Popen(["sh", "-c", command, profile], **pipes) as chromium:
-            try:
-                check(Tab(chromium), f"http://127.0.0.1:{server.server_port}")
-            finally:
-                chromium.terminate()
+    for checking in [check_rush, check]:
+        with tempfile.TemporaryDirectory(ignore_cleanup_errors=True) as profile:
+            pipes = {"stdin": subprocess.PIPE, "stdout": subprocess.PIPE}
+            with subprocess.Popen(["sh", "-c", command, profile], **pipes) as chromium:
+                try:
+                    checking(Tab(chromium), f"http://127.0.0.1:{server.server_port}")
+                finally:
+                    chromium.terminate()
 
 
 main()
