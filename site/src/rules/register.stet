@@ -478,13 +478,27 @@ pub fn Register.rush(edit self, order: Order, runs: [Run], plan: Plan?, day: tim
 
   needs = order.needs(@toys)
   lacking = ledger.missing_from(ledger.draw_up(@stock, todays, needs))
-  if not lacking.is_empty() { fail Refusal.not_yet_made(lacking) }
+  prove every item, _ in lacking {
+    count_in(@stock, item) + output(runs, item) < ordered(order, @toys, item)
+  }
+
+  if not lacking.is_empty() {
+    prove lacking.has(lacking.keys()[0])
+    fail Refusal.not_yet_made(lacking)
+  }
+
   @produce(todays, needs)
+  prove gains_only_what_can_be_molded(runs, old self, self)
   @close(order, runs, day)
 }
 
 // The same runs, with the register's molds in place of those that the orders ahead would leave.
 fn on_todays_molds(runs: [Run], all_molds: Map<MoldId, Mold>) -> List<Run>? {
+  claim (result is not none) == can_be_run(runs, all_molds)
+  claim if result is some(todays) {
+    every item: Item { output(todays, item) == output(runs, item) }
+  }
+
   if not runs.all(run => all_molds.get(run.mold.id)?.has_same_cavities(run.mold) == true) {
     return none
   }
@@ -515,6 +529,8 @@ spec fn is_added_to_history(
 }
 
 fn Register.close(edit self, order: Order, runs: [Run], day: time.Date) {
+  claim is_added_to_history(order, runs, day, old @shipments, @shipments)
+
   @remove_order(order.id)
   @shipments.push(Shipment {
     name: order.name,
