@@ -530,6 +530,9 @@ spec fn is_added_to_history(
 
 fn Register.close(edit self, order: Order, runs: [Run], day: time.Date) {
   claim is_added_to_history(order, runs, day, old @shipments, @shipments)
+  claim not @orders.has(order.id) and differs_only_at(order.id, old @orders, @orders)
+  claim @orders.keys() == (old @orders).keys().filter(other => other != order.id)
+  claim identical(self, Register { ..old self, orders: @orders, shipments: @shipments })
 
   @remove_order(order.id)
   @shipments.push(Shipment {
