@@ -11,7 +11,8 @@ It's written in Stet, whose pages are experimental. It has only been tried in Ch
     stet test           # runs the tests, many of them in Chromium
     stet release        # writes the site to site/dist
 
-`stet build && python3 slow/linked_studio.py` times a large studio's queue and repairs in Chromium.
+`stet build && python3 slow/linked_studio.py` times a large studio's queue, repairs and rush
+shipments in Chromium.
 
 Each screen has its own address, so a host has to answer an unknown path with index.html.
 
@@ -129,9 +130,15 @@ These are **proved** for every input, of the functions in site/src/rules, for ca
 - When an order is shipped or runs are recorded, the stock changes by just what was made and used,
   and each mold ages by just its own presses. Shipping closes that order and no other, and adds it
   to the history.
-- An order ships exactly when it's unchanged, it's the first possible one, its runs are still its
-  plan, and no count would pass 999,999,999. A run is refused only if its mold has changed or gone,
-  or a count would pass that.
+- An order ships in its turn exactly when it's unchanged, it's the first possible one, its runs are
+  still its plan, and no count would pass 999,999,999. A run is refused only if its mold has changed
+  or gone, or a count would pass that.
+- A rush shipment wears each of today's molds by just the presses of the runs that were agreed to,
+  and uses no part that isn't in today's stock or made by them. It closes that order and no other.
+  If it's refused, nothing changes.
+- A rush goes through exactly when the order is unchanged, its latest plan is possible and has the
+  same runs, their molds still have those cavities, today's stock and the runs cover it, and no count
+  would pass 999,999,999. Finding that latest plan is only tested.
 - Plugging or repairing a cavity changes that cavity alone. Saving or removing a record, or setting
   a count, changes that one alone, except that a part's stock goes with it. When any of these
   changes is refused, nothing changes.
@@ -172,6 +179,9 @@ These are **only tested**.
 - When saving or removing a record is refused, as for a name that's taken or a part that's in use.
 - That the queue's figures and a finished repair list are never out of date, and that the page
   answers while they're worked out.
+- That "Ship now" agrees to the runs on the screen, and compares them with the plan of the register
+  as it's then saved. Also where it's offered, the reason that a refusal gives, and that a rush makes
+  no other order possible or impossible.
 - That the queue's sequence outlasts a reload and a backup, and when an order says that its counts
   aren't today's.
 - What the screens add up and draw, including the notice that a search was cut short. Their main
