@@ -103,56 +103,74 @@ has up to 1,000,000 of a toy.
 
 ## What's proved and what's tested
 
-These are **proved** for every input, of the functions in site/src/rules, for calls that return.
+The rules below are **proved** for every input, of the calculations in site/src/rules. The proofs
+don't cover what a calculation is given, or how its answer is shown. So picking out the orders
+ahead of an order, adding up a plan's presses and drawing the screens are only tested. Nor do they
+say that a calculation never panics.
+
+**Parts and toys**
 
 - A press makes one part in each working cavity. A plugged cavity yields nothing, and a run never
-  yields two colors. That goes by the molds as the register has them: a run that was worked out
-  before a cavity was plugged can't be recorded or shipped.
+  yields two colors. A run that was worked out before one of its mold's cavities was plugged can't
+  be recorded or shipped.
 - For each part in each color, stock plus parts made equals parts used plus surplus, exactly. No
   part that's needed or made is left out of that account, for an order or for the Press screen.
+- The count of whole toys is exact: there are parts for that many, and not for one more. So is the
+  number of toys that each part is enough for.
+
+**An order's plan**
+
 - An order is impossible exactly when a part that it needs has neither enough stock nor a working
   cavity, and those are the parts that it's short of. Otherwise its plan supplies every part.
-- No part is promised twice. Each order's table starts from today's stock, plus all that the possible
-  orders ahead make, less all that they use. That's never negative, at any place or at the end. Its
-  molds are the register's, aged by just the presses of those orders.
+- No run could lose a press without some part falling short. That no other plan is shorter, or
+  spares a worn mold, is only tested.
+- A plan is marked as cut short exactly when its search reports that it stopped early. That the
+  search always reports this is only tested.
+- The molds that a plan is said to wear out are just those that it runs and leaves past their life.
+
+**The queue**
+
+- No part is promised twice. Each order starts from today's stock, plus all that the possible orders
+  ahead make, less all that they use, and no count ever goes below zero. Its molds are aged by just
+  the presses of those orders. A rush can still take stock that an order ahead was to have, and that
+  order is then planned again.
 - An order's plan goes by the orders ahead of it, and never by those behind.
-- Shipping the first possible order changes no plan behind it. That's proved in two halves: a
-  shipment leaves the very stock and molds that the queue had counted on, and from those the orders
-  behind get the same plans. The two together are tested.
-- The total on Orders and the presses queued on a mold are those of the possible orders. A mold is
-  past its life at the first of them that runs it and leaves it so.
+- Shipping the first possible order leaves just the stock and molds that the queue had counted on,
+  and from those the orders behind get the same plans. Each half is proved, and the two together are
+  tested.
+- The total on Orders and the presses queued on a mold count the possible orders, and no others.
+  "Past its life at" names the first of them that runs the mold and leaves it past its life.
 - A move puts an order in the place that's asked for, and changes no order. The others keep their
   sequence when one is moved, removed or shipped. A new order goes last, and an edited one stays put.
-- No run in a plan could lose a press without some part falling short.
-- A plan is marked as cut short exactly when the search of any group of its molds said so.
-- There are parts for the number of whole toys that's given, and not for one more. The same goes for
-  the number that each part is enough for.
-- When an order is shipped or runs are recorded, the stock changes by just what was made and used,
-  and each mold ages by just its own presses. Shipping closes that order and no other, and adds it
-  to the history.
-- An order ships in its turn exactly when it's unchanged, it's the first possible one, its runs are
-  still its plan, and no count would pass 999,999,999. A run is refused only if its mold has changed
-  or gone, or a count would pass that.
-- A rush shipment wears each of today's molds by just the presses of the runs that were agreed to,
-  and uses no part that isn't in today's stock or made by them. It closes that order and no other.
-  If it's refused, nothing changes.
-- A rush goes through exactly when the order is unchanged, its latest plan is possible and has the
-  same runs, their molds still have those cavities, today's stock and the runs cover it, and no count
-  would pass 999,999,999. Finding that latest plan is only tested.
+
+**Shipping and recording runs**
+
+- The stock changes by just what was made and used, and each mold ages by just the presses of its
+  own runs. That goes for a rush too, which adds no wear or surplus of the orders ahead.
+- Shipping, in turn or not, closes that order and no other, and adds it to the history.
+- If a shipment or a recording is refused, nothing changes. Each is refused if a count would pass
+  999,999,999, and otherwise just as follows.
+- "Record these runs" goes through unless one of their molds has changed or gone.
+- "Mold and ship" goes through if the order is unchanged, is the first possible one, and still has
+  the same runs. Here and in recording, any change to a run's mold counts, even to its name or a
+  note of the damage.
+- "Ship now" goes through if the order is unchanged, its latest plan is possible and has the same
+  runs, their molds still have the same cavities, and today's stock and those runs cover it.
+  Finding that latest plan is only tested.
+
+**Records and repairs**
+
 - Plugging or repairing a cavity changes that cavity alone. Saving or removing a record, or setting
   a count, changes that one alone, except that a part's stock goes with it. When any of these
   changes is refused, nothing changes.
-- The molds that a plan is said to wear out are just those that it runs and leaves past their life.
-- The repair list has each of the register's plugged cavities once, and no working one. It's in
-  order of the orders that each is said to hold up, and then of the presses that it's said to save.
 - No mold, toy, stock or order refers to a part or a toy that isn't in the register.
+- Ranking the repairs lists each plugged cavity once, and no working one. They're sorted by how many
+  orders each is said to hold up, and then by the presses that it's said to save. Those figures are
+  only tested, and so is which cavities an order's own list keeps.
 
 One rule is proved of the whole page: it never ships, records runs, replaces the register or
 discards an unreadable one unless the clerk has said yes to a question. Undo and Redo don't ask
 again. What the question says is only tested.
-
-The proofs stop at what those functions return. They don't say that a screen passes the right values
-or draws the answer, or that no call panics.
 
 These are **checked at run time**.
 
@@ -170,7 +188,8 @@ These are **only tested**.
   studios, and the search with known best answers in the millions. A mistake in it could cost
   presses, but couldn't break the rules above.
 - That no press is past a mold's life if a plan as short could spare it. That's compared with every
-  way to share the presses, on small studios in one color. In others some sparing may be missed.
+  way to share the presses, on small studios in one color. In others some sparing may be missed, as
+  REVIEWS.md shows with two colors.
 - The figures that the repair list is ranked by, what it says of each order, and what a mold's
   cavities save together. They're compared with making the repair and shipping each order in turn,
   with several colors, toys and orders, with stock that they compete for, and where the search is cut
