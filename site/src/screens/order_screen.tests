@@ -468,3 +468,58 @@ test "two tabs can rush an order each, but can't both rush the same one" {
   expect two.has_text(css(".toasts"), "was shipped or removed") == is_same
   expect wear(two) == [if is_same { 0 } else { 10 }, 30]
 }
+
+// Both colors could use the second mold, which has 100 presses left.
+fn two_color_studio(third_has_done: Int) -> Register {
+  all_molds = [
+    mold(1, "a", presses_done: 850),
+    mold(2, "ab", presses_done: 900),
+    mold(3, "b", presses_done: third_has_done),
+  ]
+
+  var two_tone = toy(9, "aa")
+  two_tone.recipe[item('b', color: :blue)] = 1
+  fixtures.studio(all_molds, [two_tone], numbered([(9, 100)]))
+}
+
+test "an order in two colors takes no mold further past its life than it has to" {
+  (third_has_done, status, past_life) =
+    each((910, "Ready", 0), (950, "Ready", 0), (951, "Outlasts a mold", 1))
+  tab = open_studio("/orders/1", two_color_studio(third_has_done))
+  expect tab.texts(css("h1 .badge")) == [status] and tab.texts(css(".totals dd"))[0] == "300"
+  expect not tab.has_text(css("main"), "might have been spared")
+  tab.click("Mold and ship")
+  tab.click("Ship")
+  expect wear(tab).sum(done => max(0, done - 1000)) == past_life
+}
+
+test "where just one plan spares every mold, an order and the press both get it" {
+  tab = open_studio("/orders/1", two_color_studio(950))
+  expect tab.texts(css(".mold-card h3")) == ["Mold 1", "Mold 2", "Mold 3"]
+  expect tab.texts(css(".color-chip")) == ["150 in red", "50 in red", "50 in blue", "50 in blue"]
+
+  tab.click("Press")
+  tab.type("Toys wanted", "100")
+  tab.click("Set up the runs")
+  expect tab.texts(css(".run h2")) == ["Mold 1", "Mold 2", "Mold 2", "Mold 3"]
+  expect [1, 2, 3, 4].map(
+    run => (tab.value("Presses in run {run}"), tab.value("Color of run {run}"))
+  ) == [("150", "red"), ("50", "red"), ("50", "blue"), ("50", "blue")]
+}
+
+const maybe_spared = "The search stopped early, so a mold might have been spared."
+
+// rules/plans.tests says why the search for the fewest presses is cut short at 1,002.
+test "a plan that outlasts a mold says so if the search for a way to spare it stopped" {
+  (quantity, presses_done, is_said) = each((1002, 900, true), (1002, 0, false), (1000, 900, false))
+  twins = [mold(1, "aaab"), mold(2, "aaab"), mold(3, "abbb", presses_done: presses_done)]
+  book = fixtures.studio(twins, [toy(9, "ab")], numbered([(9, quantity)]))
+  tab = open_studio("/orders/1", book)
+  expect tab.texts(css("h1 .badge")) == [if presses_done > 0 { "Outlasts a mold" } else { "Ready" }]
+  expect tab.is_visible(maybe_spared) == is_said
+
+  tab.click("Press")
+  tab.type("Toys wanted", "{quantity}")
+  tab.click("Set up the runs")
+  expect tab.is_visible(maybe_spared) == is_said
+}
