@@ -127,3 +127,49 @@ test "no plan that's as short spares one mold's life without costing another's" 
     }
   }
 }
+
+// Each mold's presses, in every way to make what's needed with as many in each color as `found`.
+fn wear_of_plans_as_short(found: Plan, all_molds: [Mold], needs: Tally) -> Set<List<Int>> {
+  var ways = Set.of([List.filled(all_molds.size, 0)])
+  for color in Set.of(needs.keys().map(needed => needed.color)) {
+    in_color = needs.filter((needed, _) => needed.color == color)
+    total = molds.presses_in(found.runs.filter(run => run.color == color))
+    var next = Set<List<Int>>()
+    for presses in sharings(total, all_molds.size) {
+      runs =
+        List.filled_by(presses.size, at => Run { mold: all_molds[at], color, presses: presses[at] })
+      if in_color.any((needed, count) => molds.made_by(runs, needed) < count) { continue }
+      for way in ways {
+        next.add(List.filled_by(way.size, at => way[at] + presses[at]))
+      }
+    }
+
+    ways = next
+  }
+
+  ways
+}
+
+test "nor does one in several colors, whose presses all come out of one life" (seed: u32) {
+  var rng = random.new(seed)
+  for _ in 0..20 {
+    all_molds = List.filled_by(3 + rng.below(3), id => {
+      letters = List.filled_by(1 + rng.below(3), _ => "abcd"[rng.below(4)])
+      mold(id, letters.utf8_lossy(), presses_done: 992 + rng.below(10))
+    })
+
+    var needs = Tally()
+    for _ in 0..2 + rng.below(5) {
+      part = all_molds[rng.below(all_molds.size)].cavities[0].part
+      needs[Item { part, color: Color.all[rng.below(3)] }] = 1 + rng.below(5)
+    }
+
+    found = plan(all_molds, Tally(), needs)
+    past = presses_past_life(all_molds, all_molds.map(each => molds.wear_on(each.id, found.runs)))
+    for presses in wear_of_plans_as_short(found, all_molds, needs) {
+      other = presses_past_life(all_molds, presses)
+      is_worse_somewhere = List.filled_by(past.size, at => other[at] > past[at]).has(true)
+      expect is_worse_somewhere or other == past
+    }
+  }
+}
