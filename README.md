@@ -75,8 +75,11 @@ Ctrl+Z takes back your latest step and no other, and Undo and Redo each say what
   - An order's own list has the repairs that save it presses or supply a part that it's short of,
     with that order's figures alone.
 - **A mold past its life is a warning, and doesn't stop an order.** Plans go for the fewest presses,
-  even on such a mold. But those presses go to molds with life to spare wherever that adds none,
-  unless the search was cut short.
+  even on such a mold. But no plan as short takes one mold less far past its life without taking
+  another further past its own. A mold's presses in all colors count together.
+  - If a plan outlasts a mold and the search had to stop, the order and "Set up the runs" say that a
+    mold might have been spared. That's rare in a small studio, and common where dozens of worn molds
+    share parts in several colors.
 - **Ties among molds with life to spare needn't go by wear.**
 - **Molds that make the same part share the work.** If the search for the fewest presses is cut
   short, the order and "Set up the runs" say so. So does the repair list, if any figure on it rests
@@ -187,9 +190,9 @@ These are **only tested**.
   notices when it runs out of branches. Plans are compared with trying every possibility on small
   studios, and the search with known best answers in the millions. A mistake in it could cost
   presses, but couldn't break the rules above.
-- That no press is past a mold's life if a plan as short could spare it. That's compared with every
-  way to share the presses, on small studios in one color. In others some sparing may be missed, as
-  REVIEWS.md shows with two colors.
+- That no mold goes further past its life than a plan as short requires, unless the page says that
+  it might have been spared. That's compared with every way to share the presses on small studios, in
+  up to three colors, and with known answers in the millions.
 - The figures that the repair list is ranked by, what it says of each order, and what a mold's
   cavities save together. They're compared with making the repair and shipping each order in turn,
   with several colors, toys and orders, with stock that they compete for, and where the search is cut
@@ -212,7 +215,7 @@ These are **only tested**.
 
 | In site/src | |
 |-|-|
-| rules/ | The rules and their claims, with no state or views. `search` proposes presses, and `cover` settles them. `queue` plans the orders in turn, and `replan` does so again for a repair |
+| rules/ | The rules and their claims, with no state or views. `search` proposes presses, `sparing` moves them off worn molds, and `cover` settles them. `queue` plans the orders in turn, and `replan` does so again for a repair |
 | studio.stet, bench.stet | The saved register with its Undo, and the runs that are being tried |
 | planning.stet, ranking.stet | Keep the queue's plans and a repair list up to date, in a worker if they may be slow |
 | backup.stet, unreadable.stet | Backups, and the text of a register that couldn't be read |

@@ -163,3 +163,14 @@ pub fn linked_studio(order_count: Int) -> Register {
   for n in 1..=order_count { book.save_order(order(n, [(1, 100 * n + 1)])) }
   book
 }
+
+// The fewest presses for 1,000 of toy ab are soon found, and outlast the last mold. But the twins
+// have too many ways to share the rest for the search to rule out sparing it.
+pub fn hard_to_spare() -> List<Mold> {
+  [
+    mold(1, "bb", presses_done: 600),
+    mold(2, "aa", presses_done: 300),
+    mold(3, "bb", presses_done: 100),
+    mold(4, "aaab", presses_done: 700),
+  ]
+}

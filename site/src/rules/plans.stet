@@ -3,11 +3,18 @@ import ./cover
 import ./ledger { Ledger, is_ledger_of }
 import ./molds { Mold, MoldId, Run, at_each_press, output }
 import ./parts { Color, Item, PartId, Tally, count_in }
-import ./search { Demand, Wear }
+import ./search { Demand }
+import ./sparing { Spared, Wear }
 
 // The plan for an impossible order still makes all that can be made. `is_fewest` is false if the
-// search couldn't rule out a plan with fewer presses.
-pub data Plan { runs: List<Run>, ledger: Ledger, is_fewest: Bool }
+// search couldn't rule out a plan with fewer presses. Where it could, `in_doubt` has the molds for
+// which it couldn't rule out a plan as short that spares them.
+pub data Plan { runs: List<Run>, ledger: Ledger, is_fewest: Bool, in_doubt: Set<MoldId> }
+
+// Whether it outlasts a mold that a longer search might have spared.
+pub fn Plan.might_have_spared(self) -> Bool {
+  molds.worn_out_by(@runs).any(mold => not @is_fewest or @in_doubt.has(mold.id))
+}
 
 pub fn Plan.presses(self) -> Int { molds.presses_in(@runs) }
 
@@ -89,20 +96,25 @@ pub fn plan(all_molds: [Mold], stock: Tally, needs: Tally) -> Plan {
   useful = useful_runs(all_molds, targets)
   demands = demands_on(useful, targets)
   found = search.fewest_presses(useful.size, demands)
-  presses = if found.is_fewest {
-    search.spare_worn_molds(found.presses, wear_of(useful), demands)
+  spared = if found.is_fewest {
+    sparing.spare_worn_molds(found.presses, wear_of(useful), demands)
   } else {
-    found.presses
+    Spared { presses: found.presses }
   }
 
-  runs = cover.settle(with_presses(useful, presses), targets)
+  runs = cover.settle(with_presses(useful, spared.presses), targets)
 
   // A part with no working cavity is made by none of the runs.
   prove every item: Item {
     has_working_cavity(all_molds, item.part) or output(runs, item) == 0
   }
 
-  Plan { runs, ledger: ledger.draw_up(stock, runs, needs), is_fewest: found.is_fewest }
+  Plan {
+    runs,
+    ledger: ledger.draw_up(stock, runs, needs),
+    is_fewest: found.is_fewest,
+    in_doubt: spared.in_doubt,
+  }
 }
 
 // What the stock doesn't cover, of the items that some mold can make.

@@ -1,4 +1,5 @@
 import random
+import sim
 import ./fixtures { item, mold, tally }
 
 // Each run as its mold's number, its color and its presses.
@@ -172,4 +173,69 @@ test "nor does one in several colors, whose presses all come out of one life" (s
       expect is_worse_somewhere or other == past
     }
   }
+}
+
+// The needs are just what some presses make, and each mold has just the life left for those. The
+// molds are all as large, so no plan is shorter.
+fn exactly_filled(edit rng: random.Rng, cavities: Int) -> (List<Mold>, Tally) {
+  var all_molds = List<Mold>(), needs = Tally()
+  for id in 0..3 + rng.below(4) {
+    letters = List.filled_by(cavities, _ => "abcd"[rng.below(4)])
+    var life = 1
+    for color in Color.all[..3] {
+      presses = rng.below(2) * rng.below(10_000_000)
+      life += presses
+      for letter in letters {
+        needs.get_or_insert(item(letter, color: color), 0) += presses
+      }
+    }
+
+    all_molds.push(Mold { ..mold(id, letters.utf8_lossy(), presses_done: 1), life })
+  }
+
+  (all_molds, needs)
+}
+
+test "molds with just the life for an order aren't outlasted without a word, even in the millions" (
+  seed: u32,
+) {
+  var rng = random.new(seed)
+  for _ in 0..20 {
+    (all_molds, needs) = exactly_filled(edit rng, 1 + rng.below(64))
+    found = plan(all_molds, Tally(), needs)
+    expect found.might_have_spared() == not molds.worn_out_by(found.runs).is_empty()
+  }
+}
+
+// Saying so wherever a mold is outlasted would pass the test above.
+test "where the molds are small, the search seldom has to stop" {
+  var rng = random.new(1), stopped = 0
+  for _ in 0..300 {
+    (all_molds, needs) = exactly_filled(edit rng, 1 + rng.below(8))
+    worn = all_molds.map(each => Mold { ..each, presses_done: rng.below(2) * rng.below(1000) })
+    if plan(worn, Tally(), needs).might_have_spared() { stopped += 1 }
+  }
+
+  expect stopped < 10
+}
+
+// Forty molds that each make two of twenty parts, with an order for all those in several colors.
+fn megabytes_to_plan(color_count: Int) -> Int {
+  var rng = random.new(1), needs = Tally()
+  all_molds = List.filled_by(40, id => {
+    letters = List.filled_by(2, _ => 'a' + u8(rng.below(20)))
+    mold(id, letters.utf8_lossy(), presses_done: rng.below(1000))
+  })
+
+  for color in Color.all[..color_count] {
+    for n in 0..20 {
+      needs[item('a' + u8(n), color: color)] = rng.below(2000 / color_count)
+    }
+  }
+
+  sim.bytes_allocated(() => { _ = plan(all_molds, Tally(), needs) }) / 1_000_000
+}
+
+test "forty worn molds are spared without undue work, in any number of colors" {
+  expect megabytes_to_plan(each(1..=12)) < 60
 }

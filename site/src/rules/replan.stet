@@ -67,6 +67,10 @@ fn patched(before: Plan, all_needs: Tally, family: Family, supplies: Supplies) -
 
   if not kept.is_empty() { plan.is_fewest = before.is_fewest }
   plan.runs.extend(kept)
+  for id in before.in_doubt {
+    if not family.molds.has(id) { plan.in_doubt.add(id) }
+  }
+
   for item, row in before.ledger {
     if not family.parts.has(item.part) { plan.ledger[item] = row }
   }

@@ -55,3 +55,13 @@ test "a repair that cuts a search short changes how another family's molds are s
   book.save_mold(mold(3, "abbb"))
   expect found.map(in_sequence) == all_jobs(book).map(job => in_sequence(job.plan))
 }
+
+test "a mold that might have been spared is still in doubt after another family's repair" {
+  all_molds = fixtures.hard_to_spare() + [mold(5, "cC")]
+  var book = studio(all_molds, [toy(9, "abc")], [order(1, [(9, 1000)])])
+  found = plans_with(mold(5, "cc"), book, all_jobs(book))
+  expect found[0].is_fewest and found[0].might_have_spared()
+
+  book.save_mold(mold(5, "cc"))
+  expect found.map(in_sequence) == all_jobs(book).map(job => in_sequence(job.plan))
+}

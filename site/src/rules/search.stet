@@ -1,13 +1,9 @@
 // Searches for the fewest presses that meet some demands, when several molds can make the same
 // part. It's a branch and bound. Its presses aren't proved, so ./cover settles them.
-import ./molds { MoldId }
 import ./simplex { Tableau, tolerance }
 
 // The search has to keep up with someone's typing, so it tries only this many branches in a group.
 const usual_max_branches = 400
-
-// Sparing one mold takes many searches, so each of them gets fewer.
-const max_branches_to_spare = 50
 
 // The number of one item that's wanted, and how many of it each run makes at a press.
 pub data Demand { per_press: List<Int>, target: Int }
@@ -34,66 +30,8 @@ pub fn fewest_presses(
   found
 }
 
-// The mold that a run wears. Its runs in other colors draw on the same life.
-pub data Wear { mold: MoldId, life_left: Int }
-
-// Moves presses that are past a mold's life to molds that have life to spare, wherever that adds no
-// press. `presses` has to be the fewest that meet the demands.
-pub fn spare_worn_molds(take presses: List<Int>, wear: [Wear], demands: [Demand]) -> List<Int> {
-  for group in linked_runs(presses.size, demands) {
-    if group.size == 1 { continue }
-    for at, run in reverse group {
-      allowed = life_for(run, presses, wear)
-      if presses[run] <= allowed { continue }
-
-      current = group.map(each => presses[each])
-      ceilings = group.map(each => max(presses[each], life_for(each, presses, wear)))
-      var as_short = tableau_for(group, demands)
-      as_short.add_limit(List.filled(group.size, -1), -current.sum())
-      for other, ceiling in ceilings {
-        as_short = with_limit(as_short, group.size, other, -1, -ceiling)
-      }
-
-      for other, count in lowered(current, at, allowed, as_short) { presses[group[other]] = count }
-    }
-  }
-
-  presses
-}
-
-// The presses that a run can have before its mold is past its life.
-fn life_for(run: Int, presses: [Int], wear: [Wear]) -> Int {
-  var left = wear[run].life_left
-  for other, count in presses {
-    if other != run and wear[other].mold == wear[run].mold { left -= count }
-  }
-
-  max(0, left)
-}
-
-// Takes one run's presses as far toward `goal` as the tableau's limits allow, by halving.
-fn lowered(take presses: List<Int>, run: Size, goal: Int, take limits: Tableau) -> List<Int> {
-  if limits.solve() is not :solved { return presses }
-
-  // There's seldom a tie, so the first try is for one press fewer.
-  var least = goal, ceiling = presses[run] - 1
-  while least < presses[run] {
-    trial = with_limit(limits, presses.size, run, -1, -ceiling)
-    found = branch_and_bound(trial, presses.size, max_branches_to_spare).presses
-    if found.sum() == presses.sum() and found[run] <= ceiling {
-      presses = found
-    } else {
-      least = ceiling + 1
-    }
-
-    ceiling = (least + presses[run] - 1) / 2
-  }
-
-  presses
-}
-
 // Splits the runs into groups that share no demand, and so can each be searched alone.
-fn linked_runs(run_count: Size, demands: [Demand]) -> List<List<Int>> {
+pub fn linked_runs(run_count: Size, demands: [Demand]) -> List<List<Int>> {
   var groups = List.filled_by(run_count, run => List.filled(1, run))
   for demand in demands {
     linked = groups.filter(group => group.any(run => demand.per_press[run] > 0))
@@ -104,7 +42,7 @@ fn linked_runs(run_count: Size, demands: [Demand]) -> List<List<Int>> {
   groups
 }
 
-fn tableau_for(group: [Int], demands: [Demand]) -> Tableau {
+pub fn tableau_for(group: [Int], demands: [Demand]) -> Tableau {
   var tableau = Tableau(group.size)
   for demand in demands {
     weights = group.map(run => demand.per_press[run])
@@ -161,12 +99,12 @@ fn beats(total: Int, best: List<Int>?) -> Bool {
   best is not some(presses) or total < presses.sum()
 }
 
-fn round_up(presses: F64) -> Int {
+pub fn round_up(presses: F64) -> Int {
   max(0, (presses - tolerance).ceil().to_int() else panic("the presses are out of range"))
 }
 
 // The run that's furthest from a whole number of presses, unless they're all whole.
-fn most_fractional(presses: [F64]) -> Size? {
+pub fn most_fractional(presses: [F64]) -> Size? {
   var furthest: Size? = none, distance = tolerance
   for run, count in presses {
     off = (count - count.round()).abs()
@@ -177,7 +115,7 @@ fn most_fractional(presses: [F64]) -> Size? {
 }
 
 // A weight of 1 puts a floor under the run's presses, and -1 puts a ceiling over them.
-fn with_limit(
+pub fn with_limit(
   take tableau: Tableau,
   run_count: Size,
   run: Size,

@@ -222,6 +222,8 @@ view Totals(plan: Plan) {
 pub const cut_short_notice =
   "So many molds share these parts that there may be a plan with fewer presses."
 
+pub const maybe_spared_notice = "The search stopped early, so a mold might have been spared."
+
 view Warnings(plan: Plan) {
   for item, row in plan.ledger if row.missing > 0 key item {
     <p class="alert danger">
@@ -241,6 +243,9 @@ view Warnings(plan: Plan) {
         if wear_ahead(mold, studio.book) > 0 { " after the orders ahead." } else { "." }
       </span>
     </p>
+  }
+  if plan.might_have_spared() {
+    <p class="alert">{maybe_spared_notice}</p>
   }
   if not plan.is_fewest {
     <p class="alert">{cut_short_notice}</p>

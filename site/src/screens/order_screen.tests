@@ -523,3 +523,13 @@ test "a plan that outlasts a mold says so if the search for a way to spare it st
   tab.click("Set up the runs")
   expect tab.is_visible(maybe_spared) == is_said
 }
+
+test "it says so too where only the sparing was cut short" {
+  book = fixtures.studio(fixtures.hard_to_spare(), [toy(9, "ab")], numbered([(9, 1000)]))
+  tab = open_studio("/orders/1", book)
+  expect tab.is_visible(maybe_spared) and not tab.is_visible(cut_short_notice)
+  tab.click("Press")
+  tab.type("Toys wanted", "1000")
+  tab.click("Set up the runs")
+  expect tab.is_visible(maybe_spared) and not tab.is_visible(cut_short_notice)
+}

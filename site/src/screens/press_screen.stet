@@ -10,7 +10,7 @@ import ../pieces/toy_picture { ToyPicture }
 import ../rules/orders { Quantity }
 import ../rules/toys { Toy }
 import ../studio
-import ./order_screen { cut_short_notice }
+import ./order_screen { cut_short_notice, maybe_spared_notice }
 import ./press_runs { RunList }
 
 view Press() at "/" in Layout {
@@ -114,6 +114,7 @@ view SetUpForm() {
   fn set_up(quantity: Quantity) {
     plan = bench.set_up_for(quantity) else return
     if not plan.is_fewest { toasts.show(cut_short_notice) }
+    if plan.might_have_spared() { toasts.show(maybe_spared_notice) }
     for item in plan.missing_items() {
       toasts.show("No working cavity makes {part_name(item.part)}.", kind: :warning)
     }
