@@ -1,6 +1,7 @@
 import test_tabs { BrowserTab, css, open_tab, wait }
 import ../rules/fixtures { mold, numbered, toy }
-import ../studio { open_studio }
+import ../rules/molds { Cavity, MoldId }
+import ../studio { open_studio, stored_book }
 
 with test_tabs
 
@@ -104,4 +105,63 @@ test "a mold that's past its life already names no order that's impossible or do
     (7, 5), (8, 5), (9, 1),
   ])))
   expect queued(tab, 1) == ["1 press queued", "Past its life at Three"]
+}
+
+// Saves the form, and insists on it if the form asks.
+fn save_anyway(tab: BrowserTab) {
+  tab.click("Save")
+  if tab.is_visible("Keep mine") { tab.click("Keep mine") }
+  if tab.is_visible("Save") { tab.click("Save") }
+}
+
+fn saved_cavities(tab: BrowserTab, id: Int) -> List<Cavity> {
+  stored_book(tab).molds[MoldId(id)].cavities
+}
+
+test "adding a cavity keeps the plug and the note that another tab made meanwhile" {
+  (tab, other) = (open_tab("/molds"), open_tab("/molds"))
+  tab.click("Edit Racer body")
+  tab.click("Add another like cavity 1")
+  other.click("Plug Racer body cavity 2, Racer body")
+  other.click("Repairs")
+  other.type("Damage to Racer body cavity 2", "Cracked")
+  other.press("enter")
+  save_anyway(tab)
+  expect saved_cavities(tab, 27).map(cavity => cavity.condition)
+    == [:working, :plugged("Cracked"), :working]
+}
+
+// Two tabs, of which the first has the form of a studio's only mold open.
+fn edit_beside_other(layout: Str) -> (BrowserTab, BrowserTab) {
+  tab = open_studio("/molds", fixtures.studio([mold(1, layout)], [], []))
+  tab.click("Edit Mold 1")
+  (tab, open_tab("/molds"))
+}
+
+test "a cavity whose number changes is saved as another tab left it" {
+  (tab, other) = edit_beside_other("aBc")
+  tab.click("Remove cavity 1")
+  other.click("Repair Mold 1 cavity 2, b")
+  other.click("Plug Mold 1 cavity 3, c")
+  save_anyway(tab)
+  expect stored_book(tab).molds[MoldId(1)].has_same_cavities(mold(1, "bC"))
+}
+
+const both_changed = "This mold's cavities were changed elsewhere too, so nothing was saved. They're shown as they now are."
+
+test "if both tabs change which cavities a mold has, the form starts again from those saved" {
+  (tab, other) = edit_beside_other("aBc")
+  tab.type("Name", "Renamed")
+  tab.click("Remove cavity 1")
+  other.click("Edit Mold 1")
+  other.click("Remove cavity 3")
+  other.click("Save")
+
+  tab.click("Save")
+  expect tab.is_visible(both_changed) and stored_book(tab).molds[MoldId(1)].name == "Mold 1"
+  expect saved_cavities(tab, 1) == mold(1, "aB").cavities
+  expect tab.texts(css(".cavities .name, .cavities .badge")) == ["a", "b", "Plugged"]
+  expect tab.value("Name") == "Renamed"
+  tab.click("Save")
+  expect tab.is_visible("Edit Renamed") and saved_cavities(tab, 1) == mold(1, "aB").cavities
 }
