@@ -1,3 +1,4 @@
+import random
 import test_tabs { BrowserTab, css, open_tab, wait }
 import ../rules/fixtures { mold, numbered, toy }
 import ../rules/molds { Cavity, MoldId }
@@ -164,4 +165,62 @@ test "if both tabs change which cavities a mold has, the form starts again from 
   expect tab.value("Name") == "Renamed"
   tab.click("Save")
   expect tab.is_visible("Edit Renamed") and saved_cavities(tab, 1) == mold(1, "aB").cavities
+}
+
+fn add_cavity(tab: BrowserTab) {
+  tab.type("Add a cavity", "a")
+  tab.press("enter")
+}
+
+// The model gives each cavity a tag of its own. They all make one part, so a form that goes by
+// their parts or their numbers will mix them up.
+test "whatever two tabs do to a mold, each cavity that's kept is saved as it then is" {
+  set_time_limit(120s)
+  var rng = random.new(each(0..24))
+  (tab, other) = edit_beside_other("aAaA")
+  var saved: List<Int> = [0, 1, 2, 3], began = copy saved, in_form = copy saved
+  for tag in 4..8 {
+    wait(1s)
+    before = saved_cavities(tab, 1)
+    match rng.below(7) {
+      0 | 1 if in_form.size > 1 => {
+        at = rng.below(in_form.size)
+        tab.click("Remove cavity {at + 1}")
+        _ = in_form.remove(at)
+      }
+      2 => {
+        add_cavity(tab)
+        in_form.push(tag)
+      }
+      3 => {
+        at = rng.below(saved.size)
+        other.click("Edit Mold 1")
+        other.click("Remove cavity {at + 1}")
+        add_cavity(other)
+        other.click("Save")
+        if saved_cavities(tab, 1) != before { saved = saved[..at] + saved[at + 1..] + [tag] }
+      }
+      else => {
+        at = rng.below(saved.size)
+        verb = if before[at].is_plugged() { "Repair" } else { "Plug" }
+        other.click("{verb} Mold 1 cavity {at + 1}, a")
+      }
+    }
+
+    // A form that has the cavities which it began with follows the other tab.
+    if in_form == began { (began, in_form) = (copy saved, copy saved) }
+  }
+
+  before = saved_cavities(tab, 1)
+  save_anyway(tab)
+  expect saved_cavities(tab, 1)
+    == if began != saved {
+      before
+    } else {
+      in_form.map(tag => if saved.find(tag) is some(at) {
+        before[at]
+      } else {
+        mold(1, "a").cavities[0]
+      })
+    }
 }
