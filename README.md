@@ -85,6 +85,10 @@ Ctrl+Z takes back your latest step and no other, and Undo and Redo each say what
   short, the order and "Set up the runs" say so. So does the repair list, if any figure on it rests
   on such a search, including what cavities save together. A figure rests on the searches of all the
   possible orders ahead too.
+- **Saving a mold's form never plugs or repairs a cavity that the mold keeps.** Each is saved as it
+  now is, with its latest note of damage, even if its number has changed. If another tab has also
+  added or removed cavities, "Save" saves nothing and says why. The form then shows the cavities as
+  they're saved, with its other fields as typed.
 - **Escape or a reload discards a form.**
 - **The question before shipping needn't follow another tab's changes.**
 - **An unreadable register is kept until you discard it.** A notice stays, through changes, opened
@@ -166,6 +170,9 @@ say that a calculation never panics.
 - Plugging or repairing a cavity changes that cavity alone. Saving or removing a record, or setting
   a count, changes that one alone, except that a part's stock goes with it. When any of these
   changes is refused, nothing changes.
+- When a mold is saved from its form, each cavity that's kept has the part, plug and note that the
+  register then has at its old number, and those that are added work. That those are the cavities
+  which the clerk kept, and noticing that another tab has added or removed some, are only tested.
 - No mold, toy, stock or order refers to a part or a toy that isn't in the register.
 - Ranking the repairs lists each plugged cavity once, and no working one. They're sorted by how many
   orders each is said to hold up, and then by the presses that it's said to save. Those figures are

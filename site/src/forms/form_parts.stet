@@ -30,7 +30,8 @@ pub view FormButtons(is_new: Bool, on.remove, on.cancel) {
       </button>
     }
     <button type="button" on.click={on.cancel()}>"Cancel"</button>
-    <button class="primary">"Save"</button>
+    // A form may stop once to show another tab's change, and a double click would save it unseen.
+    <button class="primary" on.click={if event.click_count > 1 { event.prevent_default() }}>"Save"</button>
   </footer>
 }
 

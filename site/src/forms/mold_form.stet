@@ -5,14 +5,15 @@ import icons { Icon }
 import unicode
 import ../pieces/item_label { part_name, part_shape }
 import ../pieces/part_picture { PartPicture }
-import ../rules/molds { Cavity, Life, Mold, MoldId, max_cavities }
-import ../rules/parts { Count, Name, PartId }
-import ../rules/register { Register }
+import ../rules/molds { Cavity, Mold, MoldId, max_cavities }
+import ../rules/parts { PartId }
+import ../rules/recuts { Recut }
+import ../rules/register { MoldDetails, Register }
 import ../studio
 import ./form_parts { FormButtons, FormDialog, NameField, submit }
 import ./part_picker { PartPicker, refuse_unpicked }
 
-data Details { name: Name, life: Life, presses_done: Count, cavities: List<Cavity> }
+const both_changed = "This mold's cavities were changed elsewhere too, so nothing was saved. They're shown as they now are."
 
 pub view MoldForm(id: MoldId?, on.close) {
   var draft = Draft.of(details_of(studio.book, id)).preset((edit new) => if id is none {
@@ -21,16 +22,36 @@ pub view MoldForm(id: MoldId?, on.close) {
   })
 
   var unpicked = ""
-  live cavities = @draft.cavities.filter_map(cavity => cavity.value())
 
-  fn add_cavity(part: PartId) {
-    if @cavities.size < max_cavities { @draft.cavities.push(Draft.of(Cavity { part })) }
+  // The cavities aren't in the draft, which would take them and their plugs as one entry. They
+  // follow the register until the clerk adds or removes one.
+  var begun: Recut? = none
+  live saved = mold_in(studio.book, id)
+  live recut = @begun else Recut(@saved)
+  live cavities = @recut.cavities_for(if @recut.fits(@saved) { @saved } else { @recut.begun_on })
+
+  fn change_cavities(make_change: fn(edit Recut)) {
+    var changed = copy @recut
+    make_change(edit changed)
+    @begun = if changed.changes_nothing() { none } else { changed }
   }
 
-  fn save(change: Edit<Details?>) {
+  fn add_cavity(part: PartId) {
+    if @cavities.size < max_cavities { change_cavities(it => it.add(part)) }
+  }
+
+  fn save(change: Edit<MoldDetails?>) {
+    // A tab that was frozen hasn't heard what the others saved.
+    studio.read_again()
+    if not @recut.fits(@saved) {
+      @begun = none
+      fail calls.invalid(both_changed)
+    }
+
     // A full mold has no picker to clear.
     if @cavities.size < max_cavities { refuse_unpicked(@unpicked) }
-    store(id, change)
+    if @cavities.is_empty() { fail calls.invalid("Add at least one cavity.") }
+    store(id, change, @recut)
     on.close()
   }
 
@@ -59,7 +80,7 @@ pub view MoldForm(id: MoldId?, on.close) {
               cavity={cavity}
               is_full={@cavities.size >= max_cavities}
               on.repeat={add_cavity(cavity.part)}
-              on.remove={_ = @draft.cavities.remove(at)}
+              on.remove={change_cavities(it => it.remove(at))}
             />
           }
         </ol>
@@ -103,26 +124,17 @@ view CavityRow(number: Int, cavity: Cavity, is_full: Bool, on.repeat, on.remove)
   </li>
 }
 
-fn details_of(book: Register, id: MoldId?) -> Details? {
-  mold = try book.molds.get(try id)
-  Details {
-    name: mold.name,
-    life: mold.life,
-    presses_done: mold.presses_done,
-    cavities: mold.cavities,
-  }
+fn mold_in(book: Register, id: MoldId?) -> Mold? { book.molds.get(try id) }
+
+fn details_of(book: Register, id: MoldId?) -> MoldDetails? {
+  mold = try mold_in(book, id)
+  MoldDetails { name: mold.name, life: mold.life, presses_done: mold.presses_done }
 }
 
-fn store(known: MoldId?, change: Edit<Details?>) {
+fn store(known: MoldId?, change: Edit<MoldDetails?>, recut: Recut) {
   submit("Saved the mold.", book => {
     typed = change.over(details_of(book, known)) else fail calls.invalid("Enter a name.")
-    if typed.cavities.is_empty() { fail calls.invalid("Add at least one cavity.") }
-    book.save_mold(Mold {
-      id: known else MoldId(book.next_id),
-      name: unicode.trim(typed.name),
-      cavities: typed.cavities,
-      life: typed.life,
-      presses_done: typed.presses_done,
-    })
+    id = known else MoldId(book.next_id)
+    book.revise_mold(id, MoldDetails { ..typed, name: unicode.trim(typed.name) }, recut)
   })
 }

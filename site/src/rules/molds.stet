@@ -12,13 +12,16 @@ pub type MoldId = distinct Int
 // The number of presses that a mold is built to last.
 pub type Life = Int where 1 <= it <= parts.max_count, "Enter a whole number from 1 to 999,999,999."
 
-// A mold as the queue will leave it may have done more presses than the register can keep.
+// A mold as the queue will leave it may have done more presses than the register can keep. `cut`
+// changes whenever the clerk adds or removes a cavity. Without it, a cavity that replaced another
+// for the same part would look like that one, repaired.
 pub data Mold {
   key id: MoldId,
   name: Name,
   cavities: List<Cavity>,
   life: Life,
   presses_done: Amount,
+  cut: Int = 0,
 } where 1 <= cavities.size <= max_cavities
 
 pub Condition is Json

@@ -4,11 +4,12 @@ import time
 import unicode
 import ./ledger { is_row_for }
 import ./molds {
-  Cavity, Condition, Mold, MoldId, Run, are_among, are_cut_alike, at_each_press, is_worn_by, output,
+  Cavity, Condition, Life, Mold, MoldId, Run, are_among, are_cut_alike, at_each_press, is_worn_by, output,
 }
 import ./orders { Order, OrderId, Quantity, Shipment, ordered }
-import ./parts { Count, max_count, Item, Part, PartId, Tally, count_in }
+import ./parts { Count, max_count, Item, Name, Part, PartId, Tally, count_in }
 import ./plans { Plan }
+import ./recuts { Recut }
 import ./toys { Toy, ToyId }
 
 // The orders are a queue, in the sequence that their map has. `==` doesn't see that sequence.
@@ -196,6 +197,38 @@ pub fn Register.save_mold(edit self, mold: Mold) {
 
   @next_id = max(@next_id, Int(mold.id) + 1)
   @molds[mold.id] = mold
+}
+
+// All that the clerk types of a mold.
+pub data MoldDetails { name: Name, life: Life, presses_done: Count }
+
+// Saves a mold's form, for a new mold or a known one.
+pub fn Register.revise_mold(edit self, id: MoldId, details: MoldDetails, recut: Recut) {
+  claim if fails { identical(self, old self) }
+  claim identical(self, Register { ..old self, molds: @molds, next_id: @next_id })
+  claim differs_only_at(id, old @molds, @molds)
+
+  // It doesn't guess which cavities were meant, if they've been changed meanwhile.
+  claim if succeeds { recut.fits((old @molds).get(id)) }
+
+  // No cavity that's kept is plugged or repaired, or loses its note, and those that are added work.
+  claim if succeeds {
+    now = @molds[id].cavities
+    now.size == recut.kept.size + recut.added.size
+      and (every at, from in recut.kept { now[at] == (old @molds)[id].cavities[from] })
+      and every at, part in recut.added {
+        now[recut.kept.size + at] == Cavity { part, condition: :working }
+      }
+  }
+
+  was = copy @molds.get(id)
+  if not recut.fits(was) { fail Refusal.outdated }
+  cavities = recut.cavities_for(was)
+
+  // A cut is numbered like a record, so that no number comes twice, even after an Undo.
+  cut = if was is some(known) and known.cavities == cavities { known.cut } else { @next_id }
+  @save_mold(Mold { id, name: details.name, cavities, life: details.life, presses_done: details.presses_done, cut })
+  @next_id = max(@next_id, cut + 1)
 }
 
 pub fn Register.set_condition(edit self, id: MoldId, cavity: Size, condition: Condition) {

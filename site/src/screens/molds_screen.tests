@@ -2,7 +2,7 @@ import random
 import test_tabs { BrowserTab, css, open_tab, wait }
 import ../rules/fixtures { mold, numbered, toy }
 import ../rules/molds { Cavity, MoldId }
-import ../studio { open_studio, stored_book }
+import ../studio { open_studio, save_elsewhere, stored_book }
 
 with test_tabs
 
@@ -55,7 +55,7 @@ test "an open form doesn't undo a plug from another tab" {
   one.type("Name", "Racer")
   two.click("Plug Racer body cavity 1, Racer body")
   wait(1s)
-  one.click("Save")
+  expect one.texts(css(".cavities .badge")) == ["Plugged"]
   one.click("Save")
   expect one.is_visible("Repair Racer cavity 1, Racer body")
 }
@@ -165,6 +165,37 @@ test "if both tabs change which cavities a mold has, the form starts again from 
   expect tab.value("Name") == "Renamed"
   tab.click("Save")
   expect tab.is_visible("Edit Renamed") and saved_cavities(tab, 1) == mold(1, "aB").cavities
+}
+
+test "a form goes by changes to the cavities that its tab didn't hear of" {
+  (layout, expected) = each(("abC", "bC"), ("aB", "aB"))
+  tab = open_studio("/molds", fixtures.studio([mold(1, "aBc")], [], []))
+  tab.click("Edit Mold 1")
+  tab.click("Remove cavity 1")
+  save_elsewhere(tab, fixtures.studio([mold(1, layout)], [], []), false)
+  tab.click("Save")
+  expect tab.is_visible(both_changed) == (layout == expected)
+  expect saved_cavities(tab, 1) == mold(1, expected).cavities
+}
+
+test "a double click on Save doesn't get past that refusal unread" {
+  (tab, other) = edit_beside_other("aBc")
+  tab.click("Remove cavity 1")
+  other.click("Edit Mold 1")
+  other.click("Remove cavity 3")
+  other.click("Save")
+  tab.double_click("Save")
+  expect tab.is_visible(both_changed)
+}
+
+test "a cavity that another tab has replaced isn't taken for the same one, repaired" {
+  (tab, other) = edit_beside_other("Aa")
+  other.click("Edit Mold 1")
+  for each_tab in [tab, other] { each_tab.click("Remove cavity 1") }
+  add_cavity(other)
+  other.click("Save")
+  tab.click("Save")
+  expect tab.is_visible(both_changed) and saved_cavities(tab, 1) == mold(1, "aa").cavities
 }
 
 fn add_cavity(tab: BrowserTab) {
