@@ -363,27 +363,61 @@ test "a rush can use up the mold life that an order ahead was to have" {
   expect tab.is_visible("50 of 1,000 presses left")
 }
 
+fn shortfall(tab: BrowserTab) -> List<Text> { tab.texts(css(".shortfall")) }
+
 // The Museum's runs count on the 350 white gears that Harbor leaves, and today there are 250.
-test "a rush that counts on the surplus of an order ahead is refused, and says what's lacking" {
+test "an order that counts on the surplus of one ahead says what's lacking, before any click" {
   tab = open_tab("/orders/42")
-  click_ship_now(tab)
-  wait(15s)
-  expect tab.is_visible(
-    "The order counts on parts that the orders ahead have yet to make (100 of Drive gear, white), so nothing was saved. Move it to the front to plan it on today's stock."
-  )
-  expect tab.stored(:unsent, "register") is none and tab.address() == "/orders/42"
+  expect tab.texts(css(".totals dd"))[0] == "1,278" and tab.is_disabled("Ship now")
+  expect shortfall(tab) == ["Lacking to ship it now: 100 of Drive gear, white."]
+
+  tab.click("Move to the front")
+  expect tab.texts(css(".totals dd"))[0] == "1,298" and shortfall(tab).is_empty()
+  tab.click("Mold and ship")
+  tab.click("Ship")
+  expect tab.has_text(css(".shipments"), "600 toys, 1,298 presses")
 }
 
-test "a refusal names up to three kinds of part, and otherwise counts the rest" {
+fn count_red(tab: BrowserTab, part: Str, count: Int) {
+  tab.click("Edit {part}")
+  tab.type("Red", "{count}")
+  tab.click("Save")
+}
+
+test "what's lacking follows another tab, and a shortfall behind the question is still refused" {
+  book = fixtures.studio([mold(1, "ab")], [toy(8, "a"), toy(9, "b")], numbered([(8, 50), (9, 30)]))
+  (tab, other) = (open_studio("/orders/2", book), open_tab("/stock"))
+  expect shortfall(tab) == ["Lacking to ship it now: 30 of b, red."]
+  count_red(other, "b", 29)
+  expect shortfall(tab) == ["Lacking to ship it now: 1 of b, red."] and tab.is_disabled("Ship now")
+  count_red(other, "b", 30)
+  expect shortfall(tab).is_empty()
+
+  tab.click("Ship now")
+  expect tab.is_visible("This records 0 presses on the molds and builds 30 toys.")
+  count_red(other, "b", 29)
+  before = json.encode(stored_book(tab))
+  tab.click("Ship")
+  wait(15s)
+  expect tab.is_visible(
+    "The order counts on parts that the orders ahead have yet to make (1 of b, red), so nothing was saved. Move it to the front to plan it on today's stock."
+  )
+  expect json.encode(stored_book(tab)) == before and tab.address() == "/orders/2"
+}
+
+test "the notice and the refusal name up to three kinds of part, and otherwise count the rest" {
   (letters, words) = each(
-    ("bcd", "(5 of b, red; 5 of c, red; 5 of d, red)"),
-    ("bcde", "(5 of b, red; 5 of c, red; and 2 other kinds)"),
+    ("bcd", "5 of b, red; 5 of c, red; 5 of d, red"),
+    ("bcde", "5 of b, red; 5 of c, red; and 2 other kinds"),
   )
   wanted = numbered([(8, 30), (9, 5)])
   book = fixtures.studio([mold(1, "abcde")], [toy(8, "a"), toy(9, letters)], wanted)
-  tab = open_studio("/orders/2", book)
-  click_ship_now(tab)
-  expect tab.has_text(css(".toasts"), words)
+  var stocked = copy book
+  for letter in letters.bytes { stocked.set_stock(item(letter), 5) }
+  tab = open_studio("/orders/2", stocked)
+  ask_to_rush(tab, book, true)
+  expect tab.has_text(css(".toasts"), "({words})")
+  expect shortfall(tab) == ["Lacking to ship it now: {words}."]
 }
 
 test "a quantity that's still being typed is the one that's rushed" {
