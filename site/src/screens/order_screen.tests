@@ -1,4 +1,5 @@
 import json
+import random
 import test_tabs { BrowserTab, css, open_tab, wait }
 import ../rules/fixtures { item, mold, numbered, toy }
 import ../rules/register { Register }
@@ -418,6 +419,26 @@ test "the notice and the refusal name up to three kinds of part, and otherwise c
   ask_to_rush(tab, book, true)
   expect tab.has_text(css(".toasts"), "({words})")
   expect shortfall(tab) == ["Lacking to ship it now: {words}."]
+}
+
+test "Ship now can be pressed just where a yes would ship the order" {
+  set_time_limit(120s)
+  var rng = random.new(each(0..10))
+  book = fixtures.random_queue(edit rng)
+  tab = open_studio("/orders", book)
+  for job in queue.all_jobs(book) {
+    tab.visit("/orders/{Int(job.order.id)}")
+    wait(1s)
+    if not tab.is_visible("Ship now") { continue }
+    is_covered =
+      job.plan.ledger.all((of, row) => count_in(book.stock, of) + row.made >= row.needed())
+    expect tab.is_enabled("Ship now") == is_covered and shortfall(tab).is_empty() == is_covered
+    if is_covered {
+      click_ship_now(tab)
+      expect not stored_book(tab).orders.has(job.order.id)
+      tab.press("ctrl+z")
+    }
+  }
 }
 
 test "a quantity that's still being typed is the one that's rushed" {
