@@ -57,8 +57,9 @@ Ctrl+Z takes back your latest step and no other, and Undo and Redo each say what
   it. It's refused if, while the question was open, the order lost its turn or its runs changed.
 - **"Ship now" ships a later possible order out of its turn,** with just the runs on its screen. They
   go on today's molds and stock. The others keep their sequence, and are planned again.
-  - It's refused if those runs and today's stock don't cover the order, as when it counts on the
-    surplus of an order ahead. The sample's Science Museum does. The refusal says what's lacking.
+  - It's disabled if those runs and today's stock don't cover the order, as when it counts on the
+    surplus of an order ahead. The sample's Science Museum does. The screen says what's lacking, and
+    so does the refusal if a shortfall comes up while the question is open.
   - It's refused if, while the question was open, the order was changed or closed, became impossible
     in its place, or got other runs. Each refusal says which.
   - A run is the same if it has the same mold, color and presses, and no cavity of that mold has
@@ -164,6 +165,7 @@ say that a calculation never panics.
 - "Ship now" goes through if the order is unchanged, its latest plan is possible and has the same
   runs, their molds still have the same cavities, and today's stock and those runs cover it.
   Finding that latest plan is only tested.
+- What's found lacking for a rush is just what today's stock and its runs leave short, part by part.
 
 **Records and repairs**
 
@@ -209,7 +211,7 @@ These are **only tested**.
 - That the queue's figures and a finished repair list are never out of date, and that the page
   answers while they're worked out.
 - That "Ship now" agrees to the runs on the screen, and compares them with the plan of the register
-  as it's then saved. Also where it's offered, the reason that a refusal gives, and that a rush makes
+  as it's then saved. Also where it's offered or disabled, the reason that a refusal gives, and that a rush makes
   no other order possible or impossible.
 - That the queue's sequence outlasts a reload and a backup, and when an order says that its counts
   aren't today's.

@@ -224,10 +224,13 @@ def check(tab, url):
 
 
 def check_rush(tab, url):
-    def ask(address):
+    def open_order(address):
         tab.follow("/orders", shows("Rush"))
         tab.follow(address, f"location.pathname == '{address}'")
         tab.expect("its plan is finished", lambda: None, shows("Ship now"), 60)
+
+    def ask(address):
+        open_order(address)
         tab.expect("the question opens", lambda: tab.click(".turn button:last-child"), shows("now?"), 1)
 
     def say_ship():
@@ -235,8 +238,9 @@ def check_rush(tab, url):
 
     book = with_rush_order(register())
     tab.open_studio(url, book)
-    ask("/orders/20")
-    tab.expect("a rush is refused", say_ship, shows("have yet to make"), 1)
+    open_order("/orders/20")
+    assert tab.run(shows("Lacking to ship it now"))
+    assert tab.run("document.querySelector('.turn button:last-child').disabled")
     ask("/orders/41")
     tab.expect("a rush ships", say_ship, shows("30 toys, 30 presses"), 1)
     tab.expect("the rush is undone", tab.undo, shows("Undid: Shipped Rush out of turn."), 1)

@@ -186,7 +186,7 @@ pub fn explain(refusal: Refusal) -> Text {
 }
 
 // A large order can lack more kinds of part than a message has room for.
-fn some_of(tally: Tally) -> Text {
+pub fn some_of(tally: Tally) -> Text {
   named = tally.map((item, count) => "{count.with_commas()} of {item_name(item)}")
   if named.size <= 3 { return named.join("; ") }
   "{named[..2].join("; ")}; and {named.size - 2} other kinds"

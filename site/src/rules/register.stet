@@ -509,20 +509,25 @@ pub fn Register.rush(edit self, order: Order, runs: [Run], plan: Plan?, day: tim
   if now.is_impossible() { fail Refusal.order_impossible }
   todays = on_todays_molds(runs, @molds) else fail Refusal.runs_changed
 
-  needs = order.needs(@toys)
-  lacking = ledger.missing_from(ledger.draw_up(@stock, todays, needs))
-  prove every item, _ in lacking {
-    count_in(@stock, item) + output(runs, item) < ordered(order, @toys, item)
-  }
-
+  lacking = @lacking_for(order, runs)
   if not lacking.is_empty() {
     prove lacking.has(lacking.keys()[0])
     fail Refusal.not_yet_made(lacking)
   }
 
-  @produce(todays, needs)
+  @produce(todays, order.needs(@toys))
   prove gains_only_what_can_be_molded(runs, old self, self)
   @close(order, runs, day)
+}
+
+// The parts of an order that today's stock and these runs don't cover.
+pub fn Register.lacking_for(self, order: Order, runs: [Run]) -> Tally {
+  claim every item: Item {
+    short = ordered(order, @toys, item) - count_in(@stock, item) - output(runs, item)
+    if short > 0 { result.get(item) == short } else { not result.has(item) }
+  }
+
+  ledger.missing_from(ledger.draw_up(@stock, runs, order.needs(@toys)))
 }
 
 // The same runs, with the register's molds in place of those that the orders ahead would leave.

@@ -3,6 +3,8 @@ h1 { overflow-wrap: anywhere }
 h1 :global(.badge) { font-family: var(--font-sans); letter-spacing: 0; vertical-align: middle }
 
 .turn { flex-wrap: wrap; align-items: center; justify-content: space-between; overflow-wrap: anywhere }
+.turn > :first-child { margin-inline-end: auto }
+.shortfall { font-weight: 600 }
 
 .overview { display: flex; flex-wrap: wrap; align-items: center; gap: 1.25rem 2rem }
 

@@ -76,16 +76,8 @@ view OrderDetail(order: Order) {
   if @is_editing {
     <OrderForm id={order.id} on.close={@is_editing = false}/>
   }
-  if @is_possible and not @is_next and @next is some(next) {
-    <p class="alert turn">
-      <span>"{next.name} ships first."</span>
-      <span class="row">
-        <button on.click={move(order, 1)}>"Move to the front"</button>
-        <button on.click={if @job is some(shown) { ship_now(shown) }}>
-          "Ship now"
-        </button>
-      </span>
-    </p>
+  if @is_possible and not @is_next and @next is some(next) and @job is some(job) {
+    <OutOfTurn job={job} first={next}/>
   }
   <div class="card overview">
     <Quantities order={order} is_possible={@is_possible}/>
@@ -93,6 +85,22 @@ view OrderDetail(order: Order) {
   </div>
   if @job is some(job) { <Work job={job}/> }
   <UsefulRepairs key={order.id} order={order.id}/>
+}
+
+// What can be done about a possible order that isn't the first.
+view OutOfTurn(job: Job, first: Order) {
+  live lacking = studio.book.lacking_for(job.order, job.plan.runs)
+
+  <p class="alert turn">
+    <span>"{first.name} ships first."</span>
+    if not @lacking.is_empty() {
+      <span class="shortfall">"Lacking to ship it now: {studio.some_of(@lacking)}."</span>
+    }
+    <span class="row">
+      <button on.click={move(job.order, 1)}>"Move to the front"</button>
+      <button disabled={not @lacking.is_empty()} on.click={ship_now(job)}>"Ship now"</button>
+    </span>
+  </p>
 }
 
 view Work(job: Job) {
