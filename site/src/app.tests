@@ -128,3 +128,21 @@ test "no form is saved while its picker holds a name, and each is once that's cl
   tab.click("Save")
   expect tab.count(css("dialog")) == 0 and tab.is_visible("Edit Renamed")
 }
+
+test "a name that only has more spaces than another is taken" {
+  (address, opener, name, picker) = each(
+    ("/stock", "New part", "drive  GEAR", ""),
+    ("/molds", "New mold", "Duck  body", "Add a cavity"),
+    ("/toys", "New toy", "Rocket  Racer", "Add a part"),
+  )
+  tab = open_tab(address)
+  tab.click(opener)
+  tab.type("Name", name)
+  if not picker.is_empty() {
+    tab.type(picker, "Wheel")
+    tab.press("enter")
+  }
+
+  tab.click("Save")
+  expect tab.has_text(css("dialog"), "is already taken.") and tab.is_disabled("Undo last change")
+}

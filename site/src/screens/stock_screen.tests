@@ -1,4 +1,8 @@
-import test_tabs { BrowserTab, css, open_tab }
+import json
+import test_tabs { BrowserTab, css, open_tab, wait }
+import ../rules/register { Register }
+import ../sample
+import ../studio { open_studio, stored_book }
 
 with test_tabs
 
@@ -68,4 +72,20 @@ test "two tabs can count different colors of one part at once" {
   expect two.value("Red") == "1" and two.value("White") == "10"
   two.click("Save")
   expect row_of(two, "Winding key")[1] == "11"
+}
+
+test "a register that was saved with twin names opens with both, and either can be counted" {
+  twin = each("Drive  gear", "drive gear ")
+  book = json.decode<Register>(json.encode(sample.studio).replace("Winding key", twin))
+  tab = open_studio("/stock", book)
+  for id in [5, 6] {
+    tab.click(css("[aria-label='Edit {book.parts[PartId(id)].name}']"))
+    tab.type("Blue", "{id}")
+    tab.click("Save")
+    wait(1s)
+  }
+
+  saved = stored_book(tab)
+  expect saved.parts == book.parts
+  expect [5, 6].map(id => saved.stock.get(Item { part: PartId(id), color: :blue })) == [5, 6]
 }

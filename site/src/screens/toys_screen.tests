@@ -77,3 +77,21 @@ test "a toy isn't saved without a part whose name was typed but not picked" {
   tab.click("Save")
   expect tab.texts(css(".toy-card:first-child li")).last() == "Googly eye, white × 1"
 }
+
+test "a part is found however its name is spaced, and isn't offered as a new one" {
+  tab = open_tab("/toys")
+  tab.click("New toy")
+  tab.type("Name", "Spinner")
+  tab.type("Add a part", each("Drive  gear", "drive\u{a0}GEAR "))
+  expect tab.texts(css(".choice")) == ["Drive gear"]
+  tab.press("enter")
+  tab.type("Color of part 1", "White")
+  tab.click("Save")
+
+  tab.click("Orders")
+  tab.click("New order")
+  tab.type("Name", "Fair")
+  tab.type("Spinner", "10")
+  tab.click("Save")
+  expect tab.texts(css("h1")) == ["Fair Ready"]
+}
