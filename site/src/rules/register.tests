@@ -36,6 +36,64 @@ test "a name can't be used twice, whatever its capitals" {
   book.save_mold(mold(1, "a"))
 }
 
+// One of the ways to type a name with these words.
+fn spelling(edit rng: random.Rng, words: [Text]) -> Text {
+  var name = ""
+  for at, word in words + [""] {
+    is_between = 0 < at < words.size
+    for _ in 0..rng.below(3) + (if is_between { 1 } else { 0 }) {
+      name.add([" ", "\u{a0}", "\u{202f}"][rng.below(3)])
+    }
+
+    name.add(if rng.below(2) == 0 { copy word } else { word.upper_ascii() })
+  }
+
+  name
+}
+
+type Kind = part | mold | toy
+
+fn save_named(edit book: Register, kind: Kind, id: Int, name: Name) {
+  match kind {
+    :part => book.save_part(Part { id: PartId(id), name, shape: :key })
+    :mold => book.save_mold(Mold { ..mold(id, "a"), name })
+    :toy => book.save_toy(Toy { ..toy(id, "a"), name })
+  }
+}
+
+test "a name is taken just if another has the same words, however each was typed" (
+  seed: u32,
+  kind: Kind,
+) {
+  var rng = random.new(seed), book = small_studio()
+  choices: List<List<Text>> = [["xy", "z"], ["x", "yz"], ["x", "y", "z"], ["xyz"]]
+  (first, second) = (choices[rng.below(4)], choices[rng.below(4)])
+  save_named(edit book, kind, 500, spelling(edit rng, first))
+  name = spelling(edit rng, second)
+  if kind is :part {
+    expect (book.part_named(name) is not none) == (first == second)
+  }
+
+  if first == second {
+    expect save_named(edit book, kind, 501, name) fails :name_taken(_)
+    save_named(edit book, kind, 500, name)
+  } else {
+    save_named(edit book, kind, 501, name)
+  }
+}
+
+test "twins that were saved earlier each keep their own name, but can't take the other's" {
+  kind = each(Kind.all)
+  var book = small_studio()
+  save_named(edit book, kind, 500, "x y")
+  save_named(edit book, kind, 501, "Other")
+  book = json.decode<Register>(json.encode(book).replace("Other", "x  y"))
+  save_named(edit book, kind, 500, "x y")
+  save_named(edit book, kind, 501, "x  y")
+  expect save_named(edit book, kind, 501, "x y") fails :name_taken(_)
+  expect save_named(edit book, kind, 502, "x  y") fails :name_taken(_)
+}
+
 test "a record that refers to something unknown is refused" {
   var book = small_studio()
   expect book.save_mold(mold(9, "z")) fails :outdated
