@@ -90,6 +90,10 @@ Ctrl+Z takes back your latest step and no other, and Undo and Redo each say what
   now is, with its latest note of damage, even if its number has changed. If another tab has also
   added or removed cavities, "Save" saves nothing and says why. The form then shows the cavities as
   they're saved, with its other fields as typed.
+- **Names of parts, molds or toys are the same** if they differ only in capitals, in spaces at either
+  end, or in how many spaces stand between words. A no-break space is a space. Orders may share a
+  name. An older register or backup with such twins opens with both, and each can be saved under
+  exactly the name that it has.
 - **Escape or a reload discards a form.**
 - **The question before shipping needn't follow another tab's changes.**
 - **An unreadable register is kept until you discard it.** A notice stays, through changes, opened

@@ -2,6 +2,7 @@
 import calls { CallError }
 import editing { Draft }
 import icons { Icon }
+import unicode
 import widgets/dialog
 import ../rules/parts { Name }
 import ../rules/register { Refusal, Register }
@@ -22,6 +23,11 @@ pub view NameField(edit name: Draft<Name>, hint: Str) {
   </label>
 }
 
+// A name that the clerk left alone stays exactly as it is, though a backup may have padded it.
+pub fn name_to_save(typed: Name, saved: Name?) -> Name {
+  if saved == typed { typed } else { unicode.trim(typed) }
+}
+
 pub view FormButtons(is_new: Bool, on.remove, on.cancel) {
   <footer>
     if not is_new {
@@ -31,7 +37,9 @@ pub view FormButtons(is_new: Bool, on.remove, on.cancel) {
     }
     <button type="button" on.click={on.cancel()}>"Cancel"</button>
     // A form may stop once to show another tab's change, and a double click would save it unseen.
-    <button class="primary" on.click={if event.click_count > 1 { event.prevent_default() }}>"Save"</button>
+    <button class="primary" on.click={if event.click_count > 1 { event.prevent_default() }}>
+      "Save"
+    </button>
   </footer>
 }
 

@@ -2,7 +2,6 @@
 import calls { Edit }
 import editing { Draft }
 import icons { Icon }
-import unicode
 import ../pieces/item_label { part_name, part_shape }
 import ../pieces/part_picture { PartPicture }
 import ../rules/molds { Cavity, Mold, MoldId, max_cavities }
@@ -10,7 +9,7 @@ import ../rules/parts { PartId }
 import ../rules/recuts { Recut }
 import ../rules/register { MoldDetails, Register }
 import ../studio
-import ./form_parts { FormButtons, FormDialog, NameField, submit }
+import ./form_parts { FormButtons, FormDialog, NameField, name_to_save, submit }
 import ./part_picker { PartPicker, refuse_unpicked }
 
 const both_changed = "This mold's cavities were changed elsewhere too, so nothing was saved. They're shown as they now are."
@@ -135,6 +134,7 @@ fn store(known: MoldId?, change: Edit<MoldDetails?>, recut: Recut) {
   submit("Saved the mold.", book => {
     typed = change.over(details_of(book, known)) else fail calls.invalid("Enter a name.")
     id = known else MoldId(book.next_id)
-    book.revise_mold(id, MoldDetails { ..typed, name: unicode.trim(typed.name) }, recut)
+    name = name_to_save(typed.name, book.molds.get(id)?.name)
+    book.revise_mold(id, MoldDetails { ..typed, name }, recut)
   })
 }

@@ -2,14 +2,13 @@
 import calls { Edit }
 import editing { Draft }
 import router
-import unicode
 import ../pieces/toy_picture { ToyPicture }
 import ../rules/orders { Order, OrderId, Quantity, max_quantity }
 import ../rules/parts { Name }
 import ../rules/register { Register }
 import ../rules/toys { ToyId }
 import ../studio
-import ./form_parts { FormButtons, FormDialog, NameField, submit }
+import ./form_parts { FormButtons, FormDialog, NameField, name_to_save, submit }
 
 // A toy is left out of the order by a zero or a blank.
 type Wanted = Int where 0 <= it <= max_quantity, "Enter a whole number up to 1,000,000."
@@ -76,6 +75,7 @@ fn store(known: OrderId?, change: Edit<Details?>) {
       Map.of_pairs(typed.lines.filter_map(line => (line.toy, try Quantity.of(try line.wanted))))
     if quantities.is_empty() { fail calls.invalid("Order at least one toy.") }
     id = known else OrderId(book.next_id)
-    book.save_order(Order { id, name: unicode.trim(typed.name), quantities })
+    name = name_to_save(typed.name, book.orders.get(id)?.name)
+    book.save_order(Order { id, name, quantities })
   })
 }

@@ -1,13 +1,12 @@
 // Adds or changes a part, with its stock in each color.
 import calls { Edit }
 import editing { Draft }
-import unicode
 import ../pieces/item_label { Swatch }
 import ../pieces/part_picture { PartPicture }
 import ../rules/parts { Color, Count, Item, Name, Part, PartId, Shape, count_in }
 import ../rules/register { Register }
 import ../studio
-import ./form_parts { FormButtons, FormDialog, NameField, submit }
+import ./form_parts { FormButtons, FormDialog, NameField, name_to_save, submit }
 
 data Shelf { key color: Color, count: Count? }
 data Details { name: Name, shape: Shape, shelves: List<Shelf> }
@@ -78,7 +77,8 @@ fn store(known: PartId?, change: Edit<Details?>) {
   submit("Saved the part.", book => {
     typed = change.over(details_of(book, known)) else fail calls.invalid("Enter a name.")
     id = known else PartId(book.next_id)
-    book.save_part(Part { id, name: unicode.trim(typed.name), shape: typed.shape })
+    name = name_to_save(typed.name, book.parts.get(id)?.name)
+    book.save_part(Part { id, name, shape: typed.shape })
     for shelf in typed.shelves {
       book.set_stock(Item { part: id, color: shelf.color }, shelf.count else 0)
     }

@@ -4,7 +4,7 @@ import text_search
 import unicode
 import widgets/combobox
 import ../pieces/part_picture { PartPicture }
-import ../rules/parts { Name, Part, PartId, Shape }
+import ../rules/parts { Name, Part, PartId, Shape, as_read, is_same_name }
 import ../studio
 
 type Choice = known(Part) | unknown(Name)
@@ -56,8 +56,11 @@ pub view PartPicker(label: Str, edit typed: Text, on.pick: PartId) {
 
 // The shortest match is first, so that Enter picks "Wheel" and not "Wheel cap".
 fn choices_for(typed: Str) -> List<Choice> {
-  var matches = studio.book.parts.values().filter(part => text_search.contains(part.name, typed))
-  if not typed.is_empty() { matches.sort_by(part => part.name.size) }
+  sought = as_read(typed)
+  var matches = studio.book.parts.values().filter(
+    part => text_search.contains(as_read(part.name), sought) or is_same_name(part.name, sought)
+  )
+  if not typed.is_empty() { matches.sort_by(part => as_read(part.name).size) }
   matches.truncate(100)
 
   var choices: List<Choice> = matches.map(part => :known(part))

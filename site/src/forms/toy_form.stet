@@ -2,7 +2,6 @@
 import calls { Edit }
 import editing { Draft }
 import icons { Icon }
-import unicode
 import ../pieces/color_select { ColorSelect }
 import ../pieces/item_label { part_name, part_shape }
 import ../pieces/part_picture { PartPicture }
@@ -11,7 +10,7 @@ import ../rules/parts { Color, Item, Name, PartId }
 import ../rules/register { Register }
 import ../rules/toys { Figure, PerToy, Toy, ToyId }
 import ../studio
-import ./form_parts { FormButtons, FormDialog, NameField, submit }
+import ./form_parts { FormButtons, FormDialog, NameField, name_to_save, submit }
 import ./part_picker { PartPicker, refuse_unpicked }
 
 data Line { item: Item, count: PerToy }
@@ -121,6 +120,7 @@ fn store(known: ToyId?, change: Edit<Details?>) {
     }
 
     id = known else ToyId(book.next_id)
-    book.save_toy(Toy { id, name: unicode.trim(typed.name), figure: typed.figure, recipe })
+    name = name_to_save(typed.name, book.toys.get(id)?.name)
+    book.save_toy(Toy { id, name, figure: typed.figure, recipe })
   })
 }

@@ -9,6 +9,13 @@ pub type Name = Text
   where not unicode.trim(it).is_empty() and it.char_count() <= max_name_length,
     "Enter a name of up to 60 characters."
 
+// The name as it reads on the page, with one plain space between its words.
+pub fn as_read(name: Str) -> Text { unicode.words(name).join(" ") }
+
+pub fn is_same_name(one: Str, other: Str) -> Bool {
+  unicode.name_key(as_read(one)) == unicode.name_key(as_read(other))
+}
+
 // A number of parts or presses that the register keeps.
 pub type Count = Int where 0 <= it <= max_count, "Enter a whole number from 0 to 999,999,999."
 

@@ -1,13 +1,13 @@
 // Everything that the clerk has recorded, and the changes that can be made to it.
 import json { Json }
 import time
-import unicode
 import ./ledger { is_row_for }
 import ./molds {
-  Cavity, Condition, Life, Mold, MoldId, Run, are_among, are_cut_alike, at_each_press, is_worn_by, output,
+  Cavity, Condition, Life, Mold, MoldId, Run, are_among, are_cut_alike, at_each_press, is_worn_by,
+  output,
 }
 import ./orders { Order, OrderId, Quantity, Shipment, ordered }
-import ./parts { Count, max_count, Item, Name, Part, PartId, Tally, count_in }
+import ./parts { Count, max_count, Item, Name, Part, PartId, Tally, count_in, is_same_name }
 import ./plans { Plan }
 import ./recuts { Recut }
 import ./toys { Toy, ToyId }
@@ -134,7 +134,11 @@ fn Register.can_supply(self, order: Order) -> Bool {
   plans.is_within_reach(@molds.values(), @stock, order.needs(@toys))
 }
 
-fn is_same_name(one: Str, other: Str) -> Bool { unicode.name_key(one) == unicode.name_key(other) }
+// An older register may have twins, so a record can always keep exactly the name that it has.
+fn is_taken<K: Key, R>(name: Name, id: K, records: Map<K, R>, name_of: fn(R) -> Name) -> Bool {
+  if records.get(id) is some(own) and name_of(own) == name { return false }
+  records.any((other, record) => other != id and is_same_name(name_of(record), name))
+}
 
 pub fn Register.part_named(self, name: Str) -> Part? {
   @parts.values().first_where(part => is_same_name(part.name, name))
@@ -145,7 +149,7 @@ pub fn Register.save_part(edit self, part: Part) {
   claim identical(self, Register { ..old self, parts: @parts, next_id: @next_id })
   claim differs_only_at(part.id, old @parts, @parts)
 
-  if @parts.any((id, other) => id != part.id and is_same_name(other.name, part.name)) {
+  if is_taken(part.name, part.id, @parts, other => other.name) {
     fail Refusal.name_taken(part.name)
   }
 
@@ -191,7 +195,7 @@ pub fn Register.save_mold(edit self, mold: Mold) {
 
   if not mold.cavities.all(cavity => @parts.has(cavity.part)) { fail Refusal.outdated }
   if mold.presses_done > max_count { fail Refusal.too_many }
-  if @molds.any((id, other) => id != mold.id and is_same_name(other.name, mold.name)) {
+  if is_taken(mold.name, mold.id, @molds, other => other.name) {
     fail Refusal.name_taken(mold.name)
   }
 
@@ -227,7 +231,15 @@ pub fn Register.revise_mold(edit self, id: MoldId, details: MoldDetails, recut: 
 
   // A cut is numbered like a record, so that no number comes twice, even after an Undo.
   cut = if was is some(known) and known.cavities == cavities { known.cut } else { @next_id }
-  @save_mold(Mold { id, name: details.name, cavities, life: details.life, presses_done: details.presses_done, cut })
+  @save_mold(Mold {
+    id,
+    name: details.name,
+    cavities,
+    life: details.life,
+    presses_done: details.presses_done,
+    cut,
+  })
+
   @next_id = max(@next_id, cut + 1)
 }
 
@@ -277,9 +289,7 @@ pub fn Register.save_toy(edit self, toy: Toy) {
   claim differs_only_at(toy.id, old @toys, @toys)
 
   if not toy.recipe.all((item, _) => @parts.has(item.part)) { fail Refusal.outdated }
-  if @toys.any((id, other) => id != toy.id and is_same_name(other.name, toy.name)) {
-    fail Refusal.name_taken(toy.name)
-  }
+  if is_taken(toy.name, toy.id, @toys, other => other.name) { fail Refusal.name_taken(toy.name) }
 
   @next_id = max(@next_id, Int(toy.id) + 1)
   @toys[toy.id] = toy
