@@ -401,3 +401,42 @@ fn add_with_new_part(tab: BrowserTab, screen: Str, button: Str, picker: Str, num
   tab.press("enter")
   tab.click("Save")
 }
+
+fn ship_first(tab: BrowserTab, name: Str) {
+  tab.click("Orders")
+  tab.click(name)
+  tab.click("Mold and ship")
+  tab.click("Ship")
+  wait(1s)
+}
+
+fn save_unchanged(tab: BrowserTab, screen: Str, name: Str) {
+  tab.click(screen)
+  tab.click("Edit {name}")
+  tab.click("Save")
+}
+
+fn replace_by(tab: BrowserTab, button: Str) {
+  tab.click("Backups")
+  tab.click(button)
+  tab.click("Replace")
+}
+
+test "saving a part unchanged isn't a step, though a shipment has used up one of its colors"
+    with test_tabs {
+  set_time_limit(120s)
+  tab = open_tab("/orders")
+  for name in ["Harbor Toy Shop", "Science Museum"] { ship_first(tab, name) }
+  tab.press("ctrl+z")
+  for name in ["Duck shell", "Duck beak", "Winding key"] { save_unchanged(tab, "Stock", name) }
+  expect tab.is_enabled("Redo")
+  tab.click("Redo")
+  expect tab.is_visible("Redid: Shipped Science Museum.")
+}
+
+test "starting empty twice is one step" with test_tabs {
+  tab = open_tab("/molds")
+  for _ in 0..2 { replace_by(tab, "Start empty") }
+  tab.press("ctrl+z")
+  expect tab.count(css(".mold-card")) == 9 and tab.is_disabled("Undo last change")
+}
