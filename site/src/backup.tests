@@ -40,14 +40,14 @@ test "a file that isn't a backup changes nothing" {
 
 const refusal = "That file isn't a backup of a register, or it's damaged. Nothing was changed."
 
-fn download_backup(tab: BrowserTab) -> Text {
+pub fn download_backup(tab: BrowserTab) -> Text {
   tab.click("Backups")
   tab.click("Download a backup")
   tab.click("Close")
   (tab.downloads().last() else panic("nothing was downloaded")).text()
 }
 
-fn choose_backup(tab: BrowserTab, text: Str) {
+pub fn choose_backup(tab: BrowserTab, text: Str) {
   tab.add_file("chosen.json", "application/json", text.bytes)
   tab.click("Backups")
   tab.type(css("input[type=file]"), "chosen.json")

@@ -1,5 +1,6 @@
 import random
 import test_tabs { BrowserTab, css, open_blank_tab, open_tab, role, wait }
+import ./backup
 import ./rules/fixtures
 import ./rules/molds { Cavity, Mold, MoldId }
 import ./rules/orders { Order, OrderId }
@@ -411,7 +412,7 @@ fn ship_first(tab: BrowserTab, name: Str) {
 }
 
 fn save_unchanged(tab: BrowserTab, screen: Str, name: Str) {
-  tab.click(screen)
+  tab.click(role(:link, screen))
   tab.click("Edit {name}")
   tab.click("Save")
 }
@@ -439,4 +440,88 @@ test "starting empty twice is one step" with test_tabs {
   for _ in 0..2 { replace_by(tab, "Start empty") }
   tab.press("ctrl+z")
   expect tab.count(css(".mold-card")) == 9 and tab.is_disabled("Undo last change")
+}
+
+type Idle = part | mold | toy | order | own_backup | older_backup | same_runs
+
+// Does something that leaves the register and the runs as the clerk sees them. The `older` backup
+// has the same records, and was made before some changes that have been taken back.
+fn do_nothing(tab: BrowserTab, idle: Idle, older: Str) {
+  match idle {
+    :part => save_unchanged(tab, "Stock", "Duck shell")
+    :mold => save_unchanged(tab, "Molds", "Duck body")
+    :toy => save_unchanged(tab, "Toys", "Waddling Duck")
+    :order => {
+      tab.click("Orders")
+      tab.click("Pip and Penny")
+      tab.click("Edit")
+      tab.click("Save")
+    }
+    :own_backup | :older_backup => {
+      backup.choose_backup(
+        tab,
+        if idle is :own_backup { backup.download_backup(tab) } else { older },
+      )
+      tab.click("Replace")
+    }
+    :same_runs => {
+      tab.click("Press")
+      tab.click("Marching Robot")
+      tab.click("Waddling Duck")
+      tab.click("Set up the runs")
+    }
+  }
+}
+
+test "whatever changes nothing leaves Undo and Redo as they were, in this tab and in another"
+    with test_tabs {
+  set_time_limit(120s)
+  tab = open_tab("/molds")
+  tab.click("keep this one")
+
+  // The duck's first runs are then just those that would be set up for it.
+  tab.click("Repair Duck body cavity 3, Duck shell")
+  tab.click("Repair Clockwork cavity 5, Drive gear")
+  ship_first(tab, "Harbor Toy Shop")
+  older = backup.download_backup(tab)
+
+  // These leave their mark in what's saved, but not in anything that the clerk sees.
+  tab.click("Molds")
+  for change in ["Add another like cavity 1", "Remove cavity 3"] {
+    tab.click("Edit Racer body")
+    tab.click(change)
+    tab.click("Save")
+  }
+
+  tab.click("Press")
+  for presses in ["10", "300"] { tab.type("Slider for run 1", presses) }
+
+  tab.click("Plug Duck body cavity 1, Duck shell")
+  tab.press("ctrl+z")
+  before = stored_work(tab)
+  do_nothing(if each(true, false) { tab } else { open_tab("/") }, each(Idle.all), older)
+  wait(1s)
+  expect stored_work(tab) == before and tab.is_enabled("Redo")
+  tab.click("Undo last change")
+  expect tab.is_visible("Undid: Changed the runs for Waddling Duck.")
+  for _ in 0..2 { tab.click("Redo") }
+  expect tab.is_visible("Redid: Plugged Duck body cavity 1.")
+}
+
+test "replacing the register is a step if it changes only the notice, the runs or a sequence"
+    with test_tabs {
+  tab = open_tab("/")
+  match each(0..3) {
+    0 => tab.click("keep this one")
+    1 => tab.click("Remove run 1")
+    else => {
+      tab.click("Orders")
+      tab.click(css(".order-card:last-child button", text: "Move earlier"))
+    }
+  }
+
+  before = stored_work(tab)
+  replace_by(tab, "Load the sample")
+  tab.press("ctrl+z")
+  expect tab.is_visible("Undid: Replaced the register.") and stored_work(tab) == before
 }

@@ -238,3 +238,31 @@ test "Undo starts over when another tab changes the runs, but not when it only c
   two.click("Remove run 1")
   expect one.is_disabled("Undo last change") and not one.is_visible("Undo")
 }
+
+test "a drag that comes back to where it began isn't a step" {
+  set_time_limit(120s)
+  tab = open_tab("/")
+  drag_slider(tab, [500])
+  tab.pointer_up()
+  began = tab.value("Slider for run 1")
+  tab.click("Remove run 3")
+  tab.press("ctrl+z")
+
+  drag_slider(tab, [500, 700, 500])
+  tab.pointer_up()
+  expect tab.value("Slider for run 1") == began and tab.is_enabled("Redo")
+  tab.press("ctrl+z")
+  expect tab.value("Slider for run 1") == "300" and tab.is_disabled("Undo last change")
+}
+
+test "nor is setting up the runs that are there, after one was removed and added again" {
+  tab = open_tab("/")
+  tab.click("Repair Duck body cavity 3, Duck shell")
+  tab.click("Repair Clockwork cavity 5, Drive gear")
+  tab.click("Add a run")
+  tab.click("Clockwork")
+  tab.click("Remove run 3")
+  tab.click("Set up the runs")
+  tab.press("ctrl+z")
+  expect tab.count(css(".run")) == 4
+}
