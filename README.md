@@ -37,7 +37,10 @@ Ctrl+Z takes back your latest step and no other, and Undo and Redo each say what
 - A step is a change to the register, such as moving an order, or to a toy's runs: adding or
   removing a run, changing its color or presses, or "Set up the runs". One drag of a slider is one
   step.
-- Choosing a toy and "Count the stock too" aren't steps, and nor is anything that changes nothing.
+- Choosing a toy and "Count the stock too" aren't steps.
+- What changes nothing leaves Undo and Redo as they were, in every tab. That goes for saving a record
+  unchanged, for a drag that comes back to where it began, and for replacing the register if that
+  leaves the register, its sample notice and the runs as they were.
 - A message's Undo button goes as soon as there's a later step.
 - Undo goes back 100 steps. It starts over at a reload, or when another tab changes the register or
   the runs, so it never erases that tab's work.

@@ -70,12 +70,27 @@ fn setups_of(plan: Plan) -> List<Setup> {
 
 fn keep(changed: List<Setup>, is_drag: Bool = false) {
   chosen = copy @toy else return
-  is_different = changed != @setups
+  read_again()
+  was = setups_for(chosen)
+  if are_alike(changed, was) { return }
   before = save(it => it.setups[chosen.id] = copy changed)
-  if is_different {
-    studio.remember_runs(before, "Changed the runs for {chosen.name}.", is_drag)
-  }
+  studio.remember_runs(before, was, "Changed the runs for {chosen.name}.", is_drag)
 }
+
+// The ids only tell a toy's runs apart.
+fn are_alike(some_setups: [Setup], others: [Setup]) -> Bool {
+  some_setups.map(setup => Setup { ..setup, id: 0 })
+    == others.map(setup => Setup { ..setup, id: 0 })
+}
+
+// Whether each toy has the runs that it would start with.
+pub fn has_only_first_runs() -> Bool {
+  studio.book.toys.all(
+    (id, each) => not @saved.value.setups.has(id) or are_alike(setups_for(each), first_setups(each))
+  )
+}
+
+pub fn forget_choices() { @saved.change(it => it = Bench { setups: it.setups }) }
 
 // Another register may use the same ids for other toys and molds.
 pub fn replace_all(other: Bench) { _ = save(it => it = copy other) }

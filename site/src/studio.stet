@@ -4,13 +4,17 @@ import json { Json }
 import storage
 import extra/undo
 import widgets/toasts
-import ./bench { Bench }
+import ./bench { Bench, Setup }
 import ./pieces/item_label { item_name }
 import ./rules/parts { Item, Part, PartId, Tally }
 import ./rules/register { Refusal, Register }
 import ./sample
 
 data Saved is Json { book: Register, is_sample: Bool }
+
+fn Saved.looks_like(self, other: Saved) -> Bool {
+  @is_sample == other.is_sample and @book.looks_like(other.book)
+}
 
 // Earlier versions of the page saved here. It's only read, and stands in until the next change.
 live earlier = storage.slot("register", Saved { book: sample.studio, is_sample: true })
@@ -31,13 +35,17 @@ var history = undo.History<Version>.new(max_steps: 100)
 
 // The step that made things as they are now.
 var latest: Step? = none
-var is_dragging = false
+
+// A drag joins the history only when it ends, since it may come back to its first `runs`.
+data Drag { step: Step, before: Version, runs: List<Setup> }
+
+var drag: Drag? = none
 
 pub live book = @saved.value.book
 pub live is_sample = @saved.value.is_sample
 pub live is_unreadable = @saved.is_unreadable or (@saved.found is none and @earlier.is_unreadable)
-pub live can_undo = @history.can_undo()
-pub live can_redo = @history.can_redo()
+pub live can_undo = @drag is not none or @history.can_undo()
+pub live can_redo = @drag is none and @history.can_redo()
 
 pub fn can_read(text: Str) -> Bool { json.try_decode<Saved>(text) is not none }
 
@@ -65,7 +73,15 @@ pub fn try_change(
 }
 
 pub fn replace_register(other: Register, is_the_sample: Bool) {
-  before = save(it => it = Saved { book: other, is_sample: is_the_sample })
+  replacement = Saved { book: other, is_sample: is_the_sample }
+  @saved.read_again()
+  bench.read_again()
+  if not @is_unreadable and replacement.looks_like(@saved.value) and bench.has_only_first_runs() {
+    bench.forget_choices()
+    return
+  }
+
+  before = save(it => it = copy replacement)
   remember_change(before, Step { summary: "Replaced the register.", scope: :both })
   bench.replace_all(Bench {})
 }
@@ -74,11 +90,19 @@ pub fn keep_sample() {
   change_saved("The sample is now your register.", it => it.is_sample = false)
 }
 
+data NoChange {}
+
+// What changes nothing isn't even saved, or the other tabs would hear of it and start Undo over.
 fn change_saved<E>(summary: Str, make_change: pure fn(edit Saved) fails E) fails E {
-  before = save(make_change)
-  if before != @saved.value or before.book.orders.keys() != @book.orders.keys() {
-    remember_change(before, Step { summary, scope: :register })
+  before = save(it => {
+    was = copy it
+    make_change(edit it)
+    if it.looks_like(was) { fail NoChange {} }
+  }) catch NoChange(_) {
+    return
   }
+
+  remember_change(before, Step { summary, scope: :register })
 }
 
 // Returns what was saved before.
@@ -96,15 +120,27 @@ fn remember_change(before: Saved, step: Step) {
   offer_undo(step.summary)
 }
 
-// Each move of a drag joins the step that the first began, until `end_drag`.
-pub fn remember_runs(before: Bench, summary: Str, is_drag: Bool) {
+// `runs` are those that the chosen toy had `before`. Each move of a drag joins the step that the
+// first began, until `end_drag`.
+pub fn remember_runs(before: Bench, runs: List<Setup>, summary: Str, is_drag: Bool) {
   @saved.read_again()
   step = Step { summary, scope: :runs }
-  if not (is_drag and @is_dragging and @latest == step) { remember(@saved.value, before, step) }
-  @is_dragging = is_drag
+  if not is_drag {
+    remember(@saved.value, before, step)
+  } else if @drag?.step != step {
+    close_step()
+    version = Version { saved: @saved.value, bench: before, made_by: @latest }
+    @drag = Drag { step, before: version, runs }
+  } else if @drag?.runs == bench.setups {
+    @drag = none
+  }
 }
 
-pub fn end_drag() { @is_dragging = false }
+pub fn end_drag() {
+  ended = @drag.take() else return
+  @history.record(ended.before)
+  @latest = ended.step
+}
 
 fn remember(saved_before: Saved, bench_before: Bench, step: Step) {
   close_step()
@@ -142,6 +178,7 @@ fn current_version() -> Version {
   // A tab that was frozen hasn't heard what the others saved, and so still has its history.
   @saved.read_again()
   bench.read_again()
+  end_drag()
   Version { saved: @saved.value, bench: bench.contents, made_by: @latest }
 }
 

@@ -448,7 +448,7 @@ type Idle = part | mold | toy | order | own_backup | older_backup | same_runs
 // has the same records, and was made before some changes that have been taken back.
 fn do_nothing(tab: BrowserTab, idle: Idle, older: Str) {
   match idle {
-    :part => save_unchanged(tab, "Stock", "Duck shell")
+    :part => save_unchanged(tab, "Stock", "Duck beak")
     :mold => save_unchanged(tab, "Molds", "Duck body")
     :toy => save_unchanged(tab, "Toys", "Waddling Duck")
     :order => {
