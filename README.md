@@ -113,8 +113,23 @@ Ctrl+Z takes back your latest step and no other, and Undo and Redo each say what
   screen. A studio like the sample gets its list at once. If the browser can't load the worker that
   does the work, the page waits for the list.
 
+## Limits
+
 There are twelve colors. A mold has up to 64 cavities, a toy takes up to 99 of a part, and an order
 has up to 1,000,000 of a toy.
+
+- A rush can take stock that an order ahead was promised, and its question doesn't say so.
+- While a yes to "Ship now" waits for the queue, nothing says that it's waiting, and a reload drops
+  it without a word.
+- If the search for an order's fewest presses is cut short, none of its molds is spared, even those
+  that have nothing to do with that search.
+- A backup whose fields were misspelled by hand can open without what they held, such as its plugs.
+- A new order can't be saved once another tab removes a toy that was typed into it, so it has to be
+  canceled and typed again.
+- The question before replacing the register says that Undo works until you leave the page, but a
+  change in another tab ends that too, and the old register is then gone.
+- A repair's saving may be on an impossible order alone, and the list doesn't say so.
+- Removing a part throws away its stock with no question, and only Undo brings it back.
 
 ## What's proved and what's tested
 
