@@ -233,8 +233,8 @@ These are **only tested**.
 - That the queue's figures and a finished repair list are never out of date, and that the page
   answers while they're worked out.
 - That "Ship now" agrees to the runs on the screen, and compares them with the plan of the register
-  as it's then saved. Also where it's offered or disabled, the reason that a refusal gives, and that a rush makes
-  no other order possible or impossible.
+  as it's then saved. Also where it's offered or disabled, the reason that a refusal gives, and that
+  a rush makes no other order possible or impossible.
 - That the queue's sequence outlasts a reload and a backup, and when an order says that its counts
   aren't today's.
 - What the screens add up and draw, including the notice that a search was cut short. Their main
