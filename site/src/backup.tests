@@ -1,19 +1,16 @@
 import random
 import test_tabs { BrowserTab, css, open_blank_tab, open_tab, wait }
+import ./helpers { choose_backup, download_backup, open_backup, replace_by, ways_to_replace }
 
 with test_tabs
 
 test "a backup carries the register to another browser" {
   tab = open_tab("/molds")
   tab.click("Plug Racer body cavity 1, Racer body")
-  tab.click("Backups")
-  tab.click("Download a backup")
+  backup = download_backup(tab)
 
   other = open_tab("/molds", browser: "laptop")
-  other.add_file("backup.json", "application/json", tab.downloads()[0].body)
-  other.click("Backups")
-  other.type(css("input[type=file]"), "backup.json")
-  other.click("Replace")
+  open_backup(other, backup)
   expect other.is_visible("Repair Racer body cavity 1, Racer body")
   expect not other.is_visible("Start your own") and not other.is_visible("Close")
 }
@@ -22,36 +19,17 @@ test "the runs at the press start afresh with a backup, whose ids may mean other
   tab = open_tab("/")
   tab.type("Slider for run 1", "100")
   expect tab.texts(css(".count")) == ["150"]
-  tab.click("Backups")
-  tab.click("Download a backup")
-  tab.add_file("backup.json", "application/json", tab.downloads()[0].body)
-  tab.type(css("input[type=file]"), "backup.json")
-  tab.click("Replace")
+  open_backup(tab, download_backup(tab))
   expect tab.texts(css(".count")) == ["450"]
 }
 
 test "a file that isn't a backup changes nothing" {
   tab = open_tab("/molds")
-  tab.add_file("other.json", "application/json", each("", "\{}", "[1, 2").bytes)
-  tab.click("Backups")
-  tab.type(css("input[type=file]"), "other.json")
+  choose_backup(tab, each("", "\{}", "[1, 2"))
   expect tab.has_text(css("dialog"), "Nothing was changed.") and tab.count(css(".mold-card")) == 9
 }
 
 const refusal = "That file isn't a backup of a register, or it's damaged. Nothing was changed."
-
-pub fn download_backup(tab: BrowserTab) -> Text {
-  tab.click("Backups")
-  tab.click("Download a backup")
-  tab.click("Close")
-  (tab.downloads().last() else panic("nothing was downloaded")).text()
-}
-
-pub fn choose_backup(tab: BrowserTab, text: Str) {
-  tab.add_file("chosen.json", "application/json", text.bytes)
-  tab.click("Backups")
-  tab.type(css("input[type=file]"), "chosen.json")
-}
 
 test "a backup with a misspelled section, or with none, is refused without a question" {
   tab = open_tab("/molds")
@@ -146,9 +124,7 @@ test "the sample can be kept, and loaded again" {
   tab = open_tab("/toys")
   tab.click("keep this one")
   expect not tab.is_visible("Start your own")
-  tab.click("Backups")
-  tab.click("Load the sample")
-  tab.click("Replace")
+  replace_by(tab, "Load the sample")
   expect tab.is_visible("Start your own")
 }
 
@@ -226,15 +202,7 @@ test "the notice outlasts each way to replace the register" {
   tab = open_tab("/molds")
   tab.store(:unsent, "register", "\{broken")
   tab.reload()
-  match each("Start empty", "Load the sample", "Open a backup") {
-    "Open a backup" => choose_backup(tab, download_backup(tab))
-    button => {
-      tab.click("Backups")
-      tab.click(button)
-    }
-  }
-
-  tab.click("Replace")
+  replace_by(tab, each(ways_to_replace))
   expect offered_text(tab) == "\{broken"
   tab.reload()
   expect offered_text(tab) == "\{broken"
@@ -289,17 +257,7 @@ test "each register keeps its own runs through Undo and Redo, however it was rep
   tab.type("Slider for run 1", "100")
   first = press_screen(tab)
 
-  tab.click("Backups")
-  match each("Start empty", "Load the sample", "Download a backup") {
-    "Download a backup" => {
-      tab.click("Download a backup")
-      tab.add_file("backup.json", "application/json", tab.downloads()[0].body)
-      tab.type(css("input[type=file]"), "backup.json")
-    }
-    button => tab.click(button)
-  }
-
-  tab.click("Replace")
+  replace_by(tab, each(ways_to_replace))
   steps = if tab.is_visible("Rocket Racer") { 2 } else { 1 }
   if steps == 2 {
     tab.click("Rocket Racer")

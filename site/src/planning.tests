@@ -1,13 +1,12 @@
 import random
 import test_tabs { BrowserTab, css, open_tab, wait }
+import ./helpers { click_move, listed, open_studio, save_elsewhere, stored_book, summaries }
 import ./pieces/life_bar { presses }
 import ./rules/fixtures { mold, order, toy }
-import ./rules/register { Register }
-import ./screens/orders_screen { click_move, listed, summaries }
-import ./studio { open_studio, save_elsewhere, stored_book }
-import ./rules/parts
-import ./rules/toys
 import ./rules/molds
+import ./rules/parts
+import ./rules/register { Register }
+import ./rules/toys
 
 with test_tabs
 
@@ -15,7 +14,7 @@ with test_tabs
 // see the page while the work goes on.
 const working = "Working out the queue…"
 
-fn figures(tab: BrowserTab) -> List<Text> {
+fn queue_figures(tab: BrowserTab) -> List<Text> {
   tab.texts(css(".order-card hgroup p, .badge, .queued small, .totals dd, .press-count, tbody"))
 }
 
@@ -41,32 +40,32 @@ test "a large studio's screens answer, and show no figures, while the queue is w
   tab = open_studio("/stock", fixtures.linked_studio(3))
   for screen in ["Orders", "Molds"] {
     tab.click(screen)
-    expect tab.is_visible(working) and figures(tab).is_empty()
+    expect tab.is_visible(working) and queue_figures(tab).is_empty()
     tab.click("Toys")
     expect tab.texts(css("h1")) == ["Toys"]
   }
 
   tab.click("Orders")
   tab.click("Order 3")
-  expect tab.is_visible(working) and figures(tab).is_empty()
+  expect tab.is_visible(working) and queue_figures(tab).is_empty()
   wait(1s)
   expect not tab.is_visible(working) and tab.is_visible("Order 1 ships first.")
 
   // That work serves the other screens too.
   tab.click("Molds")
-  expect not tab.is_visible(working) and not figures(tab).is_empty()
+  expect not tab.is_visible(working) and not queue_figures(tab).is_empty()
 }
 
 test "a move that's undone at once leaves the figures as they were" {
   set_time_limit(120s)
   tab = open_studio("/orders", fixtures.linked_studio(3))
   wait(1s)
-  before = figures(tab)
+  before = queue_figures(tab)
   click_move(tab, 3, "Move to the front")
-  expect tab.is_visible(working) and figures(tab).is_empty() and listed(tab)[0] == "Order 3"
+  expect tab.is_visible(working) and queue_figures(tab).is_empty() and listed(tab)[0] == "Order 3"
   tab.press("ctrl+z")
-  always(() => tab.is_visible(working) or figures(tab) == before, () => wait(1s))
-  expect figures(tab) == before and before.size == 6
+  always(() => tab.is_visible(working) or queue_figures(tab) == before, () => wait(1s))
+  expect queue_figures(tab) == before and before.size == 6
 }
 
 test "an order can't be shipped while its plan is worked out, and can after a note of the damage" {
@@ -108,9 +107,9 @@ test "the figures that are shown are those of the register as it now is" {
 
     if tab.is_visible(working) {
       was_working = true
-      expect figures(tab).is_empty() and step < 25
+      expect queue_figures(tab).is_empty() and step < 25
     } else {
-      jobs = queue.all_jobs(stored_book(tab))
+      jobs = fixtures.all_jobs(stored_book(tab))
       expect listed(tab) == jobs.map(job => job.order.name)
       expect summaries(tab).map(words => copy words.cut_text(" in ").0)
         == jobs.map(job => presses(job.plan.presses()))
@@ -123,7 +122,7 @@ test "the figures that are shown are those of the register as it now is" {
 test "in the sample, the queue is never waited for" {
   (tab, other) = (open_tab(each("/orders", "/molds", "/orders/43")), open_tab("/orders"))
   always(
-    () => not tab.is_visible(working) and not figures(tab).is_empty(),
+    () => not tab.is_visible(working) and not queue_figures(tab).is_empty(),
     () => {
       click_move(other, 3, "Move to the front")
       wait(1s)

@@ -10,7 +10,7 @@ import ./rules/parts { Item, Part, PartId, Tally }
 import ./rules/register { Refusal, Register }
 import ./sample
 
-data Saved is Json { book: Register, is_sample: Bool }
+pub data Saved is Json { book: Register, is_sample: Bool }
 
 fn Saved.looks_like(self, other: Saved) -> Bool {
   @is_sample == other.is_sample and @book.looks_like(other.book)

@@ -1,19 +1,11 @@
 import random
 import test_tabs { BrowserTab, css, open_blank_tab, open_tab, role, wait }
-import ./backup
+import ./helpers { download_backup, open_backup, open_studio, replace_by, stored_book }
 import ./rules/fixtures
 import ./rules/molds { Cavity, Mold, MoldId }
 import ./rules/orders { Order, OrderId }
 import ./rules/parts { Color }
 import ./rules/toys { Toy, ToyId }
-
-// Opens the page in a browser that has this register saved.
-pub fn open_studio(address: Str, register: Register) -> BrowserTab {
-  tab = open_tab("/nowhere")
-  tab.store(:unsent, "register", json.encode(Saved { book: register, is_sample: false }))
-  tab.visit(address)
-  tab
-}
 
 // Sixty molds, of which every third also makes its neighbor's parts, with forty plugged cavities.
 fn large_studio() -> Register {
@@ -54,9 +46,7 @@ fn large_studio() -> Register {
 
 test "a large studio with huge orders is planned and ranked" with test_tabs {
   set_time_limit(120s)
-  tab = open_tab("/repairs")
-  tab.store(:unsent, "register", json.encode(Saved { book: large_studio(), is_sample: false }))
-  tab.reload()
+  tab = open_studio("/repairs", large_studio())
   wait(1s)
   expect tab.count(css(".repairs li .gain")) == 40
   tab.click(css(".repairs li:first-child button"))
@@ -69,9 +59,7 @@ test "an order says when its search was cut short, and not otherwise" with test_
   twins = [fixtures.mold(1, "aaab"), fixtures.mold(2, "aaab"), fixtures.mold(3, "abbb")]
   small = fixtures.studio(twins, [fixtures.toy(4, "ab")], [fixtures.order(5, [(4, 1002)])])
   notice = "So many molds share these parts that there may be a plan with fewer presses."
-  tab = open_tab("/orders/5")
-  tab.store(:unsent, "register", json.encode(Saved { book: small, is_sample: false }))
-  tab.reload()
+  tab = open_studio("/orders/5", small)
   expect tab.texts(css(".totals dd"))[0] == "502" and tab.is_visible(notice)
 
   tab.type("Toy 4", "1000")
@@ -83,9 +71,7 @@ test "setting up the runs and the repair list say so too" with test_tabs {
   twins = [fixtures.mold(1, "aaab"), fixtures.mold(2, "aaab"), fixtures.mold(3, "abbbA")]
   quantity = each(1000, 1002)
   small = fixtures.studio(twins, [fixtures.toy(4, "ab")], [fixtures.order(5, [(4, quantity)])])
-  tab = open_tab("/")
-  tab.store(:unsent, "register", json.encode(Saved { book: small, is_sample: false }))
-  tab.reload()
+  tab = open_studio("/", small)
   tab.type("Toys wanted", "{quantity}")
   tab.click("Set up the runs")
   expect tab.is_visible(
@@ -151,18 +137,7 @@ test "what an earlier version of the page saved is carried on" with test_tabs {
   expect tab.texts(css(".count")) == ["7"] and tab.is_visible("Repair Mold 1 cavity 1, a")
 }
 
-pub fn stored_book(tab: BrowserTab) -> Register {
-  text = tab.stored(:unsent, "register") else return sample.studio
-  (json.try_decode<Saved>(text) else panic("the page saved what it can't read")).book
-}
-
-pub fn save_elsewhere(tab: BrowserTab, register: Register, is_heard: Bool) {
-  text = json.encode(Saved { book: register, is_sample: false })
-  tab.store(:unsent, "register", text, is_heard: is_heard)
-}
-
-// Another tab records one more part. A tab that's frozen, or behind the Back button, doesn't hear
-// it.
+// Another tab records one more part in the sample.
 fn add_part_elsewhere(tab: BrowserTab, name: Str, is_heard: Bool) {
   var other = stored_book(tab)
   other.save_part(Part { id: PartId(other.next_id), name, shape: :gear })
@@ -417,12 +392,6 @@ fn save_unchanged(tab: BrowserTab, screen: Str, name: Str) {
   tab.click("Save")
 }
 
-fn replace_by(tab: BrowserTab, button: Str) {
-  tab.click("Backups")
-  tab.click(button)
-  tab.click("Replace")
-}
-
 test "saving a part unchanged isn't a step, though a shipment has used up one of its colors"
     with test_tabs {
   set_time_limit(120s)
@@ -457,13 +426,8 @@ fn do_nothing(tab: BrowserTab, idle: Idle, older: Str) {
       tab.click("Edit")
       tab.click("Save")
     }
-    :own_backup | :older_backup => {
-      backup.choose_backup(
-        tab,
-        if idle is :own_backup { backup.download_backup(tab) } else { older },
-      )
-      tab.click("Replace")
-    }
+    :own_backup => open_backup(tab, download_backup(tab))
+    :older_backup => open_backup(tab, older)
     :same_runs => {
       tab.click("Press")
       tab.click("Marching Robot")
@@ -483,7 +447,7 @@ test "whatever changes nothing leaves Undo and Redo as they were, in this tab an
   tab.click("Repair Duck body cavity 3, Duck shell")
   tab.click("Repair Clockwork cavity 5, Drive gear")
   ship_first(tab, "Harbor Toy Shop")
-  older = backup.download_backup(tab)
+  older = download_backup(tab)
 
   // These leave their mark in what's saved, but not in anything that the clerk sees.
   tab.click("Molds")

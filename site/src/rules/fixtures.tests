@@ -1,9 +1,12 @@
-// Short ways to write molds and counts in the tests of the rules.
+// What the tests of the rules share: short ways to write molds and counts, studios to try, and a
+// slow model of the queue.
 import random
 import time
 import ./molds { Cavity, Mold, MoldId }
 import ./orders { Order, OrderId, Quantity }
 import ./parts { Color, Item, Part, PartId, Tally }
+import ./plans { Plan }
+import ./queue { Job }
 import ./register { Register }
 import ./toys { PerToy, Toy, ToyId }
 
@@ -173,4 +176,19 @@ pub fn hard_to_spare() -> List<Mold> {
     mold(3, "bb", presses_done: 100),
     mold(4, "aaab", presses_done: 700),
   ]
+}
+
+pub fn all_jobs(book: Register) -> List<Job> { queue.jobs_for(book, book.orders.values()) }
+
+// A slow model of the queue, in which each possible order is really shipped before the next is
+// planned.
+pub fn plans_by_shipping(take book: Register) -> List<Plan> {
+  var found = List<Plan>()
+  for wanted in book.orders.values() {
+    plan = book.plan_for(wanted)
+    if not plan.is_impossible() { book.ship(wanted, plan.runs, some_day()) }
+    found.push(plan)
+  }
+
+  found
 }

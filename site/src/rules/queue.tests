@@ -1,8 +1,8 @@
 import random
-import ./fixtures { item, mold, order, random_queue, some_day, studio, toy }
+import ./fixtures {
+  all_jobs, item, mold, order, plans_by_shipping, random_queue, some_day, studio, toy,
+}
 import ./parts { count_in, max_count }
-
-pub fn all_jobs(book: Register) -> List<Job> { jobs_for(book, book.orders.values()) }
 
 test "an impossible order takes, makes and wears nothing for those behind it" {
   wanted = [order(1, [(9, 60)]), order(2, [(9, 60)]), order(3, [(9, 40)])]
@@ -28,19 +28,6 @@ test "the queue counts on, past the largest number that the register keeps" {
   second = all_jobs(book)[1].plan
   expect second.runs[0].mold.presses_done == max_count + 1_000_000
   expect second.ledger[item('b')].stock == max_count + 2_000_000
-}
-
-// A slow model of the queue, in which each possible order is really shipped before the next is
-// planned.
-pub fn plans_by_shipping(take book: Register) -> List<Plan> {
-  var found = List<Plan>()
-  for wanted in book.orders.values() {
-    plan = book.plan_for(wanted)
-    if not plan.is_impossible() { book.ship(wanted, plan.runs, some_day()) }
-    found.push(plan)
-  }
-
-  found
 }
 
 test "each order has the plan that it gets once those ahead have shipped" (seed: u32) {

@@ -1,7 +1,7 @@
 import random
-import ./fixtures { item, mold, order, part, random_studio, some_day, studio, tally, toy }
+import ./fixtures { all_jobs, item, mold, order, part, random_studio, some_day, studio, tally, toy }
 import ./parts { Color }
-import ./queue { Job, all_jobs }
+import ./queue { Job }
 
 fn small_studio() -> Register {
   studio([mold(1, "aabB")], [toy(2, "abb"), toy(3, "ac")], [order(4, [(2, 10)])])

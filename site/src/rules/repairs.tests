@@ -3,10 +3,10 @@ import random
 import sim
 import ../sample
 import ./fixtures {
-  item, mold, numbered, order, random_queue, random_studio, studio, tangled_studio, toy,
+  all_jobs, item, mold, numbered, order, plans_by_shipping, random_queue, random_studio, studio,
+  tangled_studio, toy,
 }
 import ./molds { MoldId }
-import ./queue { all_jobs, plans_by_shipping }
 
 // Each repair as its mold's number, its cavity's position and what it gains.
 fn ranking(book: Register) -> List<(Int, Int, List<Gain>)> {

@@ -1,6 +1,5 @@
 import random
-import ./fixtures { mold, order, studio, toy }
-import ./queue { all_jobs }
+import ./fixtures { all_jobs, mold, order, studio, toy }
 
 // Three families of molds, and a part that only stock supplies. The search in the first family is
 // often cut short, and the second has twins that are nearly worn out, so they're often spared.

@@ -1,8 +1,8 @@
 import random
 import test_tabs { BrowserTab, css, open_tab, wait }
+import ../helpers { open_studio, save_elsewhere, stored_book }
 import ../rules/fixtures { mold, numbered, toy }
 import ../rules/molds { Cavity, MoldId }
-import ../studio { open_studio, save_elsewhere, stored_book }
 
 with test_tabs
 

@@ -1,10 +1,12 @@
 import json
 import random
 import test_tabs { BrowserTab, css, open_tab, wait }
+import ../helpers {
+  click_move, harbor, listed, museum, open_studio, pip, save_elsewhere, statuses, stored_book,
+  summaries,
+}
 import ../rules/fixtures { item, mold, numbered, toy }
 import ../rules/register { Register }
-import ../studio { open_studio, save_elsewhere, stored_book }
-import ./orders_screen { click_move, harbor, listed, museum, pip, statuses, summaries }
 
 with test_tabs
 
@@ -221,7 +223,7 @@ test "an order ships from behind an impossible one, unless it loses its turn mea
 }
 
 // The runs, mold life, parts and status of an order.
-fn figures(tab: BrowserTab, name: Str) -> List<Text> {
+fn order_figures(tab: BrowserTab, name: Str) -> List<Text> {
   tab.click(name)
   shown = tab.texts(css("h1, .totals dd, .color-chip, .life-words, tbody td"))
   tab.click("Orders")
@@ -238,13 +240,13 @@ test "each order ships with the presses that were shown, and those behind stay a
   expect tab.is_visible("2,898 presses for 3 orders")
 
   names = [harbor, museum, pip]
-  before = names.map(name => figures(tab, name))
+  before = names.map(name => order_figures(tab, name))
   for at, name in names {
     tab.click(name)
     tab.click("Mold and ship")
     tab.click("Ship")
     wait(1s)
-    expect names[at + 1..].map(behind => figures(tab, behind)) == before[at + 1..]
+    expect names[at + 1..].map(behind => order_figures(tab, behind)) == before[at + 1..]
   }
 
   expect stored_book(tab).shipments.map(each => each.presses) == [925, 1278, 695]
@@ -426,7 +428,7 @@ test "Ship now can be pressed just where a yes would ship the order" {
   var rng = random.new(each(0..10))
   book = fixtures.random_queue(edit rng)
   tab = open_studio("/orders", book)
-  for job in queue.all_jobs(book) {
+  for job in fixtures.all_jobs(book) {
     tab.visit("/orders/{Int(job.order.id)}")
     wait(1s)
     if not tab.is_visible("Ship now") { continue }

@@ -1,6 +1,9 @@
 import test_tabs { BrowserTab, css, open_tab, wait }
+import ../helpers {
+  click_move, download_backup, harbor, listed, museum, open_backup, open_studio, pip, statuses,
+  summaries,
+}
 import ../rules/fixtures { item, mold, toy }
-import ../studio { open_studio }
 
 with test_tabs
 
@@ -44,18 +47,6 @@ test "a form that's left half filled changes nothing, and starts afresh" {
   expect tab.value("Name") == "" and tab.count(css(".order-card")) == 3
 }
 
-pub const harbor = "Harbor Toy Shop"
-pub const museum = "Science Museum"
-pub const pip = "Pip and Penny"
-
-pub fn listed(tab: BrowserTab) -> List<Text> { tab.texts(css(".order-card h2")) }
-
-// The wait keeps a click where another card's button has just been from counting as a double one.
-pub fn click_move(tab: BrowserTab, place: Int, button: Str) {
-  wait(1s)
-  tab.click(css(".order-card:nth-child({place}) button", text: button))
-}
-
 test "an order is moved earlier, later or to the front, unless that would do nothing" {
   tab = open_tab("/orders")
   click_move(tab, 3, "Move earlier")
@@ -95,10 +86,6 @@ test "a double click moves one order by one place" {
   tab.double_click(css(".order-card:first-child button", text: "Move later"))
   expect listed(tab) == [museum, harbor, pip]
 }
-
-pub fn summaries(tab: BrowserTab) -> List<Text> { tab.texts(css(".order-card hgroup p")) }
-
-pub fn statuses(tab: BrowserTab) -> List<Text> { tab.texts(css(".order-card .badge")) }
 
 test "two orders can't both be ready on the same last parts" {
   var book =
@@ -150,18 +137,10 @@ test "an edited order keeps its place, through a reload and a backup" {
   tab.reload()
   expect listed(tab) == [museum, "Quay", pip]
 
-  tab.click("Backups")
-  tab.click("Download a backup")
+  backup = download_backup(tab)
   other = open_tab("/orders", browser: "laptop")
-  open_backup(other, tab.downloads()[0].text())
+  open_backup(other, backup)
   expect listed(other) == [museum, "Quay", pip]
-}
-
-fn open_backup(tab: BrowserTab, text: Str) {
-  tab.add_file("backup.json", "application/json", text.bytes)
-  tab.click("Backups")
-  tab.type(css("input[type=file]"), "backup.json")
-  tab.click("Replace")
 }
 
 // This is how the page wrote a backup before it had a queue.

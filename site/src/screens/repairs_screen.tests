@@ -1,12 +1,11 @@
 import random
 import test_tabs { BrowserTab, css, open_tab, wait }
+import ../helpers { open_studio, stored_book }
 import ../pieces/life_bar { presses }
 import ../rules/fixtures { item, mold, numbered, order, toy }
 import ../rules/molds { MoldId }
-import ../rules/queue
 import ../rules/register { Register }
 import ../rules/repairs
-import ../studio { open_studio, stored_book }
 
 with test_tabs
 
@@ -64,7 +63,7 @@ test "an order's own list leaves out a repair that costs it presses" {
 test "a cavity holds up an order whose part is taken by one ahead" {
   var book = fixtures.studio([mold(1, "aB")], [toy(9, "ab")], numbered([(9, 60), (9, 60), (9, 40)]))
   book.set_stock(item('b'), 100)
-  expect figures(open_studio("/repairs", book)) == ["Holds up 1 order Makes Two possible"]
+  expect repair_figures(open_studio("/repairs", book)) == ["Holds up 1 order Makes Two possible"]
 }
 
 test "a net loss goes below a repair that saves none" {
@@ -150,23 +149,23 @@ test "the notice shows just when a plan behind one of the list's figures was cut
 // see the page while the work goes on.
 const working = "Working out the repairs…"
 
-fn figures(tab: BrowserTab) -> List<Text> { tab.texts(css(".gain, .overhaul")) }
+fn repair_figures(tab: BrowserTab) -> List<Text> { tab.texts(css(".gain, .overhaul")) }
 
 test "a large studio's page answers while the repairs are worked out" {
   set_time_limit(120s)
   tab = open_studio("/molds", fixtures.linked_studio(1))
   tab.click("Repairs")
-  expect tab.is_visible(working) and figures(tab).is_empty()
+  expect tab.is_visible(working) and repair_figures(tab).is_empty()
   tab.click("Toys")
   expect tab.texts(css("h1")) == ["Toys"]
 
   tab.click("Repairs")
   wait(1s)
   expect not tab.is_visible(working) and tab.count(css(".repairs li")) == 20
-  before = figures(tab)
+  before = repair_figures(tab)
   tab.type(css(".repairs li:first-child input"), "Rust ")
   tab.press("enter")
-  expect not tab.is_visible(working) and figures(tab) == before
+  expect not tab.is_visible(working) and repair_figures(tab) == before
   expect tab.value(css(".repairs li:first-child input")) == "Rust"
 }
 
@@ -174,12 +173,12 @@ test "a list that was begun before an Undo never appears after it" {
   set_time_limit(120s)
   tab = open_studio("/repairs", fixtures.linked_studio(1))
   wait(1s)
-  before = figures(tab)
+  before = repair_figures(tab)
   tab.click(css(".repairs li:first-child button"))
-  expect tab.is_visible(working) and figures(tab).is_empty()
+  expect tab.is_visible(working) and repair_figures(tab).is_empty()
   tab.press("ctrl+z")
-  always(() => tab.is_visible(working) or figures(tab) == before, () => wait(1s))
-  expect figures(tab) == before and tab.count(css(".repairs li")) == 20
+  always(() => tab.is_visible(working) or repair_figures(tab) == before, () => wait(1s))
+  expect repair_figures(tab) == before and tab.count(css(".repairs li")) == 20
 }
 
 test "an order's presses don't wait for its repairs" {
@@ -187,10 +186,10 @@ test "an order's presses don't wait for its repairs" {
   book = fixtures.linked_studio(1)
   tab = open_studio("/orders", book)
   tab.click("Order 1")
-  expect tab.is_visible(working) and figures(tab).is_empty()
+  expect tab.is_visible(working) and repair_figures(tab).is_empty()
   expect tab.texts(css(".totals dd"))[0] == "{book.plan_for(book.orders.values()[0]).presses()}"
   wait(1s)
-  expect not tab.is_visible(working) and figures(tab)[0] == "Saves 2 presses 2 on Order 1"
+  expect not tab.is_visible(working) and repair_figures(tab)[0] == "Saves 2 presses 2 on Order 1"
 }
 
 // The name and the saving of each row, and what each mold's cavities save together.
@@ -200,7 +199,7 @@ fn shown_list(tab: BrowserTab) -> List<Text> {
 
 // The same, worked out at once. Every part of this register can be made.
 fn true_list(book: Register) -> List<Text> {
-  jobs = queue.all_jobs(book)
+  jobs = fixtures.all_jobs(book)
   ranking = repairs.ranked(book, jobs)
   rows = ranking.flat_map(repair => {
     part = book.parts[repair.mold.cavities[repair.cavity].part]
@@ -240,7 +239,7 @@ test "a list that's shown as finished is that of the register as it now is" {
 
     if tab.is_visible(working) {
       was_working = true
-      expect figures(tab).is_empty()
+      expect repair_figures(tab).is_empty()
     } else {
       expect shown_list(tab) == true_list(stored_book(tab))
     }
@@ -254,7 +253,7 @@ test "in the sample, the list is never waited for, and the focus stays where it 
   (tab, other) = (open_tab("/repairs"), open_tab("/molds"))
   tab.focus("Damage to Clockwork cavity 5")
   always(
-    () => not tab.is_visible(working) and not figures(tab).is_empty(),
+    () => not tab.is_visible(working) and not repair_figures(tab).is_empty(),
     () => {
       other.click("Plug Clockwork cavity 1, Drive gear")
       wait(1s)

@@ -1,8 +1,8 @@
 import json
 import test_tabs { BrowserTab, css, open_tab, wait }
+import ../helpers { open_studio, stored_book }
 import ../rules/register { Register }
 import ../sample
-import ../studio { open_studio, stored_book }
 
 with test_tabs
 
