@@ -54,9 +54,8 @@ test "a large studio with huge orders is planned and ranked" with test_tabs {
   expect tab.count(css(".repairs li .gain")) == 39
 }
 
-// rules/plans.tests says why the search is cut short at 1,002.
 test "an order says when its search was cut short, and not otherwise" with test_tabs {
-  twins = [fixtures.mold(1, "aaab"), fixtures.mold(2, "aaab"), fixtures.mold(3, "abbb")]
+  twins = fixtures.hard_to_search()
   small = fixtures.studio(twins, [fixtures.toy(4, "ab")], [fixtures.order(5, [(4, 1002)])])
   notice = "So many molds share these parts that there may be a plan with fewer presses."
   tab = open_studio("/orders/5", small)
@@ -68,7 +67,7 @@ test "an order says when its search was cut short, and not otherwise" with test_
 }
 
 test "setting up the runs and the repair list say so too" with test_tabs {
-  twins = [fixtures.mold(1, "aaab"), fixtures.mold(2, "aaab"), fixtures.mold(3, "abbbA")]
+  twins = fixtures.hard_to_search(third: "abbbA")
   quantity = each(1000, 1002)
   small = fixtures.studio(twins, [fixtures.toy(4, "ab")], [fixtures.order(5, [(4, quantity)])])
   tab = open_studio("/", small)

@@ -167,6 +167,13 @@ pub fn linked_studio(order_count: Int) -> Register {
   book
 }
 
+// With a third mold of abbb, the search is cut short for 1,002 of toy ab, and not for 1,000. Half
+// presses would make 1,002 in 501, and the twins have too many ways to share them for the search to
+// rule that out in whole ones.
+pub fn hard_to_search(third: Str = "abbb", presses_done: Int = 0) -> List<Mold> {
+  [mold(1, "aaab"), mold(2, "aaab"), mold(3, third, presses_done: presses_done)]
+}
+
 // The fewest presses for 1,000 of toy ab are soon found, and outlast the last mold. But the twins
 // have too many ways to share the rest for the search to rule out sparing it.
 pub fn hard_to_spare() -> List<Mold> {

@@ -59,10 +59,8 @@ test "molds that tie at every step still get the fewest presses" {
   expect runs_of(found) == [(1, :red, 60), (2, :red, 90), (3, :red, 80)] and found.is_fewest
 }
 
-// Half presses would make 1,002 of each in 501, and the twin molds have too many ways to share them
-// for the search to rule that out in whole ones.
 test "a plan says when its search was cut short, even if its other colors were easy" {
-  twins = [mold(1, "aaab"), mold(2, "aaab"), mold(3, "abbb")]
+  twins = fixtures.hard_to_search()
   hard = [(item('a'), 1002), (item('b'), 1002)].list()
   easy = [(item('a', color: :blue), 3)].list()
   for needs in [hard + easy, easy + hard] {
@@ -101,34 +99,6 @@ fn sharings(presses: Int, mold_count: Int) -> List<List<Int>> {
     .flat_map(first => sharings(presses - first, mold_count - 1).map(rest => rest + [first]))
 }
 
-test "no plan that's as short spares one mold's life without costing another's" (seed: u32) {
-  var rng = random.new(seed)
-  for _ in 0..10 {
-    all_molds = List.filled_by(2 + rng.below(3), id => {
-      letters = List.filled_by(1 + rng.below(5), _ => "abc"[rng.below(3)])
-      mold(id, letters.utf8_lossy(), presses_done: 985 + rng.below(20))
-    })
-
-    var needs = tally("abc".bytes.map(letter => (item(letter), rng.below(10))))
-    needs.retain((needed, _) => all_molds.any(each => each.has_cavity_for(needed.part)))
-    found = plan(all_molds, Tally(), needs)
-    past = presses_past_life(all_molds, all_molds.map(each => molds.wear_on(each.id, found.runs)))
-
-    for presses in sharings(found.presses(), all_molds.size) {
-      runs = List.filled_by(presses.size, at => Run {
-        mold: all_molds[at],
-        color: :red,
-        presses: presses[at],
-      })
-
-      if needs.any((needed, count) => molds.made_by(runs, needed) < count) { continue }
-      other = presses_past_life(all_molds, presses)
-      is_worse_somewhere = List.filled_by(past.size, at => other[at] > past[at]).has(true)
-      expect is_worse_somewhere or other == past
-    }
-  }
-}
-
 // Each mold's presses, in every way to make what's needed with as many in each color as `found`.
 fn wear_of_plans_as_short(found: Plan, all_molds: [Mold], needs: Tally) -> Set<List<Int>> {
   var ways = Set.of([List.filled(all_molds.size, 0)])
@@ -151,7 +121,33 @@ fn wear_of_plans_as_short(found: Plan, all_molds: [Mold], needs: Tally) -> Set<L
   ways
 }
 
-test "nor does one in several colors, whose presses all come out of one life" (seed: u32) {
+fn expect_no_better_sharing(all_molds: [Mold], needs: Tally) {
+  found = plan(all_molds, Tally(), needs)
+  past = presses_past_life(all_molds, all_molds.map(each => molds.wear_on(each.id, found.runs)))
+  for presses in wear_of_plans_as_short(found, all_molds, needs) {
+    other = presses_past_life(all_molds, presses)
+    is_worse_somewhere = List.filled_by(past.size, at => other[at] > past[at]).has(true)
+    expect is_worse_somewhere or other == past
+  }
+}
+
+test "in one color, no plan as short spares one mold's life without costing another's" (seed: u32) {
+  var rng = random.new(seed)
+  for _ in 0..10 {
+    all_molds = List.filled_by(2 + rng.below(3), id => {
+      letters = List.filled_by(1 + rng.below(5), _ => "abc"[rng.below(3)])
+      mold(id, letters.utf8_lossy(), presses_done: 985 + rng.below(20))
+    })
+
+    var needs = tally("abc".bytes.map(letter => (item(letter), rng.below(10))))
+    needs.retain((needed, _) => all_molds.any(each => each.has_cavity_for(needed.part)))
+    expect_no_better_sharing(all_molds, needs)
+  }
+}
+
+test "in several colors, no plan as short spares one mold's life without costing another's" (
+  seed: u32,
+) {
   var rng = random.new(seed)
   for _ in 0..20 {
     all_molds = List.filled_by(3 + rng.below(3), id => {
@@ -165,13 +161,7 @@ test "nor does one in several colors, whose presses all come out of one life" (s
       needs[Item { part, color: Color.all[rng.below(3)] }] = 1 + rng.below(5)
     }
 
-    found = plan(all_molds, Tally(), needs)
-    past = presses_past_life(all_molds, all_molds.map(each => molds.wear_on(each.id, found.runs)))
-    for presses in wear_of_plans_as_short(found, all_molds, needs) {
-      other = presses_past_life(all_molds, presses)
-      is_worse_somewhere = List.filled_by(past.size, at => other[at] > past[at]).has(true)
-      expect is_worse_somewhere or other == past
-    }
+    expect_no_better_sharing(all_molds, needs)
   }
 }
 
@@ -208,7 +198,7 @@ test "molds with just the life for an order aren't outlasted without a word, eve
 }
 
 // Saying so wherever a mold is outlasted would pass the test above.
-test "where the molds are small, the search seldom has to stop" {
+test "a plan on small molds seldom says that one might have been spared" {
   var rng = random.new(1), stopped = 0
   for _ in 0..300 {
     (all_molds, needs) = exactly_filled(edit rng, 1 + rng.below(8))

@@ -174,7 +174,9 @@ test "with several colors, toys, orders and stock, each repair does just what th
   for _ in 0..10 { expect_true_to_planning_again(random_studio(edit rng, 200)) }
 }
 
-test "where orders compete for parts, so does the whole list and each order's own" (seed: u32) {
+test "where orders compete for parts, a repair does what the whole list and an order's own said" (
+  seed: u32,
+) {
   var rng = random.new(seed)
   book = random_queue(edit rng)
   expect_true_to_planning_again(book)
@@ -211,9 +213,9 @@ test "a saving is marked as exact just when neither plan's search was cut short"
   expect repair.is_exact == (before[0].plan.is_fewest and all_jobs(book)[0].plan.is_fewest)
 }
 
-// plans.tests says why the search for toy 7 is cut short at 1,002. No mold makes e.
+// The search for toy 7 is cut short at 1,002. No mold makes e.
 test "a figure isn't exact if it rests on a cut-short search of a possible order ahead" {
-  all_molds = [mold(1, "aaab"), mold(2, "aaab"), mold(3, "abbb"), mold(4, "cC"), mold(5, "D")]
+  all_molds = fixtures.hard_to_search() + [mold(4, "cC"), mold(5, "D")]
   all_toys = [toy(7, "ab"), toy(8, "abe"), toy(9, "ac")]
   (lines, only, is_exact) = each(
     ([(7, 1002), (9, 10)], 2, false),

@@ -4,9 +4,12 @@ import ./fixtures { all_jobs, mold, order, studio, toy }
 // Three families of molds, and a part that only stock supplies. The search in the first family is
 // often cut short, and the second has twins that are nearly worn out, so they're often spared.
 fn families(edit rng: random.Rng) -> Register {
-  layouts = ["aaab", "aaab", "abbbA", "cd", "cdD", "cC", "eF", "ffG"]
-  all_molds =
-    List.filled_by(layouts.size, id => mold(id, layouts[id], presses_done: rng.below(1000)))
+  others = [mold(4, "cd"), mold(5, "cdD"), mold(6, "cC"), mold(7, "eF"), mold(8, "ffG")]
+  all_molds = (fixtures.hard_to_search(third: "abbbA") + others).map(each_mold => Mold {
+    ..each_mold,
+    presses_done: rng.below(1000),
+  })
+
   recipes = ["ab", "ab", "c", "cd", "ef", "gh", "h"]
   all_toys = List.filled_by(recipes.size, id => toy(id, recipes[id]))
   all_orders = List.filled_by(
@@ -40,10 +43,9 @@ test "the plans are those of the whole queue, once the mold is really repaired" 
   }
 }
 
-// rules/plans.tests says why the search is cut short once the third mold is repaired.
 test "a repair that cuts a search short changes how another family's molds are spared" {
   twins = [mold(4, "c", presses_done: 900), mold(5, "c", presses_done: 920)].list()
-  all_molds = twins + [mold(1, "aaab"), mold(2, "aaab"), mold(3, "aBBB")]
+  all_molds = twins + fixtures.hard_to_search(third: "aBBB")
   all_orders = [order(1, [(8, 1002), (9, 150)]), order(2, [(9, 10)])]
   var book = studio(all_molds, [toy(8, "ab"), toy(9, "c")], all_orders)
   jobs = all_jobs(book)

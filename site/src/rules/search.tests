@@ -54,7 +54,7 @@ test "a search that's cut short says so, and still makes enough" {
   expect not found.is_fewest and meets(found.presses, demands)
 }
 
-test "one group that's cut short is enough, whether it's first, last or between the others" {
+test "a search is cut short if one group's is, whether that's first, last or between the others" {
   at = each(0..3)
   var demands = [demand([0, 0, 2, 0], 5), demand([0, 0, 0, 2], 5)].list()
   demands.insert(at, demand([3, 1, 0, 0], 6))

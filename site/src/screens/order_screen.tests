@@ -566,10 +566,9 @@ test "where just one plan spares every mold, an order and the press both get it"
 
 const maybe_spared = "The search stopped early, so a mold might have been spared."
 
-// rules/plans.tests says why the search for the fewest presses is cut short at 1,002.
 test "a plan that outlasts a mold says so if the search for a way to spare it stopped" {
   (quantity, presses_done, is_said) = each((1002, 900, true), (1002, 0, false), (1000, 900, false))
-  twins = [mold(1, "aaab"), mold(2, "aaab"), mold(3, "abbb", presses_done: presses_done)]
+  twins = fixtures.hard_to_search(presses_done: presses_done)
   book = fixtures.studio(twins, [toy(9, "ab")], numbered([(9, quantity)]))
   tab = open_studio("/orders/1", book)
   expect tab.texts(css("h1 .badge")) == [if presses_done > 0 { "Outlasts a mold" } else { "Ready" }]

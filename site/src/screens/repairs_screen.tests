@@ -112,7 +112,7 @@ const cut_short = "So many molds share these parts that a saving may be a few pr
 // No one cavity of the third mold helps, so only its "together" figure takes a long search.
 test "what cavities save together has the notice if its search was cut short" {
   quantity = each(1002, 1000)
-  twins = [mold(1, "aaab"), mold(2, "aaab"), mold(3, "ABBB")]
+  twins = fixtures.hard_to_search(third: "ABBB")
   book = fixtures.studio(twins, [toy(4, "ab")], [order(5, [(4, quantity)])])
   tab = open_studio(each("/repairs", "/orders/5"), book)
   expect tab.is_visible("Repairing the 4 plugged cavities of Mold 3 together saves 500 presses.")
@@ -133,12 +133,12 @@ fn is_cut_short_after(book: Register, cavities: [Size]) -> Bool {
 test "the notice shows just when a plan behind one of the list's figures was cut short" {
   set_time_limit(120s)
   var rng = random.new(each(0..24))
-  third = mold(3, ["ABBB", "aBBB", "AbBB", "ABBb", "abbbA", "abbbAA"][rng.below(6)])
-  twins = [mold(1, "aaab"), mold(2, "aaab"), third]
+  third = ["ABBB", "aBBB", "AbBB", "ABBb", "abbbA", "abbbAA"][rng.below(6)]
+  twins = fixtures.hard_to_search(third: third)
   book = fixtures.studio(twins, [toy(4, "ab")], [order(5, [(4, 1000 + 2 * rng.below(4))])])
   tab = open_studio("/repairs", book)
 
-  plugged = third.plugged_cavities()
+  plugged = book.molds[MoldId(3)].plugged_cavities()
   expect tab.is_visible(cut_short)
     == (is_cut_short_after(book, [])
       or plugged.any(at => is_cut_short_after(book, [at]))
