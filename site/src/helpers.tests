@@ -72,3 +72,8 @@ pub fn click_move(tab: BrowserTab, place: Int, button: Str) {
   wait(1s)
   tab.click(css(".order-card:nth-child({place}) button", text: button))
 }
+
+// The presses that each mold has done.
+pub fn stored_wear(tab: BrowserTab) -> List<Int> {
+  stored_book(tab).molds.map((_, each) => each.presses_done)
+}

@@ -1,86 +1,11 @@
 import random
 import test_tabs { BrowserTab, css, open_blank_tab, open_tab, role, wait }
-import ./helpers { download_backup, open_backup, open_studio, replace_by, stored_book }
+import ./helpers { download_backup, open_backup, replace_by, stored_book }
 import ./rules/fixtures
-import ./rules/molds { Cavity, Mold, MoldId }
-import ./rules/orders { Order, OrderId }
-import ./rules/parts { Color }
-import ./rules/toys { Toy, ToyId }
+import ./rules/molds { MoldId }
+import ./rules/toys { ToyId }
 
-// Sixty molds, of which every third also makes its neighbor's parts, with forty plugged cavities.
-fn large_studio() -> Register {
-  var rng = random.new(1), large = Register()
-  for n in 0..180 {
-    large.save_part(Part { id: PartId(n), name: "Part {n}", shape: :gear })
-  }
-
-  for n in 0..60 {
-    kinds = if n % 3 == 0 { 6 } else { 3 }
-    cavities = List.filled_by(16, at => Cavity { part: PartId(n * 3 + at % kinds) })
-    large.save_mold(Mold {
-      id: MoldId(n),
-      name: "Mold {n}",
-      cavities,
-      life: 50_000,
-      presses_done: 0,
-    })
-
-    if n < 40 { large.set_condition(MoldId(n), rng.below(16), :plugged("")) }
-  }
-
-  for n in 0..30 {
-    items =
-      List.filled_by(15, _ => Item { part: PartId(rng.below(180)), color: Color.all[rng.below(4)] })
-    recipe = Map.of(items, item => (item, toys.PerToy(1 + rng.below(99))))
-    large.save_toy(Toy { id: ToyId(n), name: "Toy {n}", figure: :frog, recipe })
-  }
-
-  for n in 0..30 {
-    quantities =
-      Map.of([0, 1, 2, 3], _ => (ToyId(rng.below(30)), orders.Quantity(1 + rng.below(1_000_000))))
-    large.save_order(Order { id: OrderId(n), name: "Order {n}", quantities })
-  }
-
-  large
-}
-
-test "a large studio with huge orders is planned and ranked" with test_tabs {
-  set_time_limit(120s)
-  tab = open_studio("/repairs", large_studio())
-  wait(1s)
-  expect tab.count(css(".repairs li .gain")) == 40
-  tab.click(css(".repairs li:first-child button"))
-  wait(1s)
-  expect tab.count(css(".repairs li .gain")) == 39
-}
-
-test "an order says when its search was cut short, and not otherwise" with test_tabs {
-  twins = fixtures.hard_to_search()
-  small = fixtures.studio(twins, [fixtures.toy(4, "ab")], [fixtures.order(5, [(4, 1002)])])
-  notice = "So many molds share these parts that there may be a plan with fewer presses."
-  tab = open_studio("/orders/5", small)
-  expect tab.texts(css(".totals dd"))[0] == "502" and tab.is_visible(notice)
-
-  tab.type("Toy 4", "1000")
-  tab.press("enter")
-  expect tab.texts(css(".totals dd"))[0] == "500" and not tab.is_visible(notice)
-}
-
-test "setting up the runs and the repair list say so too" with test_tabs {
-  twins = fixtures.hard_to_search(third: "abbbA")
-  quantity = each(1000, 1002)
-  small = fixtures.studio(twins, [fixtures.toy(4, "ab")], [fixtures.order(5, [(4, quantity)])])
-  tab = open_studio("/", small)
-  tab.type("Toys wanted", "{quantity}")
-  tab.click("Set up the runs")
-  expect tab.is_visible(
-    "So many molds share these parts that there may be a plan with fewer presses."
-  ) == (quantity == 1002)
-
-  tab.click("Repairs")
-  expect tab.is_visible("So many molds share these parts that a saving may be a few presses off.")
-    == (quantity == 1002)
-}
+with test_tabs
 
 // A browser that's killed can lose its last minute of writes, except in the area :unsent.
 fn crash(tab: BrowserTab) {
@@ -88,7 +13,7 @@ fn crash(tab: BrowserTab) {
   tab.reload()
 }
 
-test "a shipment outlasts a crash of the browser" with test_tabs {
+test "a shipment outlasts a crash of the browser" {
   tab = open_tab("/orders/41")
   tab.click("Mold and ship")
   tab.click("Ship")
@@ -96,7 +21,7 @@ test "a shipment outlasts a crash of the browser" with test_tabs {
   expect tab.texts(css(".order-card h2")) == ["Science Museum", "Pip and Penny"]
 }
 
-test "every screen looks the same after a crash, whatever was done before it" with test_tabs {
+test "every screen looks the same after a crash, whatever was done before it" {
   set_time_limit(120s)
   tab = open_tab("/")
   for step in each(
@@ -122,7 +47,7 @@ fn screens(tab: BrowserTab) -> List<Text> {
   })
 }
 
-test "what an earlier version of the page saved is carried on" with test_tabs {
+test "what an earlier version of the page saved is carried on" {
   small = fixtures.studio([fixtures.mold(1, "aab")], [fixtures.toy(2, "ab")], [])
   tab = open_blank_tab()
   tab.store(:local, "register", json.encode(Saved { book: small, is_sample: false }))
@@ -144,7 +69,7 @@ fn add_part_elsewhere(tab: BrowserTab, name: Str, is_heard: Bool) {
   tab.store(:unsent, "register", text, is_heard: is_heard)
 }
 
-test "Undo doesn't erase what another tab saved while this one was asleep" with test_tabs {
+test "Undo doesn't erase what another tab saved while this one was asleep" {
   tab = open_tab("/molds")
   tab.click("Plug Racer body cavity 1, Racer body")
   add_part_elsewhere(tab, "Hat", false)
@@ -154,7 +79,7 @@ test "Undo doesn't erase what another tab saved while this one was asleep" with 
 
 type Turn = plug | undo | redo | undo_by_toast | other_tab | other_tab_unheard
 
-test "no mix of changes, Undo and Redo erases another tab's work" with test_tabs {
+test "no mix of changes, Undo and Redo erases another tab's work" {
   set_time_limit(120s)
   var rng = random.new(each(0..8)), added = List<Text>()
   tab = open_tab("/molds")
@@ -221,7 +146,7 @@ fn make_move(tab: BrowserTab, move: Move, number: Int) -> Text {
   "Changed the runs for {tab.texts(css(".toy-chooser [aria-pressed=true]"))[0]}."
 }
 
-test "Undo and Redo go through every kind of step in turn, and name each" with test_tabs {
+test "Undo and Redo go through every kind of step in turn, and name each" {
   set_time_limit(120s)
   tab = open_tab("/")
   var rng = random.new(each(0..3)), done = 0
@@ -271,7 +196,7 @@ fn set_run_elsewhere(tab: BrowserTab, presses: Int, is_heard: Bool) {
   tab.store(:unsent, "bench", json.encode(other), is_heard: is_heard)
 }
 
-test "no mix of steps at the press erases another tab's runs or records" with test_tabs {
+test "no mix of steps at the press erases another tab's runs or records" {
   set_time_limit(120s)
   var rng = random.new(each(0..3)), added = List<Text>(), presses: Int? = none
   tab = open_tab("/")
@@ -298,7 +223,7 @@ test "no mix of steps at the press erases another tab's runs or records" with te
   }
 }
 
-test "a step that follows another tab's unheard save can still be undone" with test_tabs {
+test "a step that follows another tab's unheard save can still be undone" {
   tab = open_tab("/")
   if each(true, false) {
     set_run_elsewhere(tab, 5, false)
@@ -312,7 +237,7 @@ test "a step that follows another tab's unheard save can still be undone" with t
   expect stored_work(tab) == before and tab.is_disabled("Undo last change")
 }
 
-test "a part that's undone isn't mistaken for the next one that's added" with test_tabs {
+test "a part that's undone isn't mistaken for the next one that's added" {
   tab = open_tab("/molds")
   tab.click("New mold")
   tab.type("Add a cavity", "Frgo leg")
@@ -323,7 +248,7 @@ test "a part that's undone isn't mistaken for the next one that's added" with te
   expect tab.texts(css(".cavities .name")) == ["Removed part", "Frog head"]
 }
 
-test "a new toy doesn't get the runs of one that was undone" with test_tabs {
+test "a new toy doesn't get the runs of one that was undone" {
   tab = open_tab("/")
   add_toy(tab, "Spinner", "wheel")
   tab.type("Slider for run 1", "10")
@@ -345,7 +270,7 @@ fn add_toy(tab: BrowserTab, name: Str, part: Str) {
 }
 
 // The runs at the press, open forms and addresses all hold ids, and outlive an Undo.
-test "an id never comes to mean another record, whatever is undone and redone" with test_tabs {
+test "an id never comes to mean another record, whatever is undone and redone" {
   set_time_limit(120s)
   var rng = random.new(each(0..4)), names = Map<Int, Text>()
   tab = open_tab("/molds")
@@ -391,8 +316,7 @@ fn save_unchanged(tab: BrowserTab, screen: Str, name: Str) {
   tab.click("Save")
 }
 
-test "saving a part unchanged isn't a step, though a shipment has used up one of its colors"
-    with test_tabs {
+test "saving a part unchanged isn't a step, though a shipment has used up one of its colors" {
   set_time_limit(120s)
   tab = open_tab("/orders")
   for name in ["Harbor Toy Shop", "Science Museum"] { ship_first(tab, name) }
@@ -403,7 +327,7 @@ test "saving a part unchanged isn't a step, though a shipment has used up one of
   expect tab.is_visible("Redid: Shipped Science Museum.")
 }
 
-test "starting empty twice is one step" with test_tabs {
+test "starting empty twice is one step" {
   tab = open_tab("/molds")
   for _ in 0..2 { replace_by(tab, "Start empty") }
   tab.press("ctrl+z")
@@ -436,8 +360,7 @@ fn do_nothing(tab: BrowserTab, idle: Idle, older: Str) {
   }
 }
 
-test "whatever changes nothing leaves Undo and Redo as they were, in this tab and in another"
-    with test_tabs {
+test "whatever changes nothing leaves Undo and Redo as they were, in this tab and in another" {
   set_time_limit(120s)
   tab = open_tab("/molds")
   tab.click("keep this one")
@@ -471,8 +394,7 @@ test "whatever changes nothing leaves Undo and Redo as they were, in this tab an
   expect tab.is_visible("Redid: Plugged Duck body cavity 1.")
 }
 
-test "replacing the register is a step if it changes only the notice, the runs or a sequence"
-    with test_tabs {
+test "replacing the register is a step if it changes only the notice, the runs or a sequence" {
   tab = open_tab("/")
   match each(0..3) {
     0 => tab.click("keep this one")

@@ -199,3 +199,40 @@ pub fn plans_by_shipping(take book: Register) -> List<Plan> {
 
   found
 }
+
+// Sixty molds, of which every third also makes its neighbor's parts, with forty plugged cavities.
+pub fn large_studio() -> Register {
+  var rng = random.new(1), large = Register()
+  for n in 0..180 {
+    large.save_part(Part { id: PartId(n), name: "Part {n}", shape: :gear })
+  }
+
+  for n in 0..60 {
+    kinds = if n % 3 == 0 { 6 } else { 3 }
+    cavities = List.filled_by(16, at => Cavity { part: PartId(n * 3 + at % kinds) })
+    large.save_mold(Mold {
+      id: MoldId(n),
+      name: "Mold {n}",
+      cavities,
+      life: 50_000,
+      presses_done: 0,
+    })
+
+    if n < 40 { large.set_condition(MoldId(n), rng.below(16), :plugged("")) }
+  }
+
+  for n in 0..30 {
+    items =
+      List.filled_by(15, _ => Item { part: PartId(rng.below(180)), color: Color.all[rng.below(4)] })
+    recipe = Map.of(items, item => (item, PerToy(1 + rng.below(99))))
+    large.save_toy(Toy { id: ToyId(n), name: "Toy {n}", figure: :frog, recipe })
+  }
+
+  for n in 0..30 {
+    quantities =
+      Map.of([0, 1, 2, 3], _ => (ToyId(rng.below(30)), Quantity(1 + rng.below(1_000_000))))
+    large.save_order(Order { id: OrderId(n), name: "Order {n}", quantities })
+  }
+
+  large
+}

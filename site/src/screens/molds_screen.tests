@@ -178,7 +178,7 @@ test "a form goes by changes to the cavities that its tab didn't hear of" {
   expect saved_cavities(tab, 1) == mold(1, expected).cavities
 }
 
-test "a double click on Save doesn't get past that refusal unread" {
+test "a double click on Save doesn't get past the refusal of two tabs' cavities unread" {
   (tab, other) = edit_beside_other("aBc")
   tab.click("Remove cavity 1")
   other.click("Edit Mold 1")

@@ -255,7 +255,7 @@ test "a drag that comes back to where it began isn't a step" {
   expect tab.value("Slider for run 1") == "300" and tab.is_disabled("Undo last change")
 }
 
-test "nor is setting up the runs that are there, after one was removed and added again" {
+test "setting up the runs that are there isn't a step, after one was removed and added again" {
   tab = open_tab("/")
   tab.click("Repair Duck body cavity 3, Duck shell")
   tab.click("Repair Clockwork cavity 5, Drive gear")

@@ -101,7 +101,7 @@ test "a note of the damage is kept" {
   expect tab.value("Damage to Mouse cavity 4") == "Rust"
 }
 
-test "the list ends up empty" {
+test "the repair list is empty once every cavity is repaired" {
   tab = open_tab("/repairs")
   for _ in 0..5 { tab.click(css(".repairs li:first-child button")) }
   expect tab.is_visible("No cavity is plugged, so there's nothing to repair.")
@@ -110,7 +110,7 @@ test "the list ends up empty" {
 const cut_short = "So many molds share these parts that a saving may be a few presses off."
 
 // No one cavity of the third mold helps, so only its "together" figure takes a long search.
-test "what cavities save together has the notice if its search was cut short" {
+test "the repair list says if what cavities save together rests on a cut-short search" {
   quantity = each(1002, 1000)
   twins = fixtures.hard_to_search(third: "ABBB")
   book = fixtures.studio(twins, [toy(4, "ab")], [order(5, [(4, quantity)])])
@@ -130,7 +130,7 @@ fn is_cut_short_after(book: Register, cavities: [Size]) -> Bool {
   repaired.orders.any((_, wanted) => not repaired.plan_for(wanted).is_fewest)
 }
 
-test "the notice shows just when a plan behind one of the list's figures was cut short" {
+test "the repair list has its notice just when a plan behind one of its figures was cut short" {
   set_time_limit(120s)
   var rng = random.new(each(0..24))
   third = ["ABBB", "aBBB", "AbBB", "ABBb", "abbbA", "abbbAA"][rng.below(6)]
@@ -150,6 +150,16 @@ test "the notice shows just when a plan behind one of the list's figures was cut
 const working = "Working out the repairs…"
 
 fn repair_figures(tab: BrowserTab) -> List<Text> { tab.texts(css(".gain, .overhaul")) }
+
+test "a large studio with huge orders is planned and ranked" {
+  set_time_limit(120s)
+  tab = open_studio("/repairs", fixtures.large_studio())
+  wait(1s)
+  expect tab.count(css(".repairs li .gain")) == 40
+  tab.click(css(".repairs li:first-child button"))
+  wait(1s)
+  expect tab.count(css(".repairs li .gain")) == 39
+}
 
 test "a large studio's page answers while the repairs are worked out" {
   set_time_limit(120s)
