@@ -5,7 +5,7 @@ import test_tabs { BrowserTab, css, open_tab, wait }
 import ./helpers {
   click_move, listed, open_studio, save_elsewhere, statuses, stored_book, stored_wear, summaries,
 }
-import ./rules/fixtures { item, mold, numbered, toy }
+import ./rules/fixtures { item, mold, new_molds, numbered, toy }
 import ./rules/orders { OrderId }
 import ./rules/parts { Item, count_in }
 import ./rules/register { Register }
@@ -122,6 +122,37 @@ test "a rush can use up the mold life that an order ahead was to have" {
   expect listed(tab) == ["One"] and statuses(tab) == ["Outlasts a mold"]
   tab.click("Molds")
   expect tab.is_visible("50 of 1,000 presses left")
+}
+
+test "two orders can share a name, and a rush ships just the one that's open" {
+  book = fixtures.studio(new_molds(["a"]), [toy(9, "a")], numbered([(9, 10), (9, 20)]))
+  tab = open_studio("/orders/2", book)
+  tab.click("Edit")
+  tab.type("Name", "One")
+  tab.click("Save")
+  expect tab.texts(css("h1")) == ["One Ready"]
+  expect tab.is_visible("Uses under 0.1% of its life, leaving 99,970 presses")
+
+  click_ship_now(tab)
+  expect tab.has_text(css(".shipments"), "20 toys, 20 presses")
+  expect listed(tab) == ["One"] and summaries(tab) == ["10 presses in 1 run"]
+}
+
+test "a rush can take the stock that an order ahead was promised" {
+  wanted = numbered([(8, 50), (9, 50), (8, 50)])
+  var book = fixtures.studio(new_molds(["aa", "ab"]), [toy(8, "a"), toy(9, "b")], wanted)
+  book.set_stock(item('a'), 50)
+  tab = open_studio("/orders", book)
+  expect summaries(tab) == ["All from stock", "50 presses in 1 run", "All from stock"]
+  expect tab.is_visible("50 presses for 3 orders")
+
+  tab.click("Three")
+  tab.click("Ship now")
+  expect tab.is_visible("This records 0 presses on the molds and builds 50 toys.")
+  tab.click("Ship")
+  expect listed(tab) == ["One", "Two"]
+  expect summaries(tab) == ["25 presses in 1 run", "50 presses in 1 run"]
+  expect tab.is_visible("75 presses for 2 orders")
 }
 
 fn shortfall(tab: BrowserTab) -> List<Text> { tab.texts(css(".shortfall")) }

@@ -1,6 +1,7 @@
 import json
 import test_tabs { BrowserTab, css, open_tab, wait }
-import ./helpers { click_move, harbor, museum, pip, stored_book, summaries }
+import ./helpers { click_move, harbor, museum, open_studio, pip, stored_book, summaries }
+import ./rules/fixtures { item, new_molds, numbered, toy }
 
 with test_tabs
 
@@ -105,4 +106,21 @@ test "each order ships with the presses that were shown, and those behind stay a
   tab.click("Molds")
   expect tab.is_visible("37,767 of 100,000 presses left")
   expect tab.is_visible("180 presses past its life of 20,000")
+}
+
+test "a shipment can take a count up to 999,999,999, and is refused past it" {
+  var book = fixtures.studio(new_molds(["ab"]), [toy(9, "a")], numbered([(9, 10)]))
+  book.set_stock(item('b'), 999_999_990)
+  tab = open_studio("/orders/1", book)
+  tab.click("Mold and ship")
+  tab.click("Ship")
+  expect tab.is_visible("That would take a count past 999,999,999.")
+  expect json.encode(stored_book(tab)) == json.encode(book) and tab.is_disabled("Undo last change")
+
+  wait(1s)
+  tab.type("Toy 9", "9")
+  tab.click("Mold and ship")
+  tab.click("Ship")
+  expect tab.has_text(css(".shipments"), "9 toys, 9 presses")
+  expect stored_book(tab).stock[item('b')] == 999_999_999
 }

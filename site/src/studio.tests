@@ -1,6 +1,6 @@
 import random
 import test_tabs { BrowserTab, css, open_blank_tab, open_tab, role, wait }
-import ./helpers { download_backup, open_backup, replace_by, stored_book }
+import ./helpers { download_backup, open_backup, open_studio, replace_by, stored_book }
 import ./rules/fixtures
 import ./rules/molds { MoldId }
 import ./rules/toys { ToyId }
@@ -187,6 +187,22 @@ test "Undo and Redo go through every kind of step in turn, and name each" {
     expect tab.is_enabled("Undo last change") == (done > 0)
     expect tab.is_enabled("Redo") == (done < messages.size)
   }
+}
+
+test "Undo goes back 100 steps, and no further" {
+  set_time_limit(120s)
+  tab = open_studio("/molds", fixtures.studio(fixtures.new_molds(["ab"]), [], []))
+  tab.click("Plug Mold 1 cavity 1, a")
+  for _ in 0..50 {
+    tab.click("Plug Mold 1 cavity 2, b")
+    tab.click("Repair Mold 1 cavity 2, b")
+  }
+
+  for _ in 0..99 { tab.press("ctrl+z") }
+  expect tab.is_enabled("Undo last change")
+  tab.press("ctrl+z")
+  expect tab.is_disabled("Undo last change")
+  expect tab.is_visible("Repair Mold 1 cavity 1, a") and tab.is_visible("Plug Mold 1 cavity 2, b")
 }
 
 // Another tab gives the mouse one run, of this many presses.

@@ -25,6 +25,11 @@ pub fn mold(id: Int, layout: Str, presses_done: Int = 0) -> Mold {
   Mold { id: MoldId(id), name: "Mold {id}", cavities, life: 1000, presses_done }
 }
 
+// New molds that are numbered from 1, with a life of 100,000.
+pub fn new_molds(layouts: [Str]) -> List<Mold> {
+  List.filled_by(layouts.size, at => Mold { ..mold(at + 1, layouts[at]), life: 100_000 })
+}
+
 pub fn tally(counts: [(Item, Int)]) -> Tally {
   var found = Tally()
   for (counted, count) in counts { found[counted] = count }

@@ -1,7 +1,7 @@
 import random
 import test_tabs { BrowserTab, css, open_tab, wait }
 import ../helpers { open_studio, save_elsewhere, stored_book }
-import ../rules/fixtures { mold, numbered, toy }
+import ../rules/fixtures { mold, new_molds, numbered, toy }
 import ../rules/molds { Cavity, MoldId }
 
 with test_tabs
@@ -39,6 +39,19 @@ test "editing a mold keeps its plugs, and a double click removes one cavity" {
     and tab.is_visible("2 presses past its life of 50,000")
   tab.click("Repairs")
   expect tab.value("Damage to Duck body cavity 2") == "Cracked core pin"
+}
+
+test "a mold takes 64 cavities, and its form then offers no more" {
+  tab = open_studio("/molds", fixtures.studio(new_molds(["a".repeat(63)]), [], []))
+  tab.click("Edit Mold 1")
+  limit = "A mold can't have more than 64 cavities."
+  expect tab.count(css(".picker")) == 1 and not tab.is_visible(limit)
+
+  tab.click("Add another like cavity 1")
+  expect tab.count(css(".picker")) == 0 and tab.is_visible(limit)
+  for number in 1..=64 { expect tab.is_disabled("Add another like cavity {number}") }
+  tab.click("Save")
+  expect tab.is_visible("64 of 64 cavities working")
 }
 
 test "a life of zero is refused" {

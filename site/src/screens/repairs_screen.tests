@@ -1,8 +1,8 @@
 import random
 import test_tabs { BrowserTab, css, open_tab, wait }
-import ../helpers { open_studio, stored_book }
+import ../helpers { open_studio, stored_book, summaries }
 import ../pieces/life_bar { presses }
-import ../rules/fixtures { item, mold, numbered, order, toy }
+import ../rules/fixtures { item, mold, new_molds, numbered, order, toy }
 import ../rules/molds { MoldId }
 import ../rules/register { Register }
 import ../rules/repairs
@@ -85,6 +85,18 @@ test "a repair says which order it makes impossible" {
     "Makes Two impossible",
     "Saves no presses by itself",
   ]
+}
+
+test "the top repair may save presses on an impossible order alone" {
+  wanted = numbered([(8, 1000), (9, 100)])
+  book = fixtures.studio(new_molds(["aA", "bB"]), [toy(8, "ac"), toy(9, "b")], wanted)
+  tab = open_studio("/repairs", book)
+  expect tab.texts(css(".repairs h3")) == ["Mold 1 cavity 2 a", "Mold 2 cavity 2 b"]
+  expect repair_figures(tab) == ["Saves 500 presses 500 on One", "Saves 50 presses 50 on Two"]
+
+  tab.click("Mark Mold 1 cavity 2 repaired")
+  tab.click("Orders")
+  expect summaries(tab)[0] == "Short of c, red" and tab.is_visible("100 presses for 1 order")
 }
 
 test "a double click repairs only one cavity" {

@@ -1,4 +1,6 @@
 import test_tabs { css, open_tab }
+import ../helpers { open_studio }
+import ../rules/fixtures { toy }
 
 with test_tabs
 
@@ -54,6 +56,20 @@ test "changing a toy's parts changes its orders" {
   expect tab.count(css(".toy-card:last-child li")) == 5
   tab.click("Orders")
   expect tab.texts(css(".order-card hgroup p"))[2] == "575 presses in 6 runs"
+}
+
+test "changing only the sequence of a toy's parts is a step of Undo" {
+  tab = open_studio("/toys", fixtures.studio([], [toy(9, "ab")], []))
+  tab.click("Edit Toy 9")
+  tab.click("Remove part 1")
+  tab.type("Add a part", "a")
+  tab.press("enter")
+  tab.click("Save")
+  expect tab.texts(css(".recipe li")) == ["b, red × 1", "a, red × 1"]
+
+  tab.press("ctrl+z")
+  expect tab.is_visible("Undid: Saved the toy.")
+  expect tab.texts(css(".recipe li")) == ["a, red × 1", "b, red × 1"]
 }
 
 test "a toy that's on order can't be removed" {
