@@ -5,9 +5,7 @@ import storage
 import extra/undo
 import widgets/toasts
 import ./bench { Bench, Setup }
-import ./pieces/item_label { item_name }
-import ./rules/parts { Item, Part, PartId, Tally }
-import ./rules/register { Refusal, Register }
+import ./rules/register { Register }
 import ./sample
 
 pub data Saved is Json { book: Register, is_sample: Bool }
@@ -55,21 +53,6 @@ pub fn read_again() { @saved.read_again() }
 // `summary` tells the clerk what was done.
 pub fn change<E>(summary: Str, make_change: pure fn(edit Register) fails E) fails E {
   change_saved(summary, it => make_change(edit it.book))
-}
-
-// For a change that has no form in which to show a refusal. Returns whether it was made.
-pub fn try_change(
-  summary: Str,
-  make_change: pure fn(edit Register) fails Refusal,
-) -> ignorable Bool {
-  change(summary, make_change) catch refusal {
-    // A list of parts takes longer to read than the other reasons.
-    duration = if refusal is :not_yet_made(_) { 20s } else { 5s }
-    toasts.show(explain(refusal), kind: :error, duration: duration)
-    return false
-  }
-
-  true
 }
 
 pub fn replace_register(other: Register, is_the_sample: Bool) {
@@ -205,26 +188,4 @@ fn restore(take version: Version, step: Step, verb: Str) {
 pub fn forget_history() {
   close_step()
   @history.clear()
-}
-
-pub fn explain(refusal: Refusal) -> Text {
-  match refusal {
-    :name_taken(name) => "The name “{name}” is already taken."
-    :in_use(by) => "That can't be removed while “{by}” uses it."
-    :outdated => "The register changed meanwhile, so nothing was saved. Look again, and retry."
-    :too_many => "That would take a count past {parts.max_count.with_commas()}."
-    :order_closed => "That order was shipped or removed meanwhile, so nothing was saved."
-    :order_changed => "The order changed meanwhile, so nothing was saved. Look again, and retry."
-    :order_impossible => "The order became impossible meanwhile, so nothing was saved."
-    :runs_changed =>
-      "The order's runs changed meanwhile, so nothing was saved. Look again, and retry."
-    :not_yet_made(lacking) => "The order counts on parts that the orders ahead have yet to make ({some_of(lacking)}), so nothing was saved. Move it to the front to plan it on today's stock."
-  }
-}
-
-// A large order can lack more kinds of part than a message has room for.
-pub fn some_of(tally: Tally) -> Text {
-  named = tally.map((item, count) => "{count.with_commas()} of {item_name(item)}")
-  if named.size <= 3 { return named.join("; ") }
-  "{named[..2].join("; ")}; and {named.size - 2} other kinds"
 }

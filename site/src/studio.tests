@@ -3,6 +3,7 @@ import test_tabs { BrowserTab, css, open_blank_tab, open_tab, role, wait }
 import ./helpers { download_backup, open_backup, open_studio, replace_by, stored_book }
 import ./rules/fixtures
 import ./rules/molds { MoldId }
+import ./rules/parts { Part, PartId }
 import ./rules/toys { ToyId }
 
 with test_tabs

@@ -4,6 +4,7 @@ import editing { Draft }
 import icons { Icon }
 import unicode
 import widgets/dialog
+import ../refusals { explain }
 import ../rules/parts { Name }
 import ../rules/register { Refusal, Register }
 import ../studio
@@ -52,7 +53,7 @@ pub view EditButton(name: Str, on.open) {
 // Makes a form's change. If that's refused, the form shows why, and keeps what was typed.
 pub fn submit(summary: Str, make_change: pure fn(edit Register) fails Refusal | CallError) {
   studio.change(summary, make_change) catch Refusal(refusal) {
-    if refusal is :name_taken(_) { fail calls.invalid(studio.explain(refusal), field: "name") }
-    fail calls.invalid(studio.explain(refusal))
+    if refusal is :name_taken(_) { fail calls.invalid(explain(refusal), field: "name") }
+    fail calls.invalid(explain(refusal))
   }
 }

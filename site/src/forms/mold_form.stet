@@ -4,6 +4,7 @@ import editing { Draft }
 import icons { Icon }
 import ../pieces/item_label { part_name, part_shape }
 import ../pieces/part_picture { PartPicture }
+import ../refusals { try_change }
 import ../rules/molds { Cavity, Mold, MoldId, max_cavities }
 import ../rules/parts { PartId }
 import ../rules/recuts { Recut }
@@ -56,7 +57,7 @@ pub view MoldForm(id: MoldId?, on.close) {
 
   fn remove() {
     known = copy (id else return)
-    if studio.try_change("Removed the mold.", book => book.remove_mold(known)) { on.close() }
+    if try_change("Removed the mold.", book => book.remove_mold(known)) { on.close() }
   }
 
   <FormDialog title={if id is none { "New mold" } else { "Edit mold" }} on.close={on.close()}>

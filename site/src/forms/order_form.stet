@@ -3,6 +3,7 @@ import calls { Edit }
 import editing { Draft }
 import router
 import ../pieces/toy_picture { ToyPicture }
+import ../refusals { try_change }
 import ../rules/orders { Order, OrderId, Quantity, max_quantity }
 import ../rules/parts { Name }
 import ../rules/register { Register }
@@ -30,9 +31,7 @@ pub view OrderForm(id: OrderId?, on.close) {
 
   fn remove() {
     known = copy (id else return)
-    if studio.try_change("Removed the order.", book => book.remove_order(known)) {
-      router.push("/orders")
-    }
+    if try_change("Removed the order.", book => book.remove_order(known)) { router.push("/orders") }
   }
 
   <FormDialog title={if id is none { "New order" } else { "Edit order" }} on.close={on.close()}>

@@ -3,6 +3,7 @@ import calls { Edit }
 import editing { Draft }
 import ../pieces/item_label { Swatch }
 import ../pieces/part_picture { PartPicture }
+import ../refusals { try_change }
 import ../rules/parts { Color, Count, Item, Name, Part, PartId, Shape, count_in }
 import ../rules/register { Register }
 import ../studio
@@ -24,7 +25,7 @@ pub view PartForm(id: PartId?, on.close) {
 
   fn remove() {
     known = copy (id else return)
-    if studio.try_change("Removed the part.", book => book.remove_part(known)) { on.close() }
+    if try_change("Removed the part.", book => book.remove_part(known)) { on.close() }
   }
 
   <FormDialog title={if id is none { "New part" } else { "Edit part" }} on.close={on.close()}>

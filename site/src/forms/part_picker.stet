@@ -4,6 +4,7 @@ import text_search
 import unicode
 import widgets/combobox
 import ../pieces/part_picture { PartPicture }
+import ../refusals { try_change }
 import ../rules/parts { Name, Part, PartId, Shape, as_read, is_same_name }
 import ../studio
 
@@ -72,7 +73,7 @@ fn choices_for(typed: Str) -> List<Choice> {
 }
 
 fn add_part(name: Name) -> PartId? {
-  studio.try_change("Added the part {name}.", book => book.save_part(Part {
+  try_change("Added the part {name}.", book => book.save_part(Part {
     id: PartId(book.next_id),
     name,
     shape: guess_shape(name),

@@ -6,6 +6,7 @@ import ../pieces/color_select { ColorSelect }
 import ../pieces/item_label { part_name, part_shape }
 import ../pieces/part_picture { PartPicture }
 import ../pieces/toy_picture { FigurePicture }
+import ../refusals { try_change }
 import ../rules/parts { Color, Item, Name, PartId }
 import ../rules/register { Register }
 import ../rules/toys { Figure, PerToy, Toy, ToyId }
@@ -36,7 +37,7 @@ pub view ToyForm(id: ToyId?, on.close) {
 
   fn remove() {
     known = copy (id else return)
-    if studio.try_change("Removed the toy.", book => book.remove_toy(known)) { on.close() }
+    if try_change("Removed the toy.", book => book.remove_toy(known)) { on.close() }
   }
 
   <FormDialog title={if id is none { "New toy" } else { "Edit toy" }} on.close={on.close()}>

@@ -1,4 +1,5 @@
 // A mold's steel plate, with its cavities on either side of the runner that feeds them.
+import ../refusals { try_change }
 import ../rules/molds { Cavity, Condition, Mold }
 import ../rules/parts { Color }
 import ../studio
@@ -56,14 +57,14 @@ fn tip(cavity: Cavity, part_name: Str) -> Text {
 }
 
 fn plug(mold: Mold, at: Size) {
-  studio.try_change(
+  try_change(
     "Plugged {mold.name} cavity {at + 1}.",
     book => book.set_condition(mold.id, at, :plugged("")),
   )
 }
 
 pub fn repair(mold: Mold, at: Size) {
-  studio.try_change(
+  try_change(
     "Repaired {mold.name} cavity {at + 1}.",
     book => book.set_condition(mold.id, at, :working),
   )

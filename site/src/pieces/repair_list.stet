@@ -1,5 +1,6 @@
 // The plugged cavities, with the most useful repair first.
 import icons { Icon }
+import ../refusals { try_change }
 import ../rules/repairs { Effect, Overhaul, Repair }
 import ../studio
 import ./life_bar { presses }
@@ -102,7 +103,7 @@ fn describe(effect: Effect) -> Text {
 }
 
 fn note_damage(repair: Repair, damage: Str) {
-  studio.try_change(
+  try_change(
     "Noted the damage.",
     book => book.set_condition(repair.mold.id, repair.cavity, :plugged(damage.trim())),
   )
@@ -126,7 +127,7 @@ view OverhaulNote(overhaul: Overhaul) {
 }
 
 fn repair_all(overhaul: Overhaul) {
-  studio.try_change("Repaired all of {overhaul.mold.name}.", book => {
+  try_change("Repaired all of {overhaul.mold.name}.", book => {
     for at in overhaul.mold.plugged_cavities() {
       book.set_condition(overhaul.mold.id, at, :working)
     }

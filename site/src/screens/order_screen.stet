@@ -6,7 +6,7 @@ import time
 import widgets/dialog
 import ../forms/order_form { OrderForm }
 import ../layout { Layout }
-import ../pieces/item_label { Swatch, item_name }
+import ../pieces/item_label { Swatch, item_name, some_of }
 import ../pieces/ledger_table { LedgerTable }
 import ../pieces/life_bar { LifeBar, presses }
 import ../pieces/plate { Plate }
@@ -15,6 +15,7 @@ import ../pieces/toy_picture { ToyPicture }
 import ../pieces/working { Working }
 import ../planning { queue_for }
 import ../ranking { ranking_for }
+import ../refusals { try_change }
 import ../rules/molds { Mold, Run }
 import ../rules/orders { Order, OrderId, Quantity }
 import ../rules/parts { Color, Item, count_in }
@@ -94,7 +95,7 @@ view OutOfTurn(job: Job, first: Order) {
   <p class="alert turn">
     <span>"{first.name} ships first."</span>
     if not @lacking.is_empty() {
-      <span class="shortfall">"Lacking to ship it now: {studio.some_of(@lacking)}."</span>
+      <span class="shortfall">"Lacking to ship it now: {some_of(@lacking)}."</span>
     }
     <span class="row">
       <button on.click={move(job.order, 1)}>"Move to the front"</button>
@@ -137,7 +138,7 @@ action ship(id: OrderId) {
   if not await dialog.confirm("Ship {order.name}?", detail: detail, accept: "Ship") { return }
 
   day = today()
-  if studio.try_change("Shipped {order.name}.", book => book.ship(order, plan.runs, day)) {
+  if try_change("Shipped {order.name}.", book => book.ship(order, plan.runs, day)) {
     router.push("/orders")
   }
 }
@@ -153,7 +154,7 @@ action ship_now(shown: Job) {
   screen = router.segments()
   plan = await planning.latest_plan(order.id)
   (basis, day) = (copy planning.basis, today())
-  is_shipped = studio.try_change("Shipped {order.name} out of turn.", book => {
+  is_shipped = try_change("Shipped {order.name} out of turn.", book => {
     // Another tab may have saved in the instant since the plan was made.
     if planning.basis_of(book) != basis { fail Refusal.outdated }
     book.rush(order, runs, plan, day)
@@ -196,7 +197,7 @@ view Quantities(order: Order, is_possible: Bool) {
 }
 
 fn set_quantity(order: Order, toy: ToyId, quantity: Quantity) {
-  studio.try_change("Changed {order.name}.", book => book.set_quantity(order.id, toy, quantity))
+  try_change("Changed {order.name}.", book => book.set_quantity(order.id, toy, quantity))
 }
 
 view Totals(plan: Plan) {

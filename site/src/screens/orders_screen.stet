@@ -7,6 +7,7 @@ import ../pieces/item_label { item_name }
 import ../pieces/life_bar { presses }
 import ../pieces/toy_picture { ToyPicture }
 import ../planning { queue_for }
+import ../refusals { try_change }
 import ../rules/molds
 import ../rules/orders { Order }
 import ../rules/plans { Plan }
@@ -108,10 +109,7 @@ view Moves(order: Order, place: Int) {
 }
 
 pub fn move(order: Order, place: Int) {
-  studio.try_change(
-    "Moved {order.name} to place {place}.",
-    book => book.move_order(order.id, place),
-  )
+  try_change("Moved {order.name} to place {place}.", book => book.move_order(order.id, place))
 }
 
 fn summary(plan: Plan) -> Text {

@@ -6,6 +6,7 @@ import ../bench { Setup }
 import ../pieces/color_select { ColorSelect }
 import ../pieces/life_bar { LifeBar, presses }
 import ../pieces/plate { Plate }
+import ../refusals { try_change }
 import ../rules/ledger
 import ../rules/molds { Run }
 import ../rules/parts { Count, Tally }
@@ -46,7 +47,7 @@ action record(runs: List<Run>) {
   detail =
     "This records {total} on the molds, and adds {made.with_noun("part", "parts")} to the stock."
   if await dialog.confirm("Have these runs been made?", detail: detail, accept: "Record") {
-    studio.try_change("Recorded {total}.", book => book.record_runs(runs))
+    try_change("Recorded {total}.", book => book.record_runs(runs))
   }
 }
 
