@@ -3,7 +3,7 @@ import json
 import test_tabs { BrowserTab, css, open_tab, wait }
 import ./rules/register { Register }
 import ./sample
-import ./studio { Saved }
+import ./workspace { Saved }
 
 // The sample's orders.
 pub const harbor = "Harbor Toy Shop"

@@ -4,7 +4,6 @@ import ./helpers { download_backup, open_backup, open_studio, replace_by, stored
 import ./rules/fixtures
 import ./rules/molds { MoldId }
 import ./rules/parts { Part, PartId }
-import ./rules/toys { ToyId }
 
 with test_tabs
 
@@ -209,7 +208,7 @@ test "Undo goes back 100 steps, and no further" {
 // Another tab gives the mouse one run, of this many presses.
 fn set_run_elsewhere(tab: BrowserTab, presses: Int, is_heard: Bool) {
   var other = stored_bench(tab)
-  other.setups[ToyId(34)] = [bench.Setup { id: 0, mold: MoldId(29), color: :gray, presses }]
+  other.setups[ToyId(34)] = [Setup { id: 0, mold: MoldId(29), color: :gray, presses }]
   tab.store(:unsent, "bench", json.encode(other), is_heard: is_heard)
 }
 

@@ -112,3 +112,11 @@ test "a yes discards only the text that was asked about, and does so in every ta
   wait(1s)
   expect offered_text(one) is none and offered_text(two) is none
 }
+
+test "loading the sample is a step, though it looks just like the stand-in that it replaces" {
+  tab = open_tab("/molds")
+  tab.store(:unsent, "register", "\{broken")
+  tab.reload()
+  replace_by(tab, "Load the sample")
+  expect tab.is_visible("Replaced the register.") and tab.is_enabled("Undo last change")
+}

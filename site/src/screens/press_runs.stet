@@ -2,7 +2,7 @@
 import icons { Icon }
 import widgets/dialog
 import widgets/menus
-import ../bench { Setup }
+import ../bench
 import ../pieces/color_select { ColorSelect }
 import ../pieces/life_bar { LifeBar, presses }
 import ../pieces/plate { Plate }
@@ -11,6 +11,7 @@ import ../rules/ledger
 import ../rules/molds { Run }
 import ../rules/parts { Count, Tally }
 import ../studio
+import ../workspace { Setup }
 
 pub view RunList() {
   <div class="runs" tabindex="-1">
@@ -58,7 +59,7 @@ view RunCard(number: Int, setup: Setup) {
 
   fn slide_to(count: Count) {
     @reach = @slider_end
-    bench.change_run(Setup { ..setup, presses: count }, is_drag: true)
+    bench.drag_run(Setup { ..setup, presses: count })
   }
 
   mold = studio.book.molds.get(setup.mold) else return

@@ -10,6 +10,7 @@ import ../pieces/toy_picture { ToyPicture }
 import ../rules/orders { Quantity }
 import ../rules/toys { Toy }
 import ../studio
+import ../workspace { usual_quantity }
 import ./order_screen { cut_short_notice, maybe_spared_notice }
 import ./press_runs { RunList }
 
@@ -52,7 +53,7 @@ view ToyChooser() {
       <button
         class="plain"
         aria-pressed={toy.id == bench.toy?.id}
-        on.click={bench.choose_toy(toy.id)}
+        on.click={studio.choose_toy(toy.id)}
       >
         <ToyPicture toy={toy}/>
         {toy.name}
@@ -83,7 +84,7 @@ view Outcome(toy: Toy) {
         type="checkbox"
         role="switch"
         checked={bench.counts_stock}
-        on.change={bench.count_stock(checked)}
+        on.change={studio.count_stock(checked)}
       />
       "Count the stock too"
     </label>
@@ -122,7 +123,7 @@ view SetUpForm() {
 
   <form class="set-up" on.submit={set_up(form)}>
     <label>
-      "Toys wanted" <input name="quantity" inputmode="numeric" value={bench.usual_quantity}/>
+      "Toys wanted" <input name="quantity" inputmode="numeric" value={usual_quantity}/>
     </label>
     <button><Icon name={icons.wand_sparkles}/>"Set up the runs"</button>
   </form>

@@ -1,4 +1,6 @@
 import test_tabs { BrowserTab, css, open_tab }
+import ../helpers { open_studio }
+import ../rules/fixtures { mold, toy }
 
 with test_tabs
 
@@ -253,6 +255,17 @@ test "a drag that comes back to where it began isn't a step" {
   expect tab.value("Slider for run 1") == began and tab.is_enabled("Redo")
   tab.press("ctrl+z")
   expect tab.value("Slider for run 1") == "300" and tab.is_disabled("Undo last change")
+}
+
+// The toy starts with 1,000 presses, which is the slider's end.
+test "a drag that comes back to a toy's first runs isn't a step" {
+  set_time_limit(120s)
+  tab = open_studio("/", fixtures.studio([mold(1, "aaa")], [toy(9, "aaaaa")], []))
+  drag_slider(tab, [998, 500])
+  expect tab.is_enabled("Undo last change")
+  tab.point_at("Slider for run 1", tab.bounding_box("Slider for run 1").width - 1.0, 5.0)
+  tab.pointer_up()
+  expect tab.value("Presses in run 1") == "1000" and tab.is_disabled("Undo last change")
 }
 
 test "setting up the runs that are there isn't a step, after one was removed and added again" {
