@@ -5,15 +5,17 @@ import icons { Icon }
 import ../pieces/item_label { part_name, part_shape }
 import ../pieces/part_picture { PartPicture }
 import ../refusals { try_change }
-import ../rules/molds { Cavity, Mold, MoldId, max_cavities }
-import ../rules/parts { PartId }
+import ../rules/molds { Cavity, Life, Mold, MoldId, max_cavities }
+import ../rules/parts { Count, Name, PartId }
 import ../rules/recuts { Recut }
-import ../rules/register { MoldDetails, Register }
+import ../rules/register { Register }
 import ../studio
 import ./form_parts { FormButtons, FormDialog, NameField, name_to_save, submit }
 import ./part_picker { PartPicker, refuse_unpicked }
 
 const both_changed = "This mold's cavities were changed elsewhere too, so nothing was saved. They're shown as they now are."
+
+data Details { name: Name, life: Life, presses_done: Count }
 
 pub view MoldForm(id: MoldId?, on.close) {
   var draft = Draft.of(details_of(studio.book, id)).preset((edit new) => if id is none {
@@ -40,7 +42,7 @@ pub view MoldForm(id: MoldId?, on.close) {
     if @cavities.size < max_cavities { change_cavities(it => it.add(part)) }
   }
 
-  fn save(change: Edit<MoldDetails?>) {
+  fn save(change: Edit<Details?>) {
     // A tab that was frozen hasn't heard what the others saved.
     studio.read_again()
     if not @recut.fits(@saved) {
@@ -126,16 +128,16 @@ view CavityRow(number: Int, cavity: Cavity, is_full: Bool, on.repeat, on.remove)
 
 fn mold_in(book: Register, id: MoldId?) -> Mold? { book.molds.get(try id) }
 
-fn details_of(book: Register, id: MoldId?) -> MoldDetails? {
+fn details_of(book: Register, id: MoldId?) -> Details? {
   mold = try mold_in(book, id)
-  MoldDetails { name: mold.name, life: mold.life, presses_done: mold.presses_done }
+  Details { name: mold.name, life: mold.life, presses_done: mold.presses_done }
 }
 
-fn store(known: MoldId?, change: Edit<MoldDetails?>, recut: Recut) {
+fn store(known: MoldId?, change: Edit<Details?>, recut: Recut) {
   submit("Saved the mold.", book => {
     typed = change.over(details_of(book, known)) else fail calls.invalid("Enter a name.")
     id = known else MoldId(book.next_id)
     name = name_to_save(typed.name, book.molds.get(id)?.name)
-    book.revise_mold(id, MoldDetails { ..typed, name }, recut)
+    book.revise_mold(id, name, typed.life, typed.presses_done, recut)
   })
 }

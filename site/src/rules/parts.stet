@@ -16,6 +16,12 @@ pub fn is_same_name(one: Str, other: Str) -> Bool {
   unicode.name_key(as_read(one)) == unicode.name_key(as_read(other))
 }
 
+// An older register may have twins, so a record can always keep exactly the name that it has.
+pub fn is_taken<K: Key, R>(name: Name, id: K, records: Map<K, R>, name_of: fn(R) -> Name) -> Bool {
+  if records.get(id) is some(own) and name_of(own) == name { return false }
+  records.any((other, record) => other != id and is_same_name(name_of(record), name))
+}
+
 // A number of parts or presses that the register keeps.
 pub type Count = Int where 0 <= it <= max_count, "Enter a whole number from 0 to 999,999,999."
 
