@@ -162,6 +162,12 @@ fn Run.is_same_as(self, other: Run) -> Bool {
 
 pub fn presses_in(runs: [Run]) -> Amount { runs.sum(run => run.presses) }
 
+// The same sum as `wear_on`, for the claims to go by. They're kept apart so that one slip can't
+// change both.
+pub spec fn presses_on(mold: MoldId, runs: [Run]) -> Int {
+  runs.sum(run => if run.mold.id == mold { run.presses } else { 0 })
+}
+
 // The life that these runs take from one mold, whatever their colors.
 pub fn wear_on(mold: MoldId, runs: [Run]) -> Amount {
   runs.sum(run => if run.mold.id == mold { run.presses } else { 0 })
@@ -171,8 +177,7 @@ pub fn wear_on(mold: MoldId, runs: [Run]) -> Amount {
 pub spec fn is_worn_by(runs: [Run], before: Map<MoldId, Mold>, after: Map<MoldId, Mold>) -> Bool {
   after.all((id, _) => before.has(id)) and every id, mold in before {
     after.get(id) is some(aged)
-      and aged.presses_done
-        == mold.presses_done + runs.sum(run => if run.mold.id == id { run.presses } else { 0 })
+      and aged.presses_done == mold.presses_done + presses_on(id, runs)
       and aged == Mold { ..mold, presses_done: aged.presses_done }
   }
 }
@@ -211,6 +216,6 @@ pub fn worn_out_by(runs: [Run]) -> List<Mold> {
 
 // The mold is pressed, and ends up past its life.
 pub spec fn is_overrun(mold: Mold, runs: [Run]) -> Bool {
-  presses = runs.sum(run => if run.mold.id == mold.id { run.presses } else { 0 })
+  presses = presses_on(mold.id, runs)
   presses > 0 and mold.presses_done + presses > mold.life
 }

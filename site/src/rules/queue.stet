@@ -1,10 +1,10 @@
 // Plans the open orders in turn, each on what those ahead of it will leave.
 import ./ledger { is_row_for }
-import ./molds { Mold, MoldId, output, wear_on }
+import ./molds { Mold, MoldId, output, presses_on, wear_on }
 import ./orders { Order, OrderId, ordered }
 import ./parts { Item, Tally, count_in }
 import ./plans { Plan }
-import ./register { Register, is_impossible_in }
+import ./register { Register, is_impossible_in, is_impossible_on }
 
 // The stock and the molds, as an order finds them when its turn comes.
 pub data Supplies { stock: Tally, molds: Map<MoldId, Mold> }
@@ -63,20 +63,12 @@ spec fn are_known(waiting: [Order], book: Register) -> Bool {
   }
 }
 
-// A part of the order has neither enough stock left nor a working cavity.
-spec fn is_beyond(supplies: Supplies, order: Order, book: Register) -> Bool {
-  any item: Item {
-    count_in(supplies.stock, item) < ordered(order, book.toys, item)
-      and not plans.has_working_cavity(supplies.molds.values(), item.part)
-  }
-}
-
 spec fn left_by(ahead: [Order], book: Register) -> Supplies {
   require are_known(ahead, book)
 
   last = ahead.last() else return supplies_in(book)
   found = left_by(ahead[..ahead.size - 1], book)
-  if is_beyond(found, last, book) { return found }
+  if is_impossible_on(found.stock, found.molds, last, book.toys) { return found }
   plan = found.plan_for(last.needs(book.toys))
   Supplies {
     stock: ledger.restocked(found.stock, plan.ledger),
@@ -102,7 +94,8 @@ pub fn jobs_for(book: Register, waiting: [Order]) -> List<Job> {
   }
 
   claim every at, job in result {
-    job.plan.is_impossible() == is_beyond(left_by(waiting[..at], book), waiting[at], book)
+    found = left_by(waiting[..at], book)
+    job.plan.is_impossible() == is_impossible_on(found.stock, found.molds, waiting[at], book.toys)
   }
 
   claim every at, job in result {
@@ -119,7 +112,7 @@ pub fn jobs_for(book: Register, waiting: [Order]) -> List<Job> {
     invariant every id, mold in supplies.molds { mold.id == id and is_aged_by(jobs, book, mold) }
 
     plan = supplies.plan_for(order.needs(book.toys))
-    prove plan.is_impossible() == is_beyond(supplies, order, book)
+    prove plan.is_impossible() == is_impossible_on(supplies.stock, supplies.molds, order, book.toys)
     supplies = supplies.after(plan)
     jobs.push(Job { order, plan })
   }
@@ -218,11 +211,7 @@ pub fn load_on(mold: Mold, jobs: [Job]) -> Load {
 }
 
 spec fn queued_on(mold: MoldId, jobs: [Job]) -> Int {
-  jobs.sum(job => if job.plan.is_impossible() {
-    0
-  } else {
-    job.plan.runs.sum(run => if run.mold.id == mold { run.presses } else { 0 })
-  })
+  jobs.sum(job => if job.plan.is_impossible() { 0 } else { presses_on(mold, job.plan.runs) })
 }
 
 // The job at this position is possible, runs the mold and leaves it past its life.

@@ -1,13 +1,14 @@
 // Everything that the clerk has recorded. Only this module can change it, so the changes are in its
 // parts.
-part register/open_orders, register/planning, register/records, register/sameness, register/shipping
+part register/open_orders, register/planning, register/records, register/sameness
+part register/shipping, register/shipping_rules
 
 import json { Json }
 import time
 import ./ledger { is_row_for }
 import ./molds {
   Cavity, Condition, Life, Mold, MoldId, Run, are_among, are_cut_alike, at_each_press, is_worn_by,
-  output,
+  output, presses_on,
 }
 import ./orders { Order, OrderId, Quantity, Shipment, ordered }
 import ./parts {

@@ -1,12 +1,21 @@
 // An order's plan on today's stock and molds, and which order ships next.
 part of register
 
-// A part of its toys has neither enough stock nor a working cavity.
-pub spec fn is_impossible_in(book: Register, order: Order) -> Bool {
+// A part of the order's toys has neither enough stock nor a working cavity.
+pub spec fn is_impossible_on(
+  stock: Tally,
+  all_molds: Map<MoldId, Mold>,
+  order: Order,
+  all_toys: Map<ToyId, Toy>,
+) -> Bool {
   any item: Item {
-    count_in(book.stock, item) < ordered(order, book.toys, item)
-      and not plans.has_working_cavity(book.molds.values(), item.part)
+    count_in(stock, item) < ordered(order, all_toys, item)
+      and not plans.has_working_cavity(all_molds.values(), item.part)
   }
+}
+
+pub spec fn is_impossible_in(book: Register, order: Order) -> Bool {
+  is_impossible_on(book.stock, book.molds, order, book.toys)
 }
 
 pub fn Register.plan_for(self, order: Order) -> Plan {
