@@ -2,9 +2,9 @@
 import browser
 import icons { Icon }
 import json
-import locale
 import uploads
 import widgets/dialog
+import ./calendar { today }
 import ./rules/register { Register }
 import ./sample
 import ./studio
@@ -117,9 +117,8 @@ fn read_backup(text: Str) -> Register? {
 }
 
 fn download() {
-  today = locale.local_date(Clock.now()) else panic("the clock is out of range")
   Files.download(
-    File([json.encode(Backup { toy_mold_register: studio.book })], "toy-molds-{today}.json")
+    File([json.encode(Backup { toy_mold_register: studio.book })], "toy-molds-{today()}.json")
   )
 }
 

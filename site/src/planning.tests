@@ -1,12 +1,12 @@
 import random
 import test_tabs { BrowserTab, css, open_tab, wait }
 import ./helpers { click_move, listed, open_studio, save_elsewhere, stored_book, summaries }
-import ./pieces/life_bar { presses }
 import ./rules/fixtures { mold, order, toy }
 import ./rules/molds
 import ./rules/parts
 import ./rules/register { Register }
 import ./rules/toys
+import ./words { presses }
 
 with test_tabs
 

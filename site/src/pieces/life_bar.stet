@@ -1,5 +1,6 @@
 // How much of a mold's life is gone, and how much some planned presses would take.
 import ../rules/molds { Mold }
+import ../words { presses }
 
 // With `tells_today`, the planned presses are only drawn, and the words give today's count.
 pub view LifeBar(mold: Mold, planned: Int = 0, tells_today: Bool = false) {
@@ -39,8 +40,6 @@ fn describe(mold: Mold, planned: Int) -> Text {
     "{used}, leaving {presses(left)}"
   }
 }
-
-pub fn presses(count: Int) -> Text { count.with_noun("press", "presses") }
 
 fn share(part: Int, whole: Int) -> Text {
   percent = 100.0 * F64(part) / F64(whole)

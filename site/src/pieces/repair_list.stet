@@ -3,7 +3,7 @@ import icons { Icon }
 import ../refusals { try_change }
 import ../rules/repairs { Effect, Overhaul, Repair }
 import ../studio
-import ./life_bar { presses }
+import ../words { presses }
 import ./part_picture { PartPicture }
 import ./plate
 import ./working { Working }

@@ -3,13 +3,14 @@ import icons { Icon }
 import ../forms/form_parts { EditButton }
 import ../forms/mold_form { MoldForm }
 import ../layout { Layout }
-import ../pieces/life_bar { LifeBar, presses }
+import ../pieces/life_bar { LifeBar }
 import ../pieces/plate { Plate }
 import ../pieces/working { Working }
 import ../planning { queue_for }
 import ../rules/molds { Mold }
 import ../rules/queue { Load }
 import ../studio
+import ../words { presses }
 
 view Molds() at "/molds" in Layout {
   var is_adding = false

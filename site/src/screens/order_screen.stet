@@ -1,16 +1,15 @@
 // One order: the presses that it needs from each mold, its surplus, and the mold life that it uses.
 import icons { Icon }
-import locale
-import router
-import time
-import widgets/dialog
 import ../forms/order_form { OrderForm }
 import ../layout { Layout }
-import ../pieces/item_label { Swatch, item_name, some_of }
+import ../pieces/item_label { Swatch, some_of }
 import ../pieces/ledger_table { LedgerTable }
-import ../pieces/life_bar { LifeBar, presses }
+import ../pieces/life_bar { LifeBar }
+import ../pieces/move_button { MoveButton }
+import ../pieces/plan_notices { PlanNotices }
 import ../pieces/plate { Plate }
 import ../pieces/repair_list { RepairList }
+import ../pieces/status_badge { StatusBadge }
 import ../pieces/toy_picture { ToyPicture }
 import ../pieces/working { Working }
 import ../planning { queue_for }
@@ -18,13 +17,13 @@ import ../ranking { ranking_for }
 import ../refusals { try_change }
 import ../rules/molds { Mold, Run }
 import ../rules/orders { Order, OrderId, Quantity }
-import ../rules/parts { Color, Item, count_in }
+import ../rules/parts { Color }
 import ../rules/plans { Plan }
 import ../rules/queue { Job, wear_ahead }
-import ../rules/register { Refusal }
 import ../rules/toys { ToyId }
+import ../shipping
 import ../studio
-import ./orders_screen { StatusBadge, move }
+import ../words { presses }
 
 view OrderScreen(id: Int) at "/orders/{id}" in Layout {
   live order = studio.book.orders.get(OrderId(id))
@@ -68,7 +67,11 @@ view OrderDetail(order: Order) {
     </hgroup>
     <div class="row">
       <button class="ghost" on.click={@is_editing = true}><Icon name={icons.pencil}/>"Edit"</button>
-      <button class="primary" disabled={not (@is_possible and @is_next)} on.click={ship(order.id)}>
+      <button
+        class="primary"
+        disabled={not (@is_possible and @is_next)}
+        on.click={shipping.ship(order.id)}
+      >
         <Icon name={icons.truck}/>
         "Mold and ship"
       </button>
@@ -98,14 +101,16 @@ view OutOfTurn(job: Job, first: Order) {
       <span class="shortfall">"Lacking to ship it now: {some_of(@lacking)}."</span>
     }
     <span class="row">
-      <button on.click={move(job.order, 1)}>"Move to the front"</button>
-      <button disabled={not @lacking.is_empty()} on.click={ship_now(job)}>"Ship now"</button>
+      <MoveButton order={job.order} place={1}>"Move to the front"</MoveButton>
+      <button disabled={not @lacking.is_empty()} on.click={shipping.ship_now(job)}>
+        "Ship now"
+      </button>
     </span>
   </p>
 }
 
 view Work(job: Job) {
-  <Warnings plan={job.plan}/>
+  <PlanNotices plan={job.plan}/>
   <section>
     <h2>"Presses from each mold"</h2>
     if job.plan.runs.is_empty() { <p class="empty">"No mold has to run."</p> }
@@ -123,49 +128,6 @@ view Work(job: Job) {
     }
     <LedgerTable ledger={job.plan.ledger}/>
   </section>
-}
-
-// The register refuses the order if, while the question was open, it has lost its turn, or it or
-// its runs have changed.
-action ship(id: OrderId) {
-  skip if running
-
-  // It's planned afresh, since the plan that's shown may be from before a note of the damage.
-  order = copy (studio.book.orders.get(id) else return)
-  plan = studio.book.plan_for(order)
-  surplus = plan.ledger.values().sum(row => row.surplus).with_noun("surplus part", "surplus parts")
-  detail = "This records {presses(plan.presses())} on the molds, builds {order.toy_count().with_noun("toy", "toys")} and leaves {surplus} in stock."
-  if not await dialog.confirm("Ship {order.name}?", detail: detail, accept: "Ship") { return }
-
-  day = today()
-  if try_change("Shipped {order.name}.", book => book.ship(order, plan.runs, day)) {
-    router.push("/orders")
-  }
-}
-
-// Ships an order out of its turn, with the runs that its screen shows.
-action ship_now(shown: Job) {
-  skip if running
-
-  (order, runs) = (shown.order, shown.plan.runs)
-  detail = "This records {presses(shown.plan.presses())} on the molds and builds {order.toy_count().with_noun("toy", "toys")}."
-  if not await dialog.confirm("Ship {order.name} now?", detail: detail, accept: "Ship") { return }
-
-  screen = router.segments()
-  plan = await planning.latest_plan(order.id)
-  (basis, day) = (copy planning.basis, today())
-  is_shipped = try_change("Shipped {order.name} out of turn.", book => {
-    // Another tab may have saved in the instant since the plan was made.
-    if planning.basis_of(book) != basis { fail Refusal.outdated }
-    book.rush(order, runs, plan, day)
-  })
-
-  // In a large studio, the clerk may have gone elsewhere during the wait.
-  if is_shipped and router.segments() == screen { router.push("/orders") }
-}
-
-fn today() -> time.Date {
-  locale.local_date(Clock.now()) else panic("the clock is out of range")
 }
 
 view UsefulRepairs(order: OrderId) {
@@ -226,49 +188,6 @@ view Totals(plan: Plan) {
       <dd>"{rows.sum(row => row.new_surplus()).with_commas()} newly molded"</dd>
     </div>
   </dl>
-}
-
-pub const cut_short_notice =
-  "So many molds share these parts that there may be a plan with fewer presses."
-
-pub const maybe_spared_notice = "The search stopped early, so a mold might have been spared."
-
-view Warnings(plan: Plan) {
-  for item, row in plan.ledger if row.missing > 0 key item {
-    <p class="alert danger">
-      <Icon name={icons.ban}/>
-      <span>
-        <strong>"{item_name(item)}: "</strong>
-        "{row.needed().with_commas()} needed, {stock_of(item, row.stock)}, and {why_not_made(item)}."
-      </span>
-    </p>
-  }
-  for mold in molds.worn_out_by(plan.runs) {
-    <p class="alert warning">
-      <Icon name={icons.triangle_alert}/>
-      <span>
-        <strong>"{mold.name}: "</strong>
-        "{presses(molds.wear_on(mold.id, plan.runs))} needed, but it's rated for only {max(0, mold.life_left()).with_commas()} more"
-        if wear_ahead(mold, studio.book) > 0 { " after the orders ahead." } else { "." }
-      </span>
-    </p>
-  }
-  if plan.might_have_spared() {
-    <p class="alert">{maybe_spared_notice}</p>
-  }
-  if not plan.is_fewest {
-    <p class="alert">{cut_short_notice}</p>
-  }
-}
-
-fn stock_of(item: Item, count: Int) -> Text {
-  is_todays = count == count_in(studio.book.stock, item)
-  "{count.with_commas()} {if is_todays { "in stock" } else { "left after the orders ahead" }}"
-}
-
-fn why_not_made(item: Item) -> Str {
-  has_cavity = studio.book.molds.any((_, mold) => mold.has_cavity_for(item.part))
-  if has_cavity { "every cavity for it is plugged" } else { "no mold has a cavity for it" }
 }
 
 // The plate can show only one color at a time, just as the mold can run only one.

@@ -9,7 +9,6 @@
 
 .stage { --toy-size: 7.5rem; display: flex; flex-wrap: wrap; justify-content: center; gap: 0.5rem 1rem; margin: 0 }
 .stage li { display: grid; justify-items: center; gap: 0.25rem; margin: 0; text-align: center; overflow-wrap: anywhere }
-.badge { flex: none }
 .skeleton { width: 9rem; height: 1lh }
 
 /* There's always room for three lines, so the buttons stay put as the figures come and go. */

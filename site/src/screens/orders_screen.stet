@@ -4,15 +4,15 @@ import locale
 import ../forms/order_form { OrderForm }
 import ../layout { Layout }
 import ../pieces/item_label { item_name }
-import ../pieces/life_bar { presses }
+import ../pieces/move_button { MoveButton }
+import ../pieces/status_badge { StatusBadge }
 import ../pieces/toy_picture { ToyPicture }
 import ../planning { queue_for }
-import ../refusals { try_change }
-import ../rules/molds
 import ../rules/orders { Order }
 import ../rules/plans { Plan }
 import ../rules/queue { Job }
 import ../studio
+import ../words { presses }
 
 view Orders() at "/orders" in Layout {
   var is_adding = false
@@ -96,20 +96,16 @@ view Moves(order: Order, place: Int) {
   (is_first, is_last) = (place == 1, place == studio.book.orders.size)
 
   <div class="row moves" role="group" aria-label="Move {order.name}">
-    <button class="ghost small" disabled={is_first} on.click={move(order, place - 1)}>
+    <MoveButton class="ghost small" order={order} place={place - 1} disabled={is_first}>
       "Move earlier"
-    </button>
-    <button class="ghost small" disabled={is_last} on.click={move(order, place + 1)}>
+    </MoveButton>
+    <MoveButton class="ghost small" order={order} place={place + 1} disabled={is_last}>
       "Move later"
-    </button>
-    <button class="ghost small" disabled={is_first} on.click={move(order, 1)}>
+    </MoveButton>
+    <MoveButton class="ghost small" order={order} place={1} disabled={is_first}>
       "Move to the front"
-    </button>
+    </MoveButton>
   </div>
-}
-
-pub fn move(order: Order, place: Int) {
-  try_change("Moved {order.name} to place {place}.", book => book.move_order(order.id, place))
 }
 
 fn summary(plan: Plan) -> Text {
@@ -119,15 +115,5 @@ fn summary(plan: Plan) -> Text {
     "All from stock"
   } else {
     "{presses(plan.presses())} in {plan.runs.size.with_noun("run", "runs")}"
-  }
-}
-
-pub view StatusBadge(plan: Plan) {
-  if plan.is_impossible() {
-    <span class="badge danger">"Impossible"</span>
-  } else if not molds.worn_out_by(plan.runs).is_empty() {
-    <span class="badge warning">"Outlasts a mold"</span>
-  } else {
-    <span class="badge success">"Ready"</span>
   }
 }

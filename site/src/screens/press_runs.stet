@@ -4,13 +4,14 @@ import widgets/dialog
 import widgets/menus
 import ../bench
 import ../pieces/color_select { ColorSelect }
-import ../pieces/life_bar { LifeBar, presses }
+import ../pieces/life_bar { LifeBar }
 import ../pieces/plate { Plate }
 import ../refusals { try_change }
 import ../rules/ledger
 import ../rules/molds { Run }
 import ../rules/parts { Count, Tally }
 import ../studio
+import ../words { presses }
 import ../workspace { Setup }
 
 pub view RunList() {

@@ -1,17 +1,16 @@
 // The first screen: try some runs, and see how many whole toys they yield.
 import icons { Icon }
-import widgets/toasts
 import ../bench
 import ../layout { Layout }
-import ../pieces/item_label { ItemLabel, part_name }
+import ../pieces/item_label { ItemLabel }
 import ../pieces/ledger_table { LedgerTable }
+import ../pieces/plan_notices { announce_notices }
 import ../pieces/share_bar { ShareBar }
 import ../pieces/toy_picture { ToyPicture }
 import ../rules/orders { Quantity }
 import ../rules/toys { Toy }
 import ../studio
 import ../workspace { usual_quantity }
-import ./order_screen { cut_short_notice, maybe_spared_notice }
 import ./press_runs { RunList }
 
 view Press() at "/" in Layout {
@@ -113,12 +112,7 @@ view Supplies(toy: Toy, count: Int) {
 
 view SetUpForm() {
   fn set_up(quantity: Quantity) {
-    plan = bench.set_up_for(quantity) else return
-    if not plan.is_fewest { toasts.show(cut_short_notice) }
-    if plan.might_have_spared() { toasts.show(maybe_spared_notice) }
-    for item in plan.missing_items() {
-      toasts.show("No working cavity makes {part_name(item.part)}.", kind: :warning)
-    }
+    if bench.set_up_for(quantity) is some(plan) { announce_notices(plan) }
   }
 
   <form class="set-up" on.submit={set_up(form)}>

@@ -1,11 +1,11 @@
 import random
 import test_tabs { BrowserTab, css, open_tab, wait }
 import ../helpers { open_studio, stored_book, summaries }
-import ../pieces/life_bar { presses }
 import ../rules/fixtures { item, mold, new_molds, numbered, order, toy }
 import ../rules/molds { MoldId }
 import ../rules/register { Register }
 import ../rules/repairs
+import ../words { presses }
 
 with test_tabs
 
