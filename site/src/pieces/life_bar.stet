@@ -2,9 +2,20 @@
 import ../rules/molds { Mold }
 import ../words { presses }
 
-// With `tells_today`, the planned presses are only drawn, and the words give today's count.
-pub view LifeBar(mold: Mold, planned: Int = 0, tells_today: Bool = false) {
-  told = if tells_today { 0 } else { planned }
+// Its words say what the planned presses would leave.
+pub view LifeBar(mold: Mold, planned: Int) {
+  words = if planned == 0 { describe_today(mold) } else { describe_after(mold, planned) }
+
+  <Bar mold={mold} planned={planned} words={words} is_past={planned > mold.life_left()}/>
+}
+
+// It draws the queued presses too, but its words give today's count.
+pub view TodaysLifeBar(mold: Mold, queued: Int) {
+  <Bar mold={mold} planned={queued} words={describe_today(mold)} is_past={mold.life_left() < 0}/>
+}
+
+// `is_past` is whether the words tell of a mold past its life.
+view Bar(mold: Mold, planned: Int, words: Str, is_past: Bool) {
   left = mold.life_left() - planned
   scale = F64(max(mold.life, mold.presses_done + planned))
 
@@ -21,18 +32,21 @@ pub view LifeBar(mold: Mold, planned: Int = 0, tells_today: Bool = false) {
         ></span>
       }
     </div>
-    <small class="life-words" class.past={told > mold.life_left()}>{describe(mold, told)}</small>
+    <small class="life-words" class.past={is_past}>{words}</small>
   </div>
 }
 
-fn describe(mold: Mold, planned: Int) -> Text {
-  left = mold.life_left() - planned
-  life = mold.life.with_commas()
-  if planned == 0 {
-    if left < 0 { return "{presses(-left)} past its life of {life}" }
-    return "{left.with_commas()} of {presses(mold.life)} left"
+fn describe_today(mold: Mold) -> Text {
+  left = mold.life_left()
+  if left < 0 {
+    "{presses(-left)} past its life of {mold.life.with_commas()}"
+  } else {
+    "{left.with_commas()} of {presses(mold.life)} left"
   }
+}
 
+fn describe_after(mold: Mold, planned: Int) -> Text {
+  left = mold.life_left() - planned
   used = "Uses {share(planned, mold.life)} of its life"
   if left < 0 {
     "{used}, and ends {presses(-left)} past it"

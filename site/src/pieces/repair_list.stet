@@ -1,7 +1,7 @@
 // The plugged cavities, with the most useful repair first.
 import icons { Icon }
 import ../refusals { try_change }
-import ../rules/repairs { Effect, Overhaul, Repair }
+import ../rules/repairs { Effect, Overhaul, Ranking, Repair }
 import ../studio
 import ../words { presses }
 import ./part_picture { PartPicture }
@@ -10,11 +10,11 @@ import ./working { Working }
 
 // While a new list is being worked out, the earlier one's rows stay without their figures. So the
 // clerk can go on noting damage and marking repairs.
-pub view RepairList(ranking: List<Repair>, overhauls: List<Overhaul>, is_working: Bool) {
-  most_saved = ranking.map(repair => repair.presses_saved()).max() else 0
+pub view RepairList(ranking: Ranking, is_working: Bool) {
+  most_saved = ranking.repairs.map(repair => repair.presses_saved()).max() else 0
 
   <ol class="card repairs" tabindex="-1" aria-busy={is_working}>
-    for at, repair in ranking key (repair.mold.id, repair.cavity) {
+    for at, repair in ranking.repairs key (repair.mold.id, repair.cavity) {
       <RepairRow
         rank={at + 1}
         repair={repair}
@@ -26,10 +26,10 @@ pub view RepairList(ranking: List<Repair>, overhauls: List<Overhaul>, is_working
   if is_working {
     <Working what="repairs"/>
   } else {
-    if ranking.any(repair => not repair.is_exact) or overhauls.any(each => not each.is_exact) {
+    if not ranking.is_exact() {
       <p class="alert">"So many molds share these parts that a saving may be a few presses off."</p>
     }
-    for overhaul in overhauls key overhaul.mold.id { <OverhaulNote overhaul={overhaul}/> }
+    for overhaul in ranking.overhauls key overhaul.mold.id { <OverhaulNote overhaul={overhaul}/> }
   }
 }
 

@@ -110,6 +110,17 @@ pub fn overhauls(
 // All that a repair list shows.
 pub data Ranking { repairs: List<Repair> = [], overhauls: List<Overhaul> = [] }
 
+pub fn Ranking.is_empty(self) -> Bool { @repairs.is_empty() and @overhauls.is_empty() }
+
+pub fn Ranking.is_exact(self) -> Bool {
+  @repairs.all(repair => repair.is_exact) and @overhauls.all(overhaul => overhaul.is_exact)
+}
+
+// An order's own list leaves out the repairs that do nothing for it.
+pub fn Ranking.only_useful(self) -> Ranking {
+  Ranking { ..self, repairs: @repairs.filter(repair => repair.is_useful()) }
+}
+
 // The list for one order, or for all of them if that's none.
 pub fn rank(book: Register, only: OrderId?) -> Ranking {
   if plugged_count(book) == 0 { return Ranking {} }

@@ -3,7 +3,7 @@ import icons { Icon }
 import ../forms/form_parts { EditButton }
 import ../forms/mold_form { MoldForm }
 import ../layout { Layout }
-import ../pieces/life_bar { LifeBar }
+import ../pieces/life_bar { TodaysLifeBar }
 import ../pieces/plate { Plate }
 import ../pieces/working { Working }
 import ../planning { queue_for }
@@ -53,7 +53,7 @@ view MoldCard(mold: Mold, load: Load) {
     </header>
     <Plate mold={mold}/>
     <div>
-      <LifeBar mold={mold} planned={load.presses} tells_today/>
+      <TodaysLifeBar mold={mold} queued={load.presses}/>
       <p class="queued">
         if load.presses > 0 { <small>"{presses(load.presses)} queued"</small> }
         if load.outlasted_by is some(order) {

@@ -132,13 +132,12 @@ view Work(job: Job) {
 
 view UsefulRepairs(order: OrderId) {
   live list = ranking_for(order)
-  live useful = @list.latest.repairs.filter(repair => repair.is_useful())
-  live overhauls = @list.latest.overhauls
+  live useful = @list.latest.only_useful()
 
-  if @list.is_working or not (@useful.is_empty() and @overhauls.is_empty()) {
+  if @list.is_working or not @useful.is_empty() {
     <section>
       <h2>"Repairs that would help this order"</h2>
-      <RepairList ranking={@useful} overhauls={@overhauls} is_working={@list.is_working}/>
+      <RepairList ranking={@useful} is_working={@list.is_working}/>
     </section>
   }
 }

@@ -7,6 +7,7 @@ import ../pieces/item_label { item_name }
 import ../pieces/move_button { MoveButton }
 import ../pieces/status_badge { StatusBadge }
 import ../pieces/toy_picture { ToyPicture }
+import ../pieces/working { WorkingWords }
 import ../planning { queue_for }
 import ../rules/orders { Order }
 import ../rules/plans { Plan }
@@ -37,7 +38,7 @@ view Orders() at "/orders" in Layout {
     total = queue.total_of(jobs)
     <p class="total">"{presses(total.presses)} for {total.orders.with_noun("order", "orders")}"</p>
   } else {
-    <p class="total" role="status"><span class="spinner"></span>"Working out the queue…"</p>
+    <p class="total" role="status"><WorkingWords what="queue"/></p>
   }
   <div class="cards">
     for at, order in studio.book.orders.values() {

@@ -15,13 +15,9 @@ view Repairs() at "/repairs" in Layout {
       </p>
     </hgroup>
   </header>
-  if @list.latest.repairs.is_empty() and not @list.is_working {
+  if @list.latest.is_empty() and not @list.is_working {
     <p class="empty">"No cavity is plugged, so there's nothing to repair."</p>
   } else {
-    <RepairList
-      ranking={@list.latest.repairs}
-      overhauls={@list.latest.overhauls}
-      is_working={@list.is_working}
-    />
+    <RepairList ranking={@list.latest} is_working={@list.is_working}/>
   }
 }
