@@ -1,11 +1,11 @@
 // Keeps the queue's plans up to date with the register, without holding up the page.
 import json
 import worker
+import ./rules/effort
 import ./rules/orders { Order, OrderId }
 import ./rules/plans { Plan }
 import ./rules/queue { Job }
 import ./rules/register { Register }
-import ./rules/repairs
 import ./studio
 
 // All that a figure may depend on. It's text because `==` ignores the order of a register's
@@ -47,7 +47,7 @@ pub fn latest_plan(id: OrderId) -> Plan? {
 
 fn ready_jobs(wanted: [Order]) -> List<Job>? {
   // A small studio's plans come with the change itself, so they don't flicker.
-  if repairs.is_quick_to_plan(studio.book, wanted) {
+  if effort.is_quick_to_plan(studio.book, wanted) {
     queue.jobs_for(studio.book, wanted)
   } else {
     finished_jobs(wanted.size)

@@ -1,22 +1,25 @@
 // Keeps a repair list up to date with the register, without holding up the page.
-import json
 import worker
 import ./planning
+import ./rules/effort
 import ./rules/orders { OrderId }
 import ./rules/queue
 import ./rules/repairs { Ranking }
 import ./studio
 
-data Finished { basis: Text, ranking: Ranking }
+// A list goes out of date if the register changes, or if it's asked for another order.
+data Basis { register: Text, only: OrderId? }
+
+data Finished { basis: Basis, ranking: Ranking }
 
 // The list for one order, or for all of them if that's none.
 pub helper ranking_for(only: OrderId?) {
   live wanted = queue.orders_through(studio.book, only)
 
-  live basis = planning.basis + json.encode(@wanted)
+  live basis = Basis { register: planning.basis, only }
 
   // A small studio's list comes with the change itself, so it doesn't flicker.
-  live at_once: Ranking? = if repairs.is_quick_to_rank(studio.book, @wanted) {
+  live at_once: Ranking? = if effort.is_quick_to_rank(studio.book, @wanted) {
     repairs.rank(studio.book, only)
   } else {
     none

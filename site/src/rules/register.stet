@@ -64,6 +64,10 @@ pub type Refusal =
 
 pub fn Register.new() -> Register { Register {} }
 
+pub fn Register.plugged_count(self) -> Int {
+  @molds.values().sum(mold => mold.plugged_cavities().size)
+}
+
 // Goes on from the ids that another version of the register has used, so that none is given twice.
 pub fn Register.skip_ids_of(edit self, other: Register) {
   claim @next_id >= old @next_id and @next_id >= other.next_id

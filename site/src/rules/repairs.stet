@@ -76,7 +76,7 @@ fn repairs_of(mold: Mold, book: Register, jobs: [Job], only: OrderId?) -> List<R
   }
 
   mold.plugged_cavities().map(cavity => {
-    (effects, is_exact) = effects_of(mold, [cavity], book, jobs, only)
+    Outcome { effects, is_exact } = outcome_of(mold, [cavity], book, jobs, only)
     Repair { mold, cavity, effects, is_exact }
   })
 }
@@ -96,7 +96,7 @@ pub fn overhauls(
   for id, mold in book.molds {
     plugged = mold.plugged_cavities()
     if plugged.size < 2 { continue }
-    (effects, is_exact) = effects_of(mold, plugged, book, jobs, only)
+    Outcome { effects, is_exact } = outcome_of(mold, plugged, book, jobs, only)
     together = presses_saved_by(effects)
     apart = repairs.sum(repair => if repair.mold.id == id { repair.presses_saved() } else { 0 })
     if together > max(0, apart) {
@@ -123,60 +123,26 @@ pub fn Ranking.only_useful(self) -> Ranking {
 
 // The list for one order, or for all of them if that's none.
 pub fn rank(book: Register, only: OrderId?) -> Ranking {
-  if plugged_count(book) == 0 { return Ranking {} }
+  if book.plugged_count() == 0 { return Ranking {} }
 
   jobs = queue.jobs_for(book, queue.orders_through(book, only))
   repairs = ranked(book, jobs, only: only)
   Ranking { repairs, overhauls: overhauls(book, jobs, repairs, only: only) }
 }
 
-// The costs in `cost_to_plan` come from timing studios in Chromium, where this much took up to a
-// third of a second. Ranking the sample's repairs is under a tenth of it.
-const max_quick_cost = 10_000
-const cost_per_sharing_mold = 10
+// What comes of repairing some cavities of one mold. `is_exact` is as for a Repair.
+data Outcome { effects: List<Effect>, is_exact: Bool }
 
-// A guess at whether `rank` would be over before anyone minded the wait.
-pub fn is_quick_to_rank(book: Register, all_orders: [Order]) -> Bool {
-  // The orders are planned as they are, again for each cavity, and again for each overhaul.
-  plugged = plugged_count(book)
-  to_find_family = book.molds.size.pow(2) / 10
-  plugged == 0
-    or (1 + plugged + plugged / 2) * (cost_to_plan(book, all_orders) + to_find_family)
-      <= max_quick_cost
-}
+// An order's plans without and with a repair. It `counts` if the figures are to include it.
+data Comparison { order: read Order, before: read Plan, after: read Plan, counts: Bool }
 
-// The same for planning the queue once. An order's screen does both, so this gets less time.
-pub fn is_quick_to_plan(book: Register, all_orders: [Order]) -> Bool {
-  cost_to_plan(book, all_orders) <= max_quick_cost / 3
-}
-
-fn cost_to_plan(book: Register, all_orders: [Order]) -> Int {
-  var makers = Map<PartId, Int>()
-  for _, mold in book.molds {
-    for part in Set.of(mold.cavities.map(cavity => cavity.part)) {
-      makers.get_or_insert(part, 0) += 1
-    }
-  }
-
-  // Only a part that several molds make takes a search.
-  all_orders.sum(order => order.needs(book.toys).keys().sum(item => {
-    sharing = makers.get(item.part) else 0
-    if sharing > 1 { sharing * cost_per_sharing_mold } else { 1 }
-  }))
-}
-
-fn plugged_count(book: Register) -> Int {
-  book.molds.values().sum(mold => mold.plugged_cavities().size)
-}
-
-// Also returns whether the savings are exact.
-fn effects_of(
+fn outcome_of(
   mold: Mold,
   cavities: [Size],
   book: Register,
   jobs: [Job],
   only: OrderId?,
-) -> (List<Effect>, Bool) {
+) -> Outcome {
   var repaired = copy mold
   for at in cavities { repaired.cavities[at].condition = :working }
   parts = cavities.map(at => mold.cavities[at].part)
@@ -188,29 +154,51 @@ fn effects_of(
     jobs.map(job => job.plan)
   }
 
-  var effects = List<Effect>(), is_exact = true
-  var is_reached = false, is_exact_ahead = true
+  var compared = List<Comparison>()
   for at, job in jobs {
-    (before, after) = (job.plan, replanned[at])
-
-    // Stock that a cut-short search leaves may be all that keeps the repair from reaching an order.
-    is_reached =
-      is_reached or lacks_stock(before, parts) or (not is_exact_ahead and needs_any(before, parts))
-
-    if only is none or only == job.order.id {
-      if gain_for(before, after, parts) is some(gain) {
-        effects.push(Effect { order: job.order, gain })
-      }
-
-      if is_reached and are_comparable(before, after) {
-        is_exact = is_exact and is_exact_ahead and before.is_fewest and after.is_fewest
-      }
-    }
-
-    is_exact_ahead = is_exact_ahead and leaves_exact(before) and leaves_exact(after)
+    counts = only is none or only == job.order.id
+    compared.push(Comparison { order: job.order, before: job.plan, after: replanned[at], counts })
   }
 
-  (effects, is_exact)
+  Outcome { effects: effects_in(compared, parts), is_exact: are_savings_exact(compared, parts) }
+}
+
+fn effects_in(compared: [Comparison], parts: [PartId]) -> List<Effect> {
+  compared.filter_map(each => {
+    if not each.counts { return none }
+    gain = try gain_for(each.before, each.after, parts)
+    Effect { order: each.order, gain }
+  })
+}
+
+// A saving rests on its order's two searches, and on those of all the possible orders ahead. But an
+// order that the repair doesn't reach saves nothing, however they went.
+fn are_savings_exact(compared: [Comparison], parts: [PartId]) -> Bool {
+  first_cut_short = compared.find_where(
+    each => not leaves_exact(each.before) or not leaves_exact(each.after)
+  ) else compared.size
+
+  for at in first_reached(compared, parts, first_cut_short)..compared.size {
+    each = compared[at]
+    if not each.counts or not are_comparable(each.before, each.after) { continue }
+    if at > first_cut_short or not each.before.is_fewest or not each.after.is_fewest {
+      return false
+    }
+  }
+
+  true
+}
+
+// The position of the first order whose plan the repair may change, or the end if there's none.
+fn first_reached(compared: [Comparison], parts: [PartId], first_cut_short: Size) -> Size {
+  for at, each in compared {
+    if lacks_stock(each.before, parts) { return at }
+
+    // Stock that a cut-short search leaves may be all that keeps the repair from reaching an order.
+    if at > first_cut_short and needs_any(each.before, parts) { return at }
+  }
+
+  compared.size
 }
 
 fn lacks_stock(plan: Plan, parts: [PartId]) -> Bool {
