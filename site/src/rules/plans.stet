@@ -1,9 +1,10 @@
 // Works out the runs that an order needs.
 import ./cover
+import ./demands { Demand }
 import ./ledger { Ledger, is_ledger_of }
 import ./molds { Mold, MoldId, Run, at_each_press, output }
 import ./parts { Color, Item, PartId, Tally, count_in }
-import ./search { Demand }
+import ./search
 import ./sparing { Spared, Wear }
 
 // The plan for an impossible order still makes all that can be made. `is_fewest` is false if the

@@ -1,7 +1,8 @@
 // Moves presses that are past a mold's life to other molds, wherever that adds no press and takes
 // no other mold further past its own.
+import ./branches { Branches, round_up }
+import ./demands { Demand, linked_runs, tableau_for }
 import ./molds { MoldId }
-import ./search { Demand, linked_runs, most_fractional, round_up, tableau_for, with_limit }
 import ./simplex { Tableau }
 
 // Sparing one mold takes many searches, so each of them gets few branches.
@@ -20,23 +21,32 @@ pub data Spared { presses: List<Int>, in_doubt: Set<MoldId> = Set() }
 // Runs that are linked by their demands, and so are all in one color.
 type Group = List<Int>
 
+// The branches that some searches have left between them.
+type Budget = unlimited | branches(Int)
+
+fn Budget.is_spent(self) -> Bool { self is :branches(left) and left <= 0 }
+
+fn Budget.spend(edit self, count: Int) {
+  if edit self is :branches(left) { left -= count }
+}
+
 // `presses` has to be the fewest that meet the demands. A plan as short then has as many presses in
 // each group, since no group could make up for another.
 pub fn spare_worn_molds(take presses: List<Int>, wear: [Wear], demands: [Demand]) -> Spared {
   var in_doubt = Set<MoldId>()
   for rivals in rival_groups(linked_runs(presses.size, demands), presses, wear) {
-    // Most of the sparing can be done a group at a time, which is far quicker.
-    var unsettled = List<MoldId>()
-    for group in rivals {
-      unsettled = spare_within([group], edit presses, wear, demands, Int.max_value())
-    }
-
+    var budget = Budget.unlimited
     if rivals.size > 1 {
-      branches = max_joint_work / rivals.sum(group => group.size).pow(2)
-      unsettled = spare_within(rivals, edit presses, wear, demands, branches)
+      // Most of the sparing can be done a group at a time, which is far quicker. That settles no
+      // doubt and raises none, since each mold that's still past its life is tried again below.
+      for group in rivals {
+        _ = spare_within([group], edit presses, wear, demands, :unlimited)
+      }
+
+      budget = :branches(max_joint_work / rivals.sum(group => group.size).pow(2))
     }
 
-    for mold in unsettled { in_doubt.add(mold) }
+    for mold in spare_within(rivals, edit presses, wear, demands, budget) { in_doubt.add(mold) }
   }
 
   Spared { presses, in_doubt }
@@ -80,19 +90,19 @@ fn spare_within(
   edit all_presses: List<Int>,
   wear: [Wear],
   demands: [Demand],
-  take branches_left: Int,
+  allowed: Budget,
 ) -> List<MoldId> {
   runs = groups.flat_map(group => group)
   lives = lives_in(runs, all_presses, wear)
-  var presses = runs.map(run => all_presses[run]), in_doubt = List<MoldId>()
+  var presses = runs.map(run => all_presses[run]), in_doubt = List<MoldId>(), budget = allowed
 
   // These take long to work out, so they're kept until the presses change.
   var limits: Limits? = none
   for mold in lives.keys().reversed() {
     if lives[mold].allows(presses) { continue }
-    if limits is none and branches_left > 0 {
+    if limits is none and not budget.is_spent() {
       limits = Limits(runs, demands, as_good_as(presses, groups, lives.values()))
-      branches_left -= groups.size
+      budget.spend(groups.size)
     }
 
     known = limits else {
@@ -100,7 +110,7 @@ fn spare_within(
       continue
     }
 
-    (fewer, is_least) = lowered(presses, lives[mold], known, edit branches_left)
+    (fewer, is_least) = lowered(presses, lives[mold], known, edit budget)
     if not is_least { in_doubt.push(mold) }
     if fewer != presses { (presses, limits) = (fewer, none) }
   }
@@ -147,14 +157,14 @@ fn lowered(
   take presses: List<Int>,
   life: Ceiling,
   limits: Limits,
-  edit branches_left: Int,
+  edit budget: Budget,
 ) -> (List<Int>, Bool) {
   var least = life.most, is_least = true
 
   // There's seldom a tie, so the first try is for one press fewer.
   var trial = Ceiling { ..life, most: life.used_by(presses) - 1 }
   while least < life.used_by(presses) {
-    match limits.look_under(trial, edit branches_left) {
+    match limits.look_under(trial, edit budget) {
       :found(fewer) => presses = fewer
       :ruled_out => (least, is_least) = (trial.most + 1, true)
       :stopped => (least, is_least) = (trial.most + 1, false)
@@ -179,17 +189,15 @@ fn Limits.new(runs: [Int], demands: [Demand], take ceilings: List<Ceiling>) -> L
 type Answer = found(List<Int>) | ruled_out | stopped
 
 // Looks for whole presses that keep to the limits, and to one more ceiling.
-fn Limits.look_under(self, trial: Ceiling, edit branches_left: Int) -> Answer {
-  if not @is_solved or branches_left <= 0 { return :stopped }
+fn Limits.look_under(self, trial: Ceiling, edit budget: Budget) -> Answer {
+  if not @is_solved or budget.is_spent() { return :stopped }
 
-  var waiting = Deque<Tableau>(), is_thorough = true
-  waiting.push_back(under(@tableau, @run_count, trial))
-  for _ in 0..min(max_branches_to_spare, branches_left) {
-    var branch = waiting.pop_front() else break
-    branches_left -= 1
-    outcome = branch.solve()
-    if outcome is :gave_up { is_thorough = false }
-    if outcome is not :solved { continue }
+  var open = Branches(under(@tableau, @run_count, trial))
+  for _ in 0..max_branches_to_spare {
+    if budget.is_spent() { break }
+    var branch = open.next() else break
+    budget.spend(1)
+    if not open.solve(edit branch) { continue }
 
     presses = branch.presses()
     rounded = presses.map(round_up)
@@ -197,12 +205,10 @@ fn Limits.look_under(self, trial: Ceiling, edit branches_left: Int) -> Answer {
       return :found(rounded)
     }
 
-    run = most_fractional(presses) else return :stopped
-    waiting.push_back(with_limit(branch, @run_count, run, 1, rounded[run]))
-    waiting.push_back(with_limit(branch, @run_count, run, -1, 1 - rounded[run]))
+    if not open.split(branch, presses) { return :stopped }
   }
 
-  if is_thorough and waiting.is_empty() { :ruled_out } else { :stopped }
+  if open.are_all_tried() { :ruled_out } else { :stopped }
 }
 
 fn under(take tableau: Tableau, run_count: Size, ceiling: Ceiling) -> Tableau {
