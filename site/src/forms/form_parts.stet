@@ -1,10 +1,11 @@
 // What the forms have in common.
-import calls { CallError }
+import calls { CallError, Edit }
 import editing { Draft }
 import icons { Icon }
 import unicode
 import widgets/dialog
-import ../refusals { explain }
+import ../clicks { is_repeat }
+import ../refusals { explain, try_change }
 import ../rules/parts { Name }
 import ../rules/register { Refusal, Register }
 import ../studio
@@ -38,10 +39,23 @@ pub view FormButtons(is_new: Bool, on.remove, on.cancel) {
     }
     <button type="button" on.click={on.cancel()}>"Cancel"</button>
     // A form may stop once to show another tab's change, and a double click would save it unseen.
-    <button class="primary" on.click={if event.click_count > 1 { event.prevent_default() }}>
+    <button class="primary" on.click={if is_repeat(event) { event.prevent_default() }}>
       "Save"
     </button>
   </footer>
+}
+
+// The next row takes this one's place, where a double click would remove it too.
+pub view RemoveRowButton(label: Str, on.remove) {
+  <button
+    type="button"
+    class="ghost icon small"
+    aria-label={label}
+    data-tip="Remove"
+    on.click={if not is_repeat(event) { on.remove() }}
+  >
+    <Icon name={icons.x}/>
+  </button>
 }
 
 pub view EditButton(name: Str, on.open) {
@@ -50,10 +64,30 @@ pub view EditButton(name: Str, on.open) {
   </button>
 }
 
-// Makes a form's change. If that's refused, the form shows why, and keeps what was typed.
-pub fn submit(summary: Str, make_change: pure fn(edit Register) fails Refusal | CallError) {
-  studio.change(summary, make_change) catch Refusal(refusal) {
+// Lays a form's change over the record as it's now saved, and has `write` save that. `known` is
+// none for a new record. If it's refused, the form shows why, and keeps what was typed.
+pub fn store<Id: Copy, Details: Owned + Copy + Equal>(
+  noun: Str,
+  known: Id?,
+  change: Edit<Details?>,
+  details_of: pure fn(Register, Id?) -> Details?,
+  write: pure fn(edit Register, Id?, Details) fails Refusal | CallError,
+) {
+  studio.change("Saved the {noun}.", book => {
+    typed = change.over(details_of(book, known)) else fail calls.invalid("Enter a name.")
+    write(edit book, known, typed)
+  }) catch Refusal(refusal) {
     if refusal is :name_taken(_) { fail calls.invalid(explain(refusal), field: "name") }
     fail calls.invalid(explain(refusal))
   }
+}
+
+// Returns whether the record was removed.
+pub fn remove<Id: Copy>(
+  noun: Str,
+  known: Id?,
+  take_out: pure fn(edit Register, Id) fails Refusal,
+) -> Bool {
+  id = copy (known else return false)
+  try_change("Removed the {noun}.", book => take_out(edit book, id))
 }

@@ -4,13 +4,14 @@ import editing { Draft }
 import icons { Icon }
 import ../pieces/item_label { part_name, part_shape }
 import ../pieces/part_picture { PartPicture }
-import ../refusals { try_change }
 import ../rules/molds { Cavity, Life, Mold, MoldId, max_cavities }
 import ../rules/parts { Count, Name, PartId }
 import ../rules/recuts { Recut }
 import ../rules/register { Register }
 import ../studio
-import ./form_parts { FormButtons, FormDialog, NameField, name_to_save, submit }
+import ./form_parts {
+  FormButtons, FormDialog, NameField, RemoveRowButton, name_to_save, remove, store,
+}
 import ./part_picker { PartPicker, refuse_unpicked }
 
 const both_changed = "This mold's cavities were changed elsewhere too, so nothing was saved. They're shown as they now are."
@@ -53,13 +54,15 @@ pub view MoldForm(id: MoldId?, on.close) {
     // A full mold has no picker to clear.
     if @cavities.size < max_cavities { refuse_unpicked(@unpicked) }
     if @cavities.is_empty() { fail calls.invalid("Add at least one cavity.") }
-    store(id, change, @recut)
+    cavity_change = copy @recut
+    store(
+      "mold",
+      id,
+      change,
+      details_of,
+      (book, known, typed) => write(edit book, known, typed, cavity_change),
+    )
     on.close()
-  }
-
-  fn remove() {
-    known = copy (id else return)
-    if try_change("Removed the mold.", book => book.remove_mold(known)) { on.close() }
   }
 
   <FormDialog title={if id is none { "New mold" } else { "Edit mold" }} on.close={on.close()}>
@@ -92,7 +95,11 @@ pub view MoldForm(id: MoldId?, on.close) {
           <small>"A mold can't have more than {max_cavities} cavities."</small>
         }
       </fieldset>
-      <FormButtons is_new={id is none} on.remove={remove()} on.cancel={on.close()}/>
+      <FormButtons
+        is_new={id is none}
+        on.remove={if remove("mold", id, Register.remove_mold) { on.close() }}
+        on.cancel={on.close()}
+      />
     </form>
   </FormDialog>
 }
@@ -113,16 +120,7 @@ view CavityRow(number: Int, cavity: Cavity, is_full: Bool, on.repeat, on.remove)
     >
       <Icon name={icons.copy_plus}/>
     </button>
-    // The next cavity takes this one's place, where a double click would remove it too.
-    <button
-      type="button"
-      class="ghost icon small"
-      aria-label="Remove cavity {number}"
-      data-tip="Remove"
-      on.click={if event.click_count < 2 { on.remove() }}
-    >
-      <Icon name={icons.x}/>
-    </button>
+    <RemoveRowButton label="Remove cavity {number}" on.remove={on.remove()}/>
   </li>
 }
 
@@ -133,11 +131,8 @@ fn details_of(book: Register, id: MoldId?) -> Details? {
   Details { name: mold.name, life: mold.life, presses_done: mold.presses_done }
 }
 
-fn store(known: MoldId?, change: Edit<Details?>, recut: Recut) {
-  submit("Saved the mold.", book => {
-    typed = change.over(details_of(book, known)) else fail calls.invalid("Enter a name.")
-    id = known else MoldId(book.next_id)
-    name = name_to_save(typed.name, book.molds.get(id)?.name)
-    book.revise_mold(id, name, typed.life, typed.presses_done, recut)
-  })
+fn write(edit book: Register, known: MoldId?, typed: Details, recut: Recut) {
+  id = known else MoldId(book.next_id)
+  name = name_to_save(typed.name, book.molds.get(id)?.name)
+  book.revise_mold(id, name, typed.life, typed.presses_done, recut)
 }

@@ -3,13 +3,12 @@ import calls { Edit }
 import editing { Draft }
 import router
 import ../pieces/toy_picture { ToyPicture }
-import ../refusals { try_change }
 import ../rules/orders { Order, OrderId, Quantity, max_quantity }
 import ../rules/parts { Name }
 import ../rules/register { Register }
 import ../rules/toys { ToyId }
 import ../studio
-import ./form_parts { FormButtons, FormDialog, NameField, name_to_save, submit }
+import ./form_parts { FormButtons, FormDialog, NameField, name_to_save, remove, store }
 
 // A toy is left out of the order by a zero or a blank.
 type Wanted = Int where 0 <= it <= max_quantity, "Enter a whole number up to 1,000,000."
@@ -22,16 +21,11 @@ pub view OrderForm(id: OrderId?, on.close) {
     .preset((edit new) => if id is none { new.lines.set(lines_of(studio.book, Map())) })
 
   fn save(change: Edit<Details?>) {
-    store(id, change)
+    store("order", id, change, details_of, write)
     on.close()
     if id is none and studio.book.orders.keys().last() is some(added) {
       router.push("/orders/{Int(added)}")
     }
-  }
-
-  fn remove() {
-    known = copy (id else return)
-    if try_change("Removed the order.", book => book.remove_order(known)) { router.push("/orders") }
   }
 
   <FormDialog title={if id is none { "New order" } else { "Edit order" }} on.close={on.close()}>
@@ -50,7 +44,11 @@ pub view OrderForm(id: OrderId?, on.close) {
           }
         </div>
       </fieldset>
-      <FormButtons is_new={id is none} on.remove={remove()} on.cancel={on.close()}/>
+      <FormButtons
+        is_new={id is none}
+        on.remove={if remove("order", id, Register.remove_order) { router.push("/orders") }}
+        on.cancel={on.close()}
+      />
     </form>
   </FormDialog>
 }
@@ -67,14 +65,11 @@ fn details_of(book: Register, id: OrderId?) -> Details? {
   Details { name: order.name, lines: lines_of(book, order.quantities) }
 }
 
-fn store(known: OrderId?, change: Edit<Details?>) {
-  submit("Saved the order.", book => {
-    typed = change.over(details_of(book, known)) else fail calls.invalid("Enter a name.")
-    quantities =
-      Map.of_pairs(typed.lines.filter_map(line => (line.toy, try Quantity.of(try line.wanted))))
-    if quantities.is_empty() { fail calls.invalid("Order at least one toy.") }
-    id = known else OrderId(book.next_id)
-    name = name_to_save(typed.name, book.orders.get(id)?.name)
-    book.save_order(Order { id, name, quantities })
-  })
+fn write(edit book: Register, known: OrderId?, typed: Details) {
+  quantities =
+    Map.of_pairs(typed.lines.filter_map(line => (line.toy, try Quantity.of(try line.wanted))))
+  if quantities.is_empty() { fail calls.invalid("Order at least one toy.") }
+  id = known else OrderId(book.next_id)
+  name = name_to_save(typed.name, book.orders.get(id)?.name)
+  book.save_order(Order { id, name, quantities })
 }

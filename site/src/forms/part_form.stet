@@ -3,11 +3,10 @@ import calls { Edit }
 import editing { Draft }
 import ../pieces/item_label { Swatch }
 import ../pieces/part_picture { PartPicture }
-import ../refusals { try_change }
 import ../rules/parts { Color, Count, Item, Name, Part, PartId, Shape, count_in }
 import ../rules/register { Register }
 import ../studio
-import ./form_parts { FormButtons, FormDialog, NameField, name_to_save, submit }
+import ./form_parts { FormButtons, FormDialog, NameField, name_to_save, remove, store }
 
 data Shelf { key color: Color, count: Count? }
 data Details { name: Name, shape: Shape, shelves: List<Shelf> }
@@ -19,13 +18,8 @@ pub view PartForm(id: PartId?, on.close) {
   })
 
   fn save(change: Edit<Details?>) {
-    store(id, change)
+    store("part", id, change, details_of, write)
     on.close()
-  }
-
-  fn remove() {
-    known = copy (id else return)
-    if try_change("Removed the part.", book => book.remove_part(known)) { on.close() }
   }
 
   <FormDialog title={if id is none { "New part" } else { "Edit part" }} on.close={on.close()}>
@@ -59,7 +53,11 @@ pub view PartForm(id: PartId?, on.close) {
           }
         </div>
       </fieldset>
-      <FormButtons is_new={id is none} on.remove={remove()} on.cancel={on.close()}/>
+      <FormButtons
+        is_new={id is none}
+        on.remove={if remove("part", id, Register.remove_part) { on.close() }}
+        on.cancel={on.close()}
+      />
     </form>
   </FormDialog>
 }
@@ -74,14 +72,11 @@ fn details_of(book: Register, id: PartId?) -> Details? {
   Details { name: part.name, shape: part.shape, shelves }
 }
 
-fn store(known: PartId?, change: Edit<Details?>) {
-  submit("Saved the part.", book => {
-    typed = change.over(details_of(book, known)) else fail calls.invalid("Enter a name.")
-    id = known else PartId(book.next_id)
-    name = name_to_save(typed.name, book.parts.get(id)?.name)
-    book.save_part(Part { id, name, shape: typed.shape })
-    for shelf in typed.shelves {
-      book.set_stock(Item { part: id, color: shelf.color }, shelf.count else 0)
-    }
-  })
+fn write(edit book: Register, known: PartId?, typed: Details) {
+  id = known else PartId(book.next_id)
+  name = name_to_save(typed.name, book.parts.get(id)?.name)
+  book.save_part(Part { id, name, shape: typed.shape })
+  for shelf in typed.shelves {
+    book.set_stock(Item { part: id, color: shelf.color }, shelf.count else 0)
+  }
 }

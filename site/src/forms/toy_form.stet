@@ -1,17 +1,17 @@
 // Adds or changes a toy, with the parts that go into one.
 import calls { Edit }
 import editing { Draft }
-import icons { Icon }
 import ../pieces/color_select { ColorSelect }
 import ../pieces/item_label { part_name, part_shape }
 import ../pieces/part_picture { PartPicture }
 import ../pieces/toy_picture { FigurePicture }
-import ../refusals { try_change }
 import ../rules/parts { Color, Item, Name, PartId }
 import ../rules/register { Register }
 import ../rules/toys { Figure, PerToy, Toy, ToyId }
 import ../studio
-import ./form_parts { FormButtons, FormDialog, NameField, name_to_save, submit }
+import ./form_parts {
+  FormButtons, FormDialog, NameField, RemoveRowButton, name_to_save, remove, store,
+}
 import ./part_picker { PartPicker, refuse_unpicked }
 
 data Line { item: Item, count: PerToy }
@@ -31,13 +31,8 @@ pub view ToyForm(id: ToyId?, on.close) {
 
   fn save(change: Edit<Details?>) {
     refuse_unpicked(@unpicked)
-    store(id, change)
+    store("toy", id, change, details_of, write)
     on.close()
-  }
-
-  fn remove() {
-    known = copy (id else return)
-    if try_change("Removed the toy.", book => book.remove_toy(known)) { on.close() }
   }
 
   <FormDialog title={if id is none { "New toy" } else { "Edit toy" }} on.close={on.close()}>
@@ -72,7 +67,11 @@ pub view ToyForm(id: ToyId?, on.close) {
         </ul>
         <PartPicker label="Add a part" typed={edit @unpicked} on.pick={add_line(value)}/>
       </fieldset>
-      <FormButtons is_new={id is none} on.remove={remove()} on.cancel={on.close()}/>
+      <FormButtons
+        is_new={id is none}
+        on.remove={if remove("toy", id, Register.remove_toy) { on.close() }}
+        on.cancel={on.close()}
+      />
     </form>
   </FormDialog>
 }
@@ -89,16 +88,7 @@ view LineFields(number: Int, edit line: Draft<Line>, on.remove) {
       on.choose={@line.item.color.set(value)}
     />
     <input inputmode="numeric" aria-label="Count of part {number}" value={edit @line.count}/>
-    // The next part takes this one's place, where a double click would remove it too.
-    <button
-      type="button"
-      class="ghost icon small"
-      aria-label="Remove part {number}"
-      data-tip="Remove"
-      on.click={if event.click_count < 2 { on.remove() }}
-    >
-      <Icon name={icons.x}/>
-    </button>
+    <RemoveRowButton label="Remove part {number}" on.remove={on.remove()}/>
   </li>
 }
 
@@ -111,17 +101,14 @@ fn details_of(book: Register, id: ToyId?) -> Details? {
   }
 }
 
-fn store(known: ToyId?, change: Edit<Details?>) {
-  submit("Saved the toy.", book => {
-    typed = change.over(details_of(book, known)) else fail calls.invalid("Enter a name.")
-    recipe = Map.of(typed.lines, line => (line.item, line.count))
-    if recipe.is_empty() { fail calls.invalid("Add at least one part.") }
-    if recipe.size < typed.lines.size {
-      fail calls.invalid("A part is listed twice in one color. Keep one line, and raise its count.")
-    }
+fn write(edit book: Register, known: ToyId?, typed: Details) {
+  recipe = Map.of(typed.lines, line => (line.item, line.count))
+  if recipe.is_empty() { fail calls.invalid("Add at least one part.") }
+  if recipe.size < typed.lines.size {
+    fail calls.invalid("A part is listed twice in one color. Keep one line, and raise its count.")
+  }
 
-    id = known else ToyId(book.next_id)
-    name = name_to_save(typed.name, book.toys.get(id)?.name)
-    book.save_toy(Toy { id, name, figure: typed.figure, recipe })
-  })
+  id = known else ToyId(book.next_id)
+  name = name_to_save(typed.name, book.toys.get(id)?.name)
+  book.save_toy(Toy { id, name, figure: typed.figure, recipe })
 }

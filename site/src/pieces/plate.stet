@@ -1,4 +1,5 @@
 // A mold's steel plate, with its cavities on either side of the runner that feeds them.
+import ../clicks { is_repeat }
 import ../refusals { try_change }
 import ../rules/molds { Cavity, Condition, Mold }
 import ../rules/parts { Color }
@@ -36,7 +37,7 @@ view CavityButton(mold: Mold, at: Int, color: Color?) {
     aria-label="{verb} {mold.name} cavity {at + 1}, {part.name}"
     data-tip={tip(cavity, part.name)}
     on.click={
-      if event.click_count > 1 { return }
+      if is_repeat(event) { return }
       if cavity.is_plugged() { repair(mold, at) } else { plug(mold, at) }
     }
   >
