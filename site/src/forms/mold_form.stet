@@ -4,9 +4,9 @@ import editing { Draft }
 import icons { Icon }
 import ../pieces/item_label { part_name, part_shape }
 import ../pieces/part_picture { PartPicture }
+import ../rules/cavity_edits { CavityEdit }
 import ../rules/molds { Cavity, Life, Mold, MoldId, max_cavities }
 import ../rules/parts { Count, Name, PartId }
-import ../rules/recuts { Recut }
 import ../rules/register { Register }
 import ../studio
 import ./form_parts {
@@ -28,15 +28,18 @@ pub view MoldForm(id: MoldId?, on.close) {
 
   // The cavities aren't in the draft, which would take them and their plugs as one entry. They
   // follow the register until the clerk adds or removes one.
-  var begun: Recut? = none
+  var unsaved: CavityEdit? = none
   live saved = mold_in(studio.book, id)
-  live recut = @begun else Recut(@saved)
-  live cavities = @recut.cavities_for(if @recut.fits(@saved) { @saved } else { @recut.begun_on })
+  live cavity_edit = @unsaved else CavityEdit(@saved)
 
-  fn change_cavities(make_change: fn(edit Recut)) {
-    var changed = copy @recut
+  // An edit that another tab has overtaken is shown on its own mold, until "Save" refuses it.
+  live shown_on = if @cavity_edit.fits(@saved) { @saved } else { @cavity_edit.original }
+  live cavities = @cavity_edit.cavities_for(@shown_on)
+
+  fn change_cavities(make_change: fn(edit CavityEdit)) {
+    var changed = copy @cavity_edit
     make_change(edit changed)
-    @begun = if changed.changes_nothing() { none } else { changed }
+    @unsaved = if changed.changes_nothing() { none } else { changed }
   }
 
   fn add_cavity(part: PartId) {
@@ -46,21 +49,21 @@ pub view MoldForm(id: MoldId?, on.close) {
   fn save(change: Edit<Details?>) {
     // A tab that was frozen hasn't heard what the others saved.
     studio.read_again()
-    if not @recut.fits(@saved) {
-      @begun = none
+    if not @cavity_edit.fits(@saved) {
+      @unsaved = none
       fail calls.invalid(both_changed)
     }
 
     // A full mold has no picker to clear.
     if @cavities.size < max_cavities { refuse_unpicked(@unpicked) }
     if @cavities.is_empty() { fail calls.invalid("Add at least one cavity.") }
-    cavity_change = copy @recut
+    to_save = copy @cavity_edit
     store(
       "mold",
       id,
       change,
       details_of,
-      (book, known, typed) => write(edit book, known, typed, cavity_change),
+      (book, known, typed) => write(edit book, known, typed, to_save),
     )
     on.close()
   }
@@ -131,8 +134,8 @@ fn details_of(book: Register, id: MoldId?) -> Details? {
   Details { name: mold.name, life: mold.life, presses_done: mold.presses_done }
 }
 
-fn write(edit book: Register, known: MoldId?, typed: Details, recut: Recut) {
+fn write(edit book: Register, known: MoldId?, typed: Details, cavity_edit: CavityEdit) {
   id = known else MoldId(book.next_id)
   name = name_to_save(typed.name, book.molds.get(id)?.name)
-  book.revise_mold(id, name, typed.life, typed.presses_done, recut)
+  book.revise_mold(id, name, typed.life, typed.presses_done, cavity_edit)
 }

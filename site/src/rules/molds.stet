@@ -12,22 +12,22 @@ pub type MoldId = distinct Int
 // The number of presses that a mold is built to last.
 pub type Life = Int where 1 <= it <= parts.max_count, "Enter a whole number from 1 to 999,999,999."
 
-// A mold as the queue will leave it may have done more presses than the register can keep. `cut`
-// changes whenever the clerk adds or removes a cavity. Without it, a cavity that replaced another
-// for the same part would look like that one, repaired.
+// A mold as the queue will leave it may have done more presses than the register can keep.
+// `revision` changes whenever the clerk adds or removes a cavity. Without it, a form would take a
+// cavity that replaced another for the same part to be that one, repaired.
 pub data Mold {
   key id: MoldId,
   name: Name,
   cavities: List<Cavity>,
   life: Life,
   presses_done: Amount,
-  cut: Int = 0,
+  revision: Int = 0,
 } where 1 <= cavities.size <= max_cavities
 
 pub Condition is Json
 pub Cavity is Json
 pub MoldId is Json
-pub Mold is Json
+pub Mold is Json { revision as "cut" }
 
 pub fn Cavity.is_plugged(self) -> Bool { @condition is :plugged(_) }
 
@@ -67,16 +67,16 @@ pub fn Mold.has_cavity_for(self, part: PartId) -> Bool {
   @cavities.any(cavity => cavity.part == part)
 }
 
-// Whether they have the same cavities, plugged in the same places. The damage may be noted
-// otherwise.
+// Whether they have the same cavities, plugged in the same places. The notes of damage and the
+// revision don't count, since they change nothing that a press makes.
 pub fn Mold.has_same_cavities(self, other: Mold) -> Bool {
-  claim result == are_cut_alike(self, other)
+  claim result == are_alike_at_the_press(self, other)
 
   plain = @cavities.map(cavity => (cavity.part, cavity.is_plugged()))
   plain == other.cavities.map(cavity => (cavity.part, cavity.is_plugged()))
 }
 
-pub spec fn are_cut_alike(one: Mold, other: Mold) -> Bool {
+pub spec fn are_alike_at_the_press(one: Mold, other: Mold) -> Bool {
   one.cavities.size == other.cavities.size and every at, cavity in one.cavities {
     cavity.part == other.cavities[at].part
       and (cavity.condition is :working) == (other.cavities[at].condition is :working)
@@ -122,7 +122,7 @@ pub fn Run.makes(self, item: Item) -> Amount {
   @presses * @per_press(item)
 }
 
-// The item that each cavity is cut for, whether or not it's plugged.
+// The item that each cavity is for, whether or not it's plugged.
 pub fn Run.items(self) -> List<Item> {
   claim every item: Item { at_each_press(self, item) == 0 or result.has(item) }
 
@@ -148,7 +148,7 @@ pub spec fn are_among(runs: [Run], others: [Run]) -> Bool {
   every run in runs {
     any other in others {
       (run.mold.id, run.color, run.presses) == (other.mold.id, other.color, other.presses)
-        and are_cut_alike(run.mold, other.mold)
+        and are_alike_at_the_press(run.mold, other.mold)
     }
   }
 }

@@ -5,17 +5,17 @@ part register/shipping, register/shipping_rules
 
 import json { Json }
 import time
+import ./cavity_edits { CavityEdit }
 import ./ledger { is_row_for }
 import ./molds {
-  Cavity, Condition, Life, Mold, MoldId, Run, are_among, are_cut_alike, at_each_press, is_worn_by,
-  output, presses_on,
+  Cavity, Condition, Life, Mold, MoldId, Run, are_among, are_alike_at_the_press, at_each_press,
+  is_worn_by, output, presses_on,
 }
 import ./orders { Order, OrderId, Quantity, Shipment, ordered }
 import ./parts {
   Count, Item, Name, Part, PartId, Tally, count_in, is_same_name, is_taken, max_count,
 }
 import ./plans { Plan }
-import ./recuts { Recut }
 import ./toys { Toy, ToyId }
 
 // The orders are a queue, in the sequence that their map has. `==` doesn't see that sequence.

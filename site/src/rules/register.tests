@@ -108,6 +108,12 @@ test "a register reads back, unless it has been made inconsistent" {
   expect json.try_decode<Register>(text.replace(`"part":99`, `"part":55`)) is none
 }
 
+test "a mold's revision is written as `cut`, as in the registers and backups that there are" {
+  revised = Mold { ..mold(1, "a"), revision: 7 }
+  text = json.encode(revised)
+  expect text.ends_with(`"presses_done":0,"cut":7}`) and json.try_decode<Mold>(text) == revised
+}
+
 test "shipping wears the molds, and leaves the surplus as stock" {
   var book = small_studio()
   book.set_stock(item('b'), 3)

@@ -71,34 +71,39 @@ pub fn Register.revise_mold(
   name: Name,
   life: Life,
   presses_done: Count,
-  recut: Recut,
+  cavity_edit: CavityEdit,
 ) {
   claim if fails { identical(self, old self) }
   claim identical(self, Register { ..old self, molds: @molds, next_id: @next_id })
   claim differs_only_at(id, old @molds, @molds)
 
   // It doesn't guess which cavities were meant, if they've been changed meanwhile.
-  claim if succeeds { recut.fits((old @molds).get(id)) }
+  claim if succeeds { cavity_edit.fits((old @molds).get(id)) }
 
   // No cavity that's kept is plugged or repaired, or loses its note, and those that are added work.
   claim if succeeds {
     now = @molds[id].cavities
-    now.size == recut.kept.size + recut.added.size
-      and (every at, from in recut.kept { now[at] == (old @molds)[id].cavities[from] })
-      and every at, part in recut.added {
-        now[recut.kept.size + at] == Cavity { part, condition: :working }
+    now.size == cavity_edit.kept.size + cavity_edit.added.size
+      and (every at, from in cavity_edit.kept { now[at] == (old @molds)[id].cavities[from] })
+      and every at, part in cavity_edit.added {
+        now[cavity_edit.kept.size + at] == Cavity { part, condition: :working }
       }
   }
 
   was = copy @molds.get(id)
-  if not recut.fits(was) { fail Refusal.outdated }
-  cavities = recut.cavities_for(was)
+  if not cavity_edit.fits(was) { fail Refusal.outdated }
+  cavities = cavity_edit.cavities_for(was)
 
-  // A cut is numbered like a record, so that no number comes twice, even after an Undo.
-  cut = if was is some(known) and known.cavities == cavities { known.cut } else { @next_id }
-  @save_mold(Mold { id, name, cavities, life, presses_done, cut })
+  // A revision is numbered like a record, so that no number comes twice, even after an Undo.
+  revision = if was is some(known) and known.cavities == cavities {
+    known.revision
+  } else {
+    @next_id
+  }
 
-  @next_id = max(@next_id, cut + 1)
+  @save_mold(Mold { id, name, cavities, life, presses_done, revision })
+
+  @next_id = max(@next_id, revision + 1)
 }
 
 pub fn Register.set_condition(edit self, id: MoldId, cavity: Size, condition: Condition) {

@@ -17,8 +17,8 @@ pub fn Register.looks_like(self, other: Register) -> Bool {
     and (@stock.keys() + other.stock.keys()).all(
       item => count_in(@stock, item) == count_in(other.stock, item)
     )
-    and @molds.map((_, mold) => Mold { ..mold, cut: 0 })
-      == other.molds.map((_, mold) => Mold { ..mold, cut: 0 })
+    and @molds.map((_, mold) => Mold { ..mold, revision: 0 })
+      == other.molds.map((_, mold) => Mold { ..mold, revision: 0 })
     and @toys.map((_, toy) => (toy, toy.recipe.keys()))
       == other.toys.map((_, toy) => (toy, toy.recipe.keys()))
     and @orders.values() == other.orders.values()

@@ -90,6 +90,6 @@ spec fn are_current(runs: [Run], all_molds: Map<MoldId, Mold>) -> Bool {
 // The register has each run's mold, with the cavities that the run counts on.
 spec fn can_be_run(runs: [Run], all_molds: Map<MoldId, Mold>) -> Bool {
   every run in runs {
-    all_molds.get(run.mold.id) is some(mold) and are_cut_alike(mold, run.mold)
+    all_molds.get(run.mold.id) is some(mold) and are_alike_at_the_press(mold, run.mold)
   }
 }
