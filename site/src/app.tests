@@ -4,6 +4,31 @@ with test_tabs
 
 const first_shell = "Duck body cavity 1, Duck shell"
 
+test "the README's example runs as it's shown, from opening an order to shipping it" {
+  tab = open_tab("/")
+  tab.click("Orders")
+  tab.click("Harbor Toy Shop")
+  totals = tab.texts(css(".totals dd"))
+  expect totals[..2] == ["925", "in 3 runs"] and totals[4] == "795"
+  expect tab.texts(css(".press-count"))[0] == "380 presses"
+  expect tab.is_visible("Repairs that would help this order")
+  expect tab.texts(css(".repairs h3, .gain strong"))
+    == ["Duck body cavity 3 Duck shell", "Saves 91 presses"]
+
+  tab.click("Mark Duck body cavity 3 repaired")
+  expect tab.texts(css(".press-count"))[0] == "289 presses"
+  expect tab.texts(css(".totals dd"))[0] == "834"
+  tab.click("Mold and ship")
+  expect tab.is_visible(
+    "This records 834 presses on the molds, builds 600 toys and leaves 447 surplus parts in stock."
+  )
+  tab.click("Ship")
+  expect tab.has_text(css(".shipments"), "600 toys, 834 presses")
+
+  for _ in 0..2 { tab.press("ctrl+z") }
+  expect tab.is_visible("925 presses in 3 runs") and tab.is_disabled("Undo last change")
+}
+
 test "each mold shows its working cavities and the life that it has left" {
   tab = open_tab("/molds")
   expect tab.texts(css(".mold-card hgroup p"))[..2]
