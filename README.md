@@ -30,8 +30,8 @@ answer an unknown path with index.html.
 
 ## Working out an order
 
-Try this on the sample. If you've changed it, click the box at the top right, and then "Load the
-sample".
+Try this on the sample. To get that back, click the box at the top right, "Load the sample" and
+"Replace".
 
 1. Click **Orders**, and then **Harbor Toy Shop**, which is for 600 ducks. It needs 925 presses in 3
    runs, and leaves a surplus of 795 parts. The Duck body mold takes 380 of those presses, because
@@ -127,6 +127,7 @@ doesn't give.
 - **Proved.** No part is promised twice. Each order is planned on today's stock, plus all that the
   possible orders ahead make, less all that they use, and no count ever goes below zero. Its molds
   are aged by just the presses of those orders. Its plan never goes by the orders behind.
+  A rush can still take what an order ahead was to have, and that order is then planned again.
 - An order says so wherever its counts aren't today's. Press and Stock show today's stock.
 - An impossible order keeps its place, and still shows the presses for its other parts.
 - **Proved.** An impossible order takes, makes and wears nothing for those behind. The total on
@@ -158,7 +159,7 @@ parts for the stock.
 - "Mold and ship" changes no figure of the orders behind. It's proved to leave just the stock and
   molds that the queue had counted on, and they're proved to get the same plans from those. The two
   together are tested.
-- A rush is offered for a possible order that isn't the first, with just the runs on its screen.
+- A rush is offered for a possible order that isn't next, with just the runs on its screen.
   They go on today's molds and stock, with no wear or surplus of the orders ahead. The other orders
   are then planned again, and none becomes possible or impossible.
 - "Ship now" is disabled if today's stock and its runs don't cover the order, as when it counts on
