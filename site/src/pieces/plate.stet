@@ -1,7 +1,7 @@
 // A mold's steel plate, with its cavities on either side of the runner that feeds them.
 import ../clicks { is_repeat }
 import ../refusals { try_change }
-import ../rules/molds { Cavity, Condition, Mold }
+import ../rules/molds { Cavity, Mold }
 import ../rules/parts { Color }
 import ../studio
 import ./part_picture { PartPicture }

@@ -1,4 +1,4 @@
-import test_tabs { BrowserTab, css, open_tab, wait }
+import test_tabs { css, open_tab, wait }
 import ../helpers {
   click_move, download_backup, harbor, listed, museum, open_backup, open_studio, pip, statuses,
   summaries,
